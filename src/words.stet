@@ -1,0 +1,121 @@
+// Splits text into words. Pages and searches both go through here, so they always agree.
+import unicode
+
+// What a character does in a word.
+type Role =
+  | letter    // a letter or a digit
+  | unspaced  // a letter of a script that has no spaces between its words
+  | mark      // an accent or an invisible hint, which belongs to the letter before it
+  | separator
+
+const alphanumeric = ascii_set_where(c => c is 'a'..='z' | 'A'..='Z' | '0'..='9')
+const lower_case = ascii_set_where(c => c is 'a'..='z' | '0'..='9')
+const zero_width_space: Char = '\u{200b}'
+
+// Calls `visit` with each word in the form in which words are compared, and with the offsets at
+// which it starts and ends in the text. In a script that has no spaces, each letter is a word and
+// so is each pair of neighbors, so words may overlap. Neither offset ever goes backward.
+pub fn each_word(text: Str, visit: fn(Str, Size, Size)) {
+  var at: Size = 0
+  while at < text.size {
+    start = at
+    byte = text[at]
+    if alphanumeric.has(byte) {
+      // Most words are ASCII and already in lower case, so they need no tables and no copy.
+      lower_end = text.skip(at, lower_case)
+      at = text.skip(lower_end, alphanumeric)
+      if at < text.size and text[at] >= 0x80 {
+        at = word_end(text, at)
+        visit(normalize(text[start..at]), start, at)
+      } else if at == lower_end {
+        visit(text[start..at], start, at)
+      } else {
+        visit(text[start..at].lower_ascii(), start, at)
+      }
+    } else if byte < 0x80 {
+      at += 1
+    } else {
+      at = visit_beyond_ascii(text, start, visit)
+    }
+  }
+}
+
+// Returns each of the text's words once, in the order in which they first appear.
+pub fn distinct_words(text: Str) -> Set<Text> {
+  var found = Set<Text>()
+  each_word(text, (word, _, _) => {
+    if not found.has(word) { found.add(word) }
+  })
+
+  found
+}
+
+// Visits the words that begin with the character at `start`, and returns where to go on from.
+fn visit_beyond_ascii(text: Str, start: Size, visit: fn(Str, Size, Size)) -> Size {
+  (role, next) = role_at(text, start)
+  match role {
+    :letter => {
+      end = word_end(text, next)
+      visit(normalize(text[start..end]), start, end)
+      end
+    }
+    :unspaced => {
+      end = marks_end(text, next)
+      visit(normalize(text[start..end]), start, end)
+      if role_at(text, end) is (:unspaced, after_neighbor) {
+        pair_end = marks_end(text, after_neighbor)
+        visit(normalize(text[start..pair_end]), start, pair_end)
+      }
+
+      end
+    }
+    :mark | :separator => next
+  }
+}
+
+fn word_end(text: Str, from: Size) -> Size {
+  var at = from
+  while role_at(text, at) is (:letter | :mark, next) { at = next }
+  at
+}
+
+fn marks_end(text: Str, from: Size) -> Size {
+  var at = from
+  while role_at(text, at) is (:mark, next) { at = next }
+  at
+}
+
+// Returns the role of the character at `at`, and where it ends. The end of the text is a separator.
+fn role_at(text: Str, at: Size) -> (Role, Size) {
+  if at == text.size { return (:separator, at) }
+  (char, size) = text.bytes.decode_char(at) else panic("the scan stops only between characters")
+  (role_of(char), at + size)
+}
+
+fn role_of(char: Char) -> Role {
+  if char == zero_width_space { return :separator }
+  if unicode.is_default_ignorable(char) { return :mark }
+  match unicode.category(char) {
+    :uppercase_letter | :lowercase_letter | :titlecase_letter => :letter
+    :decimal_number | :letter_number => :letter
+    :modifier_letter | :other_letter => if is_unspaced(char) { :unspaced } else { :letter }
+    :nonspacing_mark | :spacing_mark | :enclosing_mark => :mark
+    else => :separator
+  }
+}
+
+fn is_unspaced(char: Char) -> Bool {
+  // The long-vowel signs are shared by both kinds of kana, so Unicode gives them no script.
+  char is 'ー' | 'ｰ'
+    or unicode.script(char) is :han | :hiragana | :katakana | :thai | :lao | :khmer | :myanmar
+}
+
+// Folds case, composes accents, and drops what can't be seen, such as a soft hyphen.
+fn normalize(word: Str) -> Text {
+  var visible = ""
+  for char in word.chars {
+    if not unicode.is_default_ignorable(char) { visible.push_char(char) }
+  }
+
+  unicode.name_key(visible)
+}
