@@ -1,0 +1,76 @@
+// Says which files are pages, and gets the text that a reader would see out of one.
+import html
+import extra/mime
+import html/appearance
+import ./words
+
+pub type Kind = html | plain
+
+// The title is empty if the page has none. It isn't repeated in the body.
+pub data Page { title: Text, body: Text }
+
+// Returns none for a file that isn't a page.
+pub fn kind_of(name: Str) -> Kind? {
+  (_, extension) = name.cut_last('.')
+  match (try extension).lower_ascii() {
+    "html" | "htm" => :html
+    "md" | "markdown" | "txt" => :plain
+    else => none
+  }
+}
+
+pub fn Page.parse(kind: Kind, contents: [u8]) -> Page {
+  match kind {
+    :html => parse_html(mime.decode_web_page_lossy(contents, "text/html"))
+    :plain => parse_plain(mime.decode_web_page_lossy(contents, "text/plain"))
+  }
+}
+
+// The words that the page holds, which are those of its title and its body.
+pub fn Page.words(self) -> Set<Text> { words.distinct_words("{@title}\n{@body}") }
+
+// A Markdown heading on the first line is the title.
+fn parse_plain(text: Str) -> Page {
+  (first_line, rest) = text.cut('\n')
+  title = first_line.strip_prefix("# ") else return Page { title: "", body: text }
+  Page { title: title.trim(), body: rest else "" }
+}
+
+fn parse_html(source: Str) -> Page {
+  var title = "", body = "", is_in_title = false
+  var tokens = html.tokenizer(source)
+  while tokens.next() is some(token) {
+    match token {
+      :start(tag) if is_unseen(tag) => skip_element(edit tokens, tag.name)
+      :start(tag) if tag.name == "title" and not tag.foreign and title == "" => is_in_title = true
+      :start(tag) => if separates_words(tag.name) { body.push(' ') }
+      :end(name) => {
+        is_in_title = false
+        if separates_words(name) { body.push(' ') }
+      }
+      :text(text) => if is_in_title { title.add(text) } else { body.add(text) }
+      :comment(_) => {}
+    }
+  }
+
+  Page { title: title.trim(), body }
+}
+
+// Only in SVG and MathML does `/>` close an element.
+fn is_unseen(tag: html.Tag) -> Bool {
+  tag.name is "script" | "style" | "template" and not (tag.foreign and tag.is_self_closing)
+}
+
+// Beside blocks, a picture, a footnote's number and a drawing's label each end a word.
+fn separates_words(tag_name: Str) -> Bool {
+  appearance.separates_words(tag_name) or tag_name is "img" | "sup" | "title" | "text"
+}
+
+// Moves past the end tag that matches a start tag which has just been read.
+fn skip_element(edit tokens: html.Tokenizer, name: Str) {
+  var depth = 1
+  while depth > 0 and tokens.next() is some(token) {
+    if token is :start(tag) and tag.name == name { depth += 1 }
+    if token is :end(ended) and ended == name { depth -= 1 }
+  }
+}

@@ -1,0 +1,37 @@
+test kind_of {
+  "index.html"     => :html
+  "old/PAGE.HTM"   => :html
+  "notes.md"       => :plain
+  "a.b/readme.txt" => :plain
+  "a.html/logo"    => none
+  "style.css"      => none
+  "html"           => none
+}
+
+fn html_words(source: Str) -> Text { Page.parse(:html, source).words().keys().join(" ") }
+
+test html_words {
+  `<title>Tea</title><p class="x">and <a href="url">cake</a>` => "tea and cake"
+  "<p>one</p><p>two<br>three<td>four<li>five"        => "one two three four five"
+  "<b>B</b>old un<!-- no -->broken<sup>1</sup>"      => "bold unbroken 1"
+  "caf&eacute; a&nbsp;b &lt;c&gt;"                   => "café a b c"
+  "<script>if (a<b) x</script><style>p \{}</style>seen" => "seen"
+  "<template><template>a</template>b</template>seen" => "seen"
+  "<svg><style/><title>a</title><text>b</text><text>c</text></svg>d" => "a b c d"
+  "<title>a</title>b<title>c</title>d"               => "a b c d"
+  "<button>a</button><button>b</button><option>c<option>d<img>e" => "a b c d e"
+  "1 < 2 <p"                                         => "1 2"
+}
+
+test "the title is kept apart from the body" {
+  page = Page.parse(:html, "<title> Tea &amp; cake </title><p>Recipes")
+  expect page.title == "Tea & cake" and page.body.trim() == "Recipes"
+  expect Page.parse(:plain, "# Tea\r\n<b>") == Page { title: "Tea", body: "<b>" }
+  expect Page.parse(:plain, "Tea\n# Cake") == Page { title: "", body: "Tea\n# Cake" }
+}
+
+test "a page that isn't in UTF-8 is read as a browser would" {
+  expect Page.parse(:plain, ['c', 'a', 'f', 0xe9]).body == "café"
+  expect Page.parse(:plain, [0xff, 0xfe, 'h', 0, 'i', 0]).body == "hi"
+  expect Page.parse(:html, concat(["<meta charset=koi8-r>", [0xc4, 0xc1]])).words().has("да")
+}
