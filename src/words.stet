@@ -43,10 +43,7 @@ pub fn each_word(text: Str, visit: fn(Str, Size, Size)) {
 // Returns each of the text's words once, in the order in which they first appear.
 pub fn distinct_words(text: Str) -> Set<Text> {
   var found = Set<Text>()
-  each_word(text, (word, _, _) => {
-    if not found.has(word) { found.add(word) }
-  })
-
+  each_word(text, (word, _, _) => { found.add(word) })
   found
 }
 

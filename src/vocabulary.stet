@@ -1,0 +1,97 @@
+// Decides how each word is stored, from how many pages it's on. Only the words that are on many
+// pages are listed. The rest, which are most of a site's words, never appear in the index.
+import xxh
+
+// A signature is at most about half full, so each bit halves a word's false candidates.
+pub const max_bits = 8
+
+// Listing a word takes about five bytes, which fewer bits can't win back on fewer pages than this.
+const min_pages_to_list = 8
+
+pub type Bits = Int where 1 <= it <= max_bits
+
+type Hundredths = Decimal(2)
+pub type Percent = Hundredths where 0 <= it <= 100, "must be from 0 to 100"
+
+// How to find a word in the rows.
+pub type Term =
+  | own_row(Size)      // one exact row, which no other word uses
+  | hashed(u64, Bits)  // this many of the signature's rows, chosen by this hash
+
+pub data Vocabulary {
+  common: Set<Text>,          // A word's position here is its row.
+  middling: Map<Text, Bits>,  // the hashed words that get fewer than max_bits
+}
+
+// `page_counts` has the number of pages that each of the site's words is on.
+pub fn Vocabulary.plan(
+  page_counts: Map<Text, Size>,
+  site_pages: Size,
+  share: Percent,
+) -> Vocabulary {
+  // A word gets its own row exactly when it's on more than the share of pages.
+  claim every word, count in page_counts {
+    (result.term(word) is :own_row(_)) == (Int(count) * 100 * 100 > share.units * site_pages)
+  }
+
+  claim every word, count in page_counts {
+    if result.term(word) is :hashed(_, bits) { bits == bits_for(count, site_pages) }
+  }
+
+  var common = List<Text>(), middling = Map<Text, Bits>()
+  for word, count in page_counts {
+    invariant every other, pages in page_counts {
+      common.has(other) == (not _rest.has(other) and is_common(pages, site_pages, share))
+    }
+
+    invariant every other, pages in page_counts {
+      (middling.get(other) else max_bits)
+        == if _rest.has(other) or common.has(other) {
+          max_bits
+        } else {
+          bits_for(pages, site_pages)
+        }
+    }
+
+    bits = bits_for(count, site_pages)
+    if is_common(count, site_pages, share) {
+      common.push(word)
+    } else if bits < max_bits {
+      middling[word] = bits
+    }
+  }
+
+  // Words in order share their first letters, which makes the saved list smaller.
+  Vocabulary { common: Set.of(common.sorted()), middling }
+}
+
+pub fn Vocabulary.term(self, word: Str) -> Term {
+  claim if result is :own_row(row) { row < @common.size }
+
+  if @common.position(word) is some(row) { return :own_row(row) }
+  :hashed(xxh.xxh64(word), @middling.get(word) else max_bits)
+}
+
+pub proof fn own_rows_are_not_shared(vocabulary: Vocabulary, a: Text, b: Text) {
+  require vocabulary.term(a) is :own_row(_), vocabulary.term(a) == vocabulary.term(b)
+  claim a == b
+}
+
+fn is_common(count: Size, site_pages: Size, share: Percent) -> Bool {
+  i128(count) * 10_000 > i128(share.units) * site_pages
+}
+
+// Gives a word enough bits to expect no more than one false candidate for every two true ones.
+fn bits_for(count: Size, site_pages: Size) -> Bits {
+  if count < min_pages_to_list { return max_bits }
+  for bits in 1..max_bits {
+    if count << (bits - 1) >= site_pages { return bits }
+  }
+
+  max_bits
+}
+
+pub proof fn rarer_words_never_get_fewer_bits(rarer: Size, commoner: Size, site_pages: Size) {
+  require rarer <= commoner
+  claim bits_for(rarer, site_pages) >= bits_for(commoner, site_pages)
+}
