@@ -18,6 +18,10 @@ pub type Term =
   | own_row(Size)      // one exact row, which no other word uses
   | hashed(u64, Bits)  // this many of the signature's rows, chosen by this hash
 
+pub fn Term.bits(self) -> Bits {
+  if self is :hashed(_, bits) { bits } else { 1 }
+}
+
 pub data Vocabulary {
   common: Set<Text>,          // A word's position here is its row.
   middling: Map<Text, Bits>,  // the hashed words that get fewer than max_bits
