@@ -10,7 +10,7 @@ const min_pages_to_list = 8
 
 pub type Bits = Int where 1 <= it <= max_bits
 
-type Hundredths = Decimal(2)
+pub type Hundredths = Decimal(2)
 pub type Percent = Hundredths where 0 <= it <= 100, "must be from 0 to 100"
 
 // How to find a word in the rows.
