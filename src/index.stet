@@ -22,8 +22,24 @@ pub data Index { share: Percent, vocabulary: Vocabulary, groups: List<Group> }
 pub fn Corpus.new() -> Corpus { Corpus {} }
 
 pub fn Corpus.add(edit self, take file: PageFile, words: Set<Text>) {
+  claim @pages.size == old @pages.size + 1 and @pages[old @pages.size].file == old file
+  claim every word in words { @is_on_page(word, old @pages.size) }
+  claim every word: Text, number: Int {
+    if (old self).is_on_page(word, number) { @is_on_page(word, number) }
+  }
+
   var positions = List<Size>()
   for word in words {
+    invariant every known: Text {
+      if (old @page_counts).has(known) {
+        @page_counts.position(known) == (old @page_counts).position(known)
+      }
+    }
+
+    invariant every added in words {
+      _rest.has(added) or @page_counts.position(added) is some(at) and positions.has(at)
+    }
+
     position = @page_counts.position_or_insert(word, 0)
     @page_counts.value_at(position) += 1
     positions.push(position)
@@ -83,6 +99,20 @@ pub fn Index.candidates(self, words: [Text]) -> Set<Text> {
   }
 
   names
+}
+
+pub proof fn no_page_is_missed(corpus: Corpus, share: Percent, number: Size, words: [Text]) {
+  require number < corpus.pages.size
+  require every word in words { corpus.is_on_page(word, number) }
+  claim if Index.build(corpus, share) returns built {
+    if built.candidates(words) returns names { names.has(corpus.pages[number].file.name) }
+  }
+}
+
+pub spec fn Corpus.is_on_page(self, word: Text, number: Int) -> Bool {
+  0 <= number < @pages.size
+    and @page_counts.position(word) is some(position)
+    and @pages[number].words.has(position)
 }
 
 pub fn Index.page_count(self) -> Int { @groups.sum(group => group.files.size) }
