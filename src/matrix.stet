@@ -1,5 +1,6 @@
 // A table of bits with a column for each page. It's stored a row at a time, so that one machine
 // word holds the same bit of sixty-four pages.
+import cursor/low_bits
 
 pub type Matrix {
   pub readonly row_count: Size,
@@ -63,6 +64,55 @@ pub fn Matrix.columns_with(self, rows: [Size]) -> List<Size> {
   }
 
   columns
+}
+
+// Returns the rows end to end, lowest bit first. Nothing pads a row to whole machine words, so a
+// group of three pages takes three bits a row.
+pub fn Matrix.pack(self) -> List<u8> {
+  var writer = low_bits.Writer.new()
+  for row in 0..@row_count {
+    for block in 0..@stride {
+      cell = @cells[row * @stride + block]
+      width = min(@column_count - block * 64, 64)
+      writer.put(Int(u32.wrap(cell)), min(width, 32))
+      if width > 32 { writer.put(Int(cell >> 32), width - 32) }
+    }
+  }
+
+  writer.finish()
+}
+
+// Undoes `pack`. Returns none if there are no columns, or `packed` has the wrong size.
+pub fn Matrix.unpack(row_count: Size, column_count: Size, packed: [u8]) -> Matrix? {
+  claim if result is some(matrix) {
+    matrix.row_count == row_count and matrix.column_count == column_count
+  }
+
+  if column_count == 0 { return none }
+
+  // The counts may be forged, so the cells grow only as they're read.
+  stride = (column_count + 63) / 64
+  var cells = List<u64>(), reader = low_bits.reader(packed)
+  for row in 0..row_count {
+    invariant cells.size == row * stride
+
+    for block in 0..stride {
+      invariant cells.size == row * stride + block
+
+      cell = read_cell(edit reader, min(column_count - block * 64, 64)) catch _ { return none }
+      cells.push(cell)
+    }
+  }
+
+  if reader.remaining() >= 8 { return none }
+  Matrix { row_count, column_count, stride, cells }
+}
+
+fn read_cell(edit reader: low_bits.Reader, width: Int) -> u64 {
+  require 1 <= width <= 64
+
+  low = u64(reader.unsigned(min(width, 32)))
+  if width > 32 { low | (u64(reader.unsigned(width - 32)) << 32) } else { low }
 }
 
 // Tests one block of sixty-four columns against the rows, with one AND for each row.

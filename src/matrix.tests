@@ -19,3 +19,20 @@ test "columns at the edges of a machine word" {
   expect matrix.columns_with([1, 0, 1]) == [63, 64, 128]
   expect Matrix(2, 0).columns_with([1]) == []
 }
+
+test "rows are packed with no padding between them" {
+  var matrix = Matrix(3, 3)
+  for (row, column) in [(0, 0), (1, 1), (2, 0), (2, 2)] { matrix.set(row, column) }
+  expect matrix.pack() == [0b01_010_001, 0b1]
+  expect Matrix.unpack(3, 3, [0]) is none and Matrix.unpack(3, 3, [0, 0, 0]) is none
+  expect Matrix.unpack(1 << 56, 1 << 56, []) is none and Matrix.unpack(1 << 56, 0, []) is none
+}
+
+test "unpacking undoes packing, at every width" (bits: List<(Row, u8)>) {
+  for width in 1..=130 {
+    var matrix = Matrix(3, width)
+    matrix.set(1, width - 1)
+    for (row, column) in bits { matrix.set(row, Int(column) % width) }
+    expect Matrix.unpack(3, width, matrix.pack()) == matrix
+  }
+}

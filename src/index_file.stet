@@ -1,0 +1,142 @@
+// The index as a file. A number is a LEB128 varint, and a list is a count and then its items.
+//
+//   header    the line "sitesearch index 1 unicode 17.0.0"
+//   share     a number, in hundredths of a percent
+//   common    a list of names: the words that have their own rows, in the order of those rows
+//   middling  a list of a name and one byte: a word and how many bits it gets
+//   groups    a list of:
+//     pages   a list of a name, a size, and a time as zigzag seconds and then nanoseconds
+//     size    a number: the bits in each page's signature
+//     rows    a list of bytes: the own rows and then the signatures' rows, as `Matrix.pack` gives
+//   checksum  the CRC-32 of all the above, in four bytes, lowest first
+//
+// A name is one byte for how much it shares with the name before it, and a list of the other bytes.
+import crc
+import cursor { Cursor }
+import leb128
+import system { FileTime }
+import unicode
+import ./index { Group, Index, PageFile }
+import ./matrix { Matrix }
+import ./signatures { Signatures }
+import ./vocabulary { Bits, Hundredths, Percent, Vocabulary }
+
+// An index that split or hashed its words in another way would miss pages. So raise the version
+// with any change to that, and not only with a change to the layout.
+const magic = "sitesearch index "
+const header: Text = "{magic}1 unicode {unicode.version}\n"
+
+pub table Refusal | message: Str {
+  not_an_index    | "this isn't an index"
+  other_version   | "another version of sitesearch made this index, so build it again"
+  damaged         | "the index is damaged, so build it again"
+}
+
+pub fn encode(saved: Index) -> List<u8> {
+  var out = copy header.bytes
+  put_number(edit out, saved.share.units)
+  put_vocabulary(edit out, saved.vocabulary)
+  put_number(edit out, saved.groups.size)
+  for group in saved.groups { put_group(edit out, group) }
+  out.put_le32(crc.crc32(0, out))
+  out
+}
+
+pub fn decode(contents: [u8]) -> Index fails Refusal {
+  claim never panics
+
+  if not contents.starts_with(magic) { fail :not_an_index }
+  end = contents.size - 4
+  checksum = contents.le32(end) else fail :damaged
+  if crc.crc32(0, contents[..end]) != checksum { fail :damaged }
+  body = contents[..end].strip_prefix(header) else fail :other_version
+  read_index(body) catch _ { fail :damaged }
+}
+
+fn put_vocabulary(edit out: List<u8>, saved: Vocabulary) {
+  var names = Names {}
+  put_number(edit out, saved.common.size)
+  for word in saved.common { names.put(edit out, word) }
+
+  put_number(edit out, saved.middling.size)
+  for word in saved.middling.keys().sorted() {
+    names.put(edit out, word)
+    out.push(u8(saved.middling[word]))
+  }
+}
+
+fn put_group(edit out: List<u8>, group: Group) {
+  var names = Names {}
+  put_number(edit out, group.files.size)
+  for file in group.files {
+    names.put(edit out, file.name)
+    put_number(edit out, file.size)
+    leb128.put_zigzag(edit out, file.modified.seconds)
+    put_number(edit out, file.modified.subsecond_nanos)
+  }
+
+  put_number(edit out, group.signatures.size())
+  cursor.put_length_prefixed(edit out, group.signatures.matrix.pack())
+}
+
+fn put_number(edit out: List<u8>, number: Int) { leb128.put(edit out, u64(number)) }
+
+// No count is trusted with memory: each item is read before there's room made for it.
+fn read_index(body: [u8]) -> Index {
+  var input = cursor.new(body)
+  share = Percent.of(Hundredths.units(input.varint_size())) else fail Refusal.damaged
+  known = read_vocabulary(edit input)
+  var groups = List<Group>()
+  for _ in 0..input.varint_size() { groups.push(read_group(edit input, known.common.size)) }
+  if not input.is_at_end() { fail Refusal.damaged }
+  Index { share, vocabulary: known, groups }
+}
+
+fn read_vocabulary(edit input: Cursor) -> Vocabulary {
+  var names = Names {}, common = Set<Text>(), middling = Map<Text, Bits>()
+  for _ in 0..input.varint_size() { common.put(names.read(edit input)) }
+  for _ in 0..input.varint_size() {
+    word = names.read(edit input)
+    bits = Bits.of(input.u8()) else fail Refusal.damaged
+    middling.put(word, bits)
+  }
+
+  Vocabulary { common, middling }
+}
+
+fn read_group(edit input: Cursor, own_rows: Size) -> Group {
+  var names = Names {}, files = List<PageFile>()
+  for _ in 0..input.varint_size() {
+    name = names.read(edit input)
+    size = Int.of(input.varint()) else fail Refusal.damaged
+    seconds = input.zigzag_varint()
+    nanos = input.varint_size()
+    if nanos >= 1_000_000_000 { fail Refusal.damaged }
+    files.push(PageFile { name, size, modified: FileTime.from_seconds(seconds, nanos) })
+  }
+
+  row_count = Size.of(own_rows + input.varint_size()) else fail Refusal.damaged
+  if row_count == own_rows { fail Refusal.damaged }
+  rows = Matrix.unpack(row_count, files.size, input.length_prefixed()) else fail Refusal.damaged
+  Group { files, signatures: Signatures(own_rows, rows) }
+}
+
+// Writes or reads a series of names, each of which leaves out what it shares with the last.
+type Names { last: List<u8> = [] }
+
+fn Names.put(edit self, edit out: List<u8>, name: Str) {
+  most = min(min(name.size, @last.size), 255)
+  var shared: Size = 0
+  while shared < most and name[shared] == @last[shared] { shared += 1 }
+  out.push(u8(shared))
+  cursor.put_length_prefixed(edit out, name.bytes[shared..])
+  @last = name.bytes
+}
+
+fn Names.read(edit self, edit input: Cursor) -> Text {
+  shared = input.u8()
+  if shared > @last.size { fail Refusal.damaged }
+  @last.truncate(shared)
+  @last.extend(input.length_prefixed())
+  @last.utf8() else fail Refusal.damaged
+}
