@@ -26,7 +26,7 @@ import ./vocabulary { Bits, Hundredths, Percent, Vocabulary }
 const magic = "sitesearch index "
 const header: Text = "{magic}1 unicode {unicode.version}\n"
 
-pub table Refusal | message: Str {
+pub table Refusal | message: LogLine {
   not_an_index    | "this isn't an index"
   other_version   | "another version of sitesearch made this index, so build it again"
   damaged         | "the index is damaged, so build it again"

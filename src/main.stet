@@ -1,16 +1,22 @@
 // The sitesearch command.
 import cli
+import cores
 import io
 import printf
 import ./index { Index }
 import ./index_file
 import ./pages
+import ./query { Outcome, Query, Reading }
+import ./report
 import ./site { Site }
 import ./vocabulary { Percent }
 
 // Searches a folder of web pages, with an index that's small enough to download.
 type Command =
   | index(site: cli.File, IndexOptions)  // build an index of the pages in a folder
+  | search(site: cli.File, index: cli.File, words: Words)  // show the pages that hold all the words
+
+type Words = List<Text> where it.size > 0
 
 data IndexOptions {
   out: cli.File,        // where to save the index
@@ -20,6 +26,13 @@ data IndexOptions {
 Command is cli.Cli
 IndexOptions is cli.Cli { out as "-o --out INDEX", share as "--share PERCENT" }
 
+type BadIndex { name: Text, refusal: index_file.Refusal }
+
+BadIndex is Shown {
+  fn text(self) -> LogLine { "{@name}: {@refusal.message}" }
+}
+
+const exit_no_match: u8 = 1
 const exit_trouble: u8 = 2
 
 fn main() -> u8 {
@@ -38,6 +51,11 @@ fn run(command: Command) -> u8 {
       build_index(folder.path(), options.out.path(), options.share)
       0
     }
+    :search(folder, saved, words) => {
+      wanted = Query.parse(words.join(" "))
+        else return cli.report(cli.invalid("sitesearch", "a search needs a letter or a digit"))
+      search(folder.path(), load(saved), wanted)
+    }
   }
 }
 
@@ -52,4 +70,21 @@ fn build_index(folder: Path, out: Path, share: Percent) {
   Console.print(
     "indexed {listing.pages.size.with_noun("page", "pages")} in {contents.size.with_commas()} bytes"
   )
+}
+
+fn load(file: cli.File) -> Index {
+  contents = io.read(file.path())
+  index_file.decode(contents) catch refusal { fail BadIndex { name: file.text(), refusal } }
+}
+
+fn search(folder: Path, saved: Index, wanted: Query) -> u8 {
+  candidates = saved.candidates(wanted.words.keys())
+  to_read = Site.list(folder).pages.filter(listed => candidates.has(listed.file.name))
+  outcome = Outcome.of(cores.map(to_read, listed => {
+    Reading { is_candidate: true, found: wanted.confirm(listed.file.name, listed.read()) }
+  }))
+
+  io.with_stdout(add => for found in outcome.matches { add(report.match_text(found)) })
+  io.print_error(report.summary(outcome))
+  if outcome.matches.is_empty() { exit_no_match } else { 0 }
 }

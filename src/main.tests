@@ -57,3 +57,43 @@ test "whatever fails, the index is the old one or the new one" with scenarios {
     check_all_or_nothing("index site -o idx")
   })
 }
+
+test "search shows the pages that hold every word, best first" with scenarios {
+  with_site(() => {
+    index_site()
+    expect run_command("search site idx water") == CommandResult {
+      stdout: "posts/bread.md: Bread\n  Flour, [water] and salt. More [water]!\n"
+        + "tea.html: Tea\n  Green tea needs cooler [water].\n",
+      stderr: "2 matches; 2 candidates, 0 false\n",
+    }
+
+    expect run_command("search site idx SALT 'the earth'").stdout
+      == "posts/salt.txt\n  [Salt] of [the] [earth]\n"
+    expect run_command("search site idx salt tea")
+      == CommandResult { exit_code: 1, stderr: "0 matches; 0 candidates, 0 false\n" }
+  })
+}
+
+test "search refuses an empty search, and a missing or bad index" with scenarios {
+  with_site(() => {
+    expect run_command("search site idx tea") == trouble(`"idx": no such file or folder`)
+    expect run_command("search site site/tea.html tea")
+      == trouble(`"site/tea.html": this isn't an index`)
+    index_site()
+    expect run_command("search site idx").exit_code == 2
+    expect run_command("search site idx ...").stderr.contains("a search needs a letter or a digit")
+    saved = read_file_bytes("idx") else panic("the index was saved")
+    write_file("idx", saved[..saved.size - 1])
+    expect run_command("search site idx tea")
+      == trouble(`"idx": the index is damaged, so build it again`)
+  })
+}
+
+test "a page can't send control characters to the terminal" with scenarios {
+  with_site(() => {
+    write_file("site/odd\n.html", "<title>\u{1b}c</title>odd\n\u{1b}c")
+    index_site()
+    expect run_command("search site idx odd").stdout
+      == "odd\u{fffd}.html: \u{fffd}c\n  [odd] \u{fffd}c\n"
+  })
+}

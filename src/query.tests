@@ -1,0 +1,34 @@
+fn hit_count(search: Str) -> Size? {
+  query = Query.parse(search) else panic("the search has words")
+  query.confirm("a", Page {
+    title: "Green Tea",
+    body: "Steep the tea, then the teapot's done.",
+  })?.hit_count
+}
+
+test hit_count {
+  "tea"         => 2
+  "TEA tea"     => 2
+  "green steep" => 2
+  "teapot's"    => 2
+  "tea coffee"  => none
+  "pot"         => none
+  "teasteep"    => none
+}
+
+expect Query.parse(" ?! ") is none
+
+test "only a candidate can be a false one, and the best match comes first" {
+  weak = Match { name: "a", title: "", excerpt: "", hit_count: 1 }
+  strong = Match { ..weak, name: "b", hit_count: 2 }
+  tied = Match { ..weak, name: "c" }
+  outcome = Outcome.of([
+    Reading { is_candidate: true, found: weak },
+    Reading { is_candidate: true, found: none },
+    Reading { is_candidate: false, found: none },
+    Reading { is_candidate: false, found: strong },
+    Reading { is_candidate: true, found: tied },
+  ])
+
+  expect outcome == Outcome { matches: [strong, weak, tied], candidates: 3, false_candidates: 1 }
+}

@@ -1,0 +1,47 @@
+import ./words
+
+fn cut_out(text: Str, search: Str) -> Text {
+  wanted = words.distinct_words(search)
+  var hits = List<Hit>()
+  words.each_word(text, (word, start, end) => {
+    if wanted.position(word) is some(position) { hits.push(Hit { word: position, start, end }) }
+  })
+
+  excerpt(text, hits)
+}
+
+test cut_out {
+  "", "tea"                    => ""
+  "Tea, teapot, tea.", "tea"   => "[Tea], teapot, [tea]."
+  "No hits here", "tea"        => "No hits here"
+  "私は東京都に住む", "東京都" => "私は[東京都]に住む"
+}
+
+test "the excerpt is where the words come together, and is cut between words" {
+  filler = " and so on".repeat(30)
+  expect cut_out("tea{filler} green tea{filler} green", "tea green")
+    == "…so on{" and so on".repeat(3)} [green] [tea]{" and so on".repeat(9)} and…"
+}
+
+test "text with no spaces is cut between characters" {
+  expect cut_out("{"あ".repeat(99)}猫{"あ".repeat(99)}", "猫")
+    == "…{"あ".repeat(13)}[猫]{"あ".repeat(32)}…"
+}
+
+test "a word that's longer than an excerpt is shown whole" {
+  long = "x".repeat(500)
+  expect cut_out("a {long} b", long) == "a [{long}]…"
+}
+
+test "an excerpt is a short piece of the text, and shows a search word" (
+  before: Text,
+  after: Text,
+  repeats: u8,
+) {
+  plain = (before.repeat(repeats) + " tea " + after.repeat(repeats))
+  text = plain.replace("[", "").replace("]", "").replace("…", "")
+  shown = cut_out(text, "tea")
+  piece = shown.replace("[", "").replace("]", "").replace("…", "")
+  expect text.contains(piece) and piece.size <= target_size
+  expect shown.lower_ascii().contains("[tea]")
+}
