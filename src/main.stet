@@ -9,12 +9,14 @@ import ./pages
 import ./query { Outcome, Query, Reading }
 import ./report
 import ./site { Site }
+import ./triage { Triage }
 import ./vocabulary { Percent }
 
 // Searches a folder of web pages, with an index that's small enough to download.
 type Command =
   | index(site: cli.File, IndexOptions)  // build an index of the pages in a folder
-  | search(site: cli.File, index: cli.File, words: Words)  // show the pages that hold all the words
+  // show the pages that hold all the words
+  | search(site: cli.File, index: cli.File, words: Words, SearchOptions)
 
 type Words = List<Text> where it.size > 0
 
@@ -23,8 +25,13 @@ data IndexOptions {
   share: Percent = 10,  // a word on more than this percentage of pages gets its own row
 }
 
+data SearchOptions {
+  size_only: Bool,  // notice changed pages by their size alone, as a copy of the site needs
+}
+
 Command is cli.Cli
 IndexOptions is cli.Cli { out as "-o --out INDEX", share as "--share PERCENT" }
+SearchOptions is cli.Cli
 
 type BadIndex { name: Text, refusal: index_file.Refusal }
 
@@ -51,10 +58,10 @@ fn run(command: Command) -> u8 {
       build_index(folder.path(), options.out.path(), options.share)
       0
     }
-    :search(folder, saved, words) => {
+    :search(folder, saved, words, options) => {
       wanted = Query.parse(words.join(" "))
         else return cli.report(cli.invalid("sitesearch", "a search needs a letter or a digit"))
-      search(folder.path(), load(saved), wanted)
+      search(folder.path(), load(saved), wanted, options.size_only)
     }
   }
 }
@@ -77,11 +84,15 @@ fn load(file: cli.File) -> Index {
   index_file.decode(contents) catch refusal { fail BadIndex { name: file.text(), refusal } }
 }
 
-fn search(folder: Path, saved: Index, wanted: Query) -> u8 {
-  candidates = saved.candidates(wanted.words.keys())
-  to_read = Site.list(folder).pages.filter(listed => candidates.has(listed.file.name))
-  outcome = Outcome.of(cores.map(to_read, listed => {
-    Reading { is_candidate: true, found: wanted.confirm(listed.file.name, listed.read()) }
+fn search(folder: Path, saved: Index, wanted: Query, is_size_only: Bool) -> u8 {
+  sorter = Triage(saved, wanted.words.keys(), is_size_only)
+  to_read = Site.list(folder).pages.filter_map(listed => {
+    standing = sorter.standing(listed.file)
+    if standing is :ruled_out { none } else { (copy listed, standing is :candidate) }
+  })
+
+  outcome = Outcome.of(cores.map(to_read, ((listed, is_candidate)) => {
+    Reading { is_candidate, found: wanted.confirm(listed.file.name, listed.read()) }
   }))
 
   io.with_stdout(add => for found in outcome.matches { add(report.match_text(found)) })

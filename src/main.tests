@@ -1,7 +1,9 @@
 // These tests run the real main on a simulated machine.
 import server/scenarios {
-  CommandResult, check_all_or_nothing, read_file, read_file_bytes, run_command, write_file,
+  CommandResult, check_all_or_nothing, read_file, read_file_bytes, remove_file, run_command, wait,
+  write_file,
 }
+import ./samples { page_name, random_site }
 
 fn with_site(scene: fn()) {
   scenarios.run(
@@ -95,5 +97,87 @@ test "a page can't send control characters to the terminal" with scenarios {
     index_site()
     expect run_command("search site idx odd").stdout
       == "odd\u{fffd}.html: \u{fffd}c\n  [odd] \u{fffd}c\n"
+  })
+}
+
+test "pages that were added, edited or removed since the build are searched as they are now"
+    with scenarios {
+  with_site(() => {
+    index_site()
+    wait(1s)
+    write_file("site/new.txt", "water")
+    write_file("site/posts/salt.txt", "Salt of the water")  // The size is as it was.
+    write_file("site/tea.html", "Dry leaves")
+    remove_file("site/posts/bread.md")
+    expect run_command("search site idx water") == CommandResult {
+      stdout: "new.txt\n  [water]\nposts/salt.txt\n  Salt of the [water]\n",
+      stderr: "2 matches; 0 candidates, 0 false; also read 3 new or changed pages, so build the index again\n",
+    }
+  })
+}
+
+test "--size-only trusts the index for a page whose time alone has changed" with scenarios {
+  with_site(() => {
+    index_site()
+    wait(1s)
+    write_file("site/posts/salt.txt", "Salt of the earth")
+    expect run_command("search site idx earth --size-only").stderr
+      == "1 match; 1 candidate, 0 false\n"
+    write_file("site/posts/salt.txt", "Pepper")
+    expect run_command("search site idx pepper --size-only").stdout
+      == "posts/salt.txt\n  [Pepper]\n"
+  })
+}
+
+// Compares a search with a look at every page, and returns the number of false candidates.
+fn check_search(contents: [List<Text>], words: [Text]) -> Int {
+  var holders = List<Text>()
+  for number, page in contents {
+    if words.all(word => page.has(word)) { holders.push(page_name(number)) }
+  }
+
+  saved = index_file.decode(read_file_bytes("idx") else panic("the index was saved"))
+  candidates = saved.candidates(words).keys()
+  false_count = candidates.count(name => not holders.has(name))
+
+  result = run_command("search site idx {words.join(" ")}")
+  shown = result.stdout.lines().filter(line => not line.starts_with(" ")).map(line => "{line}")
+  expect shown.sorted() == holders
+  expect result.exit_code == if holders.is_empty() { 1 } else { 0 }
+  expect result.stderr.contains("; {candidates.size} candidate")
+  expect result.stderr.ends_with(", {false_count} false\n")
+  false_count
+}
+
+fn with_pages(contents: [List<Text>], share: Percent, scene: fn()) {
+  scenarios.run(main, autostart: false, files: [("site/.keep", "")], () => {
+    for number, page in contents { write_file("site/{page_name(number)}", page.join(" ")) }
+    index_site("--share {share}")
+    scene()
+  })
+}
+
+type PageCount = Size where it <= 80
+
+test "a search agrees with reading every page" (
+  seed: u64,
+  page_count: PageCount,
+  share: Percent,
+  first: u8,
+  second: u8,
+) with scenarios {
+  contents = random_site(seed, page_count)
+  with_pages(contents, share, () => {
+    _ = check_search(contents, ["w{first}"])
+    _ = check_search(contents, ["w{first % 8}", "w{second % 32}"])
+  })
+}
+
+test "false candidates are counted and never shown" with scenarios {
+  contents = random_site(7, 200)
+  with_pages(contents, 100, () => {
+    var total = 0
+    for number in 0..8 { total += check_search(contents, ["w{number}"]) }
+    expect total > 0
   })
 }

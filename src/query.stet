@@ -8,10 +8,15 @@ pub type Query { pub readonly words: Set<Text> }
 // A page that holds all the search words.
 pub data Match { name: Text, title: Text, excerpt: Text, hit_count: Size }
 
-// What came of reading one page.
+// What came of reading one page, which is either a candidate or has changed since the build.
 pub data Reading { is_candidate: Bool, found: Match? }
 
-pub data Outcome { matches: List<Match>, candidates: Size, false_candidates: Size }
+pub data Outcome {
+  matches: List<Match>,
+  candidates: Size,
+  false_candidates: Size,
+  changed_pages: Size,
+}
 
 // Returns none if the text has no words.
 pub fn Query.parse(text: Str) -> Query? {
@@ -53,7 +58,7 @@ pub fn Outcome.of(readings: [Reading]) -> Outcome {
   }
 
   matches.sort_by_int(found => -found.hit_count)
-  Outcome { matches, candidates, false_candidates }
+  Outcome { matches, candidates, false_candidates, changed_pages: readings.size - candidates }
 }
 
 fn Query.hits_in(self, text: Str) -> List<Hit> {

@@ -30,5 +30,10 @@ test "only a candidate can be a false one, and the best match comes first" {
     Reading { is_candidate: true, found: tied },
   ])
 
-  expect outcome == Outcome { matches: [strong, weak, tied], candidates: 3, false_candidates: 1 }
+  expect outcome == Outcome {
+    matches: [strong, weak, tied],
+    candidates: 3,
+    false_candidates: 1,
+    changed_pages: 2,
+  }
 }

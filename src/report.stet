@@ -11,5 +11,8 @@ pub fn match_text(found: Match) -> Text {
 pub fn summary(outcome: Outcome) -> Text {
   matches = outcome.matches.size.with_noun("match", "matches")
   candidates = outcome.candidates.with_noun("candidate", "candidates")
-  "{matches}; {candidates}, {outcome.false_candidates} false"
+  counts = "{matches}; {candidates}, {outcome.false_candidates.with_commas()} false"
+  if outcome.changed_pages == 0 { return counts }
+  changed = outcome.changed_pages.with_noun("new or changed page", "new or changed pages")
+  "{counts}; also read {changed}, so build the index again"
 }
