@@ -17,6 +17,7 @@ type Command =
   | index(site: cli.File, IndexOptions)  // build an index of the pages in a folder
   // show the pages that hold all the words
   | search(site: cli.File, index: cli.File, words: Words, SearchOptions)
+  | inspect(index: cli.File, words: List<Text>)  // describe an index, or how it stores some words
 
 type Words = List<Text> where it.size > 0
 
@@ -32,6 +33,15 @@ data SearchOptions {
 Command is cli.Cli
 IndexOptions is cli.Cli { out as "-o --out INDEX", share as "--share PERCENT" }
 SearchOptions is cli.Cli
+
+table Misuse            | message: LogLine {
+  index_named_like_page | "--out can't be named like a page"
+  no_words              | "a search needs a letter or a digit"
+}
+
+Misuse is Shown {
+  fn text(self) -> LogLine { @message }
+}
 
 type BadIndex { name: Text, refusal: index_file.Refusal }
 
@@ -51,17 +61,25 @@ fn run(command: Command) -> u8 {
   match command {
     :index(folder, options) => {
       // Such an index could overwrite a page, or be taken for one.
-      if pages.kind_of(options.out.text()) is not none {
-        return cli.report(cli.invalid("sitesearch", "--out can't be named like a page"))
-      }
+      if pages.kind_of(options.out.text()) is not none { fail Misuse.index_named_like_page }
 
       build_index(folder.path(), options.out.path(), options.share)
       0
     }
     :search(folder, saved, words, options) => {
-      wanted = Query.parse(words.join(" "))
-        else return cli.report(cli.invalid("sitesearch", "a search needs a letter or a digit"))
+      wanted = parse_query(words)
       search(folder.path(), load(saved), wanted, options.size_only)
+    }
+    :inspect(saved, words) => {
+      opened = load(saved)
+      io.write_stdout(
+        if words.is_empty() {
+          report.overview(opened)
+        } else {
+          report.storage(opened, parse_query(words))
+        }
+      )
+      0
     }
   }
 }
@@ -78,6 +96,8 @@ fn build_index(folder: Path, out: Path, share: Percent) {
     "indexed {listing.pages.size.with_noun("page", "pages")} in {contents.size.with_commas()} bytes"
   )
 }
+
+fn parse_query(words: [Text]) -> Query { Query.parse(words.join(" ")) else fail Misuse.no_words }
 
 fn load(file: cli.File) -> Index {
   contents = io.read(file.path())

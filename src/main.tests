@@ -181,3 +181,29 @@ test "false candidates are counted and never shown" with scenarios {
     expect total > 0
   })
 }
+
+test "inspect shows the groups, and which side of the share a word is on" with scenarios {
+  // Of 20 pages, "tea" is on exactly half, and "cup" on one more.
+  contents = List.filled_by(20, number => {
+    var words: List<Text> = ["only{number}"]
+    if number < 10 { words.push("tea") }
+    if number < 11 { words.push("cup") }
+    if number == 0 { words.extend(["a", "b", "c", "d", "e"]) }
+    words
+  })
+
+  with_pages(contents, 50, () => {
+    expect run_command("inspect idx").stdout == """
+      pages: 20
+      words with their own row: 1 (on more than 50% of pages)
+      words with fewer than 8 bits: 1
+
+      signature bits  pages
+                  64     19
+                  80      1
+
+      """
+    expect run_command("inspect idx Cup tea only3").stdout
+      == "cup: its own row, 11 pages\ntea: 2 bits, 10 candidates\nonly3: 8 bits, 1 candidate\n"
+  })
+}
