@@ -23,7 +23,7 @@ import ./vocabulary { Bits, Hundredths, Percent, Vocabulary }
 
 // An index that split or hashed its words in another way would miss pages. So raise the version
 // with any change to that, and not only with a change to the layout.
-const magic = "sitesearch index "
+pub const magic = "sitesearch index "
 const header: Text = "{magic}1 unicode {unicode.version}\n"
 
 pub table Refusal | message: LogLine {

@@ -36,6 +36,7 @@ SearchOptions is cli.Cli
 
 table Misuse            | message: LogLine {
   index_named_like_page | "--out can't be named like a page"
+  out_is_other_file     | "--out would replace a file that isn't an index"
   no_words              | "a search needs a letter or a digit"
 }
 
@@ -60,7 +61,7 @@ fn main() -> u8 {
 fn run(command: Command) -> u8 {
   match command {
     :index(folder, options) => {
-      // Such an index could overwrite a page, or be taken for one.
+      // Such an index would be taken for a page.
       if pages.kind_of(options.out.text()) is not none { fail Misuse.index_named_like_page }
 
       build_index(folder.path(), options.out.path(), options.share)
@@ -85,6 +86,8 @@ fn run(command: Command) -> u8 {
 }
 
 fn build_index(folder: Path, out: Path, share: Percent) {
+  if holds_other_data(out) { fail Misuse.out_is_other_file }
+
   listing = Site.list(folder)
   for link in listing.links {
     io.print_error("sitesearch: skipped the link {printf.replace_control_chars(link)}")
@@ -95,6 +98,13 @@ fn build_index(folder: Path, out: Path, share: Percent) {
   Console.print(
     "indexed {listing.pages.size.with_noun("page", "pages")} in {contents.size.with_commas()} bytes"
   )
+}
+
+fn holds_other_data(path: Path) -> Bool {
+  stat = io.stat(path) else return false
+  if stat.kind is not :file or stat.size == 0 { return false }
+  start = io.open(path).read_exact(0, index_file.magic.size) else return true
+  not start.starts_with(index_file.magic)
 }
 
 fn parse_query(words: [Text]) -> Query { Query.parse(words.join(" ")) else fail Misuse.no_words }

@@ -39,7 +39,7 @@ test "index takes the pages, and leaves out hidden and other files" with scenari
   })
 }
 
-test "index refuses a bad share, a missing site, and to overwrite a page" with scenarios {
+test "index refuses a bad share, a missing site, and to overwrite another file" with scenarios {
   with_site(() => {
     for share in ["-1", "100.01", "0.001", "ten"] {
       result = run_command("index site -o idx --share {share}")
@@ -48,6 +48,8 @@ test "index refuses a bad share, a missing site, and to overwrite a page" with s
 
     expect run_command("index nowhere -o idx") == trouble(`"nowhere": no such file or folder`)
     expect run_command("index site -o site/posts/salt.txt").exit_code == 2
+    expect run_command("index site -o site/style.css")
+      == trouble("--out would replace a file that isn't an index")
     expect read_file("site/posts/salt.txt") == "Salt of the earth" and read_file("idx") is none
   })
 }
