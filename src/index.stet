@@ -145,10 +145,6 @@ fn Group.build(pages: [CorpusPage], terms: [Term], own_rows: Size, size: Size) -
 
   var built = Signatures(own_rows, Matrix(own_rows + size, pages.size))
   for column, page in pages {
-    invariant every earlier in 0..column {
-      holds_words(built, earlier, pages[earlier].words, terms)
-    }
-
     for done, word in page.words {
       invariant every earlier in 0..column {
         holds_words(built, earlier, pages[earlier].words, terms)

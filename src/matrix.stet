@@ -52,7 +52,6 @@ pub fn Matrix.columns_with(self, rows: [Size]) -> List<Size> {
 
     var survivors = @combine(rows, block)
     while survivors != 0 {
-      invariant every column in columns { column < @column_count }
       invariant every column in 0..@column_count {
         (columns.has(column) or has_bit(survivors, column - block * 64))
           == (column < (block + 1) * 64 and every row in rows { @has(row, column) })
@@ -97,8 +96,6 @@ pub fn Matrix.unpack(row_count: Size, column_count: Size, packed: [u8]) -> Matri
     invariant cells.size == row * stride
 
     for block in 0..stride {
-      invariant cells.size == row * stride + block
-
       cell = read_cell(edit reader, min(column_count - block * 64, 64)) catch _ { return none }
       cells.push(cell)
     }
