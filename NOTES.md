@@ -14,3 +14,16 @@ The spec leaves these open. Each has the answer that the program gives today.
 4. The reported count of false candidates is exact.
 5. Of two words that are hashed into signatures, the rarer never gets fewer bits.
 6. A damaged index is refused, and a failed build leaves the old index in place.
+
+## Other rules
+- A page is a file that ends in .html, .htm, .md, .markdown or .txt, in any case. Hidden files and folders are left out. So are symbolic links, which `index` names on standard error.
+- In HTML, the title and the text count, but not attributes, comments, scripts, styles or templates. Text that CSS hides still counts. A block, a picture or a superscript ends a word, and other inline tags don't.
+- Markdown is searched as it's written, links included. In Markdown or text, a first line that begins with `# ` is the title.
+- A page is decoded as a browser would: by its byte order mark or `<meta>` charset, or else as UTF-8 if it's valid, and as Windows-1252 if not.
+- A word on fewer than eight pages gets all eight bits, however small the site is, unless it has its own row.
+- The share is from 0 to 100, with up to two decimal places.
+- Matches come in order of how often the search words appear, and then by name. Each has one snippet, of the first stretch that has the most different search words.
+- A new or changed page is never counted as a candidate, true or false. The summary counts such pages apart.
+- If a page or folder that's needed can't be read, the command fails, and gives no partial index or results.
+- `index` won't replace a file that isn't an index, or give an index a page's name.
+- An index from another version of the format or of Unicode is refused.
