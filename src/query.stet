@@ -62,8 +62,9 @@ pub fn Outcome.of(readings: [Reading]) -> Outcome {
 }
 
 fn Query.hits_in(self, text: Str) -> List<Hit> {
-  var hits = List<Hit>()
-  words.each_word(text, (word, start, end) => {
+  var hits = List<Hit>(), folded = List<u8>()
+  words.each_word(text, edit folded, (bytes, start, end) => {
+    word = bytes.utf8() else panic("a word is UTF-8")
     if @words.position(word) is some(position) { hits.push(Hit { word: position, start, end }) }
   })
 

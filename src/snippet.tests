@@ -3,7 +3,7 @@ import ./words
 fn cut_out(text: Str, search: Str) -> Text {
   wanted = words.distinct_words(search)
   var hits = List<Hit>()
-  words.each_word(text, (word, start, end) => {
+  words.plain_each_word(text, (word, start, end) => {
     if wanted.position(word) is some(position) { hits.push(Hit { word: position, start, end }) }
   })
 

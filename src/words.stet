@@ -12,10 +12,96 @@ const alphanumeric = ascii_set_where(c => c is 'a'..='z' | 'A'..='Z' | '0'..='9'
 const lower_case = ascii_set_where(c => c is 'a'..='z' | '0'..='9')
 const zero_width_space: Char = '\u{200b}'
 
+// Each Latin, Greek and Cyrillic letter as it's compared, in one or two bytes of UTF-8. A letter
+// folds the same way whatever is beside it, unless that's a mark, and a mark has `no_fold`.
+const folds: List<u16> = List.filled_by(0x530, code => fold_of(code))
+const ends_word: u16 = 0
+const no_fold: u16 = 1
+
 // Calls `visit` with each word in the form in which words are compared, and with the offsets at
 // which it starts and ends in the text. In a script that has no spaces, each letter is a word and
 // so is each pair of neighbors, so words may overlap. Neither offset ever goes backward.
-pub fn each_word(text: Str, visit: fn(Str, Size, Size)) {
+// `text` is UTF-8, and `folded` is scratch space.
+pub fn each_word(text: [u8], edit folded: List<u8>, visit: fn([u8], Size, Size)) {
+  var at: Size = 0, start: Size = 0
+  folded.clear()
+  while at < text.size {
+    (fold, size) = fold_at(text, at)
+    if fold == no_fold {
+      // An ASCII space or sign ends any word, so the table can take over again there.
+      end = stretch_end(text, at)
+      rest = text[start..end].utf8() else panic("the text is UTF-8")
+      plain_each_word(rest, (word, from, to) => visit(word, start + from, start + to))
+      folded.clear()
+      (at, start) = (end, end)
+      continue
+    }
+
+    if fold == ends_word {
+      if start < at { visit(folded, start, at) }
+      folded.clear()
+      start = at + size
+    } else if fold < 0x80 {
+      folded.push(u8(fold))
+    } else {
+      folded.put_be16(fold)
+    }
+
+    at += size
+  }
+
+  if start < at { visit(folded, start, at) }
+}
+
+// Returns each of the text's words once, in the order in which they first appear.
+pub fn distinct_words(text: Str) -> Set<Text> {
+  var found = Set<Text>()
+  plain_each_word(text, (word, _, _) => { found.add(word) })
+  found
+}
+
+// A stretch is a run of letters, digits and bytes beyond ASCII. No word crosses the end of one.
+pub inline fn is_in_stretch(byte: u8) -> Bool { is_alphanumeric(byte) | (byte >= 0x80) }
+
+pub inline fn is_alphanumeric(byte: u8) -> Bool { ((byte | 0x20) -% 'a' < 26) | (byte -% '0' < 10) }
+
+// Whether these three bytes are a dash, a curly quote or the like, from U+2010 to U+2027.
+pub inline fn is_common_punctuation(first: u8, second: u8, third: u8) -> Bool {
+  (first == 0xe2) & (second == 0x80) & (third -% 0x90 < 0x18)
+}
+
+pub inline fn stretch_end(text: [u8], from: Size) -> Size {
+  var at = from
+  while at < text.size and is_in_stretch(text[at]) { at += 1 }
+  at
+}
+
+// Returns the entry in `folds` for the character at `at`, and the size of one that has a fold.
+inline fn fold_at(text: [u8], at: Size) -> (u16, Size) {
+  byte = text[at]
+  if byte < 0x80 { return (folds[byte], 1) }
+  if byte < 0xe0 {
+    return (folds.get((Int(byte & 0x1f) << 6) | Int(text[at + 1] & 0x3f)) else no_fold, 2)
+  }
+
+  (if is_common_punctuation(byte, text[at + 1], text[at + 2]) { ends_word } else { no_fold }, 3)
+}
+
+fn fold_of(code: Int) -> u16 {
+  char = Char.of(u32(code)) else panic("the table ends before the surrogates")
+  match role_of(char) {
+    :separator => ends_word
+    :letter => match normalize("{char}").bytes {
+      [only] => u16(only)
+      [first, second] if first >= 0x80 => (u16(first) << 8) | u16(second)
+      else => no_fold
+    }
+    :mark | :unspaced => no_fold
+  }
+}
+
+// Like `each_word`, but asks Unicode's tables about each character beyond ASCII.
+pub fn plain_each_word(text: Str, visit: fn(Str, Size, Size)) {
   var at: Size = 0
   while at < text.size {
     start = at
@@ -38,13 +124,6 @@ pub fn each_word(text: Str, visit: fn(Str, Size, Size)) {
       at = visit_beyond_ascii(text, start, visit)
     }
   }
-}
-
-// Returns each of the text's words once, in the order in which they first appear.
-pub fn distinct_words(text: Str) -> Set<Text> {
-  var found = Set<Text>()
-  each_word(text, (word, _, _) => { found.add(word) })
-  found
 }
 
 // Visits the words that begin with the character at `start`, and returns where to go on from.

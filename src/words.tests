@@ -1,8 +1,15 @@
-fn words_of(text: Str) -> Text {
-  var found = List<Text>()
-  each_word(text, (word, _, _) => found.push(word))
-  found.join(" ")
+import sim
+
+// Returns each word with its offsets, which the table and the plain version have to agree on.
+fn places_in(text: Str) -> List<(Text, Size, Size)> {
+  var found = List<(Text, Size, Size)>(), expected = List<(Text, Size, Size)>(), folded = List<u8>()
+  each_word(text, edit folded, (word, start, end) => found.push((word.utf8_lossy(), start, end)))
+  plain_each_word(text, (word, start, end) => expected.push((word, start, end)))
+  expect found == expected
+  found
 }
+
+fn words_of(text: Str) -> Text { places_in(text).map(place => copy place.0).join(" ") }
 
 test words_of {
   ""                          => ""
@@ -21,11 +28,11 @@ expect distinct_words("to be or not To Be").keys() == ["to", "be", "or", "not"]
 
 test "words come in order, and a search for one as it's written finds it" (text: Text) {
   var last_start = 0, last_end = 0
-  each_word(text, (word, start, end) => {
+  for (word, start, end) in places_in(text) {
     expect last_start <= start < end and last_end <= end
     expect not word.is_empty() and distinct_words(text[start..end]).has(word)
     (last_start, last_end) = (start, end)
-  })
+  }
 }
 
 test "the shortcut for ASCII agrees with the Unicode tables" {
@@ -34,4 +41,21 @@ test "the shortcut for ASCII agrees with the Unicode tables" {
     text = "a{char}b"
     expect words_of(text) == if role_of(char) is :letter { normalize(text) } else { "a b" }
   }
+}
+
+fn char_of(code: Int) -> Char { Char.of(u32(code)) else panic("it isn't a surrogate") }
+
+test "the table agrees with Unicode's on every character that it has, and on punctuation" {
+  for (from, to) in [(0, 0x540), (0x2000, 0x2070)] {
+    for code in from..to { _ = places_in("{char_of(code)} É{char_of(code)}z") }
+  }
+}
+
+test "letters fold the same way beside any others" (size: u8) {
+  var text = ""
+  for _ in 0..size {
+    text.push_char(char_of(Sim.below(sim.one_of([0x80, 0x300, 0x540, 0x3100]))))
+  }
+
+  _ = places_in(text)
 }
