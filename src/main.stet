@@ -9,8 +9,10 @@ import ./pages
 import ./query { Outcome, Query, Reading }
 import ./report
 import ./site { Site }
+import ./tally { Tally }
 import ./triage { Triage }
 import ./vocabulary { Percent }
+import ./window { Window }
 
 // Searches a folder of web pages, with an index that's small enough to download.
 type Command =
@@ -122,7 +124,10 @@ fn search(folder: Path, saved: Index, wanted: Query, is_size_only: Bool) -> u8 {
   })
 
   outcome = Outcome.of(cores.map(to_read, ((listed, is_candidate)) => {
-    Reading { is_candidate, found: wanted.confirm(listed.file.name, listed.read()) }
+    page = listed.read()
+    var tally = Tally(wanted)
+    tally.add(Window.whole(window.padded(page.body)))
+    Reading { is_candidate, found: tally.finish(listed.file.name, page.title) }
   }))
 
   io.with_stdout(add => for found in outcome.matches { add(report.match_text(found)) })

@@ -1,21 +1,3 @@
-fn hit_count(search: Str) -> Size? {
-  query = Query.parse(search) else panic("the search has words")
-  query.confirm("a", Page {
-    title: "Green Tea",
-    body: "Steep the tea, then the teapot's done.",
-  })?.hit_count
-}
-
-test hit_count {
-  "tea"         => 2
-  "TEA tea"     => 2
-  "green steep" => 2
-  "teapot's"    => 2
-  "tea coffee"  => none
-  "pot"         => none
-  "teasteep"    => none
-}
-
 expect Query.parse(" ?! ") is none
 
 test "only a candidate can be a false one, and the best match comes first" {

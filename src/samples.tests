@@ -1,5 +1,6 @@
 // Made-up sites for the tests.
 import random
+import sim
 import system { FileTime }
 import ./index { Corpus, Index, PageFile }
 import ./vocabulary { Percent }
@@ -26,4 +27,73 @@ pub fn index_of(site: [List<Text>], share: Percent) -> Index {
   }
 
   Index.build(corpus, share)
+}
+
+// These differ in case, in size, and in how they fold.
+const search_words: List<Text> = [
+  "a",
+  "tea",
+  "TEA",
+  "green",
+  "42",
+  "café",
+  "CAFE\u{301}",
+  "strasse",
+  "Straße",
+  "ﬁsh",
+  "fish",
+  "hy\u{ad}phen",
+  "hyphen",
+  "\u{212a}ey",
+  "key",
+  "чай",
+  "ЧАЙ",
+  "東京",
+  "京",
+  "sixteenbyteslong",
+  "seventeenbytesxyz",
+  "averyveryverylongwordofmorethan32bytes",
+]
+
+const gaps: List<Text> = [
+  " ",
+  " ",
+  " ",
+  " ",
+  "  ",
+  "\n",
+  "\r\n\t",
+  ", ",
+  "",
+  "’",
+  "—",
+  "\u{a0}",
+  "\u{200b}",
+  "\u{200d}",
+  "\u{b}",
+  "\u{14}",
+  "`",
+  "~",
+  "🙂",
+]
+
+pub fn any_search() -> Text {
+  List.filled_by(1 + Sim.below(3), _ => sim.one_of(search_words)).join(" ")
+}
+
+// Returns about `size` words, some of which `any_search` may choose.
+pub fn any_prose(size: Size) -> Text {
+  var text = ""
+  for _ in 0..size {
+    text.add(match Sim.below(20) {
+      0 => " ".repeat(Sim.below(150))
+      1 => "so on ".repeat(Sim.below(30))
+      2..=5 => "filler"
+      else => sim.one_of(search_words)
+    })
+
+    text.add(sim.one_of(gaps))
+  }
+
+  text
 }

@@ -4,8 +4,9 @@
 pub data Hit { word: Size, start: Size, end: Size }
 
 // These are in bytes.
-const lead_in = 40
-const target_size = 140
+pub const lead_in = 40
+pub const target_size = 140
+pub const stretch_size = target_size - lead_in
 
 // `text` has single spaces between its words, and `hits` are in order. With no hits, the excerpt
 // is the start of the text.
@@ -32,7 +33,7 @@ fn best_stretch(hits: [Hit]) -> (Size, Size) {
   var counts = Map<Size, Int>()
   for newest, hit in hits {
     counts.increment(hit.word)
-    while oldest < newest and hit.end - hits[oldest].start > target_size - lead_in {
+    while oldest < newest and hit.end - hits[oldest].start > stretch_size {
       dropped = hits[oldest].word
       counts[dropped] -= 1
       if counts[dropped] == 0 { counts.swap_remove(dropped) }

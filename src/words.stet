@@ -1,4 +1,5 @@
 // Splits text into words. Pages and searches both go through here, so they always agree.
+import masks
 import unicode
 
 // What a character does in a word.
@@ -7,6 +8,18 @@ type Role =
   | unspaced  // a letter of a script that has no spaces between its words
   | mark      // an accent or an invisible hint, which belongs to the letter before it
   | separator
+
+// A folded word as two numbers. No word has a zero byte, so zeros fill the rest.
+pub data ShortWord { low: u64, high: u64 }
+
+pub const max_short = 16
+
+const size_masks: List<ShortWord> = List.filled_by(max_short + 1, size => {
+  ShortWord.of(List.filled(size, u8(0xff))) else panic("it's short")
+})
+
+// A digit already has this bit.
+const lower_case_bits: u64 = 0x2020_2020_2020_2020
 
 const alphanumeric = ascii_set_where(c => c is 'a'..='z' | 'A'..='Z' | '0'..='9')
 const lower_case = ascii_set_where(c => c is 'a'..='z' | '0'..='9')
@@ -74,6 +87,28 @@ pub inline fn stretch_end(text: [u8], from: Size) -> Size {
   var at = from
   while at < text.size and is_in_stretch(text[at]) { at += 1 }
   at
+}
+
+// Returns how many ASCII letters and digits there are in a row from `at`, up to 32.
+pub inline fn ascii_size(text: [u8], at: Size) -> Size {
+  block = text[at..at + 32]
+  (~masks.bitmask_x32(k => is_alphanumeric(block[k]))).trailing_zeros()
+}
+
+// Returns none for a word of more than `max_short` bytes. `word` is already folded.
+pub fn ShortWord.of(word: [u8]) -> ShortWord? {
+  if word.size > max_short { return none }
+  ShortWord { low: word.load_le64_padded(), high: word[min(word.size, 8)..].load_le64_padded() }
+}
+
+// Folds the ASCII letters and digits in `text[at..at + size]`. It reads `max_short` bytes.
+pub inline fn ShortWord.of_ascii(text: [u8], at: Size, size: Size) -> ShortWord {
+  block = text[at..at + max_short]
+  kept = size_masks[size]
+  ShortWord {
+    low: (block.load_le64(0) | lower_case_bits) & kept.low,
+    high: (block.load_le64(8) | lower_case_bits) & kept.high,
+  }
 }
 
 // Returns the entry in `folds` for the character at `at`, and the size of one that has a fold.

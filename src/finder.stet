@@ -1,0 +1,120 @@
+// Finds the search words in a text, without splitting all of it into words. Vector code marks each
+// spot where one might be, and only the words at those spots are looked at.
+import hint
+import masks
+import ./snippet { Hit }
+import ./words { ShortWord, is_common_punctuation, is_in_stretch }
+
+// Beyond this many needles, it's quicker to look at every word.
+const max_needles = 16
+const max_reach = 32
+
+type Reach = Size where 1 <= it <= max_reach
+
+// A search word that's all ASCII. It's spotted by its first byte and the last one in reach, with no
+// small letter on either side, unless the word is longer than that. `short` is none for a long
+// word.
+data Needle { word: Size, short: ShortWord?, first: u8, last: u8, reach: Reach, is_whole: Bool }
+
+pub type Finder { wanted: Set<List<u8>>, needles: List<Needle> }
+
+pub fn Finder.new(wanted: Set<Text>) -> Finder {
+  var needles = List<Needle>()
+  for position, word in wanted.keys() {
+    if word.is_ascii() { needles.push(needle_for(word, position)) }
+  }
+
+  Finder { wanted: Set.of(wanted.map(word => copy word.bytes)), needles }
+}
+
+// Makes `hits` the places where a search word is in `text[..to]`, in order. The text is a window's,
+// and `folded` is scratch space.
+pub simd fn Finder.find(self, text: [u8], to: Size, edit hits: List<Hit>, edit folded: List<u8>) {
+  hits.clear()
+  if @needles.size > max_needles { return @find_in_words(text, 0, to, edit hits, edit folded) }
+
+  is_all_ascii = @needles.size == @wanted.size
+  var done: Size = 0
+  for at in 1..to by 64 {
+    // The block has one byte before it, and enough after it for any needle.
+    block = text[at - 1..at + 64 + max_reach]
+    var spots = letters_beyond_ascii(block, is_all_ascii)
+    for needle in @needles { spots |= needle.spots_in(block) }
+
+    while spots != 0 {
+      spot = at + masks.first_set_bit(spots)
+      spots = masks.clear_first_set_bit(spots)
+      if spot < done or spot >= to { continue }
+
+      size = words.ascii_size(text, spot)
+      if 0 < size <= words.max_short
+          and text[spot + size] < 0x80
+          and not is_in_stretch(text[spot - 1]) {
+        short = ShortWord.of_ascii(text, spot, size)
+        done = spot + size
+        for needle in @needles {
+          if needle.short == short { hits.push(Hit { word: needle.word, start: spot, end: done }) }
+        }
+      } else {
+        var start = spot
+        while is_in_stretch(text[start - 1]) { start -= 1 }
+        done = words.stretch_end(text, spot)
+        @find_in_words(text, start, done, edit hits, edit folded)
+      }
+    }
+  }
+}
+
+fn Finder.find_in_words(
+  self,
+  text: [u8],
+  from: Size,
+  to: Size,
+  edit hits: List<Hit>,
+  edit folded: List<u8>,
+) {
+  hint.no_inline()
+  words.each_word(text[from..to], edit folded, (found, start, end) => {
+    if @wanted.position(found) is some(word) {
+      hits.push(Hit { word, start: from + start, end: from + end })
+    }
+  })
+}
+
+fn needle_for(word: Str, position: Size) -> Needle {
+  reach = min(word.size, max_reach)
+  Needle {
+    word: position,
+    short: ShortWord.of(word),
+    first: word[0],
+    last: word[reach - 1],
+    reach,
+    is_whole: reach == word.size,
+  }
+}
+
+inline fn Needle.spots_in(self, block: [u8]) -> u64 {
+  require block.size == 1 + 64 + max_reach
+
+  letters_after: u8 = if @is_whole { 26 } else { 0 }
+  masks.bitmask_x64(k => {
+    (block[k] -% 'a' >= 26)
+      & ((block[k + 1] | 0x20) == @first)
+      & ((block[k + @reach] | 0x20) == @last)
+      & (block[k + @reach + 1] -% 'a' >= letters_after)
+  })
+}
+
+// Marks each character beyond ASCII that could be part of a search word. If those are all ASCII, a
+// character from U+0080 to U+00FF can't be, apart from a soft hyphen and ß.
+inline fn letters_beyond_ascii(block: [u8], is_all_ascii: Bool) -> u64 {
+  require block.size == 1 + 64 + max_reach
+
+  lowest: u8 = if is_all_ascii { 0xc4 } else { 0xc0 }
+  masks.bitmask_x64(k => {
+    (first, second) = (block[k + 1], block[k + 2])
+    ((first >= lowest) & (not is_common_punctuation(first, second, block[k + 3])))
+      | ((first == 0xc2) & (second == 0xad))
+      | ((first == 0xc3) & (second == 0x9f))
+  })
+}

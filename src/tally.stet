@@ -1,0 +1,127 @@
+// Confirms a candidate against its page, a window at a time.
+import ./finder { Finder }
+import ./query { Match, Query }
+import ./snippet { Hit }
+import ./window { Window }
+
+// What's been seen of one page. It's used for page after page, to keep its scratch space.
+pub type Tally {
+  finder: Finder,
+  is_seen: List<Bool>,  // for each search word
+  hit_count: Size = 0,
+  most: Size = 0,  // how many different search words the excerpt's stretch has
+  excerpt: Text? = none,
+  hits: List<Hit> = [],
+  line: List<u8> = [],
+  folded: List<u8> = [],
+  counts: List<Size>,
+}
+
+pub fn Tally.new(wanted: Query) -> Tally {
+  Tally {
+    finder: Finder(wanted.words),
+    is_seen: List.filled(wanted.words.size, false),
+    counts: List.filled(wanted.words.size, Size(0)),
+  }
+}
+
+// Forgets the windows that have been added.
+pub fn Tally.reset(edit self) {
+  @is_seen.fill(false)
+  (@hit_count, @most, @excerpt) = (0, 0, none)
+}
+
+// Takes the next window of the page's body.
+pub fn Tally.add(edit self, part: Window) {
+  @finder.find(part.text, part.to, edit @hits, edit @folded)
+  first_new = @hits.partition_point(hit => hit.start < part.from)
+  @hit_count += @hits.size - first_new
+  mark_seen(edit @is_seen, @hits)
+
+  if @better_stretch(part.text, first_new) is some((first, last)) {
+    @cut_excerpt(part.text, first, last)
+  } else if @excerpt is none {
+    @cut_excerpt(part.text, 0, 0)
+  }
+}
+
+// Returns none unless the title and the windows hold every word, and resets the tally.
+pub fn Tally.finish(edit self, name: Str, title: Str) -> Match? {
+  padded = window.padded(title)
+  @find_in_line(padded, 0, padded.size - window.padding)
+  mark_seen(edit @is_seen, @hits)
+  found = if @is_seen.has(false) {
+    none
+  } else {
+    Match {
+      name,
+      title: line_text(@line),
+      excerpt: @excerpt.take() else "",
+      hit_count: @hit_count + @hits.size,
+    }
+  }
+
+  @reset()
+  found
+}
+
+// Returns the start and end of the first short stretch that has the most different search words,
+// if that's more than the excerpt has. Hits before `first_new` have been tried as its end already.
+simd fn Tally.better_stretch(edit self, text: [u8], first_new: Size) -> (Size, Size)? {
+  var best: (Size, Size)? = none, oldest: Size = 0, different: Size = 0
+  @counts.fill(0)
+  for newest, hit in @hits {
+    if @most == @counts.size { break }
+
+    different += Int(@counts[hit.word] == 0)
+    @counts[hit.word] += 1
+    if newest < first_new { continue }
+
+    // Measuring is the slow part, so hits that are too far back stay until they'd matter.
+    while different > @most
+        and oldest < newest
+        and not window.is_within(text, @hits[oldest].start, hit.end, snippet.stretch_size) {
+      dropped = @hits[oldest].word
+      @counts[dropped] -= 1
+      different -= Int(@counts[dropped] == 0)
+      oldest += 1
+    }
+
+    if different > @most { (best, @most) = ((@hits[oldest].start, hit.end), different) }
+  }
+
+  best
+}
+
+// The text around the best stretch gives the same excerpt as the whole page would, as long as it
+// reaches further than an excerpt can.
+fn Tally.cut_excerpt(edit self, text: [u8], first: Size, last: Size) {
+  from = window.reach_back(text, first, snippet.lead_in + 1)
+  @find_in_line(text, from, window.reach_forward(text, last, snippet.target_size + 1))
+  @excerpt = snippet.excerpt(line_text(@line), @hits)
+}
+
+// Puts `text[from..to]` on one line, and finds the hits in that line's text.
+fn Tally.find_in_line(edit self, text: [u8], from: Size, to: Size) {
+  window.squeeze(text, from, to, edit @line)
+  @finder.find(@line, @line.size - window.padding, edit @hits, edit @folded)
+  for edit hit in @hits { (hit.start, hit.end) = (hit.start - 1, hit.end - 1) }
+}
+
+fn line_text(line: [u8]) -> Str {
+  line[1..line.size - window.padding].utf8() else panic("a window is UTF-8")
+}
+
+fn mark_seen(edit is_seen: [Bool], hits: [Hit]) {
+  claim every word in 0..is_seen.size {
+    is_seen[word] == ((old is_seen)[word] or any hit in hits { hit.word == word })
+  }
+
+  for done, hit in hits {
+    invariant every word in 0..is_seen.size {
+      is_seen[word] == ((old is_seen)[word] or any at in 0..done { hits[at].word == word })
+    }
+
+    is_seen[hit.word] = true
+  }
+}
