@@ -3,6 +3,7 @@
 import hint
 import masks
 import ./snippet { Hit }
+import ./window
 import ./words { ShortWord, is_common_punctuation, is_in_stretch }
 
 // Beyond this many needles, it's quicker to look at every word.
@@ -30,6 +31,8 @@ pub fn Finder.new(wanted: Set<Text>) -> Finder {
 // Makes `hits` the places where a search word is in `text[..to]`, in order. The text is a window's,
 // and `folded` is scratch space.
 pub simd fn Finder.find(self, text: [u8], to: Size, edit hits: List<Hit>, edit folded: List<u8>) {
+  require to + window.padding <= text.size, text[0].is_space()
+
   hits.clear()
   if @needles.size > max_needles { return @find_in_words(text, 0, to, edit hits, edit folded) }
 

@@ -8,11 +8,11 @@ import ./index_file
 import ./pages
 import ./query { Outcome, Query, Reading }
 import ./report
+import ./scanner { Scanner }
 import ./site { Site }
 import ./tally { Tally }
 import ./triage { Triage }
 import ./vocabulary { Percent }
-import ./window { Window }
 
 // Searches a folder of web pages, with an index that's small enough to download.
 type Command =
@@ -124,10 +124,9 @@ fn search(folder: Path, saved: Index, wanted: Query, is_size_only: Bool) -> u8 {
   })
 
   outcome = Outcome.of(cores.map(to_read, ((listed, is_candidate)) => {
-    page = listed.read()
-    var tally = Tally(wanted)
-    tally.add(Window.whole(window.padded(page.body)))
-    Reading { is_candidate, found: tally.finish(listed.file.name, page.title) }
+    var reader = Scanner(), tally = Tally(wanted)
+    title = listed.show(edit reader, edit tally)
+    Reading { is_candidate, found: tally.finish(listed.file.name, title) }
   }))
 
   io.with_stdout(add => for found in outcome.matches { add(report.match_text(found)) })

@@ -131,6 +131,18 @@ test "--size-only trusts the index for a page whose time alone has changed" with
   })
 }
 
+test "a long page is read in pieces, and an unusual one is read again" with scenarios {
+  with_site(() => {
+    filler = "<p>{"so on ".repeat(100)}</p>".repeat(250)
+    write_file("site/long.html", "<title>Long</title>oolong{filler}<b>oo</b>long café")
+    write_file("site/old.html", concat(["oolong{filler}oolong oolong caf", [0xe9]]))
+    index_site()
+    context = "…on{" so on".repeat(6)}"
+    expect run_command("search site idx oolong café").stdout
+      == "old.html\n  {context} [oolong] [oolong] [café]\nlong.html: Long\n  {context} [oolong] [café]\n"
+  })
+}
+
 // Compares a search with a look at every page, and returns the number of false candidates.
 fn check_search(contents: [List<Text>], words: [Text]) -> Int {
   var holders = List<Text>()

@@ -62,7 +62,7 @@ fn is_unseen(tag: html.Tag) -> Bool {
 }
 
 // Beside blocks, a picture, a footnote's number and a drawing's label each end a word.
-fn separates_words(tag_name: Str) -> Bool {
+pub fn separates_words(tag_name: Str) -> Bool {
   appearance.separates_words(tag_name) or tag_name is "img" | "sup" | "title" | "text"
 }
 

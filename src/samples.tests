@@ -77,6 +77,136 @@ const gaps: List<Text> = [
   "🙂",
 ]
 
+// `Scanner` is meant to read any run of these by itself.
+const ordinary_markup: List<Text> = [
+  "<p>",
+  "</p>",
+  "<P\nclass='a>b'>",
+  "<em>",
+  "</EM>",
+  "<br/>",
+  "<img alt=\"\" src=a/b>",
+  "</strong>",
+  "<blockquote>",
+  "</blockquote >",
+  "<a href=\"/?a=1&amp;b=\" title=\"it's > \">",
+  "</a>",
+  "<span data-long=\"{"x ".repeat(50)}\">",
+  "<a b=c=\"d e=\">f\">",
+  "<a =\"b>",
+  "<p\u{1}>",
+  "<!DOCTYPE html>",
+  "<!-- a <b> -- c -->",
+  "<!-->",
+  "<meta charset=\"UTF-8\">",
+  "charset is",
+  "<script>if (a<b) x = '</p>'</script>",
+  "<STYLE>a>b\{}</style\n>",
+  "<iframe src=a></iframe>",
+  "<title>Green &amp; tea</title>",
+  "<textarea>a &lt; b</textarea>",
+  "1 < 2",
+  "a & b",
+  "<svg><path d='M1 2'/><desc>key</desc></svg>",
+  "&amp;",
+  "&eacute;",
+  "&#233;",
+  "&#xE9 ",
+  "&nbsp;",
+  "&shy;",
+  "&notit;",
+  "&amp ",
+  "&Epsilon;",
+  "&#0000000000116;",
+  "&#10;",
+  "&bogus;",
+  "&#x1F642;",
+]
+
+// These make broken markup, and markup that it has to leave to the tokenizer.
+const scraps: List<Text> = [
+  "<",
+  ">",
+  "</",
+  "/",
+  "=",
+  "\"",
+  "'",
+  " ",
+  "&",
+  "&#",
+  ";",
+  "\u{0}",
+  "\r",
+  "<a ",
+  "<p ",
+  "b=",
+  "<!--",
+  "-->",
+  "--!>",
+  "<!",
+  "<?",
+  "<![CDATA[",
+  "]]>",
+  "<svg>",
+  "<svg/>",
+  "</svg>",
+  "<math>",
+  "</math>",
+  "<mi>",
+  "<desc>",
+  "</desc>",
+  "<foreignObject>",
+  "<title>",
+  "<title/>",
+  "</title>",
+  "<script>",
+  "</script>",
+  "</script",
+  "<style>",
+  "<style/>",
+  "</style>",
+  "<template>",
+  "</template>",
+  "<xmp>",
+  "</xmp>",
+  "<textarea>",
+  "</textarea>",
+  "<plaintext>",
+  "<noscript>",
+  "<noembed>",
+  "<noframes>",
+  "<text>",
+  "<body>",
+  "&nGt;",
+  "<Epsilon;",
+  "\u{feff}",
+  "# ",
+  "<meta ",
+  "charset",
+  "=koi8-r",
+  "<meta charset=koi8-r>",
+  "<meta http-equiv=content-type content='text/html; CHARSET = gbk'>",
+  `<?xml version="1.0" encoding="koi8-r"?>`,
+  `<?xml version="1.0" encoding="UTF-8"?>`,
+]
+
+// Returns HTML with about `size` parts, of which `scrap_percent` are scraps.
+pub fn any_html(size: Size, scrap_percent: Int) -> Text {
+  var text = ""
+  for _ in 0..size {
+    if Sim.below(100) < scrap_percent {
+      text.add(sim.one_of(scraps))
+    } else {
+      text.add(
+        if Sim.below(2) == 0 { any_prose(1 + Sim.below(3)) } else { sim.one_of(ordinary_markup) }
+      )
+    }
+  }
+
+  text
+}
+
 pub fn any_search() -> Text {
   List.filled_by(1 + Sim.below(3), _ => sim.one_of(search_words)).join(" ")
 }

@@ -3,11 +3,18 @@ import cores
 import io
 import ./index { Corpus, PageFile }
 import ./pages { Kind, Page }
+import ./scanner { Scanner }
+import ./window { Viewer, Window }
 
 pub data Listed { file: PageFile, kind: Kind, path: Path }
 
 // `links` names the symbolic links, which aren't followed.
 pub data Site { pages: List<Listed>, links: List<Text> }
+
+// A page of up to this size is read whole, which takes the fewest calls. A longer one is read in
+// pieces that stay in the processor's cache.
+const max_whole_size = 1 << 17
+const piece_size = 1 << 16
 
 // Lists the pages in order of name, leaving out hidden files and folders.
 pub fn Site.list(folder: Path) -> Site {
@@ -37,5 +44,47 @@ pub fn Site.read_words(self) -> Corpus {
 }
 
 pub fn Listed.read(self) -> Page { Page.parse(@kind, io.read(@path)) }
+
+// Shows the page's body to `viewer`, and returns its title.
+pub fn Listed.show<V: Viewer>(self, edit reader: Scanner, edit viewer: V) -> Text {
+  if @scan(edit reader, edit viewer) { return reader.title() }
+
+  viewer.reset()
+  page = @read()
+  viewer.add(Window.whole(window.padded(page.body)))
+  page.title
+}
+
+// Returns false if the page is unusual, or changed while it was read.
+fn Listed.scan<V: Viewer>(self, edit reader: Scanner, edit viewer: V) -> Bool {
+  reader.begin(@kind)
+  {
+    if @file.size <= max_whole_size {
+      var source = io.read(@path)
+      reader.add(edit source, true, part => viewer.add(part))
+    } else {
+      opened = io.open(@path)
+      opened.fail_if_changed(() => scan_in_pieces(opened, edit reader, edit viewer))
+    }
+  } catch e {
+    if e is io.Error(failure) and failure.reason is not :changed { fail failure }
+    return false
+  }
+
+  true
+}
+
+fn scan_in_pieces<V: Viewer>(opened: io.File, edit reader: Scanner, edit viewer: V) {
+  var source = List<u8>(), at = 0
+  loop {
+    (left, wanted) = (source.size, max(piece_size, max(source.size, reader.backlog())))
+    source.grow_by(wanted, 0)
+    count = opened.read_at(at, edit source[left..])
+    source.truncate(left + count)
+    at += count
+    reader.add(edit source, count < wanted, part => viewer.add(part))
+    if count < wanted { return }
+  }
+}
 
 fn is_hidden(name: Str) -> Bool { name.starts_with(".") or name.contains("/.") }

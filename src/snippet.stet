@@ -11,6 +11,8 @@ pub const stretch_size = target_size - lead_in
 // `text` has single spaces between its words, and `hits` are in order. With no hits, the excerpt
 // is the start of the text.
 pub fn excerpt(text: Str, hits: [Hit]) -> Text {
+  require hits.all(hit => text.slice(hit.start, hit.end) is not none)
+
   (first, last) = best_stretch(hits)
   from = start_before(text, first)
   to = end_after(text, last, from + target_size)

@@ -2,7 +2,7 @@
 import ./finder { Finder }
 import ./query { Match, Query }
 import ./snippet { Hit }
-import ./window { Window }
+import ./window { Viewer, Window }
 
 // What's been seen of one page. It's used for page after page, to keep its scratch space.
 pub type Tally {
@@ -25,23 +25,23 @@ pub fn Tally.new(wanted: Query) -> Tally {
   }
 }
 
-// Forgets the windows that have been added.
-pub fn Tally.reset(edit self) {
-  @is_seen.fill(false)
-  (@hit_count, @most, @excerpt) = (0, 0, none)
-}
+pub Tally is Viewer {
+  fn reset(edit self) {
+    @is_seen.fill(false)
+    (@hit_count, @most, @excerpt) = (0, 0, none)
+  }
 
-// Takes the next window of the page's body.
-pub fn Tally.add(edit self, part: Window) {
-  @finder.find(part.text, part.to, edit @hits, edit @folded)
-  first_new = @hits.partition_point(hit => hit.start < part.from)
-  @hit_count += @hits.size - first_new
-  mark_seen(edit @is_seen, @hits)
+  fn add(edit self, part: Window) {
+    @finder.find(part.text, part.to, edit @hits, edit @folded)
+    first_new = @hits.partition_point(hit => hit.start < part.from)
+    @hit_count += @hits.size - first_new
+    mark_seen(edit @is_seen, @hits)
 
-  if @better_stretch(part.text, first_new) is some((first, last)) {
-    @cut_excerpt(part.text, first, last)
-  } else if @excerpt is none {
-    @cut_excerpt(part.text, 0, 0)
+    if @better_stretch(part.text, first_new) is some((first, last)) {
+      @cut_excerpt(part.text, first, last)
+    } else if @excerpt is none {
+      @cut_excerpt(part.text, 0, 0)
+    }
   }
 }
 

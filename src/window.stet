@@ -7,6 +7,12 @@ import masks
 // a space and ends with `padding` spaces. No word crosses `from` or `to`.
 pub data Window { text: [u8], from: Size, to: Size }
 
+// Takes the windows of a page's body, in order.
+pub trait Viewer {
+  add(edit self, part: Window)
+  reset(edit self)  // forgets the windows of this page
+}
+
 // This is more than an excerpt reaches from any search word in it.
 pub const context = 256
 
@@ -16,7 +22,11 @@ pub const padding = 128
 // Returns the text for a window that holds the whole of `body`.
 pub fn padded(body: [u8]) -> List<u8> { concat([" ", body, [u8(' '); padding]]) }
 
-pub fn Window.whole(text: [u8]) -> Window { Window { text, from: 0, to: text.size - padding } }
+pub fn Window.whole(text: [u8]) -> Window {
+  require text.size > padding
+
+  Window { text, from: 0, to: text.size - padding }
+}
 
 // Returns where a space is, with `count` or more other bytes between it and `from`, or else 0.
 pub simd fn reach_back(text: [u8], from: Size, count: Size) -> Size {

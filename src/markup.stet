@@ -1,0 +1,283 @@
+// Gets the visible text out of ordinary HTML quickly, a piece at a time. It gives the words that
+// `Page.parse` would, or fails with `Unusual` to leave the page to that.
+import hint
+import html
+import masks
+import ./pages
+
+pub data Unusual {}
+
+// `extract` doesn't begin anything this close to the end of its source.
+pub const margin = 72
+
+// What a tag or a character reference came to. Its key is what follows the `<` or `&`, as far as
+// the byte that ends its name, and no UTF-8 makes the default one. `text` holds `size` bytes.
+data Memo { key: u64 = u64.max_value(), text: u32 = 0, size: u8 = 0 }
+
+const memo_bits = 9
+
+type Memos = [Memo; 1 << memo_bits]
+
+// It's used for page after page, to keep its memos.
+pub type Markup {
+  pub readonly title: Text = "",
+  open_drawings: Size = 0,  // never fewer than the `<svg>` elements that are open
+  tags: Memos = [Memo {}; 1 << memo_bits],
+  references: Memos = [Memo {}; 1 << memo_bits],
+}
+
+const spaces = ascii_set(" \t\n\r\u{c}")
+const name_enders = ascii_set(" \t\n\r\u{c}/>")
+const attribute_enders = ascii_set(" \t\n\r\u{c}/>=")
+const value_enders = ascii_set(" \t\n\r\u{c}>")
+const xml_declaration = `<?xml version="1.0" encoding="utf-8"?>`
+
+pub fn Markup.new() -> Markup { Markup {} }
+
+// Gets ready for another page.
+pub fn Markup.reset(edit self) { (@title, @open_drawings) = ("", 0) }
+
+// Writes the text of `source` to `out`, and returns how many bytes it has read and written. It
+// stops within `margin` of the end, or before something that doesn't end in `source`.
+pub simd fn Markup.extract(edit self, source: [u8], edit out: [u8]) -> (Size, Size) {
+  require out.size >= source.size
+
+  var at: Size = 0, size: Size = 0
+  while at + margin <= source.size {
+    block = source[at..at + 64]
+    edit copied = out[size..size + 64]
+    for k in 0..64 { copied[k] = block[k] }
+    stops = masks.bitmask_x64(k => (block[k] == '<') | (block[k] == '&') | (block[k] == 0))
+    if stops == 0 {
+      (at, size) = (at + 64, size + 64)
+      continue
+    }
+
+    run = stops.trailing_zeros()
+    (at, size) = (at + run, size + run)
+    if at + margin > source.size { break }
+
+    ahead = source[at..at + margin]
+    if ahead[0] == '<' {
+      (key, length) = glance_at_tag(ahead)
+      memo = @tags[slot_of(key)]
+      if memo.key == key and length <= 64 {
+        out[size] = ' '
+        (at, size) = (at + length, size + memo.size)
+        continue
+      }
+    } else if ahead[0] == '&' {
+      length = masks.bitmask_x16(k => ahead[k] == ';').trailing_zeros() + 1
+      key = key_of(ahead, length)
+      memo = @references[slot_of(key)]
+      if memo.key == key {
+        out.store_le32(size, memo.text)
+        (at, size) = (at + length, size + memo.size)
+        continue
+      }
+    }
+
+    (used, written) = @read_markup(source[at..], edit out[size..]) else break
+    (at, size) = (at + used, size + written)
+  }
+
+  (at, size)
+}
+
+// Whether a `<meta>` tag might name a charset other than UTF-8, before the last `margin` bytes. It
+// doesn't look for the tag, since a browser's search for one doesn't follow the usual rules.
+pub simd fn may_name_other_charset(source: [u8]) -> Bool {
+  for at in 0..source.size - margin + 1 by 64 {
+    block = source[at..at + margin]
+    var spots = masks.bitmask_x64(k => {
+      ((block[k] | 0x20) == 'c') & ((block[k + 3] | 0x20) == 'r') & ((block[k + 6] | 0x20) == 't')
+    })
+
+    while spots != 0 {
+      rest = source[at + masks.first_set_bit(spots)..]
+      if rest.size >= margin and is_other_charset(rest) { return true }
+      spots = masks.clear_first_set_bit(spots)
+    }
+  }
+
+  false
+}
+
+fn is_other_charset(rest: [u8]) -> Bool {
+  if not rest.starts_with_no_case_ascii("charset") { return false }
+  after = rest["charset".size..].trim_start()
+  label = after.strip_prefix("=") else return after.is_empty()
+  not label.trim_start().trim_start_chars(ascii_set("\"'")).starts_with_no_case_ascii("utf-8")
+}
+
+// Returns the key and the length of the tag at the start of `block`. The length is over 64 if it
+// takes a closer look to tell.
+inline fn glance_at_tag(block: [u8]) -> (u64, Size) {
+  require block.size == margin
+
+  ends = masks.bitmask_x64(k => block[k] == '>')
+  blanks = masks.bitmask_x64(k => block[k] <= ' ')
+  inside = ends ^ (ends -% 1)
+
+  // A `>` is in a quoted value only if the last quote of that kind opened it, and such a quote
+  // follows an equals sign or a space.
+  openers = (masks.bitmask_x64(k => block[k] == '=') | blanks) <<% 1
+  doubles = masks.bitmask_x64(k => block[k] == '"') & inside
+  singles = masks.bitmask_x64(k => block[k] == '\'') & inside
+  key = key_of(block, (ends | blanks).trailing_zeros() + 1)
+  if ((doubles & openers) > (doubles & ~openers)) | ((singles & openers) > (singles & ~openers)) {
+    hint.cold_path()
+    return (key, 65)
+  }
+
+  (key, ends.trailing_zeros() + 1)
+}
+
+// Returns `block[1..length]`, or the first eight of those bytes.
+inline fn key_of(block: [u8], length: Size) -> u64 {
+  block.load_le64(1) & (u64.max_value() >> (64 - 8 * min(length - 1, 8)))
+}
+
+inline fn slot_of(key: u64) -> Size { Size((key *% 0x9e37_79b9_7f4a_7c15) >> (64 - memo_bits)) }
+
+// Reads what's at the start of `source`, and returns how many bytes it has read and written, or
+// none if that doesn't end in `source`.
+fn Markup.read_markup(edit self, source: [u8], edit out: [u8]) -> (Size, Size)? {
+  hint.no_inline()
+  match source[..3] {
+    [0, ..] => fail Unusual {}
+    ['&', ..] => @read_reference(source, edit out)
+    ['<', first, _] if first.is_letter() => @read_tag(source, 1, edit out)
+    ['<', '/', first] if first.is_letter() => @read_tag(source, 2, edit out)
+    ['<', '!' | '?' | '/', _] => (try @comment_end(source), 0)
+    else => {
+      out[0] = '<'
+      (1, 1)
+    }
+  }
+}
+
+fn Markup.read_reference(edit self, source: [u8], edit out: [u8]) -> (Size, Size)? {
+  (text, name_size) = html.parse_reference(source[1..], false) else ("&", 0)
+  length = 1 + name_size
+  if length == source.size { return none }
+  if text.size > length { fail Unusual {} }  // It might not fit.
+
+  out[..text.size].copy_from(text)
+  if length <= 9 and source[length - 1] == ';' and text.size <= 4 {
+    remember(edit @references, key_of(source, length), text)
+  }
+
+  (length, text.size)
+}
+
+fn remember(edit memos: Memos, key: u64, text: [u8]) {
+  memos[slot_of(key)] = Memo { key, text: u32(text.load_le64_padded()), size: u8(text.size) }
+}
+
+// A doctype counts as a comment, as it does to the tokenizer.
+fn Markup.comment_end(self, source: [u8]) -> Size? {
+  if source.starts_with("<!--") {
+    end = 2 + (try source[2..].find_bytes("-->"))
+    if source[..end].contains("--!>") { fail Unusual {} }
+    return end + 3
+  }
+
+  // Any other declaration may name a charset, and a drawing may have CDATA.
+  is_ordinary = if source[1] == '!' {
+    @open_drawings == 0
+  } else {
+    source.starts_with_no_case_ascii(xml_declaration)
+  }
+
+  if not is_ordinary { fail Unusual {} }
+  (try source.find('>')) + 1
+}
+
+fn Markup.read_tag(edit self, source: [u8], name_start: Size, edit out: [u8]) -> (Size, Size)? {
+  name_end = name_start + source[name_start..].find_in_or_end(name_enders)
+  end = try tag_end(source, name_end)
+  key = key_of(source, name_end + 1)
+  memo = @tags[slot_of(key)]
+  out[0] = ' '
+  if memo.key == key { return (end, memo.size) }
+
+  // The tokenizer changes a zero byte in a name, but no such name means anything.
+  name = source[name_start..name_end].lower_ascii().into_text() else fail Unusual {}
+  gap = if pages.separates_words(name) { " " } else { "" }
+  is_start = name_start == 1
+  if name == "svg" {
+    @open_drawings = if is_start { @open_drawings + 1 } else { max(@open_drawings - 1, 0) }
+  } else if is_start and has_own_rules(name) {
+    return (end + (try @pass_contents(name, source[end..])), gap.size)
+  } else if name_end <= 8 {
+    remember(edit @tags, key, gap)
+  }
+
+  (end, gap.size)
+}
+
+fn has_own_rules(name: Str) -> Bool {
+  name is "script" | "style" | "template" | "math" | "plaintext" | "title" | "textarea"
+    or is_raw_text(name)
+    or html.is_integration_tag(name)
+}
+
+fn is_raw_text(name: Str) -> Bool { name is "iframe" | "noembed" | "noframes" | "xmp" }
+
+// Returns how much to pass over of `rest`, which follows the start tag of an element that has its
+// own rules. One that holds only plain text is read the same way under any rules.
+fn Markup.pass_contents(edit self, name: Str, rest: [u8]) -> Size? {
+  if name is "template" | "math" | "plaintext" { fail Unusual {} }
+  if name is "script" | "style" {
+    if @open_drawings > 0 { fail Unusual {} }
+    return script_end(name, rest)
+  }
+
+  contents = rest[..try rest.find('<')]
+  if not (try is_end_tag(name, rest[contents.size..])) { fail Unusual {} }
+  if is_raw_text(name) and contents.has('&') { fail Unusual {} }
+  if name != "title" or @title != "" { return 0 }
+
+  if @open_drawings > 0 or contents.has(0) { fail Unusual {} }
+  @title = html.unescape(contents.utf8() else fail Unusual {})
+  contents.size
+}
+
+// Returns where the end tag of a script or a style sheet ends.
+fn script_end(name: Str, rest: [u8]) -> Size? {
+  var at: Size = 0
+  loop {
+    at += try rest[at..].find('<')
+    if try is_end_tag(name, rest[at..]) { return tag_end(rest, at + 2 + name.size) }
+    if rest[at..].starts_with("<!--") { fail Unusual {} }  // This can hide an end tag.
+    at += 1
+  }
+}
+
+// Returns none if `rest` is too short to tell.
+fn is_end_tag(name: Str, rest: [u8]) -> Bool? {
+  after = try rest.get(2 + name.size)
+  rest[1] == '/' and rest[2..].starts_with_no_case_ascii(name) and name_enders.has(after)
+}
+
+// Passes over a tag's attributes as a browser does, and returns where the tag ends.
+fn tag_end(source: [u8], name_end: Size) -> Size? {
+  var at = name_end
+  loop {
+    while (try source.get(at)) == '/' or spaces.has(source[at]) { at += 1 }
+    if source[at] == '>' { return at + 1 }
+
+    at += 1 + source[at + 1..].find_in_or_end(attribute_enders)
+    at = source.skip(at, spaces)
+    if (try source.get(at)) != '=' { continue }
+
+    at = source.skip(at + 1, spaces)
+    quote = try source.get(at)
+    if quote is '"' | '\'' {
+      at += 2 + (try source[at + 1..].find(quote))
+    } else {
+      at += source[at..].find_in_or_end(value_enders)
+    }
+  }
+}

@@ -1,0 +1,117 @@
+// Turns a page's bytes into windows on its body, a piece at a time, so that a long page is never
+// in memory whole. It only takes UTF-8, and fails with `Unusual` for a page that needs
+// `Page.parse`.
+import ./markup { Markup, Unusual }
+import ./pages { Kind }
+import ./window { Window }
+
+// It's used for page after page, to keep its buffers.
+pub type Scanner {
+  kind: Kind = :plain,
+  is_at_start: Bool = true,
+  checked: Size = 0,  // how much of the source that's left is known to be UTF-8
+  heading: Text = "",
+  tags: Markup = Markup(),
+  text: List<u8> = [],  // The first `size` bytes are in use, and those before `from` were visited.
+  size: Size = 0,
+  from: Size = 0,
+}
+
+const byte_order_mark = "\u{feff}"
+
+pub fn Scanner.new() -> Scanner { Scanner {} }
+
+pub fn Scanner.begin(edit self, kind: Kind) {
+  (@kind, @is_at_start, @checked, @heading, @size, @from) = (kind, true, 0, "", 1, 0)
+  @tags.reset()
+  @text.grow_to(1, ' ')
+  @text[0] = ' '
+}
+
+// The page's title, once all of the page has been added.
+pub fn Scanner.title(self) -> Str {
+  if @kind is :html { @tags.title } else { @heading }
+}
+
+// How much text is waiting for more context. With pieces that are at least this long, and as long
+// as the source that's left, any page takes time in proportion to its size.
+pub fn Scanner.backlog(self) -> Size { @size }
+
+// Reads from the front of `source`, and removes what it has read. The caller adds the next piece
+// to the rest. With `is_last`, it reads all that there is.
+pub fn Scanner.add(edit self, edit source: List<u8>, is_last: Bool, visit: fn(Window)) {
+  end = if is_last { source.size } else { source.trim_partial_char().size }
+  if source[@checked..end].utf8() is none { fail Unusual {} }
+  @checked = end
+
+  start = @body_start(source[..end], is_last) else return
+  if is_last { source.grow_by(2 * markup.margin, ' ') }
+  @text.grow_to(@size + source.size + window.padding, ' ')
+  used = match @kind {
+    :html => start + @add_html(source[start..])
+    :plain => {
+      @text[@size..@size + end - start].copy_from(source[start..end])
+      @size += end - start
+      end
+    }
+  }
+
+  if is_last {
+    if used < end { fail Unusual {} }  // The page ends in the middle of something.
+    source.clear()
+    @show(@size, @size, visit)
+  } else {
+    source.remove_range(0, used)
+    @checked -= used
+    @show_what_is_ready(visit)
+  }
+}
+
+// Passes over a byte order mark and a Markdown title. Returns none if it needs more of the page.
+fn Scanner.body_start(edit self, source: [u8], is_last: Bool) -> Size? {
+  if not @is_at_start { return 0 }
+  if source.size < 8 and not is_last { return none }
+
+  // A zero byte here may mean UTF-16.
+  var body = source.strip_prefix(byte_order_mark) else source
+  if body.starts_with(byte_order_mark) or body.first_items(4).has(0) { fail Unusual {} }
+  if @kind is :plain and body.strip_prefix("# ") is some(heading) {
+    (title, rest) = heading.cut('\n')
+    if rest is none and not is_last { return none }
+    @heading = title.utf8_lossy()
+    body = rest else []
+  }
+
+  @is_at_start = false
+  source.size - body.size
+}
+
+// Returns how much of `source` it has read.
+fn Scanner.add_html(edit self, source: [u8]) -> Size {
+  if markup.may_name_other_charset(source) { fail Unusual {} }
+  (used, written) =
+    @tags.extract(source[..max(source.size - markup.margin, 0)], edit @text[@size..])
+  @size += written
+  used
+}
+
+// Shows all that has enough context after it, and keeps what the next window needs.
+fn Scanner.show_what_is_ready(edit self, visit: fn(Window)) {
+  end = @text[..@size].find_last_where(byte => byte.is_space()) else 0
+  to = window.reach_back(@text, end, window.context)
+  if to <= @from { return }
+
+  unfinished = copy @text[end..@size]
+  @show(to, end, visit)
+  @text[end..@size].copy_from(unfinished)
+
+  keep = window.reach_back(@text, to, window.context)
+  @text.copy_items(keep, 0, @size - keep)
+  (@size, @from) = (@size - keep, to - keep)
+}
+
+// Shows the text up to `to`, with context up to `end`.
+fn Scanner.show(edit self, to: Size, end: Size, visit: fn(Window)) {
+  @text[end..end + window.padding].fill(' ')
+  visit(Window { text: @text[..end + window.padding], from: @from, to })
+}

@@ -1,0 +1,81 @@
+import sim
+import ./pages { Page }
+import ./plain
+import ./query { Query }
+import ./samples { any_html, any_prose, any_search }
+import ./tally { Tally }
+
+// Scans a page in pieces of at most `most` bytes.
+fn Scanner.scan(edit self, kind: Kind, contents: [u8], most: Size, visit: fn(Window)) {
+  var source = List<u8>(), at: Size = 0
+  @begin(kind)
+  loop {
+    end = min(at + most - Sim.below(most), contents.size)
+    source.extend(contents[at..end])
+    at = end
+    @add(edit source, at == contents.size, visit)
+    if at == contents.size { return }
+  }
+}
+
+// Returns false if the page is unusual. Otherwise its text has to be the plain version's.
+fn Scanner.check(edit self, kind: Kind, contents: [u8]) -> Bool {
+  var body = List<u8>()
+  @scan(
+    kind,
+    contents,
+    sim.one_of([1 << 20, 300, 9]),
+    part => body.extend(part.text[part.from..part.to]),
+  ) catch _ {
+    return false
+  }
+
+  expected = Page.parse(kind, contents)
+  expect plain.on_one_line(@title()) == plain.on_one_line(expected.title)
+  expect body.utf8().map(text => plain.on_one_line(text)) == plain.on_one_line(expected.body)
+  true
+}
+
+test "ordinary HTML is scanned, and has the tokenizer's text" (size: u8) {
+  var reader = Scanner()
+  for _ in 0..3 { expect reader.check(:html, any_html(size % 64, 0)) }
+}
+
+test "broken HTML has the tokenizer's text, or is left to it" (size: u8) {
+  var reader = Scanner()
+  for _ in 0..20 {
+    page = any_html(size % 16, sim.one_of([15, 50, 90]))
+    trace(page)
+    _ = reader.check(:html, page)
+    _ = reader.check(:plain, page)
+  }
+}
+
+test "any bytes have the plain version's text, or are left to it" (contents: List<u8>, kind: Kind) {
+  var reader = Scanner()
+  _ = reader.check(kind, contents)
+}
+
+test "a title and a byte order mark are taken off a text" {
+  var reader = Scanner()
+  for page in ["", "# ", "# Tea", "\u{feff}# Tea\r\nGreen\n# Cake", "#Tea\n", " # Tea\n"] {
+    expect reader.check(:plain, page)
+  }
+}
+
+test "a page in another charset is left to the plain version" {
+  var reader = Scanner()
+  expect not reader.check(:plain, ['c', 'a', 'f', 0xe9])
+  expect not reader.check(:plain, "<\u{0}?\u{0}x\u{0}")
+  for at in 0..200 {
+    expect not reader.check(:html, "{" ".repeat(at)}<meta charset=koi8-r>é{" ".repeat(200)}")
+  }
+}
+
+test "windows give the match that the whole page does" (size: u8) {
+  wanted = Query.parse(any_search()) else panic("the search has words")
+  page = "{any_search()} ".repeat(Sim.below(2)) + any_prose(Int(size) * 2)
+  var reader = Scanner(), tally = Tally(wanted)
+  reader.scan(:plain, page, sim.one_of([20, 500]), part => tally.add(part))
+  expect tally.finish("a", "") == plain.confirm(wanted, "a", Page { title: "", body: page })
+}
