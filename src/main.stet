@@ -1,18 +1,17 @@
 // The sitesearch command.
 import cli
-import cores
 import io
 import printf
 import ./index { Index }
 import ./index_file
 import ./pages
-import ./query { Outcome, Query, Reading }
+import ./query { Match, Outcome, Query, Reading }
 import ./report
-import ./scanner { Scanner }
 import ./site { Site }
 import ./tally { Tally }
-import ./triage { Triage }
+import ./triage { Standing, Triage }
 import ./vocabulary { Percent }
+import ./walk { Walk }
 
 // Searches a folder of web pages, with an index that's small enough to download.
 type Command =
@@ -71,7 +70,7 @@ fn run(command: Command) -> u8 {
     }
     :search(folder, saved, words, options) => {
       wanted = parse_query(words)
-      search(folder.path(), load(saved), wanted, options.size_only)
+      search(folder.path(), saved, wanted, options.size_only)
     }
     :inspect(saved, words) => {
       opened = load(saved)
@@ -90,7 +89,7 @@ fn run(command: Command) -> u8 {
 fn build_index(folder: Path, out: Path, share: Percent) {
   if holds_other_data(out) { fail Misuse.out_is_other_file }
 
-  listing = Site.list(folder)
+  listing = Walk(folder).finish()
   for link in listing.links {
     io.print_error("sitesearch: skipped the link {printf.replace_control_chars(link)}")
   }
@@ -116,20 +115,43 @@ fn load(file: cli.File) -> Index {
   index_file.decode(contents) catch refusal { fail BadIndex { name: file.text(), refusal } }
 }
 
-fn search(folder: Path, saved: Index, wanted: Query, is_size_only: Bool) -> u8 {
-  sorter = Triage(saved, wanted.words.keys(), is_size_only)
-  to_read = Site.list(folder).pages.filter_map(listed => {
-    standing = sorter.standing(listed.file)
-    if standing is :ruled_out { none } else { (copy listed, standing is :candidate) }
+fn search(folder: Path, saved: cli.File, wanted: Query, is_size_only: Bool) -> u8 {
+  var walking = Walk(folder)
+  walking.widen() catch e {
+    _ = load(saved)  // If the index is wrong too, that's the one to report.
+    fail e
+  }
+
+  sorter = walking.list_beside(() => Triage(load(saved), wanted.words.keys()))
+  var to_read = walking.finish(), standings = List<Standing>()
+  to_read.pages.retain(listed => {
+    standing = sorter.standing(listed.file, is_size_only)
+    if standing is not :ruled_out { standings.push(standing) }
+    standing is not :ruled_out
   })
 
-  outcome = Outcome.of(cores.map(to_read, ((listed, is_candidate)) => {
-    var reader = Scanner(), tally = Tally(wanted)
-    title = listed.show(edit reader, edit tally)
-    Reading { is_candidate, found: tally.finish(listed.file.name, title) }
-  }))
-
-  io.with_stdout(add => for found in outcome.matches { add(report.match_text(found)) })
+  outcome = Outcome.of(confirm(to_read, standings, wanted))
+  io.with_stdout(add => for found in outcome.matches { add(found.text) })
   io.print_error(report.summary(outcome))
   if outcome.matches.is_empty() { exit_no_match } else { 0 }
+}
+
+// Reads each of the pages, which has the standing at its own position.
+fn confirm(to_read: Site, standings: [Standing], wanted: Query) -> List<Reading> {
+  shares = to_read.share_out(
+    () => (Tally(wanted), List<(Size, Match)>()),
+    (edit share, edit reader, number) => {
+      listed = to_read.pages[number]
+      title = to_read.show(listed, edit reader, edit share.0)
+      if share.0.finish(listed.file.name, title) is some(found) { share.1.push((number, found)) }
+    },
+  )
+
+  var readings =
+    standings.map(standing => Reading { is_candidate: standing is :candidate, found: none })
+  for (_, matches) in take shares {
+    for (number, found) in take matches { readings[number].found = found }
+  }
+
+  readings
 }

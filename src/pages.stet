@@ -12,11 +12,10 @@ pub data Page { title: Text, body: Text }
 // Returns none for a file that isn't a page.
 pub fn kind_of(name: Str) -> Kind? {
   (_, extension) = name.cut_last('.')
-  match (try extension).lower_ascii() {
-    "html" | "htm" => :html
-    "md" | "markdown" | "txt" => :plain
-    else => none
-  }
+  found = try extension
+  if ["html", "htm"].any(known => found.equals_no_case_ascii(known)) { return :html }
+  if ["md", "markdown", "txt"].any(known => found.equals_no_case_ascii(known)) { return :plain }
+  none
 }
 
 pub fn Page.parse(kind: Kind, contents: [u8]) -> Page {

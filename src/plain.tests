@@ -1,4 +1,5 @@
 // The plain versions, which the tests compare the fast ones with.
+import printf { replace_control_chars }
 import ./pages { Page }
 import ./query { Match, Query }
 import ./snippet { Hit }
@@ -10,12 +11,10 @@ pub fn confirm(wanted: Query, name: Str, page: Page) -> Match? {
   body_hits = hits_in(body, wanted)
   hits = hits_in(page.title, wanted) + body_hits
   if Set.of(hits.map(hit => hit.word)).size < wanted.words.size { return none }
-  Match {
-    name,
-    title: on_one_line(page.title),
-    excerpt: snippet.excerpt(body, body_hits),
-    hit_count: hits.size,
-  }
+  title = on_one_line(page.title)
+  heading = replace_control_chars(if title.is_empty() { name } else { "{name}: {title}" })
+  excerpt = replace_control_chars(snippet.excerpt(body, body_hits))
+  Match { text: "{heading}\n  {excerpt}\n", hit_count: hits.size }
 }
 
 pub fn on_one_line(text: Str) -> Text { text.words().list().join(" ") }

@@ -3,8 +3,8 @@ import ./words
 
 pub type Query { pub readonly words: Set<Text> }
 
-// A page that holds all the search words.
-pub data Match { name: Text, title: Text, excerpt: Text, hit_count: Size }
+// A page that holds all the search words. `text` is what's printed for it.
+pub data Match { text: Text, hit_count: Size }
 
 // What came of reading one page, which is either a candidate or has changed since the build.
 pub data Reading { is_candidate: Bool, found: Match? }
@@ -23,18 +23,19 @@ pub fn Query.parse(text: Str) -> Query? {
 }
 
 // The matches that have the most hits come first, and ties keep their order.
-pub fn Outcome.of(readings: [Reading]) -> Outcome {
-  claim result.candidates == readings.count(reading => reading.is_candidate)
+pub fn Outcome.of(take readings: List<Reading>) -> Outcome {
+  claim result.candidates == (old readings).count(reading => reading.is_candidate)
   claim result.false_candidates
-    == readings.count(reading => reading.is_candidate and reading.found is none)
+    == (old readings).count(reading => reading.is_candidate and reading.found is none)
 
   // What's shown is what was confirmed, with nothing dropped and nothing added.
-  claim is_permutation(result.matches, readings.filter_map(reading => reading.found))
+  claim is_permutation(result.matches, (old readings).filter_map(reading => reading.found))
 
   var matches = List<Match>(), candidates: Size = 0, false_candidates: Size = 0
-  for reading in readings {
+  page_count = readings.size
+  for reading in take readings {
     if reading.is_candidate { candidates += 1 }
-    if reading.found is some(found) {
+    if take reading.found is some(found) {
       matches.push(found)
     } else if reading.is_candidate {
       false_candidates += 1
@@ -42,5 +43,5 @@ pub fn Outcome.of(readings: [Reading]) -> Outcome {
   }
 
   matches.sort_by_int(found => -found.hit_count)
-  Outcome { matches, candidates, false_candidates, changed_pages: readings.size - candidates }
+  Outcome { matches, candidates, false_candidates, changed_pages: page_count - candidates }
 }

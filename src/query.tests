@@ -1,9 +1,9 @@
 expect Query.parse(" ?! ") is none
 
 test "only a candidate can be a false one, and the best match comes first" {
-  weak = Match { name: "a", title: "", excerpt: "", hit_count: 1 }
-  strong = Match { ..weak, name: "b", hit_count: 2 }
-  tied = Match { ..weak, name: "c" }
+  weak = Match { text: "a", hit_count: 1 }
+  strong = Match { ..weak, text: "b", hit_count: 2 }
+  tied = Match { ..weak, text: "c" }
   outcome = Outcome.of([
     Reading { is_candidate: true, found: weak },
     Reading { is_candidate: true, found: none },

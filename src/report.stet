@@ -2,13 +2,34 @@
 import printf { replace_control_chars }
 import unicode
 import ./index { Index }
-import ./query { Match, Outcome, Query }
+import ./query { Outcome, Query }
 import ./vocabulary { max_bits }
 
+const printable = ascii_set_where(c => c is ' '..='~')
+
 // Control characters are replaced, so that a page can't drive the terminal.
-pub fn match_text(found: Match) -> Text {
-  title = if found.title.is_empty() { "" } else { ": {found.title}" }
-  "{replace_control_chars(found.name + title)}\n  {replace_control_chars(found.excerpt)}\n"
+pub fn match_text(name: Str, title: Str, excerpt: Str) -> Text {
+  var out = ""
+  out.reserve(name.size + title.size + excerpt.size + ": \n  \n".size)
+  add_safely(edit out, name)
+  if not title.is_empty() { out.add(": ") }
+  add_safely(edit out, title)
+  out.add("\n  ")
+  add_safely(edit out, excerpt)
+  out.add("\n")
+  out
+}
+
+// Most text has nothing to replace, and only what's beyond ASCII has to be decoded to tell.
+fn add_safely(edit out: Text, text: Str) {
+  var at = text.skip(0, printable)
+  while at < text.size {
+    (char, size) = text.bytes.decode_char(at) else panic("the scan stops only between characters")
+    if char.is_unsafe_to_print() { return out.add(replace_control_chars(text)) }
+    at = text.skip(at + size, printable)
+  }
+
+  out.add(text)
 }
 
 pub fn summary(outcome: Outcome) -> Text {

@@ -1,4 +1,4 @@
-// Finds and reads the pages in a site's folder.
+// Reads the pages in a site's folder.
 import cores
 import io
 import ./index { Corpus, PageFile }
@@ -6,30 +6,70 @@ import ./pages { Kind, Page }
 import ./scanner { Scanner }
 import ./window { Viewer, Window }
 
-pub data Listed { file: PageFile, kind: Kind, path: Path }
+pub data Listed { file: PageFile, kind: Kind }
 
 // `links` names the symbolic links, which aren't followed.
-pub data Site { pages: List<Listed>, links: List<Text> }
+pub data Site { folder: Path, pages: List<Listed>, links: List<Text> }
 
 // A page of up to this size is read whole, which takes the fewest calls. A longer one is read in
 // pieces that stay in the processor's cache.
 const max_whole_size = 1 << 17
 const piece_size = 1 << 16
 
-// Lists the pages in order of name, leaving out hidden files and folders.
-pub fn Site.list(folder: Path) -> Site {
-  var found = List<Listed>(), links = List<Text>()
-  for entry in io.walk(folder, enter: name => not is_hidden(name)) {
-    if is_hidden(entry.name) { continue }
-    if entry.stat.kind is :link { links.push(entry.name) }
-    if entry.stat.kind is :file and pages.kind_of(entry.name) is some(kind) {
-      // The time is noted before the page is read, so an edit in between shows as a change later.
-      file = PageFile { name: entry.name, size: entry.stat.size, modified: entry.stat.modified }
-      found.push(Listed { file, kind, path: entry.path })
+// Cores take pages in batches of about this many bytes. Opening a page counts as `page_overhead`.
+const batch_size = 1 << 17
+const page_overhead = 1 << 13
+
+type Dealer { dealt: Size = 0 }
+
+fn Dealer.next(edit self) -> Size {
+  @dealt += 1
+  @dealt - 1
+}
+
+locked port Batches = Dealer { next }
+
+pub fn path_below(folder: Path, name: Str) -> Path {
+  folder.inside(name) else panic("the name came from a listing")
+}
+
+// Gives each core a state of its own from `start`, and has one of them call `visit` with the number
+// of each page. Returns their states.
+pub fn Site.share_out<S: Copy + Owned>(
+  self,
+  start: concurrent fn() -> S,
+  visit: concurrent fn(edit S, edit Scanner, Size) fails io.Error,
+) -> List<S> {
+  batches = @batches()
+  with Batches = Dealer {} {
+    cores.map(List.filled(min(cores.count(), batches.size), 0), _ => {
+      var state = start(), reader = Scanner()
+      while batches.get(Batches.next()) is some(batch) {
+        for number in batch { visit(edit state, edit reader, number) }
+      }
+
+      state
+    })
+  }
+}
+
+// The longest pages come first, so that the cores finish together.
+fn Site.batches(self) -> List<List<Size>> {
+  var numbers = List.filled_by(@pages.size, number => Size(number))
+  numbers.sort_by_int(number => -(@pages[number].file.size / batch_size))
+
+  var batches = List<List<Size>>(), filled = batch_size
+  for number in numbers {
+    if filled >= batch_size {
+      batches.push([])
+      filled = 0
     }
+
+    batches[batches.size - 1].push(number)
+    filled += min(@pages[number].file.size, batch_size) + page_overhead
   }
 
-  Site { pages: found, links }
+  batches
 }
 
 // Reads the pages on all cores.
@@ -38,32 +78,35 @@ pub fn Site.read_words(self) -> Corpus {
     @pages,
     :in_order,
     Corpus(),
-    listed => (copy listed.file, listed.read().words()),
+    listed => (copy listed.file, @read(listed).words()),
     (edit corpus, take page) => corpus.add(page.0, page.1),
   )
 }
 
-pub fn Listed.read(self) -> Page { Page.parse(@kind, io.read(@path)) }
+fn Site.read(self, listed: Listed) -> Page {
+  Page.parse(listed.kind, io.read(path_below(@folder, listed.file.name)))
+}
 
 // Shows the page's body to `viewer`, and returns its title.
-pub fn Listed.show<V: Viewer>(self, edit reader: Scanner, edit viewer: V) -> Text {
-  if @scan(edit reader, edit viewer) { return reader.title() }
+pub fn Site.show<V: Viewer>(self, listed: Listed, edit reader: Scanner, edit viewer: V) -> Text {
+  if @scan(listed, edit reader, edit viewer) { return reader.title() }
 
   viewer.reset()
-  page = @read()
+  page = @read(listed)
   viewer.add(Window.whole(window.padded(page.body)))
   page.title
 }
 
 // Returns false if the page is unusual, or changed while it was read.
-fn Listed.scan<V: Viewer>(self, edit reader: Scanner, edit viewer: V) -> Bool {
-  reader.begin(@kind)
+fn Site.scan<V: Viewer>(self, listed: Listed, edit reader: Scanner, edit viewer: V) -> Bool {
+  path = path_below(@folder, listed.file.name)
+  reader.begin(listed.kind)
   {
-    if @file.size <= max_whole_size {
-      var source = io.read(@path)
+    if listed.file.size <= max_whole_size {
+      var source = io.read(path)
       reader.add(edit source, true, part => viewer.add(part))
     } else {
-      opened = io.open(@path)
+      opened = io.open(path)
       opened.fail_if_changed(() => scan_in_pieces(opened, edit reader, edit viewer))
     }
   } catch e {
@@ -86,5 +129,3 @@ fn scan_in_pieces<V: Viewer>(opened: io.File, edit reader: Scanner, edit viewer:
     if count < wanted { return }
   }
 }
-
-fn is_hidden(name: Str) -> Bool { name.starts_with(".") or name.contains("/.") }

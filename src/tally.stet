@@ -1,6 +1,7 @@
 // Confirms a candidate against its page, a window at a time.
 import ./finder { Finder }
 import ./query { Match, Query }
+import ./report
 import ./snippet { Hit }
 import ./window { Viewer, Window }
 
@@ -53,12 +54,8 @@ pub fn Tally.finish(edit self, name: Str, title: Str) -> Match? {
   found = if @is_seen.has(false) {
     none
   } else {
-    Match {
-      name,
-      title: line_text(@line),
-      excerpt: @excerpt.take() else "",
-      hit_count: @hit_count + @hits.size,
-    }
+    text = report.match_text(name, line_text(@line), @excerpt.take() else "")
+    Match { text, hit_count: @hit_count + @hits.size }
   }
 
   @reset()

@@ -1,0 +1,96 @@
+// Finds the pages in a site's folder, a level of folders at a time, on all cores.
+import cores
+import io
+import ./index { PageFile }
+import ./pages
+import ./site { Listed, Site }
+
+// Folders are named by their path below the site's, with a slash at the end. The top one is "".
+data Listing { pages: List<Listed> = [], links: List<Text> = [], folders: List<Text> = [] }
+
+// `found.folders` are the ones that are still to be listed.
+pub type Walk { top: Path, found: Listing }
+
+type Done<T> = listed(Listing) | other(T)
+
+pub fn Walk.new(top: Path) -> Walk { Walk { top, found: Listing { folders: [""] } } }
+
+// Lists the first levels, until one has enough folders to keep the cores busy for a while.
+pub fn Walk.widen(edit self) {
+  while 0 < @found.folders.size < 4 * cores.count() { @list_level() }
+}
+
+// Lists the next level while one core does `job`, and returns the job's result.
+pub fn Walk.list_beside<T: Copy + Owned, E: Copy>(
+  edit self,
+  job: concurrent fn() -> T fails E,
+) -> T {
+  folders = @found.folders.take()
+  if folders.is_empty() { return job() }
+
+  top = copy @top
+  var result: T? = none
+  for done in take cores.map(List.filled_by(1 + folders.size, number => number), number => {
+    if number == 0 { Done<T>.other(job()) } else { Done<T>.listed(list(top, folders[number - 1])) }
+  }) {
+    match take done {
+      :listed(listing) => @found.add(listing)
+      :other(value) => result = value
+    }
+  }
+
+  result else panic("the job was among the items")
+}
+
+// Returns the pages in order of name, leaving out hidden files and folders.
+pub fn Walk.finish(take self) -> Site {
+  while not @found.folders.is_empty() { @list_level() }
+  @found.pages.sort_by(listed => listed.file.name[..])
+  @found.links.sort()
+  Site { folder: @top, pages: take @found.pages, links: take @found.links }
+}
+
+fn Walk.list_level(edit self) {
+  (top, folders) = (copy @top, @found.folders.take())
+  for listing in cores.map(folders, folder => list(top, folder)) { @found.add(listing) }
+}
+
+fn Listing.add(edit self, take more: Listing) {
+  @pages.append(take more.pages)
+  @links.append(take more.links)
+  @folders.append(take more.folders)
+}
+
+fn list(top: Path, folder: Str) -> Listing {
+  entries = if folder.is_empty() {
+    io.list(top)
+  } else {
+    // A folder that has been removed since its name was read has no pages.
+    io.list(site.path_below(top, folder.trim_suffix("/"))) catch io.Error { reason: :missing, .. } {
+      []
+    }
+  }
+
+  var found = Listing {}
+  found.pages.reserve(entries.size)
+  for entry in entries {
+    if entry.name.starts_with(".") { continue }
+    match entry.stat.kind {
+      :folder => found.folders.push("{folder}{entry.name}/")
+      :link => found.links.push("{folder}{entry.name}")
+      :file => if pages.kind_of(entry.name) is some(kind) {
+        // The time is noted before the page is read, so an edit in between shows as a change later.
+        file = PageFile {
+          name: "{folder}{entry.name}",
+          size: entry.stat.size,
+          modified: entry.stat.modified,
+        }
+
+        found.pages.push(Listed { file, kind })
+      }
+      else => {}
+    }
+  }
+
+  found
+}
