@@ -76,7 +76,7 @@ fn put_group(edit out: List<u8>, group: Group) {
   }
 
   put_number(edit out, group.signatures.size())
-  cursor.put_length_prefixed(edit out, group.signatures.matrix.pack())
+  cursor.put_length_prefixed(edit out, group.signatures.matrix.packed)
 }
 
 fn put_number(edit out: List<u8>, number: Int) { leb128.put(edit out, u64(number)) }

@@ -23,7 +23,7 @@ test "columns at the edges of a machine word" {
 test "rows are packed with no padding between them" {
   var matrix = Matrix(3, 3)
   for (row, column) in [(0, 0), (1, 1), (2, 0), (2, 2)] { matrix.set(row, column) }
-  expect matrix.pack() == [0b01_010_001, 0b1]
+  expect matrix.packed == [0b01_010_001, 0b1]
   expect Matrix.unpack(3, 3, [0]) is none and Matrix.unpack(3, 3, [0, 0, 0]) is none
   expect Matrix.unpack(1 << 56, 1 << 56, []) is none and Matrix.unpack(1 << 56, 0, []) is none
 }
@@ -33,6 +33,6 @@ test "unpacking undoes packing, at every width" (bits: List<(Row, u8)>) {
     var matrix = Matrix(3, width)
     matrix.set(1, width - 1)
     for (row, column) in bits { matrix.set(row, Int(column) % width) }
-    expect Matrix.unpack(3, width, matrix.pack()) == matrix
+    expect Matrix.unpack(3, width, matrix.packed) == matrix
   }
 }
