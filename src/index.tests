@@ -33,7 +33,7 @@ test "no page is missed, and words above the share have exact rows" (
 }
 
 test "pages of similar length share a signature size" {
-  site = [100, 3, 1000, 102, 0].map(length => List.filled_by(length, at => "{length}.{at}"))
+  site = [100, 3, 1000, 102, 0].map(length => List.filled_by(length, at => "{length}x{at}"))
   groups = index_of(site, 50).groups
   expect groups.map(group => group.files.map(file => file.size)) == [[3, 0], [100, 102], [1000]]
   expect groups.map(group => group.signatures.size()) == [64, 1438, 13_378]

@@ -2,6 +2,7 @@
 import cli
 import io
 import printf
+import ./corpus
 import ./index { Index }
 import ./index_file
 import ./pages
@@ -94,7 +95,8 @@ fn build_index(folder: Path, out: Path, share: Percent) {
     io.print_error("sitesearch: skipped the link {printf.replace_control_chars(link)}")
   }
 
-  contents = index_file.encode(Index.build(listing.read_words(), share))
+  files = listing.pages.map(listed => copy listed.file)
+  contents = index_file.encode(corpus.build(files, listing.read_words(), share))
   io.save(out, contents)
   Console.print(
     "indexed {listing.pages.size.with_noun("page", "pages")} in {contents.size.with_commas()} bytes"

@@ -2,8 +2,11 @@
 import random
 import sim
 import system { FileTime }
-import ./index { Corpus, Index, PageFile }
+import ./corpus { Corpus }
+import ./index { Index, PageFile }
+import ./plain_build
 import ./vocabulary { Percent }
+import ./window { Window }
 
 // Returns each page's words. As in real text, a few words are everywhere and most are rare, and
 // some pages are far longer than others.
@@ -19,14 +22,22 @@ pub fn random_site(seed: u64, page_count: Size) -> List<List<Text>> {
 
 pub fn page_name(number: Int) -> Text { "site/{number.zero_pad(3)}.txt" }
 
+// Builds the index as three cores would, and checks that the plain version builds the same one.
 pub fn index_of(site: [List<Text>], share: Percent) -> Index {
-  var corpus = Corpus()
+  var files = List<PageFile>(), parts = List.filled(3, Corpus()), whole = plain_build.Corpus()
   for number, words in site {
     modified = FileTime.from_seconds(1_800_000_000 - number, number * 1000)
-    corpus.add(PageFile { name: page_name(number), size: words.size, modified }, Set.of(words))
+    files.push(PageFile { name: page_name(number), size: words.size, modified })
+    whole.add(files[number], Set.of(words))
+
+    edit part = parts[(number + words.size) % parts.size]
+    part.known.add(Window.whole(window.padded(words.join(" "))))
+    part.finish_page(number)
   }
 
-  Index.build(corpus, share)
+  built = corpus.build(files, parts, share)
+  expect built == plain_build.build(whole, share)
+  built
 }
 
 // These differ in case, in size, and in how they fold.

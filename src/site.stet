@@ -1,7 +1,8 @@
 // Reads the pages in a site's folder.
 import cores
 import io
-import ./index { Corpus, PageFile }
+import ./corpus { Corpus }
+import ./index { PageFile }
 import ./pages { Kind, Page }
 import ./scanner { Scanner }
 import ./window { Viewer, Window }
@@ -73,13 +74,14 @@ fn Site.batches(self) -> List<List<Size>> {
 }
 
 // Reads the pages on all cores.
-pub fn Site.read_words(self) -> Corpus {
-  cores.fold(
-    @pages,
-    :in_order,
-    Corpus(),
-    listed => (copy listed.file, @read(listed).words()),
-    (edit corpus, take page) => corpus.add(page.0, page.1),
+pub fn Site.read_words(self) -> List<Corpus> {
+  @share_out(
+    () => Corpus(),
+    (edit part, edit reader, number) => {
+      title = @show(@pages[number], edit reader, edit part.known)
+      part.known.add(Window.whole(window.padded(title)))
+      part.finish_page(number)
+    },
   )
 }
 

@@ -81,6 +81,20 @@ pub proof fn own_rows_are_not_shared(vocabulary: Vocabulary, a: Text, b: Text) {
   claim a == b
 }
 
+// A word on fewer pages than this gets all the bits, so `plan` needn't be told of it.
+pub fn fewest_pages_listed(site_pages: Size, share: Percent) -> Size {
+  claim every count in 0..result {
+    not is_common(count, site_pages, share) and bits_for(count, site_pages) == max_bits
+  }
+
+  var fewest: Size = 0
+  while not is_common(fewest, site_pages, share) and bits_for(fewest, site_pages) == max_bits {
+    fewest += 1
+  }
+
+  fewest
+}
+
 fn is_common(count: Size, site_pages: Size, share: Percent) -> Bool {
   i128(count) * 10_000 > i128(share.units) * site_pages
 }

@@ -1,0 +1,129 @@
+// Builds an index from a site's words, on all cores.
+import parallel
+import xxh
+import ./index { Group, Index, PageFile }
+import ./lexicon { Lexicon, WordNumber }
+import ./matrix { Matrix }
+import ./signatures { Signatures }
+import ./vocabulary { Percent, Term, Vocabulary, max_bits }
+
+// The words of the pages that one core has read.
+pub data Corpus { known: Lexicon, pages: List<CorpusPage> }
+
+// `number` is the page's position in the site.
+pub data CorpusPage { number: Size, words: List<WordNumber> }
+
+// The term for each word of one lexicon, at the word's number. With no bits, its key is its own
+// row, and otherwise its hash.
+data Terms { keys: List<u64>, bits: List<u8> }
+
+// A page, with the position of the `Terms` that its words' numbers are for.
+data Member { number: Size, words: List<WordNumber>, terms: Size, signature_size: Size }
+
+pub fn Corpus.new() -> Corpus { Corpus { known: Lexicon(), pages: [] } }
+
+// Makes a page of the words that have been added to `known` since the last one.
+pub fn Corpus.finish_page(edit self, number: Size) {
+  @pages.push(CorpusPage { number, words: @known.finish_page() })
+}
+
+// Each of the files is a page in one of the parts.
+pub fn build(files: [PageFile], take parts: List<Corpus>, share: Percent) -> Index {
+  counts = frequent_words(parts, vocabulary.fewest_pages_listed(files.size, share))
+  planned = Vocabulary.plan(counts, files.size, share)
+  listed = counts.map((word, _) => (word[..], planned.term(word)))
+  terms = parallel.map(parts, part => Terms.of(part.known, listed))
+
+  var members = List<Member>()
+  for position, part in take parts {
+    for page in take part.pages {
+      members.push(Member {
+        number: page.number,
+        words: take page.words,
+        terms: position,
+        signature_size: 0,
+      })
+    }
+  }
+
+  members.parallel_each((_, edit member) => {
+    member.signature_size = signatures.size_for(terms[member.terms].length(member.words))
+  })
+
+  members.sort_by_int(member => member.number)
+  members.sort_by_int(member => member.signature_size)
+
+  groups = parallel.map(members.chunks_by(member => member.signature_size), group => {
+    Group {
+      files: group.map(member => copy files[member.number]),
+      signatures: sign(group, terms, planned.common.size),
+    }
+  })
+
+  Index { share, vocabulary: planned, groups }
+}
+
+// Returns how many pages each word is on, for those on at least `fewest`. Such a word has at least
+// an even share of that many in some part, and the first such part adds it up.
+fn frequent_words(parts: [Corpus], fewest: Size) -> Map<Text, Size> {
+  found = parallel.filled_by(parts.size, position => {
+    known = parts[position].known
+    var totals = List<(Text, Size)>()
+    for number in 1..known.end() {
+      if known.page_count(number) * parts.size < fewest { continue }
+      known.with_word(number, word => {
+        var total: Size = 0
+        for other, part in parts {
+          count = part.known.number_of(word).map(theirs => part.known.page_count(theirs)) else 0
+          if other < position and count * parts.size >= fewest { return }
+          total += count
+        }
+
+        if total >= fewest { totals.push((word.utf8_lossy(), total)) }
+      })
+    }
+
+    totals
+  })
+
+  var counts = Map<Text, Size>()
+  for totals in take found {
+    for (word, total) in take totals { counts.put(word, total) }
+  }
+
+  counts
+}
+
+// A word that isn't in `listed` gets all the bits.
+fn Terms.of(known: Lexicon, listed: [(Str, Term)]) -> Terms {
+  var keys = List.filled(known.end(), u64(0)), bits = List.filled(known.end(), u8(max_bits))
+  for number in 1..known.end() {
+    keys[number] = known.with_word(number, word => xxh.xxh64(word))
+  }
+
+  for (word, term) in listed {
+    number = known.number_of(word) else continue
+    match term {
+      :own_row(row) => (keys[number], bits[number]) = (u64(row), 0)
+      :hashed(_, count) => bits[number] = u8(count)
+    }
+  }
+
+  Terms { keys, bits }
+}
+
+// A page's length is the number of bits that its words set in its signature.
+fn Terms.length(self, words: [WordNumber]) -> Size { words.sum(word => Int(@bits[word])) }
+
+inline fn Terms.term(self, word: WordNumber) -> Term {
+  if @bits[word] == 0 { :own_row(Size(@keys[word])) } else { :hashed(@keys[word], @bits[word]) }
+}
+
+fn sign(group: [Member], terms: [Terms], own_rows: Size) -> Signatures {
+  var built = Signatures(own_rows, Matrix(own_rows + group[0].signature_size, group.size))
+  for column, member in group {
+    for word in member.words { built.add(column, terms[member.terms].term(word)) }
+  }
+
+  built
+}

@@ -1,0 +1,44 @@
+import sim
+import ./samples { any_prose }
+
+fn Lexicon.words_of(self, numbers: [WordNumber]) -> List<Text> {
+  numbers.map(number => @with_word(number, word => word.utf8_lossy()))
+}
+
+// Adds the pages, and compares the words of each and the counts with plain sets.
+fn check_pages(texts: [Text]) {
+  var known = Lexicon(), counts = Map<Text, Int>()
+  for text in texts {
+    known.add(Window.whole(window.padded("{text} dropped")))
+    known.reset()
+    known.add(Window.whole(window.padded(text)))
+    expected = words.distinct_words(text).keys()
+    expect known.words_of(known.finish_page()).sorted() == expected.sorted()
+    for word in expected { counts.increment(word) }
+  }
+
+  for number in 1..known.end() {
+    word = known.with_word(number, bytes => bytes.utf8_lossy())
+    expect known.number_of(word) == WordNumber(number)
+    expect known.page_count(number) == (counts.get(word) else 0)
+  }
+
+  expect known.number_of("absent") is none and known.number_of("absent".repeat(5)) is none
+}
+
+test "a lexicon agrees with plain sets of words" (size: u8) {
+  check_pages(List.filled_by(3, _ => any_prose(Sim.below(2 * Int(size) + 1))))
+}
+
+test "a lexicon takes any text" (texts: List<Text>) {
+  check_pages(texts.map(text => text.replace("absent", "")))
+}
+
+test "the table grows, and takes the densest text and the longest word" {
+  many = List.filled_by(3000, number => "w{number}").join(" ")
+  check_pages([many, "a b ".repeat(2000), "x".repeat(5000), "a—".repeat(2000), many])
+}
+
+test "a dash ends a word at any place in a block" {
+  check_pages(List.filled_by(70, at => "{"x".repeat(at)}—y{at}"))
+}
