@@ -11,15 +11,19 @@
 //   checksum  the CRC-32 of all the above, in four bytes, lowest first
 //
 // A name is one byte for how much it shares with the name before it, and a list of the other bytes.
+part skim
+
 import crc
 import cursor { Cursor }
+import io
 import leb128
 import system { FileTime }
 import unicode
 import ./index { Group, Index, PageFile }
 import ./matrix { Matrix }
 import ./signatures { Signatures }
-import ./vocabulary { Bits, Hundredths, Percent, Vocabulary }
+import ./triage { Indexed, Triage }
+import ./vocabulary { Bits, Hundredths, Percent, Term, Vocabulary }
 
 // An index that split or hashed its words in another way would miss pages. So raise the version
 // with any change to that, and not only with a change to the layout.
@@ -84,7 +88,7 @@ fn put_number(edit out: List<u8>, number: Int) { leb128.put(edit out, u64(number
 // No count is trusted with memory: each item is read before there's room made for it.
 fn read_index(body: [u8]) -> Index {
   var input = cursor.new(body)
-  share = Percent.of(Hundredths.units(input.varint_size())) else fail Refusal.damaged
+  share = read_share(edit input)
   known = read_vocabulary(edit input)
   var groups = List<Group>()
   for _ in 0..input.varint_size() { groups.push(read_group(edit input, known.common.size)) }
@@ -92,13 +96,18 @@ fn read_index(body: [u8]) -> Index {
   Index { share, vocabulary: known, groups }
 }
 
+fn read_share(edit input: Cursor) -> Percent {
+  Percent.of(Hundredths.units(input.varint_size())) else fail Refusal.damaged
+}
+
+fn read_bits(edit input: Cursor) -> Bits { Bits.of(input.u8()) else fail Refusal.damaged }
+
 fn read_vocabulary(edit input: Cursor) -> Vocabulary {
   var names = Names {}, common = Set<Text>(), middling = Map<Text, Bits>()
   for _ in 0..input.varint_size() { common.put(names.read(edit input)) }
   for _ in 0..input.varint_size() {
     word = names.read(edit input)
-    bits = Bits.of(input.u8()) else fail Refusal.damaged
-    middling.put(word, bits)
+    middling.put(word, read_bits(edit input))
   }
 
   Vocabulary { common, middling }
@@ -106,19 +115,21 @@ fn read_vocabulary(edit input: Cursor) -> Vocabulary {
 
 fn read_group(edit input: Cursor, own_rows: Size) -> Group {
   var names = Names {}, files = List<PageFile>()
-  for _ in 0..input.varint_size() {
-    name = names.read(edit input)
-    size = Int.of(input.varint()) else fail Refusal.damaged
-    seconds = input.zigzag_varint()
-    nanos = input.varint_size()
-    if nanos >= 1_000_000_000 { fail Refusal.damaged }
-    files.push(PageFile { name, size, modified: FileTime.from_seconds(seconds, nanos) })
-  }
+  for _ in 0..input.varint_size() { files.push(read_page(edit input, edit names)) }
 
   row_count = Size.of(own_rows + input.varint_size()) else fail Refusal.damaged
   if row_count == own_rows { fail Refusal.damaged }
   rows = Matrix.unpack(row_count, files.size, input.length_prefixed()) else fail Refusal.damaged
   Group { files, signatures: Signatures(own_rows, rows) }
+}
+
+fn read_page(edit input: Cursor, edit names: Names) -> PageFile {
+  name = names.read(edit input)
+  size = Int.of(input.varint()) else fail Refusal.damaged
+  seconds = input.zigzag_varint()
+  nanos = input.varint_size()
+  if nanos >= 1_000_000_000 { fail Refusal.damaged }
+  PageFile { name, size, modified: FileTime.from_seconds(seconds, nanos) }
 }
 
 // Writes or reads a series of names, each of which leaves out what it shares with the last.
@@ -134,9 +145,15 @@ fn Names.put(edit self, edit out: List<u8>, name: Str) {
 }
 
 fn Names.read(edit self, edit input: Cursor) -> Text {
+  @advance(edit input)
+  @text()
+}
+
+fn Names.advance(edit self, edit input: Cursor) {
   shared = input.u8()
   if shared > @last.size { fail Refusal.damaged }
   @last.truncate(shared)
   @last.extend(input.length_prefixed())
-  @last.utf8() else fail Refusal.damaged
 }
+
+fn Names.text(self) -> Str { @last.utf8() else fail Refusal.damaged }

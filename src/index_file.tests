@@ -1,5 +1,13 @@
 import codec
+import system { FakeDisk }
 import ./samples { index_of, random_site }
+
+with Fs, Disk, FileInfo, FileControl = FakeDisk.new()
+
+fn skimmed(contents: [u8], words: [Text], piece_size: Size = 1 << 16) -> Triage? {
+  Fs.files["idx"] = contents
+  skim("idx", Set.of(words), piece_size)
+}
 
 // Has a common word, a middling one and rare ones, in two groups.
 fn sample() -> List<u8> {
@@ -21,6 +29,30 @@ fn with_checksum(take contents: List<u8>) -> List<u8> {
 test "an index reads back as it was written" (seed: u64, page_count: u8, share: Percent) {
   built = index_of(random_site(seed, page_count), share)
   expect decode(encode(built)) == built
+}
+
+test "skimming an index gives what decoding it does" (
+  seed: u64,
+  page_count: u8,
+  share: Percent,
+  word: u8,
+) {
+  built = index_of(random_site(seed, page_count), share)
+  for words in [["w{word}", "w0"], ["w{word % 16}", "w{word % 4 + 16}"]] {
+    for piece_size in [1, 1 << 16] {
+      expect skimmed(encode(built), Set.of(words).keys(), piece_size) == Triage(built, words)
+    }
+  }
+}
+
+test "an index that's several pieces long is skimmed" {
+  site = List.filled_by(70, page => List.filled_by(150, at => "w{page * at}"))
+  built = index_of(site, 10)
+  saved = encode(built)
+  expect saved.size > 2 * max_item_size
+  for word in ["w0", "w60", "w149", "w10281"] {
+    expect skimmed(saved, [word], 1) == Triage(built, [word])
+  }
 }
 
 test "names read back, however much they share" (endings: List<Text>, repeats: u8) {
@@ -45,11 +77,14 @@ test "an index is refused if any byte is changed, or it's cut short" {
     expected: Refusal = if at < magic.size { :not_an_index } else { :damaged }
     expect decode(changed) fails expected
     expect decode(whole[..at]) fails expected
+    expect skimmed(changed, ["a"]) is none and skimmed(whole[..at], ["a"]) is none
   }
 }
 
 test "an index of another version is refused" {
   expect decode(with_checksum("sitesearch index 2\n".bytes)) fails :other_version
+  body = sample()[..sample().size - 4].replace("index 1", "index 2")
+  expect skimmed(with_checksum(body), ["a"]) is none
 }
 
 test "a forged index with a good checksum is refused or can be searched" {
@@ -58,12 +93,14 @@ test "a forged index with a good checksum is refused or can be searched" {
     for byte in [u8(0), 1, 9, 0x7f, 0xff] {
       var forged = copy whole[..whole.size - 4]
       forged[at] = byte
+      found = skimmed(with_checksum(forged), ["the", "thé"])
       opened = decode(with_checksum(forged)) catch e {
-        expect e == :damaged
+        expect e == :damaged and found is none
         continue
       }
 
       expect opened.candidates(["the", "thé", "a"]).size <= opened.page_count()
+      expect found is none or found == Triage(opened, ["the", "thé"])
     }
   }
 }

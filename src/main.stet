@@ -124,7 +124,10 @@ fn search(folder: Path, saved: cli.File, wanted: Query, is_size_only: Bool) -> u
     fail e
   }
 
-  sorter = walking.list_beside(() => Triage(load(saved), wanted.words.keys()))
+  sorter = walking.list_beside(() => {
+    index_file.skim(saved.path(), wanted.words) else Triage(load(saved), wanted.words.keys())
+  })
+
   var to_read = walking.finish(), standings = List<Standing>()
   to_read.pages.retain(listed => {
     standing = sorter.standing(listed.file, is_size_only)

@@ -55,21 +55,26 @@ pub fn Signatures.candidates(self, terms: [Term]) -> List<Size> {
     result.has(column) == every term in terms { @holds(column, term) }
   }
 
-  @matrix.columns_with(terms.flat_map(term => @rows_of(term)))
+  @matrix.columns_with(rows_for(terms, @own_rows, @size()))
 }
 
-fn Signatures.rows_of(self, term: Term) -> List<Size> {
-  List.filled_by(term.bits(), probe => @row_of(term, probe))
+// Returns the rows that a page needs to hold all of the terms, if its signature has this size.
+pub fn rows_for(terms: [Term], own_rows: Size, size: Size) -> List<Size> {
+  terms.flat_map(term => List.filled_by(term.bits(), probe => row_for(term, probe, own_rows, size)))
+}
+
+fn Signatures.row_of(self, term: Term, probe: Int) -> Size {
+  row_for(term, probe, @own_rows, @size())
 }
 
 // Each probe mixes the hash afresh, so words that share one row are no likelier to share another.
 // The high half of a product scales it to the signature's size without a division.
-fn Signatures.row_of(self, term: Term, probe: Int) -> Size {
+fn row_for(term: Term, probe: Int, own_rows: Size, size: Size) -> Size {
   match term {
     :own_row(row) => row
     :hashed(hash, _) => {
       mixed = splitmix.mix(hash +% u64.wrap(probe) *% splitmix.increment)
-      @own_rows + Size(mixed.mul_high(u64(@size())))
+      own_rows + Size(mixed.mul_high(u64(size)))
     }
   }
 }

@@ -1,0 +1,137 @@
+// Reads what one search needs from an index file. All of the file passes through a small buffer and
+// is checked as `decode` would check it, but only the pages and the words' own rows are kept.
+part of index_file
+
+// No name that's this long is skimmed. The rest of an item is at most four numbers and a byte.
+const max_item_size = 1 << 13
+
+// `buffer[start..end]` has been read and not yet used. `left` bytes follow it, and then the
+// checksum.
+type Pieces {
+  file: io.File,
+  left: Size,
+  buffer: List<u8>,
+  start: Size = 0,
+  end: Size = 0,
+  offset: Size = 0,
+  checksum: u32 = 0,
+}
+
+// Returns none if anything is amiss, and leaves `decode` to say what.
+pub fn skim(path: Path, words: Set<Text>, piece_size: Size = 1 << 16) -> Triage? {
+  {
+    stat = try io.stat(path)
+    if stat.kind is not :file { return none }  // A pipe can only be read once.
+    var input = Pieces {
+      file: io.open(path),
+      left: try Size.of(stat.size - 4),
+      buffer: List.filled(piece_size, u8(0)),
+    }
+
+    skim_pieces(edit input, words)
+  } catch _ {
+    none
+  }
+}
+
+fn skim_pieces(edit input: Pieces, words: Set<Text>) -> Triage {
+  if input.item(item => item.bytes(header.size) != header.bytes) { fail Refusal.other_version }
+  _ = input.item(item => read_share(edit item))
+  known = skim_vocabulary(edit input, words)
+  terms = words.map(word => known.term(word))
+
+  var found = Triage { indexed: Map() }
+  for _ in 0..input.size() { skim_group(edit input, known.common.size, terms, edit found) }
+  if input.start < input.end or input.left > 0 { fail Refusal.damaged }
+  ending = input.file.read_exact(input.offset, 4) else fail Refusal.damaged
+  if ending.le32(0) != input.checksum { fail Refusal.damaged }
+  found
+}
+
+// Of the middling words, it only keeps those in `words`.
+fn skim_vocabulary(edit input: Pieces, words: Set<Text>) -> Vocabulary {
+  var names = Names {}, common = Set<Text>(), middling = Map<Text, Bits>()
+  for _ in 0..input.size() { common.put(input.item(item => names.read(edit item))) }
+  for _ in 0..input.size() {
+    input.item(item => {
+      names.advance(edit item)
+      (word, bits) = (names.text(), read_bits(edit item))
+      if words.has(word) { middling.put(word, bits) }
+    })
+  }
+
+  Vocabulary { common, middling }
+}
+
+fn skim_group(edit input: Pieces, own_rows: Size, terms: [Term], edit found: Triage) {
+  var names = Names {}
+  (first, column_count) = (found.indexed.size, input.size())
+  for column in 0..column_count {
+    file = input.item(item => read_page(edit item, edit names))
+    found.indexed.put(take file.name, Indexed {
+      size: file.size,
+      modified: file.modified,
+      is_candidate: false,
+    })
+
+    if found.indexed.size != first + column + 1 { fail Refusal.damaged }  // The name came twice.
+  }
+
+  (size, packed_size) = (input.size(), input.size())
+  row_count = Size.of(own_rows + size) else fail Refusal.damaged
+  if size == 0 or not matrix.fits(row_count, column_count, packed_size) { fail Refusal.damaged }
+
+  var survivors = List.filled((column_count + 63) / 64, u64.max_value()), passed: Size = 0
+  for row in signatures.rows_for(terms, own_rows, size).sorted() {
+    position = i128(row) * column_count
+    (byte, bit) = (Size(position / 8), Size(position % 8))
+    input.skip(byte - passed)
+    passed = byte
+    bytes = input.ahead((bit + column_count + 7) / 8)
+    if bytes.size * 8 < bit + column_count { fail Refusal.damaged }
+    for block, edit survivor in survivors { survivor &= matrix.word_at(bytes, bit + block * 64) }
+  }
+
+  input.skip(packed_size - passed)
+  for column in 0..column_count {
+    found.indexed.value_at(first + column).is_candidate =
+      (survivors[column / 64] >> (column % 64)) & 1 == 1
+  }
+}
+
+fn Pieces.size(edit self) -> Size { @item(item => item.varint_size()) }
+
+inline fn Pieces.item<T: Owned, E>(
+  edit self,
+  read: fn(edit Cursor) -> T fails E | cursor.Error,
+) -> T {
+  var input = cursor.new(@ahead(max_item_size))
+  found = read(edit input)
+  @start += input.position()
+  found
+}
+
+// Returns at least `count` of the bytes that come next, or else all of them.
+inline fn Pieces.ahead(edit self, count: Size) -> edit [u8] fails Refusal | io.Error {
+  if @end - @start < count and @left > 0 { @refill(count) }
+  @buffer[@start..@end]
+}
+
+fn Pieces.skip(edit self, count: Size) {
+  var rest = count
+  while rest > 0 {
+    step = min(@ahead(1).size, rest)
+    if step == 0 { fail Refusal.damaged }
+    (@start, rest) = (@start + step, rest - step)
+  }
+}
+
+fn Pieces.refill(edit self, count: Size) {
+  kept = @end - @start
+  @buffer.copy_items(@start, 0, kept)
+  @buffer.grow_to(count, 0)
+  more = min(@buffer.size - kept, @left)
+  if @file.read_at(@offset, edit @buffer[kept..kept + more]) < more { fail Refusal.damaged }
+  @checksum = crc.crc32(@checksum, @buffer[kept..kept + more])
+  (@start, @end, @offset, @left) = (0, kept + more, @offset + more, @left - more)
+}
