@@ -4,7 +4,7 @@ import xxh
 import ./index { Group, Index, PageFile }
 import ./lexicon { Lexicon, WordNumber }
 import ./matrix { Matrix }
-import ./signatures { Signatures }
+import ./signatures { Signatures, Terms }
 import ./vocabulary { Percent, Term, Vocabulary, max_bits }
 
 // The words of the pages that one core has read.
@@ -12,10 +12,6 @@ pub data Corpus { known: Lexicon, pages: List<CorpusPage> }
 
 // `number` is the page's position in the site.
 pub data CorpusPage { number: Size, words: List<WordNumber> }
-
-// The term for each word of one lexicon, at the word's number. With no bits, its key is its own
-// row, and otherwise its hash.
-data Terms { keys: List<u64>, bits: List<u8> }
 
 // A page, with the position of the `Terms` that its words' numbers are for.
 data Member { number: Size, words: List<WordNumber>, terms: Size, signature_size: Size }
@@ -32,7 +28,7 @@ pub fn build(files: [PageFile], take parts: List<Corpus>, share: Percent) -> Ind
   counts = frequent_words(parts, vocabulary.fewest_pages_listed(files.size, share))
   planned = Vocabulary.plan(counts, files.size, share)
   listed = counts.map((word, _) => (word[..], planned.term(word)))
-  terms = parallel.map(parts, part => Terms.of(part.known, listed))
+  terms = parallel.map(parts, part => terms_of(part.known, listed))
 
   var members = List<Member>()
   for position, part in take parts {
@@ -95,35 +91,21 @@ fn frequent_words(parts: [Corpus], fewest: Size) -> Map<Text, Size> {
 }
 
 // A word that isn't in `listed` gets all the bits.
-fn Terms.of(known: Lexicon, listed: [(Str, Term)]) -> Terms {
-  var keys = List.filled(known.end(), u64(0)), bits = List.filled(known.end(), u8(max_bits))
+fn terms_of(known: Lexicon, listed: [(Str, Term)]) -> Terms {
+  var terms = Terms(known.end())
   for number in 1..known.end() {
-    keys[number] = known.with_word(number, word => xxh.xxh64(word))
+    terms.put(number, :hashed(known.with_word(number, word => xxh.xxh64(word)), max_bits))
   }
 
   for (word, term) in listed {
-    number = known.number_of(word) else continue
-    match term {
-      :own_row(row) => (keys[number], bits[number]) = (u64(row), 0)
-      :hashed(_, count) => bits[number] = u8(count)
-    }
+    if known.number_of(word) is some(number) { terms.put(number, term) }
   }
 
-  Terms { keys, bits }
-}
-
-// A page's length is the number of bits that its words set in its signature.
-fn Terms.length(self, words: [WordNumber]) -> Size { words.sum(word => Int(@bits[word])) }
-
-inline fn Terms.term(self, word: WordNumber) -> Term {
-  if @bits[word] == 0 { :own_row(Size(@keys[word])) } else { :hashed(@keys[word], @bits[word]) }
+  terms
 }
 
 fn sign(group: [Member], terms: [Terms], own_rows: Size) -> Signatures {
   var built = Signatures(own_rows, Matrix(own_rows + group[0].signature_size, group.size))
-  for column, member in group {
-    for word in member.words { built.add(column, terms[member.terms].term(word)) }
-  }
-
+  for column, member in group { built.add_words(column, member.words, terms[member.terms]) }
   built
 }

@@ -6,22 +6,32 @@ import ./words { ShortWord, is_common_punctuation, max_short }
 
 pub type WordNumber = u32
 
-// A long word's `low` is 0, and its `high` is its position in `long_words`.
-data Entry { word: ShortWord, last_page: u32 = 0, page_count: u32 = 0 }
-
-// Text is split this many bytes at a time, so that the table's entries can be fetched ahead.
+// Text is split this many bytes at a time. Each step is done for all of a run's words before the
+// next, with no branch on a word, so that the processor can fetch many entries at once.
 const run_size = 2048
+const max_run_words = run_size / 2 + 64
 
 pub type Lexicon {
   // A hash table of the short words' numbers. No word has the number 0, which marks a free slot.
   slots: List<WordNumber> = List.filled(1 << 10, WordNumber(0)),
-  entries: List<Entry> = [Entry { word: ShortWord { low: 0, high: 0 } }],
+  // These three are by number. A long word's `low` is 0, and `high` is its position in
+  // `long_words`.
+  entries: List<ShortWord> = [ShortWord { low: 0, high: 0 }],
+  page_counts: List<u32> = [0],
+  is_on_page: List<Bool> = [false],
   long_words: Map<List<u8>, WordNumber> = Map(),
-  page: u32 = 1,
   on_page: List<WordNumber> = [],
-  edges: List<u32> = List.filled(run_size + 128, u32(0)),
-  shorts: List<ShortWord> = List.filled(run_size, ShortWord { low: 0, high: 0 }),
+  run: Box<Run> = Box.of(Run {}),
   folded: List<u8> = [],
+}
+
+// Scratch space for the words of one run.
+data Run {
+  edges: [u16; 2 * max_run_words + 64] = [0; 2 * max_run_words + 64],
+  lows: [u64; max_run_words] = [0; max_run_words],
+  highs: [u64; max_run_words] = [0; max_run_words],
+  numbers: [u32; max_run_words] = [0; max_run_words],
+  misses: [u16; max_run_words] = [0; max_run_words],
 }
 
 pub fn Lexicon.new() -> Lexicon { Lexicon {} }
@@ -38,26 +48,27 @@ pub Lexicon is Viewer {
   }
 
   fn reset(edit self) {
-    for number in @finish_page() { @entries[number].page_count -= 1 }
+    for number in @on_page { @is_on_page[number] = false }
+    @on_page.clear()
   }
 }
 
 // Returns each word once that's been added since the last page.
 pub fn Lexicon.finish_page(edit self) -> List<WordNumber> {
   found = copy @on_page
-  @on_page.clear()
-  @page += 1
+  for number in found { @page_counts[number] += 1 }
+  @reset()
   found
 }
 
 // The words' numbers are from 1 up to this.
 pub fn Lexicon.end(self) -> Size { @entries.size }
 
-pub fn Lexicon.page_count(self, number: Size) -> Size { @entries[number].page_count }
+pub fn Lexicon.page_count(self, number: Size) -> Size { @page_counts[number] }
 
 // Calls `use` with the word that has this number.
 pub inline fn Lexicon.with_word<T: Owned>(self, number: Size, use: fn([u8]) -> T) -> T {
-  word = @entries[number].word
+  word = @entries[number]
   if word.low == 0 { return use(@long_words.key_at(Size(word.high))) }
 
   var bytes = [u8(0); max_short]
@@ -76,29 +87,66 @@ pub fn Lexicon.number_of(self, word: [u8]) -> WordNumber? {
 simd fn Lexicon.add_run(edit self, text: [u8], size: Size) {
   if size > run_size + 64 { return @add_slowly(text[..size]) }
 
-  edge_count = find_edges(text, size, edit @edges)
-  var count: Size = 0
-  for pair in 0..edge_count / 2 {
-    (start, end) = (Size(@edges[2 * pair]), Size(@edges[2 * pair + 1]))
-    short = ShortWord.of_ascii(text, start, min(end - start, max_short))
-    if (end - start > max_short) | (not short.is_ascii()) {
-      hint.cold_path()
-      @add_slowly(text[start..end])
-      continue
-    }
-
-    @slots.prefetch(home_of(short, @slots.size))
-    @shorts[count] = short
-    count += 1
+  count = find_edges(text, size, edit @run.edges) / 2
+  edit run = @run
+  for at in 0..count {
+    start = run.edges[2 * at]
+    word_size = u16(run.edges[2 * at + 1] - start)
+    short = ShortWord.of_ascii(text, start, min(word_size, max_short))
+    (run.lows[at], run.highs[at]) = (short.low, short.high | (u64(word_size > max_short) << 7))
   }
 
-  @make_room(count)
-  add_shorts(@shorts[..count], edit @slots, edit @entries, @page, edit @on_page)
+  // Most words are in their home slots. One that's long or beyond ASCII is never found there.
+  shift = shift_for(@slots.size)
+  for at in 0..count { run.numbers[at] = u32(hash_of(run.word(at)) >> shift) }
+  for at in 0..count { @slots.prefetch(run.numbers[at]) }
+  for at in 0..count {
+    run.numbers[at] = @slots[run.numbers[at]]
+    @entries.prefetch(run.numbers[at])
+  }
+
+  var miss_count: Size = 0
+  for at in 0..count {
+    (entry, word) = (@entries[run.numbers[at]], run.word(at))
+    run.misses[miss_count] = u16(at)
+    miss_count += Int((entry.low ^ word.low) | (entry.high ^ word.high) | word.beyond_ascii() != 0)
+  }
+
+  for miss in 0..miss_count {
+    at = @run.misses[miss]
+    word = @run.word(at)
+    if word.beyond_ascii() == 0 {
+      @run.numbers[at] = @intern(word)
+    } else {
+      @add_slowly(text[@run.edges[2 * at]..@run.edges[2 * at + 1]])
+      @run.numbers[at] = 0
+    }
+  }
+
+  note_all(@run.numbers[..count], edit @is_on_page, edit @on_page)
+}
+
+inline fn Run.word(self, at: Size) -> ShortWord { ShortWord { low: @lows[at], high: @highs[at] } }
+
+// Adds the numbers that aren't on the page yet, other than 0.
+inline fn note_all(numbers: [WordNumber], edit is_on_page: [Bool], edit on_page: List<WordNumber>) {
+  var count = on_page.size
+  on_page.grow_by(numbers.size, 0)
+  is_on_page[0] = true
+  for number in numbers {
+    on_page[count] = number
+    count += Int(not is_on_page[number])
+    is_on_page[number] = true
+  }
+
+  on_page.truncate(count)
 }
 
 // Writes where each run of word bytes starts and ends, and returns how many offsets that is. Common
 // punctuation ends a run, and any other character beyond ASCII is left in it.
-inline fn find_edges(text: [u8], size: Size, edit edges: [u32]) -> Size {
+inline fn find_edges(text: [u8], size: Size, edit edges: [u16]) -> Size {
+  require size <= run_size + 64
+
   var count: Size = 0, last_bit: u64 = 0, spilled: u64 = 0
   for at in 0..size + 1 by 64 {
     block = text[at..at + 66]
@@ -114,12 +162,12 @@ inline fn find_edges(text: [u8], size: Size, edit edges: [u32]) -> Size {
     found = changes.count_ones()
     edit out = edges[count..count + 64]
     for k in 0..28 {
-      out[k] = u32.wrap(at + changes.trailing_zeros())
+      out[k] = u16(at + changes.trailing_zeros())
       changes = masks.clear_first_set_bit(changes)
     }
 
     for k in 28..found {
-      out[k] = u32.wrap(at + changes.trailing_zeros())
+      out[k] = u16(at + changes.trailing_zeros())
       changes = masks.clear_first_set_bit(changes)
     }
 
@@ -127,30 +175,6 @@ inline fn find_edges(text: [u8], size: Size, edit edges: [u32]) -> Size {
   }
 
   count
-}
-
-// The table has room for all of them.
-inline fn add_shorts(
-  shorts: [ShortWord],
-  edit slots: [WordNumber],
-  edit entries: List<Entry>,
-  page: u32,
-  edit on_page: List<WordNumber>,
-) {
-  for short in shorts { entries.prefetch(slots[home_of(short, slots.size)]) }
-
-  var count = on_page.size
-  on_page.grow_by(shorts.size, 0)
-  for short in shorts {
-    number = intern(short, edit slots, edit entries)
-    edit entry = entries[number]
-    is_new = entry.last_page != page
-    (entry.last_page, entry.page_count) = (page, entry.page_count + u32(is_new))
-    on_page[count] = number
-    count += Int(is_new)
-  }
-
-  on_page.truncate(count)
 }
 
 fn Lexicon.add_slowly(edit self, text: [u8]) {
@@ -161,65 +185,60 @@ fn Lexicon.add_slowly(edit self, text: [u8]) {
 }
 
 fn Lexicon.add_word(edit self, word: [u8]) {
-  @make_room(1)
-  number = if ShortWord.of(word) is some(short) {
-    intern(short, edit @slots, edit @entries)
-  } else {
-    position = @long_words.position_or_insert(word, WordNumber(@entries.size))
-    if @long_words.value_at(position) == @entries.size {
-      @entries.push(Entry { word: ShortWord { low: 0, high: u64(position) } })
-    }
-
-    @long_words.value_at(position)
-  }
-
-  edit entry = @entries[number]
-  if entry.last_page == @page { return }
-  (entry.last_page, entry.page_count) = (@page, entry.page_count + 1)
-  @on_page.push(number)
+  number = if ShortWord.of(word) is some(short) { @intern(short) } else { @intern_long(word) }
+  if not replace(edit @is_on_page[number], true) { @on_page.push(number) }
 }
 
-// Keeps the table at most half full. The commonest words came first, so they go back in first and
-// are found at the first try.
-fn Lexicon.make_room(edit self, more: Size) {
-  var size = @slots.size
-  while size < 2 * (@entries.size + more) { size *= 2 }
-  if size == @slots.size { return }
+fn Lexicon.intern(edit self, word: ShortWord) -> WordNumber {
+  slot = slot_for(@slots, @entries, word)
+  if @slots[slot] != 0 { return @slots[slot] }
 
+  number = @add_entry(word)
+  @slots[slot] = number
+  if 3 * @entries.size > @slots.size { @grow() }
+  number
+}
+
+fn Lexicon.intern_long(edit self, word: [u8]) -> WordNumber {
+  if @long_words.get(word) is some(number) { return number }
+
+  number = @add_entry(ShortWord { low: 0, high: u64(@long_words.size) })
+  @long_words.put(word, number)
+  number
+}
+
+fn Lexicon.add_entry(edit self, entry: ShortWord) -> WordNumber {
+  @entries.push(entry)
+  @page_counts.push(0)
+  @is_on_page.push(false)
+  WordNumber(@entries.size - 1)
+}
+
+// The commonest words came first, so they go back in first and get their home slots.
+fn Lexicon.grow(edit self) {
+  size = 2 * @slots.size
   @slots = List.filled(size, WordNumber(0))
   for number, entry in @entries {
-    if entry.word.low == 0 { continue }
-    var slot = home_of(entry.word, size)
+    if entry.low == 0 { continue }
+    var slot = Size(hash_of(entry) >> shift_for(size))
     while @slots[slot] != 0 { slot = (slot + 1) & (size - 1) }
     @slots[slot] = WordNumber(number)
   }
 }
 
-inline fn intern(
-  word: ShortWord,
-  edit slots: [WordNumber],
-  edit entries: List<Entry>,
-) -> WordNumber {
-  slot = slot_for(slots, entries, word)
-  if slots[slot] == 0 {
-    slots[slot] = WordNumber(entries.size)
-    entries.push(Entry { word })
-  }
-
-  slots[slot]
-}
-
 // Returns the slot that has the word, or else the free one where it belongs.
-inline fn slot_for(slots: [WordNumber], entries: [Entry], word: ShortWord) -> Size {
-  var slot = home_of(word, slots.size)
-  while entries[slots[slot]].word != word and slots[slot] != 0 {
-    slot = (slot + 1) & (slots.size - 1)
-  }
-
+inline fn slot_for(slots: [WordNumber], entries: [ShortWord], word: ShortWord) -> Size {
+  var slot = Size(hash_of(word) >> shift_for(slots.size))
+  while slots[slot] != 0 and entries[slots[slot]] != word { slot = (slot + 1) & (slots.size - 1) }
   slot
 }
 
-inline fn home_of(word: ShortWord, slot_count: Size) -> Size {
-  (a, b) = (word.low ^ 0x9e37_79b9_7f4a_7c15, word.high ^ 0xd6e8_feb8_6659_fd93)
-  Int.wrap((a *% b) ^ a.mul_high(b)) & (slot_count - 1)
+// A word's home slot is the top bits of its hash.
+inline fn hash_of(word: ShortWord) -> u64 {
+  mixed = (word.low *% 0x9e37_79b9_7f4a_7c15) +% word.high
+  (mixed ^ (mixed >> 32)) *% 0xd6e8_feb8_6659_fd93
 }
+
+type Shift = Int where 32 <= it < 64
+
+inline fn shift_for(slot_count: Size) -> Shift { 64 - slot_count.trailing_zeros() }

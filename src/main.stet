@@ -1,5 +1,6 @@
 // The sitesearch command.
 import cli
+import cores
 import io
 import printf
 import ./corpus
@@ -88,6 +89,7 @@ fn run(command: Command) -> u8 {
 }
 
 fn build_index(folder: Path, out: Path, share: Percent) {
+  cores.use_huge_pages()  // The tables of words are read at random.
   if holds_other_data(out) { fail Misuse.out_is_other_file }
 
   listing = Walk(folder).finish()

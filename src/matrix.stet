@@ -10,6 +10,8 @@ pub type Matrix {
 }
   claim @packed.size == (@row_count * @column_count + 7) / 8
 
+const bit_masks: [u8; 8] = [1, 2, 4, 8, 16, 32, 64, 128]
+
 pub spec fn Matrix.has(self, row: Int, column: Int) -> Bool {
   0 <= row < @row_count
     and 0 <= column < @column_count
@@ -36,6 +38,23 @@ pub inline fn Matrix.set(edit self, row: Size, column: Size) {
 
   position = row * @column_count + column
   @packed[position / 8] |= u8(1) << (position % 8)
+}
+
+// Sets the column's bit in each of the rows, which count from `first_row` and have to exist.
+pub inline fn Matrix.set_all(edit self, first_row: Size, rows: [u32], column: Size) {
+  require first_row < @row_count, column < @column_count
+
+  // With fewer columns than this, the sums below need no guards against overflow.
+  if @column_count >= 1 << 24 {
+    for row in rows { @set(first_row + row, column) }
+    return
+  }
+
+  first = Size(first_row * @column_count + column)
+  for row in rows {
+    position = first + Int(row) * @column_count
+    @packed[position >> 3] |= bit_masks[position & 7]
+  }
 }
 
 // Returns the columns that have a bit in every one of these rows, in order.

@@ -1,3 +1,4 @@
+import random
 import xxh
 
 test size_for {
@@ -40,4 +41,33 @@ test "each bit about halves the false candidates" {
     expected = 6400 >> bits
     expect expected / 2 < false_candidates(bits) < expected * 3 / 2
   }
+}
+
+test "adding many words at once sets the bits that adding each would" (
+  seed: u64,
+  size: u16,
+  count: u16,
+) {
+  var rng = random.new(seed), terms = Terms(50)
+  for word in 0..50 {
+    bits = rng.below(max_bits + 1)
+    terms.put(
+      word,
+      if bits == 0 {
+        :own_row(rng.below(3))
+      } else {
+        :hashed(splitmix.mix(seed +% u64(word)), bits)
+      },
+    )
+  }
+
+  words = List.filled_by(count % 600, _ => u32(rng.below(50)))
+  var fast = Signatures(3, Matrix(4 + Int(size), 3)), plain = copy fast
+  fast.add_words(1, words, terms)
+  plain.add_words_plainly(1, words, terms)
+  expect fast == plain
+}
+
+test "scaling gives the high half of the product" (mixed: u64, size: u32) {
+  expect scale(mixed, size) == mixed.mul_high(u64(size))
 }

@@ -111,7 +111,8 @@ pub inline fn ShortWord.of_ascii(text: [u8], at: Size, size: Size) -> ShortWord 
   }
 }
 
-pub inline fn ShortWord.is_ascii(self) -> Bool { (@low | @high) & 0x8080_8080_8080_8080 == 0 }
+// This is 0 for a word that's all ASCII.
+pub inline fn ShortWord.beyond_ascii(self) -> u64 { (@low | @high) & 0x8080_8080_8080_8080 }
 
 // Returns the entry in `folds` for the character at `at`, and the size of one that has a fold.
 inline fn fold_at(text: [u8], at: Size) -> (u16, Size) {
