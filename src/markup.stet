@@ -8,7 +8,10 @@ import ./pages
 pub data Unusual {}
 
 // `extract` doesn't begin anything this close to the end of its source.
-pub const margin = 72
+pub const margin = 128
+
+// `extract` takes this much at a time, which stays in the nearest cache.
+const strip_size = 4096
 
 // What a tag or a character reference came to. Its key is what follows the `<` or `&`, as far as
 // the byte that ends its name, and no UTF-8 makes the default one. `text` holds `size` bytes.
@@ -42,46 +45,92 @@ pub fn Markup.reset(edit self) { (@title, @open_drawings) = ("", 0) }
 pub simd fn Markup.extract(edit self, source: [u8], edit out: [u8]) -> (Size, Size) {
   require out.size >= source.size
 
-  var at: Size = 0, size: Size = 0
-  while at + margin <= source.size {
-    block = source[at..at + 64]
-    edit copied = out[size..size + 64]
-    for k in 0..64 { copied[k] = block[k] }
-    stops = masks.bitmask_x64(k => (block[k] == '<') | (block[k] == '&') | (block[k] == 0))
-    if stops == 0 {
-      (at, size) = (at + 64, size + 64)
-      continue
+  limit = source.size - margin + 1
+  var at: Size = 0, size: Size = 0, stops = [u16(0); strip_size + 4]
+  while at < limit {
+    // With the stops listed first, the processor can work on several at once.
+    (start, end) = (at, min(at + strip_size, limit))
+    count = find_stops(source[start..end + margin - 1], edit stops)
+    for offset in stops[..count] {
+      stop = start + offset
+      if stop < at { continue }
+
+      copy_run(source[at..], stop - at, edit out[size..])
+      (at, size) = (stop, size + stop - at)
+      ahead = source[at..at + margin]
+      if ahead[0] == '<' {
+        (key, length) = glance_at_tag(ahead)
+        memo = @tags[slot_of(key)]
+        if memo.key == key and length <= 64 {
+          out[size] = ' '
+          (at, size) = (at + length, size + memo.size)
+          continue
+        }
+      } else if ahead[0] == '&' {
+        length = masks.bitmask_x16(k => ahead[k] == ';').trailing_zeros() + 1
+        key = key_of(ahead, length)
+        memo = @references[slot_of(key)]
+        if memo.key == key {
+          out.store_le32(size, memo.text)
+          (at, size) = (at + length, size + memo.size)
+          continue
+        }
+      }
+
+      (used, written) = @read_markup(source[at..], edit out[size..]) else return (at, size)
+      (at, size) = (at + used, size + written)
     }
 
-    run = stops.trailing_zeros()
-    (at, size) = (at + run, size + run)
-    if at + margin > source.size { break }
-
-    ahead = source[at..at + margin]
-    if ahead[0] == '<' {
-      (key, length) = glance_at_tag(ahead)
-      memo = @tags[slot_of(key)]
-      if memo.key == key and length <= 64 {
-        out[size] = ' '
-        (at, size) = (at + length, size + memo.size)
-        continue
-      }
-    } else if ahead[0] == '&' {
-      length = masks.bitmask_x16(k => ahead[k] == ';').trailing_zeros() + 1
-      key = key_of(ahead, length)
-      memo = @references[slot_of(key)]
-      if memo.key == key {
-        out.store_le32(size, memo.text)
-        (at, size) = (at + length, size + memo.size)
-        continue
-      }
+    if at < end {
+      copy_run(source[at..], end - at, edit out[size..])
+      (at, size) = (end, size + end - at)
     }
-
-    (used, written) = @read_markup(source[at..], edit out[size..]) else break
-    (at, size) = (at + used, size + written)
   }
 
   (at, size)
+}
+
+// Writes where each `<`, `&` and zero byte is, before the last `margin - 1` bytes. Returns how
+// many.
+inline fn find_stops(strip: [u8], edit stops: [u16]) -> Size {
+  require strip.size < strip_size + margin
+
+  size = strip.size - margin + 1
+  var count: Size = 0
+  for at in 0..size by 64 {
+    block = strip[at..at + 64]
+    var found = masks.bitmask_x64(k => (block[k] == '<') | (block[k] == '&') | (block[k] == 0))
+    if size - at < 64 { found &= (u64(1) << (size - at)) - 1 }
+
+    // Writing four at a time, and keeping only some, saves branches that are hard to predict.
+    var next = count
+    count += found.count_ones()
+    loop {
+      edit out = stops[next..next + 4]
+      for k in 0..4 {
+        out[k] = u16(at + found.trailing_zeros())
+        found = masks.clear_first_set_bit(found)
+      }
+
+      if found == 0 { break }
+      next += 4
+    }
+  }
+
+  count
+}
+
+// Copies the first `size` bytes, and perhaps up to 128 more.
+inline fn copy_run(source: [u8], size: Size, edit out: [u8]) {
+  var at: Size = 0
+  loop {
+    block = source[at..at + 128]
+    edit copied = out[at..at + 128]
+    for k in 0..64 { copied[k] = block[k] }
+    for k in 0..64 { copied[64 + k] = block[64 + k] }
+    at += 128
+    if at >= size { break }
+  }
 }
 
 // Whether a `<meta>` tag might name a charset other than UTF-8, before the last `margin` bytes. It
