@@ -41,7 +41,7 @@ pub simd fn Finder.find(self, text: [u8], to: Size, edit hits: List<Hit>, edit f
   for at in 1..to by 64 {
     // The block has one byte before it, and enough after it for any needle.
     block = text[at - 1..at + 64 + max_reach]
-    var spots = letters_beyond_ascii(block, is_all_ascii)
+    var spots = if is_all_ascii { disguised_ascii(block) } else { letters_beyond_ascii(block) }
     for needle in @needles { spots |= needle.spots_in(block) }
 
     while spots != 0 {
@@ -108,16 +108,22 @@ inline fn Needle.spots_in(self, block: [u8]) -> u64 {
   })
 }
 
-// Marks each character beyond ASCII that could be part of a search word. If those are all ASCII, a
-// character from U+0080 to U+00FF can't be, apart from a soft hyphen and ß.
-inline fn letters_beyond_ascii(block: [u8], is_all_ascii: Bool) -> u64 {
+// Marks a byte of each character that could be part of a word, other than those of ASCII.
+inline fn letters_beyond_ascii(block: [u8]) -> u64 {
   require block.size == 1 + 64 + max_reach
 
-  lowest: u8 = if is_all_ascii { 0xc4 } else { 0xc0 }
   masks.bitmask_x64(k => {
-    (first, second) = (block[k + 1], block[k + 2])
-    ((first >= lowest) & (not is_common_punctuation(first, second, block[k + 3])))
-      | ((first == 0xc2) & (second == 0xad))
-      | ((first == 0xc3) & (second == 0x9f))
+    (block[k + 1] >= 0xc0) & (not is_common_punctuation(block[k + 1], block[k + 2], block[k + 3]))
+  })
+}
+
+// Marks a byte of each character that could fold to ASCII, as ß does, or to nothing, as a soft
+// hyphen does. Of those that begin with C2, C3 or E2, which are the commonest, it marks only a few.
+inline fn disguised_ascii(block: [u8]) -> u64 {
+  require block.size == 1 + 64 + max_reach
+
+  masks.bitmask_x64(k => {
+    byte = block[k + 1]
+    ((byte >= 0xc4) & (byte != 0xe2)) | (byte -% 0x81 < 15) | (byte == 0x9f) | (byte -% 0xaa < 5)
   })
 }

@@ -53,6 +53,8 @@ BadIndex is Shown {
   fn text(self) -> LogLine { "{@name}: {@refusal.message}" }
 }
 
+const matches_per_write = 256
+
 const exit_no_match: u8 = 1
 const exit_trouble: u8 = 2
 
@@ -138,7 +140,14 @@ fn search(folder: Path, saved: cli.File, wanted: Query, is_size_only: Bool) -> u
   })
 
   outcome = Outcome.of(confirm(to_read, standings, wanted))
-  io.with_stdout(add => for found in outcome.matches { add(found.text) })
+  io.with_stdout(add => {
+    for some_matches in outcome.matches.chunks(matches_per_write) {
+      var text = ""
+      for found in some_matches { text.add(found.text) }
+      add(text)
+    }
+  })
+
   io.print_error(report.summary(outcome))
   if outcome.matches.is_empty() { exit_no_match } else { 0 }
 }

@@ -1,6 +1,7 @@
 // Turns a page's bytes into windows on its body, a piece at a time, so that a long page is never
 // in memory whole. It only takes UTF-8, and fails with `Unusual` for a page that needs
 // `Page.parse`.
+import masks
 import ./markup { Markup, Unusual }
 import ./pages { Kind }
 import ./window { Window }
@@ -37,16 +38,16 @@ pub fn Scanner.title(self) -> Str {
 // as the source that's left, any page takes time in proportion to its size.
 pub fn Scanner.backlog(self) -> Size { @size }
 
-// Reads from the front of `source`, and removes what it has read. The caller adds the next piece
-// to the rest. With `is_last`, it reads all that there is.
-pub fn Scanner.add(edit self, edit source: List<u8>, is_last: Bool, visit: fn(Window)) {
+// Reads from the front of `source`, and returns how much it has read. The caller passes the rest
+// again, with the next piece after it. With `is_last`, it reads all that there is.
+pub fn Scanner.add(edit self, source: [u8], is_last: Bool, visit: fn(Window)) -> Size {
   end = if is_last { source.size } else { source.trim_partial_char().size }
-  if source[@checked..end].utf8() is none { fail Unusual {} }
+  fresh = source[@checked..end]
+  if not is_common_utf8(fresh) and fresh.utf8() is none { fail Unusual {} }
   @checked = end
 
-  start = @body_start(source[..end], is_last) else return
-  if is_last { source.grow_by(2 * markup.margin, ' ') }
-  @text.grow_to(@size + source.size + window.padding, ' ')
+  start = @body_start(source[..end], is_last) else return 0
+  @text.grow_to(@size + source.size + 2 * markup.margin + window.padding, ' ')
   used = match @kind {
     :html => start + @add_html(source[start..])
     :plain => {
@@ -56,15 +57,44 @@ pub fn Scanner.add(edit self, edit source: List<u8>, is_last: Bool, visit: fn(Wi
     }
   }
 
-  if is_last {
-    if used < end { fail Unusual {} }  // The page ends in the middle of something.
-    source.clear()
-    @show(@size, @size, visit)
-  } else {
-    source.remove_range(0, used)
+  if not is_last {
     @checked -= used
     @show_what_is_ready(visit)
+    return used
   }
+
+  // Spaces change nothing at the end of a page, unless it ends in the middle of something.
+  if used < end {
+    padded = concat([source[used..], [u8(' '); 2 * markup.margin]])
+    if used + @add_html(padded) < end { fail Unusual {} }
+  }
+
+  @show(@size, @size, visit)
+  end
+}
+
+// Whether the bytes are UTF-8 with no character from U+0800 up, other than U+2000 to U+2FFF. That's
+// true of most pages, and quicker to check than the rest of UTF-8's rules.
+simd fn is_common_utf8(bytes: [u8]) -> Bool {
+  var wrong: u64 = 0, owed: u64 = 0, last = [u8(0); 64]
+  whole = bytes.size - bytes.size % 64
+  for at in 0..whole by 64 { wrong |= misplaced_bytes(bytes[at..at + 64], edit owed) }
+  last[..bytes.size - whole].copy_from(bytes[whole..])
+  wrong | misplaced_bytes(last, edit owed) | owed == 0
+}
+
+// `owed` marks the bytes that have to continue a character from the block before.
+inline fn misplaced_bytes(block: [u8], edit owed: u64) -> u64 {
+  require block.size == 64
+
+  high = masks.bitmask_x64(k => block[k] >= 0x80)
+  pairs = masks.bitmask_x64(k => block[k] -% 0xc2 < 0x1e)
+  triples = masks.bitmask_x64(k => block[k] == 0xe2)
+  following = masks.bitmask_x64(k => i8.wrap(block[k]) < -0x40)
+  leads = pairs | triples
+  expected = (leads <<% 1) | (triples <<% 2) | owed
+  owed = (leads >> 63) | (triples >> 62)
+  (following ^ expected) | (high ^ (leads | following))
 }
 
 // Passes over a byte order mark and a Markdown title. Returns none if it needs more of the page.

@@ -7,14 +7,12 @@ import ./tally { Tally }
 
 // Scans a page in pieces of at most `most` bytes.
 fn Scanner.scan(edit self, kind: Kind, contents: [u8], most: Size, visit: fn(Window)) {
-  var source = List<u8>(), at: Size = 0
+  var start: Size = 0, end: Size = 0
   @begin(kind)
   loop {
-    end = min(at + most - Sim.below(most), contents.size)
-    source.extend(contents[at..end])
-    at = end
-    @add(edit source, at == contents.size, visit)
-    if at == contents.size { return }
+    end = min(end + most - Sim.below(most), contents.size)
+    start += @add(contents[start..end], end == contents.size, visit)
+    if end == contents.size { return }
   }
 }
 
@@ -78,4 +76,15 @@ test "windows give the match that the whole page does" (size: u8) {
   var reader = Scanner(), tally = Tally(wanted)
   reader.scan(:plain, page, sim.one_of([20, 500]), part => tally.add(part))
   expect tally.finish("a", "") == plain.confirm(wanted, "a", Page { title: "", body: page })
+}
+
+test "the quick check passes only UTF-8, at any place in a block" {
+  bytes: [u8; 8] = ['a', 0x80, 0xbf, 0xc1, 0xc2, 0xdf, 0xe0, 0xe2]
+  for number in 0..8 * 8 * 8 * 8 {
+    four = List.filled_by(4, at => bytes[(number >> (3 * at)) % 8])
+    expected = four.utf8() is not none and not four.has(0xe0)
+    for at in [0, 60, 61, 62, 63] {
+      expect is_common_utf8(concat([" ".repeat(at), four])) == expected
+    }
+  }
 }

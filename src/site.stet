@@ -105,8 +105,7 @@ fn Site.scan<V: Viewer>(self, listed: Listed, edit reader: Scanner, edit viewer:
   reader.begin(listed.kind)
   {
     if listed.file.size <= max_whole_size {
-      var source = io.read(path)
-      reader.add(edit source, true, part => viewer.add(part))
+      _ = reader.add(io.read(path), true, part => viewer.add(part))
     } else {
       opened = io.open(path)
       opened.fail_if_changed(() => scan_in_pieces(opened, edit reader, edit viewer))
@@ -120,14 +119,15 @@ fn Site.scan<V: Viewer>(self, listed: Listed, edit reader: Scanner, edit viewer:
 }
 
 fn scan_in_pieces<V: Viewer>(opened: io.File, edit reader: Scanner, edit viewer: V) {
-  var source = List<u8>(), at = 0
+  var buffer = List<u8>(), left: Size = 0, at = 0
   loop {
-    (left, wanted) = (source.size, max(piece_size, max(source.size, reader.backlog())))
-    source.grow_by(wanted, 0)
-    count = opened.read_at(at, edit source[left..])
-    source.truncate(left + count)
-    at += count
-    reader.add(edit source, count < wanted, part => viewer.add(part))
+    wanted = max(piece_size, max(left, reader.backlog()))
+    buffer.grow_to(left + wanted, 0)
+    count = opened.read_at(at, edit buffer[left..left + wanted])
+    used = reader.add(buffer[..left + count], count < wanted, part => viewer.add(part))
     if count < wanted { return }
+
+    (left, at) = (left + count - used, at + count)
+    buffer.copy_items(used, 0, left)
   }
 }
