@@ -41,6 +41,9 @@ pub fn encode(saved: Index) -> List<u8> {
   put_number(edit out, saved.share.units)
   put_vocabulary(edit out, saved.vocabulary)
   put_number(edit out, saved.groups.size)
+  out.reserve(
+    saved.groups.sum(group => group.signatures.matrix.packed.size + 64 * group.files.size)
+  )
   for group in saved.groups { put_group(edit out, group) }
   out.put_le32(crc.crc32(0, out))
   out

@@ -94,7 +94,7 @@ fn build_index(folder: Path, out: Path, share: Percent) {
   cores.use_huge_pages()  // The tables of words are read at random.
   if holds_other_data(out) { fail Misuse.out_is_other_file }
 
-  listing = Walk(folder).finish()
+  listing = Walk(folder).finish(_ => true)
   for link in listing.links {
     io.print_error("sitesearch: skipped the link {printf.replace_control_chars(link)}")
   }
@@ -132,13 +132,8 @@ fn search(folder: Path, saved: cli.File, wanted: Query, is_size_only: Bool) -> u
     index_file.skim(saved.path(), wanted.words) else Triage(load(saved), wanted.words.keys())
   })
 
-  var to_read = walking.finish(), standings = List<Standing>()
-  to_read.pages.retain(listed => {
-    standing = sorter.standing(listed.file, is_size_only)
-    if standing is not :ruled_out { standings.push(standing) }
-    standing is not :ruled_out
-  })
-
+  to_read = walking.finish(listed => sorter.standing(listed.file, is_size_only) is not :ruled_out)
+  standings = to_read.pages.map(listed => sorter.standing(listed.file, is_size_only))
   outcome = Outcome.of(confirm(to_read, standings, wanted))
   io.with_stdout(add => {
     for some_matches in outcome.matches.chunks(matches_per_write) {

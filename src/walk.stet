@@ -8,16 +8,21 @@ import ./site { Listed, Site }
 // Folders are named by their path below the site's, with a slash at the end. The top one is "".
 data Listing { pages: List<Listed> = [], links: List<Text> = [], folders: List<Text> = [] }
 
-// `found.folders` are the ones that are still to be listed.
-pub type Walk { top: Path, found: Listing }
+// `pages` has a list for each folder that's been listed, and `folders` are still to be.
+pub type Walk {
+  top: Path,
+  pages: List<List<Listed>> = [],
+  links: List<Text> = [],
+  folders: List<Text> = [""],
+}
 
 type Done<T> = listed(Listing) | other(T)
 
-pub fn Walk.new(top: Path) -> Walk { Walk { top, found: Listing { folders: [""] } } }
+pub fn Walk.new(top: Path) -> Walk { Walk { top } }
 
 // Lists the first levels, until one has enough folders to keep the cores busy for a while.
 pub fn Walk.widen(edit self) {
-  while 0 < @found.folders.size < 4 * cores.count() { @list_level() }
+  while 0 < @folders.size < 4 * cores.count() { @list_level() }
 }
 
 // Lists the next level while one core does `job`, and returns the job's result.
@@ -25,7 +30,7 @@ pub fn Walk.list_beside<T: Copy + Owned, E: Copy>(
   edit self,
   job: concurrent fn() -> T fails E,
 ) -> T {
-  folders = @found.folders.take()
+  folders = @folders.take()
   if folders.is_empty() { return job() }
 
   top = copy @top
@@ -34,7 +39,7 @@ pub fn Walk.list_beside<T: Copy + Owned, E: Copy>(
     if number == 0 { Done<T>.other(job()) } else { Done<T>.listed(list(top, folders[number - 1])) }
   }) {
     match take done {
-      :listed(listing) => @found.add(listing)
+      :listed(listing) => @add(listing)
       :other(value) => result = value
     }
   }
@@ -42,21 +47,26 @@ pub fn Walk.list_beside<T: Copy + Owned, E: Copy>(
   result else panic("the job was among the items")
 }
 
-// Returns the pages in order of name, leaving out hidden files and folders.
-pub fn Walk.finish(take self) -> Site {
-  while not @found.folders.is_empty() { @list_level() }
-  @found.pages.sort_by(listed => listed.file.name[..])
-  @found.links.sort()
-  Site { folder: @top, pages: take @found.pages, links: take @found.links }
+// Returns the pages that pass `keep`, in order of name. Hidden files and folders are left out.
+pub fn Walk.finish(take self, keep: pure fn(Listed) -> Bool) -> Site {
+  while not @folders.is_empty() { @list_level() }
+  @pages.parallel_each((_, edit in_folder) => in_folder.retain(keep))
+
+  var kept = List<Listed>()
+  kept.reserve(@pages.sum(in_folder => in_folder.size))
+  for in_folder in take @pages { kept.append(in_folder) }
+  kept.sort_by(listed => listed.file.name[..])
+  @links.sort()
+  Site { folder: @top, pages: kept, links: take @links }
 }
 
 fn Walk.list_level(edit self) {
-  (top, folders) = (copy @top, @found.folders.take())
-  for listing in cores.map(folders, folder => list(top, folder)) { @found.add(listing) }
+  (top, folders) = (copy @top, @folders.take())
+  for listing in cores.map(folders, folder => list(top, folder)) { @add(listing) }
 }
 
-fn Listing.add(edit self, take more: Listing) {
-  @pages.append(take more.pages)
+fn Walk.add(edit self, take more: Listing) {
+  @pages.push(take more.pages)
   @links.append(take more.links)
   @folders.append(take more.folders)
 }
