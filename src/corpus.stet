@@ -11,16 +11,20 @@ import ./vocabulary { Percent, Term, Vocabulary, max_bits }
 pub data Corpus { known: Lexicon, pages: List<CorpusPage> }
 
 // `number` is the page's position in the site.
-pub data CorpusPage { number: Size, words: List<WordNumber> }
+pub data CorpusPage { number: Size, words: WordList }
+
+// These lists are the largest thing in a build. A common word is met early and gets a low number,
+// so most numbers take two bytes.
+data WordList { low: List<u16>, high: List<WordNumber> }
 
 // A page, with the position of the `Terms` that its words' numbers are for.
-data Member { number: Size, words: List<WordNumber>, terms: Size, signature_size: Size }
+data Member { number: Size, words: WordList, terms: Size, signature_size: Size }
 
 pub fn Corpus.new() -> Corpus { Corpus { known: Lexicon(), pages: [] } }
 
 // Makes a page of the words that have been added to `known` since the last one.
 pub fn Corpus.finish_page(edit self, number: Size) {
-  @pages.push(CorpusPage { number, words: @known.finish_page() })
+  @pages.push(CorpusPage { number, words: WordList.of(@known.finish_page()) })
 }
 
 // Each of the files is a page in one of the parts.
@@ -43,7 +47,7 @@ pub fn build(files: [PageFile], take parts: List<Corpus>, share: Percent) -> Ind
   }
 
   members.parallel_each((_, edit member) => {
-    member.signature_size = signatures.size_for(terms[member.terms].length(member.words))
+    member.signature_size = signatures.size_for(terms[member.terms].length(member.words.all()))
   })
 
   members.sort_by_int(member => member.number)
@@ -57,6 +61,26 @@ pub fn build(files: [PageFile], take parts: List<Corpus>, share: Percent) -> Ind
   })
 
   Index { share, vocabulary: planned, groups }
+}
+
+fn WordList.of(take numbers: List<WordNumber>) -> WordList {
+  var low = List.filled(numbers.size, u16(0)), low_count: Size = 0, high_count: Size = 0
+  for at in 0..numbers.size {
+    number = numbers[at]
+    (low[low_count], numbers[high_count]) = (u16.wrap(number), number)
+    low_count += Int(number <= 0xffff)
+    high_count += Int(number > 0xffff)
+  }
+
+  WordList { low: copy low[..low_count], high: copy numbers[..high_count] }
+}
+
+fn WordList.all(self) -> List<WordNumber> {
+  var numbers = List<WordNumber>()
+  numbers.reserve(@low.size + @high.size)
+  for number in @low { numbers.push(number) }
+  numbers.extend(@high)
+  numbers
 }
 
 // Returns how many pages each word is on, for those on at least `fewest`. Such a word has at least
@@ -106,6 +130,9 @@ fn terms_of(known: Lexicon, listed: [(Str, Term)]) -> Terms {
 
 fn sign(group: [Member], terms: [Terms], own_rows: Size) -> Signatures {
   var built = Signatures(own_rows, Matrix(own_rows + group[0].signature_size, group.size))
-  for column, member in group { built.add_words(column, member.words, terms[member.terms]) }
+  for column, member in group {
+    built.add_words(column, member.words.all(), terms[member.terms])
+  }
+
   built
 }

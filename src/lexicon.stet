@@ -195,7 +195,7 @@ fn Lexicon.intern(edit self, word: ShortWord) -> WordNumber {
 
   number = @add_entry(word)
   @slots[slot] = number
-  if 3 * @entries.size > @slots.size { @grow() }
+  if 2 * @entries.size > @slots.size { @grow() }
   number
 }
 
