@@ -114,11 +114,5 @@ fn mark_seen(edit is_seen: [Bool], hits: [Hit]) {
     is_seen[word] == ((old is_seen)[word] or any hit in hits { hit.word == word })
   }
 
-  for done, hit in hits {
-    invariant every word in 0..is_seen.size {
-      is_seen[word] == ((old is_seen)[word] or any at in 0..done { hits[at].word == word })
-    }
-
-    is_seen[hit.word] = true
-  }
+  for hit in hits { is_seen[hit.word] = true }
 }
