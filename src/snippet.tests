@@ -13,6 +13,7 @@ fn cut_out(text: Str, search: Str) -> Text {
 test cut_out {
   "", "tea"                    => ""
   "Tea, teapot, tea.", "tea"   => "[Tea], teapot, [tea]."
+  "tea\u{feff}, or", "tea"     => "[tea\u{feff}], or"
   "No hits here", "tea"        => "No hits here"
   "私は東京都に住む", "東京都" => "私は[東京都]に住む"
 }
@@ -43,5 +44,6 @@ test "an excerpt is a short piece of the text, and shows a search word" (
   shown = cut_out(text, "tea")
   piece = shown.replace("[", "").replace("]", "").replace("…", "")
   expect text.contains(piece) and piece.size <= target_size
-  expect shown.lower_ascii().contains("[tea]")
+  (_, some(marked)) = shown.cut('[') else panic("something is in brackets")
+  expect words.distinct_words(marked.cut(']').0).keys() == ["tea"]
 }
