@@ -24,14 +24,28 @@ The exit code is 0 on success, 1 if a search finds nothing, and 2 for any error.
 ## How it works
 Each page is a column of bits, stored a row at a time, so that one AND tests sixty-four pages. A common word has its own row. Any other word is hashed to some rows of the page's signature: eight if it's rare, and fewer as it gets commoner. Pages of similar length share a signature size, which leaves a signature about half full at most. A search combines its words' rows, and reads the pages that are left. Those that turn out to lack a word are the false candidates. The file's layout is at the top of src/index_file.stet.
 
-On the made-up site in test/large.py, 5,000 pages and 35 MB give a 2.4 MB index in 0.3 s on four cores. A search takes about 25 ms, or 100 ms if every page matches.
+Listing, reading and building use all cores. Vector code takes the text out of ordinary UTF-8 pages, a long one in pieces, and finds the search words in it. A page in another charset, or with unusual markup such as a `<template>` or MathML, is read whole by the library's tokenizer, which is slower. A search checks all of the index, but keeps only the rows that it needs.
+
+`python3 bench/load.py FOLDER PROGRAM...` makes a site of 5,000 pages and 62 MB, and times builds of the program on it. On four cores its 4 MB index takes about 130 ms and 45 MB of memory. A search takes about 7 ms and 5 MB, or 36 ms and 8 MB if nearly every page matches.
 
 ## What's proved
-- Given each page's words, a newly built index makes every page that has all the search words a candidate.
+- Given each page's words, the plain build in src/plain_build.stet makes every page that has all the search words a candidate, when the index is read whole. The program builds and skims the index in a faster way, which is only tested against that.
 - Given how many pages each word is on, a word gets its own row exactly when that's more than the share, and no two words get the same one. Of the other words, a rarer one never gets fewer bits.
-- Given where the search words appear in a page, the test for a match passes exactly when none of them is absent.
+- Given where the search words appear in a piece of a page, exactly those that appear are added to the words seen. That a match needs all of them is only tested.
 - Given which pages were confirmed, the matches are exactly those pages, and the count of false candidates is exactly the number of candidates that weren't.
-- No file can crash the code that decodes an index.
+- No file can crash the code that decodes a whole index, as `inspect` does. For the code that skims one for a search, that's only tested.
 
 ## What's only tested
-Getting the words out of a page, counting the pages that a word is on, noticing changed pages, saving the index and reading it back, and all that's printed. So are that own rows have no false candidates, that other words have few, that a damaged index is refused, and that a failed build leaves the old one. Whole searches are compared with a plain look at every page, on generated sites and on the large one.
+Getting the words out of a page, counting the pages that a word is on, noticing changed pages, saving the index and reading it back, and all that's printed. So are that own rows have no false candidates, that other words have few, that a damaged index is refused, and that a failed build leaves the old one. Whole searches are compared with a plain look at every page, on generated sites and on the large one in test/large.py.
+
+Each fast part is compared with a plain version, on generated inputs:
+
+| Fast | Plain |
+|-|-|
+| `Scanner` and `Markup` | `Page.parse` |
+| `words.each_word`, `Finder` and `Lexicon` | `words.plain_each_word` |
+| `Tally` | `confirm`, in src/plain.tests |
+| `corpus.build` | `plain_build.build` |
+| `Signatures.add_words` | `Signatures.add_words_plainly` |
+| `index_file.skim` | `index_file.decode` and `Triage.new` |
+| `Walk` | `io.walk` |
