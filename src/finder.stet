@@ -1,6 +1,5 @@
 // Finds the search words in a text, without splitting all of it into words. Vector code marks each
 // spot where one might be, and only the words at those spots are looked at.
-import hint
 import masks
 import ./snippet { Hit }
 import ./window
@@ -76,7 +75,6 @@ fn Finder.find_in_words(
   edit hits: List<Hit>,
   edit folded: List<u8>,
 ) {
-  hint.no_inline()
   words.each_word(text[from..to], edit folded, (found, start, end) => {
     if @wanted.position(found) is some(word) {
       hits.push(Hit { word, start: from + start, end: from + end })

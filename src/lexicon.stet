@@ -1,5 +1,4 @@
 // Gives each of a site's words a number, and counts the pages that it's on. Each core has its own.
-import hint
 import masks
 import ./window { Viewer, Window }
 import ./words { ShortWord, is_common_punctuation, max_short }
@@ -178,7 +177,6 @@ inline fn find_edges(text: [u8], size: Size, edit edges: [u16]) -> Size {
 }
 
 fn Lexicon.add_slowly(edit self, text: [u8]) {
-  hint.no_inline()
   var folded = @folded.take()
   words.each_word(text, edit folded, (word, _, _) => @add_word(word))
   @folded = folded

@@ -1,6 +1,5 @@
 // Gets the visible text out of ordinary HTML quickly, a piece at a time. It gives the words that
 // `Page.parse` would, or fails with `Unusual` to leave the page to that.
-import hint
 import html
 import masks
 import ./pages
@@ -175,7 +174,6 @@ inline fn glance_at_tag(block: [u8]) -> (u64, Size) {
   singles = masks.bitmask_x64(k => block[k] == '\'') & inside
   key = key_of(block, (ends | blanks).trailing_zeros() + 1)
   if ((doubles & openers) > (doubles & ~openers)) | ((singles & openers) > (singles & ~openers)) {
-    hint.cold_path()
     return (key, 65)
   }
 
@@ -192,7 +190,6 @@ inline fn slot_of(key: u64) -> Size { Size((key *% 0x9e37_79b9_7f4a_7c15) >> (64
 // Reads what's at the start of `source`, and returns how many bytes it has read and written, or
 // none if that doesn't end in `source`.
 fn Markup.read_markup(edit self, source: [u8], edit out: [u8]) -> (Size, Size)? {
-  hint.no_inline()
   match source[..3] {
     [0, ..] => fail Unusual {}
     ['&', ..] => @read_reference(source, edit out)
