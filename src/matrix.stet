@@ -43,6 +43,11 @@ pub inline fn Matrix.set(edit self, row: Size, column: Size) {
 // Sets the column's bit in each of the rows, which count from `first_row` and have to exist.
 pub inline fn Matrix.set_all(edit self, first_row: Size, rows: [u32], column: Size) {
   require first_row < @row_count, column < @column_count
+  proved require every row in rows { first_row + row < @row_count }
+  claim @row_count == old @row_count and @column_count == old @column_count
+  claim every r in 0..@row_count, c in 0..@column_count {
+    @has(r, c) == ((old self).has(r, c) or c == column and any row in rows { first_row + row == r })
+  }
 
   // With fewer columns than this, the sums below need no guards against overflow.
   if @column_count >= 1 << 24 {
@@ -51,7 +56,12 @@ pub inline fn Matrix.set_all(edit self, first_row: Size, rows: [u32], column: Si
   }
 
   first = Size(first_row * @column_count + column)
-  for row in rows {
+  for done, row in rows {
+    invariant every r in 0..@row_count, c in 0..@column_count {
+      @has(r, c)
+        == ((old self).has(r, c) or c == column and any i in 0..done { first_row + rows[i] == r })
+    }
+
     position = first + Int(row) * @column_count
     @packed[position >> 3] |= bit_masks[position & 7]
   }

@@ -1,5 +1,7 @@
 // The signatures of a group of pages, which all have one size. Each page is a column, with the
 // common words' own rows on top and its signature below them.
+part proofs/signatures
+
 import splitmix
 import ./matrix { Matrix }
 import ./vocabulary { Term, max_bits }
@@ -18,11 +20,25 @@ pub type Terms { keys: List<u64>, bits: List<BitCount> } where keys.size == bits
 // `add_words` works out the rows of this many words before it sets any.
 const batch_size = 256
 
+pub spec fn Terms.size(self) -> Int { @keys.size }
+
+// The term that was put for this word.
+pub spec fn Terms.term(self, word: Int) -> Term {
+  key = @keys.get(word) else 0
+  bits = @bits.get(word) else 0
+  if bits == 0 { :own_row(min(Int(key), 1 << 56)) } else { :hashed(key, bits) }
+}
+
 pub fn Terms.new(count: Size) -> Terms {
+  claim result.size() == count
+
   Terms { keys: List.filled(count, u64(0)), bits: List.filled(count, BitCount(0)) }
 }
 
 pub fn Terms.put(edit self, word: Size, term: Term) {
+  claim @size() == (old self).size() and @term(word) == term
+  claim every other in 0..@size() { other == word or @term(other) == (old self).term(other) }
+
   (@keys[word], @bits[word]) = match term {
     :own_row(row) => (u64(row), u8(0))
     :hashed(hash, bits) => (hash, u8(bits))
@@ -35,6 +51,40 @@ pub fn Terms.length(self, words: [u32]) -> Size { words.sum(word => Int(@bits[wo
 // Whether the column has all of the term's bits.
 pub spec fn Signatures.holds(self, column: Int, term: Term) -> Bool {
   every probe in 0..term.bits() { @matrix.has(@row_of(term, probe), column) }
+}
+
+// Whether the row is one of the term's.
+pub spec fn uses_row(term: Term, row: Int, own_rows: Size, size: Size) -> Bool {
+  match term {
+    :own_row(own) => row == own
+    :hashed(hash, bits) => is_probe(row - own_rows, hash, bits, size)
+  }
+}
+
+// Whether one of the hash's first `bits` probes gives this row of a signature.
+spec fn is_probe(row: Int, hash: u64, bits: Int, size: Size) -> Bool {
+  claim if result and size > 0 { 0 <= row < size }
+
+  any probe in 0..min(bits, max_bits) { row == probe_row(hash, probe, size) }
+}
+
+// Whether these are the earlier signatures, with the words' bits set in the column, and no others.
+pub spec fn Signatures.has_gained(
+  self,
+  earlier: Signatures,
+  column: Int,
+  words: [u32],
+  terms: Terms,
+) -> Bool {
+  @own_rows == earlier.own_rows
+    and @matrix.row_count == earlier.matrix.row_count
+    and @matrix.column_count == earlier.matrix.column_count
+    and every r in 0..@matrix.row_count, c in 0..@matrix.column_count {
+      @matrix.has(r, c)
+        == (earlier.matrix.has(r, c)
+          or c == column
+            and any word in words { uses_row(terms.term(word), r, @own_rows, @size()) })
+    }
 }
 
 // Returns the signature size for a page whose words set `length` bits, counting repeats. A
@@ -68,46 +118,136 @@ pub fn Signatures.add(edit self, column: Size, term: Term) {
     if (old self).holds(c, earlier) { @holds(c, earlier) }
   }
 
-  for probe in 0..term.bits() { @matrix.set(@row_of(term, probe), column) }
+  claim every r in 0..@matrix.row_count, c in 0..@matrix.column_count {
+    @matrix.has(r, c)
+      == ((old @matrix).has(r, c) or c == column and uses_row(term, r, @own_rows, @size()))
+  }
+
+  for probe in 0..term.bits() {
+    invariant every r in 0..@matrix.row_count, c in 0..@matrix.column_count {
+      @matrix.has(r, c)
+        == ((old @matrix).has(r, c)
+          or c == column and any done in 0..probe { @row_of(term, done) == r })
+    }
+
+    @matrix.set(@row_of(term, probe), column)
+  }
 }
 
 // Adds the term of each word. No branch depends on a term: it works out all eight probes at once,
 // and keeps those that count.
 pub simd fn Signatures.add_words(edit self, column: Size, words: [u32], terms: Terms) {
   require column < @matrix.column_count
-  tested claim same as Signatures.add_words_plainly
+  claim @has_gained(old self, column, words, terms)
 
   size = u32.of(@size()) else return @add_words_plainly(column, words, terms)
-  var own = [u64(0); batch_size], hashes = [u64(0); batch_size], bit_counts = [u8(0); batch_size]
+  var own = [u64(0); batch_size]
+  var hashes = [u64(0); batch_size]
+  var bit_counts = [BitCount(0); batch_size]
   var rows = [u32(0); batch_size * max_bits]
-  for batch in words.chunks(batch_size) {
-    var count: Size = 0, own_count: Size = 0
-    for word in batch {
-      (key, bits) = (terms.keys[word], terms.bits[word])
-      (own[own_count], hashes[count], bit_counts[count]) = (key, key, bits)
-      own_count += Int(bits == 0)
-      count += Int(bits != 0)
+  var at: Size = 0
+  while at < words.size {
+    invariant at <= words.size and @has_gained(old self, column, words[..at], terms)
+
+    spec before = self
+    batch = words[at..min(at + batch_size, words.size)]
+    (own_count, count) = terms.sort_out(batch, edit own, edit hashes, edit bit_counts)
+    for done, row in own[..own_count] {
+      invariant @matrix.row_count == before.matrix.row_count
+        and @matrix.column_count == before.matrix.column_count
+      invariant every r in 0..@matrix.row_count, c in 0..@matrix.column_count {
+        @matrix.has(r, c)
+          == (before.matrix.has(r, c) or c == column and any k in 0..done { own[k] == r })
+      }
+
+      @matrix.set(Size(row), column)
     }
 
-    for row in own[..own_count] { @matrix.set(Size(row), column) }
-
-    var row_count: Size = 0
-    for at, key in hashes[..count] {
-      var mixed = [u64(0); max_bits]
-      for probe in 0..max_bits { mixed[probe] = scale(mix(key, probe), size) }
-      edit out = rows[row_count..row_count + max_bits]
-      for probe in 0..max_bits { out[probe] = u32(mixed[probe]) }
-      row_count += bit_counts[at]
-    }
-
+    row_count = probe_all(hashes[..count], bit_counts[..count], size, edit rows)
+    proof terms.covers_rows(
+      batch,
+      own[..own_count],
+      hashes[..count],
+      bit_counts[..count],
+      rows[..row_count],
+      @own_rows,
+      size,
+    )
     @matrix.set_all(@own_rows, rows[..row_count], column)
+    prove @has_gained(before, column, batch, terms)
+    at += batch.size
   }
+}
+
+// Writes the words' own rows to `own`, and the rest to `hashes` and `bit_counts`. Returns how many
+// there are of each kind.
+inline fn Terms.sort_out(
+  self,
+  words: [u32],
+  edit own: [u64; batch_size],
+  edit hashes: [u64; batch_size],
+  edit bit_counts: [BitCount; batch_size],
+) -> (Size, Size) {
+  require words.size <= batch_size
+  claim result.0 + result.1 == words.size
+  claim @is_sorted_out(words, own[..result.0], hashes[..result.1], bit_counts[..result.1])
+
+  var count: Size = 0, own_count: Size = 0
+  for done, word in words {
+    invariant own_count + count == done
+    invariant @is_sorted_out(words[..done], own[..own_count], hashes[..count], bit_counts[..count])
+
+    (key, bits) = (@keys[word], @bits[word])
+    (own[own_count], hashes[count], bit_counts[count]) = (key, key, bits)
+    own_count += Int(bits == 0)
+    count += Int(bits != 0)
+  }
+
+  (own_count, count)
+}
+
+// Writes the signature's rows for each of the hashes, and returns how many that is.
+inline fn probe_all(
+  hashes: [u64],
+  bit_counts: [BitCount],
+  size: u32,
+  edit rows: [u32; batch_size * max_bits],
+) -> Size {
+  require hashes.size == bit_counts.size
+  proved require size > 0
+  claim result <= rows.size and every row in rows[..result] { row < size }
+  claim are_probes(rows[..result], hashes, bit_counts, size)
+
+  var row_count: Size = 0
+  for at, key in hashes {
+    invariant row_count <= rows.size
+      and are_probes(rows[..row_count], hashes[..at], bit_counts, size)
+
+    spec kept = rows[..row_count]
+    var mixed = [u64(0); max_bits]
+    for probe in 0..max_bits { mixed[probe] = scale(mix(key, probe), size) }
+    edit out = rows[row_count..row_count + max_bits]
+    for probe in 0..max_bits { out[probe] = u32(mixed[probe]) }
+    prove rows[..row_count] == kept
+    prove every probe in 0..max_bits { rows[row_count + probe] == probe_row(key, probe, size) }
+
+    spec added = rows[row_count..row_count + bit_counts[at]]
+    prove every probe, row in added { row == probe_row(key, probe, size) }
+    proof are_probes_grows(kept, added, hashes, bit_counts, at, size)
+    prove rows[..row_count + bit_counts[at]] == kept + added
+    row_count += bit_counts[at]
+  }
+
+  row_count
 }
 
 fn Signatures.add_words_plainly(edit self, column: Size, words: [u32], terms: Terms) {
   require column < @matrix.column_count
+  claim @has_gained(old self, column, words, terms)
 
-  for word in words {
+  for done, word in words {
+    invariant @has_gained(old self, column, words[..done], terms)
+
     (key, bits) = (terms.keys[word], terms.bits[word])
     @add(column, if bits == 0 { :own_row(Size(key)) } else { :hashed(key, bits) })
   }
@@ -132,12 +272,18 @@ fn Signatures.row_of(self, term: Term, probe: Int) -> Size {
   row_for(term, probe, @own_rows, @size())
 }
 
-// The high half of a product scales a probe to the signature's size without a division.
 fn row_for(term: Term, probe: Int, own_rows: Size, size: Size) -> Size {
   match term {
     :own_row(row) => row
-    :hashed(hash, _) => own_rows + Size(mix(hash, probe).mul_high(u64(size)))
+    :hashed(hash, _) => own_rows + probe_row(hash, probe, size)
   }
+}
+
+// The high half of a product scales a probe to the signature's size without a division.
+fn probe_row(hash: u64, probe: Int, size: Size) -> Size {
+  claim result < size or size == 0
+
+  Size(mix(hash, probe).mul_high(u64(size)))
 }
 
 // Each probe mixes the hash afresh, so words that share one row are no likelier to share another.
@@ -147,5 +293,7 @@ inline fn mix(hash: u64, probe: Int) -> u64 {
 
 // Gives `mixed.mul_high(size)`, by multiplications that vectors have.
 inline fn scale(mixed: u64, size: u32) -> u64 {
+  claim result == mixed.mul_high(u64(size))
+
   ((mixed >> 32) * u64(size) + (((mixed & 0xffff_ffff) * u64(size)) >> 32)) >> 32
 }
