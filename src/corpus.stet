@@ -2,10 +2,11 @@
 import parallel
 import xxh
 import ./index { Group, Index, PageFile }
-import ./lexicon { Lexicon, WordNumber }
+import ./lexicon { Lexicon }
 import ./matrix { Matrix }
 import ./signatures { Signatures, Terms }
 import ./vocabulary { Percent, Term, Vocabulary, max_bits }
+import ./word_table { WordNumber }
 
 // The words of the pages that one core has read.
 pub data Corpus { known: Lexicon, pages: List<CorpusPage> }
@@ -89,12 +90,13 @@ fn frequent_words(parts: [Corpus], fewest: Size) -> Map<Text, Size> {
   found = parallel.filled_by(parts.size, position => {
     known = parts[position].known
     var totals = List<(Text, Size)>()
-    for number in 1..known.end() {
+    for number in 1..known.table.end() {
       if known.page_count(number) * parts.size < fewest { continue }
-      known.with_word(number, word => {
+      known.table.with_word(number, word => {
         var total: Size = 0
         for other, part in parts {
-          count = part.known.number_of(word).map(theirs => part.known.page_count(theirs)) else 0
+          count =
+            part.known.table.number_of(word).map(theirs => part.known.page_count(theirs)) else 0
           if other < position and count * parts.size >= fewest { return }
           total += count
         }
@@ -116,13 +118,13 @@ fn frequent_words(parts: [Corpus], fewest: Size) -> Map<Text, Size> {
 
 // A word that isn't in `listed` gets all the bits.
 fn terms_of(known: Lexicon, listed: [(Str, Term)]) -> Terms {
-  var terms = Terms(known.end())
-  for number in 1..known.end() {
-    terms.put(number, :hashed(known.with_word(number, word => xxh.xxh64(word)), max_bits))
+  var terms = Terms(known.table.end())
+  for number in 1..known.table.end() {
+    terms.put(number, :hashed(known.table.with_word(number, word => xxh.xxh64(word)), max_bits))
   }
 
   for (word, term) in listed {
-    if known.number_of(word) is some(number) { terms.put(number, term) }
+    if known.table.number_of(word) is some(number) { terms.put(number, term) }
   }
 
   terms

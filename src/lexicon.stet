@@ -1,9 +1,8 @@
 // Gives each of a site's words a number, and counts the pages that it's on. Each core has its own.
 import masks
 import ./window { Viewer, Window }
+import ./word_table { WordNumber, WordTable }
 import ./words { ShortWord, is_common_punctuation, max_short }
-
-pub type WordNumber = u32
 
 // Text is split this many bytes at a time. Each step is done for all of a run's words before the
 // next, with no branch on a word, so that the processor can fetch many entries at once.
@@ -11,14 +10,10 @@ const run_size = 2048
 const max_run_words = run_size / 2 + 64
 
 pub type Lexicon {
-  // A hash table of the short words' numbers. No word has the number 0, which marks a free slot.
-  slots: List<WordNumber> = List.filled(1 << 10, WordNumber(0)),
-  // These three are by number. A long word's `low` is 0, and `high` is its position in
-  // `long_words`.
-  entries: List<ShortWord> = [ShortWord { low: 0, high: 0 }],
+  pub readonly table: WordTable = WordTable(),
+  // These two are by number.
   page_counts: List<u32> = [0],
   is_on_page: List<Bool> = [false],
-  long_words: Map<List<u8>, WordNumber> = Map(),
   on_page: List<WordNumber> = [],
   run: Box<Run> = Box.of(Run {}),
   folded: List<u8> = [],
@@ -60,27 +55,7 @@ pub fn Lexicon.finish_page(edit self) -> List<WordNumber> {
   found
 }
 
-// The words' numbers are from 1 up to this.
-pub fn Lexicon.end(self) -> Size { @entries.size }
-
 pub fn Lexicon.page_count(self, number: Size) -> Size { @page_counts[number] }
-
-// Calls `use` with the word that has this number.
-pub inline fn Lexicon.with_word<T: Owned>(self, number: Size, use: fn([u8]) -> T) -> T {
-  word = @entries[number]
-  if word.low == 0 { return use(@long_words.key_at(Size(word.high))) }
-
-  var bytes = [u8(0); max_short]
-  bytes.store_le64(0, word.low)
-  bytes.store_le64(8, word.high)
-  use(bytes[..(word.low.bit_width() + 7) / 8 + (word.high.bit_width() + 7) / 8])
-}
-
-pub fn Lexicon.number_of(self, word: [u8]) -> WordNumber? {
-  short = ShortWord.of(word) else return @long_words.get(word)
-  number = @slots[slot_for(@slots, @entries, short)]
-  if number == 0 { none } else { number }
-}
 
 // Adds the words in `text[..size]`, which begins and ends between words.
 simd fn Lexicon.add_run(edit self, text: [u8], size: Size) {
@@ -96,17 +71,17 @@ simd fn Lexicon.add_run(edit self, text: [u8], size: Size) {
   }
 
   // Most words are in their home slots. One that's long or beyond ASCII is never found there.
-  shift = shift_for(@slots.size)
-  for at in 0..count { run.numbers[at] = u32(hash_of(run.word(at)) >> shift) }
-  for at in 0..count { @slots.prefetch(run.numbers[at]) }
+  shift = word_table.shift_for(@table.slots.size)
+  for at in 0..count { run.numbers[at] = word_table.home_slot(run.word(at), shift) }
+  for at in 0..count { @table.slots.prefetch(run.numbers[at]) }
   for at in 0..count {
-    run.numbers[at] = @slots[run.numbers[at]]
-    @entries.prefetch(run.numbers[at])
+    run.numbers[at] = @table.slots[run.numbers[at]]
+    @table.entries.prefetch(run.numbers[at])
   }
 
   var miss_count: Size = 0
   for at in 0..count {
-    (entry, word) = (@entries[run.numbers[at]], run.word(at))
+    (entry, word) = (@table.entries[run.numbers[at]], run.word(at))
     run.misses[miss_count] = u16(at)
     miss_count += Int((entry.low ^ word.low) | (entry.high ^ word.high) | word.beyond_ascii() != 0)
   }
@@ -188,55 +163,19 @@ fn Lexicon.add_word(edit self, word: [u8]) {
 }
 
 fn Lexicon.intern(edit self, word: ShortWord) -> WordNumber {
-  slot = slot_for(@slots, @entries, word)
-  if @slots[slot] != 0 { return @slots[slot] }
-
-  number = @add_entry(word)
-  @slots[slot] = number
-  if 2 * @entries.size > @slots.size { @grow() }
+  number = @table.intern(word)
+  make_room(edit @page_counts, edit @is_on_page, number)
   number
 }
 
 fn Lexicon.intern_long(edit self, word: [u8]) -> WordNumber {
-  if @long_words.get(word) is some(number) { return number }
-
-  number = @add_entry(ShortWord { low: 0, high: u64(@long_words.size) })
-  @long_words.put(word, number)
+  number = @table.intern_long(word)
+  make_room(edit @page_counts, edit @is_on_page, number)
   number
 }
 
-fn Lexicon.add_entry(edit self, entry: ShortWord) -> WordNumber {
-  @entries.push(entry)
-  @page_counts.push(0)
-  @is_on_page.push(false)
-  WordNumber(@entries.size - 1)
+inline fn make_room(edit page_counts: List<u32>, edit is_on_page: List<Bool>, number: WordNumber) {
+  if number < page_counts.size { return }
+  page_counts.push(0)
+  is_on_page.push(false)
 }
-
-// The commonest words came first, so they go back in first and get their home slots.
-fn Lexicon.grow(edit self) {
-  size = 2 * @slots.size
-  @slots = List.filled(size, WordNumber(0))
-  for number, entry in @entries {
-    if entry.low == 0 { continue }
-    var slot = Size(hash_of(entry) >> shift_for(size))
-    while @slots[slot] != 0 { slot = (slot + 1) & (size - 1) }
-    @slots[slot] = WordNumber(number)
-  }
-}
-
-// Returns the slot that has the word, or else the free one where it belongs.
-inline fn slot_for(slots: [WordNumber], entries: [ShortWord], word: ShortWord) -> Size {
-  var slot = Size(hash_of(word) >> shift_for(slots.size))
-  while slots[slot] != 0 and entries[slots[slot]] != word { slot = (slot + 1) & (slots.size - 1) }
-  slot
-}
-
-// A word's home slot is the top bits of its hash.
-inline fn hash_of(word: ShortWord) -> u64 {
-  mixed = (word.low *% 0x9e37_79b9_7f4a_7c15) +% word.high
-  (mixed ^ (mixed >> 32)) *% 0xd6e8_feb8_6659_fd93
-}
-
-type Shift = Int where 32 <= it < 64
-
-inline fn shift_for(slot_count: Size) -> Shift { 64 - slot_count.trailing_zeros() }

@@ -2,7 +2,7 @@ import sim
 import ./samples { any_prose }
 
 fn Lexicon.words_of(self, numbers: [WordNumber]) -> List<Text> {
-  numbers.map(number => @with_word(number, word => word.utf8_lossy()))
+  numbers.map(number => @table.with_word(number, word => word.utf8_lossy()))
 }
 
 // Adds the pages, and compares the words of each and the counts with plain sets.
@@ -17,13 +17,14 @@ fn check_pages(texts: [Text]) {
     for word in expected { counts.increment(word) }
   }
 
-  for number in 1..known.end() {
-    word = known.with_word(number, bytes => bytes.utf8_lossy())
-    expect known.number_of(word) == WordNumber(number)
+  for number in 1..known.table.end() {
+    word = known.table.with_word(number, bytes => bytes.utf8_lossy())
+    expect known.table.number_of(word) == WordNumber(number)
     expect known.page_count(number) == (counts.get(word) else 0)
   }
 
-  expect known.number_of("absent") is none and known.number_of("absent".repeat(5)) is none
+  expect known.table.number_of("absent") is none
+    and known.table.number_of("absent".repeat(5)) is none
 }
 
 test "a lexicon agrees with plain sets of words" (size: u8) {

@@ -97,8 +97,61 @@ pub inline fn ascii_size(text: [u8], at: Size) -> Size {
 
 // Returns none for a word of more than `max_short` bytes. `word` is already folded.
 pub fn ShortWord.of(word: [u8]) -> ShortWord? {
+  claim (result is none) == (word.size > max_short)
+  claim if result is some(short) { short.is_form_of(word) }
+
   if word.size > max_short { return none }
   ShortWord { low: word.load_le64_padded(), high: word[min(word.size, 8)..].load_le64_padded() }
+}
+
+// Whether this is the word, followed by zeros.
+pub spec fn ShortWord.is_form_of(self, word: [u8]) -> Bool {
+  word.size <= max_short and every at in 0..max_short { @byte(at) == (word.get(at) else 0) }
+}
+
+spec fn ShortWord.byte(self, at: Int) -> u8 {
+  if 0 <= at < 8 {
+    u8.wrap(@low >> (8 * at))
+  } else if 8 <= at < 16 {
+    u8.wrap(@high >> (8 * (at - 8)))
+  } else {
+    0
+  }
+}
+
+// The word, without the zeros after it.
+pub spec fn ShortWord.bytes(self) -> [u8] {
+  opaque
+
+  claim result.size == @size() and @is_form_of(result) and result.last() != 0
+
+  range_list(0, @size()).map(at => @byte(at))
+}
+
+pub inline fn ShortWord.size(self) -> Size {
+  claim result <= max_short and (result == 0 or @byte(result - 1) != 0)
+  claim every at in 0..max_short { at < result or @byte(at) == 0 }
+
+  if @high == 0 { (@low.bit_width() + 7) / 8 } else { 8 + (@high.bit_width() + 7) / 8 }
+}
+
+pub inline fn ShortWord.padded(self) -> [u8; max_short] {
+  claim every at in 0..max_short { result[at] == @byte(at) }
+  claim result[..@size()] == @bytes()
+
+  var bytes = [u8(0); max_short]
+  bytes.store_le64(0, @low)
+  bytes.store_le64(8, @high)
+  bytes
+}
+
+pub proof fn spelling_is_unique(short: ShortWord, word: [u8]) {
+  require short.is_form_of(word), word.last() != 0
+  claim short.bytes() == word
+}
+
+pub proof fn short_form_is_unique(a: ShortWord, b: ShortWord, word: [u8]) {
+  claim if a.is_form_of(word) and b.is_form_of(word) { a == b }
 }
 
 // Folds the ASCII letters and digits in `text[at..at + size]`. It reads `max_short` bytes.

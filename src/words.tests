@@ -59,3 +59,12 @@ test "letters fold the same way beside any others" (size: u8) {
 
   _ = places_in(text)
 }
+
+// `WordTable` relies on this, since it pads a short word with zeros.
+test "no character makes an empty word, or one with a zero byte" {
+  set_time_limit(120s)
+  for code in 0..=0x10_ffff {
+    char = Char.of(u32(code)) else continue
+    plain_each_word("{char}", (word, _, _) => { expect not word.is_empty() and not word.has(0) })
+  }
+}
