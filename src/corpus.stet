@@ -6,13 +6,19 @@ import ./lexicon { Lexicon }
 import ./matrix { Matrix }
 import ./signatures { Signatures, Terms }
 import ./vocabulary { Percent, Term, Vocabulary, max_bits }
+import ./window { Viewer, Window }
 import ./word_table { WordNumber }
 
 // The words of the pages that one core has read.
-pub data Corpus { known: Lexicon, pages: List<CorpusPage> }
+pub type Corpus { known: Lexicon, pages: List<CorpusPage> }
+  claim every page in @pages, number in page.words.numbers() { 1 <= number < @known.table.end() }
+  // Each word's count is the number of pages that have it.
+  claim every number in 1..@known.table.end() {
+    @known.count(number) == @pages.count(page => page.words.has(number))
+  }
 
 // `number` is the page's position in the site.
-pub data CorpusPage { number: Size, words: WordList }
+data CorpusPage { number: Size, words: WordList }
 
 // These lists are the largest thing in a build. A common word is met early and gets a low number,
 // so most numbers take two bytes.
@@ -23,7 +29,12 @@ data Member { number: Size, words: WordList, terms: Size, signature_size: Size }
 
 pub fn Corpus.new() -> Corpus { Corpus { known: Lexicon(), pages: [] } }
 
-// Makes a page of the words that have been added to `known` since the last one.
+pub Corpus is Viewer {
+  fn add(edit self, part: Window) { @known.add(part) }
+  fn reset(edit self) { @known.reset() }
+}
+
+// Makes a page of the words that have been added since the last one.
 pub fn Corpus.finish_page(edit self, number: Size) {
   @pages.push(CorpusPage { number, words: WordList.of(@known.finish_page()) })
 }
@@ -64,9 +75,22 @@ pub fn build(files: [PageFile], take parts: List<Corpus>, share: Percent) -> Ind
   Index { share, vocabulary: planned, groups }
 }
 
+spec fn WordList.numbers(self) -> [WordNumber] { @low.map(number => WordNumber(number)) + @high }
+
+spec fn WordList.has(self, number: Int) -> Bool {
+  any found in @numbers() { found == number }
+}
+
 fn WordList.of(take numbers: List<WordNumber>) -> WordList {
+  claim is_permutation(result.numbers(), old numbers)
+
   var low = List.filled(numbers.size, u16(0)), low_count: Size = 0, high_count: Size = 0
   for at in 0..numbers.size {
+    invariant low_count + high_count == at and numbers[at..] == (old numbers)[at..]
+    invariant low[..low_count].map(number => WordNumber(number))
+      == (old numbers)[..at].filter(number => number <= 0xffff)
+    invariant numbers[..high_count] == (old numbers)[..at].filter(number => number > 0xffff)
+
     number = numbers[at]
     (low[low_count], numbers[high_count]) = (u16.wrap(number), number)
     low_count += Int(number <= 0xffff)
@@ -77,6 +101,8 @@ fn WordList.of(take numbers: List<WordNumber>) -> WordList {
 }
 
 fn WordList.all(self) -> List<WordNumber> {
+  claim result == @numbers()
+
   var numbers = List<WordNumber>()
   numbers.reserve(@low.size + @high.size)
   for number in @low { numbers.push(number) }

@@ -18,6 +18,27 @@ pub type Lexicon {
   run: Box<Run> = Box.of(Run {}),
   folded: List<u8> = [],
 }
+  claim @page_counts.size == @table.end()
+  claim is_marked_once(@on_page, @is_on_page) and @is_on_page.size == @table.end()
+
+// Whether `on_page` has each number that's marked, other than 0, and has it once.
+spec fn is_marked_once(on_page: [WordNumber], is_on_page: [Bool]) -> Bool {
+  (every number in on_page { 1 <= number < is_on_page.size })
+    and (every number in 1..is_on_page.size {
+      is_on_page[number] == any found in on_page { found == number }
+    })
+    and every a in 0..on_page.size, b in 0..a { on_page[a] != on_page[b] }
+}
+
+// Whether the earlier words have kept their numbers and their counts, and any others are on no
+// page.
+pub spec fn Lexicon.extends(self, earlier: Lexicon) -> Bool {
+  @table.extends(earlier.table)
+    and every number in 1..@table.end() { @count(number) == earlier.count(number) }
+}
+
+// How many of the finished pages have the word with this number.
+pub spec fn Lexicon.count(self, number: Int) -> Int { @page_counts.get(number) else 0 }
 
 // Scratch space for the words of one run.
 data Run {
@@ -28,12 +49,20 @@ data Run {
   misses: [u16; max_run_words] = [0; max_run_words],
 }
 
-pub fn Lexicon.new() -> Lexicon { Lexicon {} }
+pub fn Lexicon.new() -> Lexicon {
+  claim result.table.end() == 1
+
+  Lexicon {}
+}
 
 pub Lexicon is Viewer {
   fn add(edit self, part: Window) {
+    claim @extends(old self)
+
     var at = part.from
     while at < part.to {
+      invariant @extends(old self)
+
       end = min(at + run_size, part.to)
       cut = words.stretch_end(part.text, end)
       @add_run(part.text[at..cut + window.padding], cut - at)
@@ -42,23 +71,56 @@ pub Lexicon is Viewer {
   }
 
   fn reset(edit self) {
-    for number in @on_page { @is_on_page[number] = false }
+    claim identical(@table, old @table) and @page_counts == old @page_counts
+
+    for done, number in @on_page {
+      invariant @is_on_page.size == old @is_on_page.size
+      invariant every other in 1..@is_on_page.size {
+        @is_on_page[other]
+          == ((old @is_on_page)[other] and every at in 0..done { @on_page[at] != other })
+      }
+
+      @is_on_page[number] = false
+    }
+
     @on_page.clear()
   }
 }
 
 // Returns each word once that's been added since the last page.
 pub fn Lexicon.finish_page(edit self) -> List<WordNumber> {
+  claim identical(@table, old @table)
+  claim every number in result { 1 <= number < @table.end() }
+  claim every a in 0..result.size, b in 0..a { result[a] != result[b] }
+  claim every number in 1..@table.end() {
+    @count(number) == (old self).count(number) + Int(any found in result { found == number })
+  }
+
   found = copy @on_page
-  for number in found { @page_counts[number] += 1 }
+  for done, number in found {
+    invariant @page_counts.size == old @page_counts.size
+    invariant every other in 1..@page_counts.size {
+      @page_counts[other]
+        == (old @page_counts)[other] + Int(any at in 0..done { found[at] == other })
+    }
+
+    @page_counts[number] += 1
+  }
+
   @reset()
   found
 }
 
-pub fn Lexicon.page_count(self, number: Size) -> Size { @page_counts[number] }
+pub fn Lexicon.page_count(self, number: Size) -> Size {
+  claim result == @count(number)
+
+  @page_counts[number]
+}
 
 // Adds the words in `text[..size]`, which begins and ends between words.
 simd fn Lexicon.add_run(edit self, text: [u8], size: Size) {
+  claim @extends(old self)
+
   if size > run_size + 64 { return @add_slowly(text[..size]) }
 
   count = find_edges(text, size, edit @run.edges) / 2
@@ -87,6 +149,8 @@ simd fn Lexicon.add_run(edit self, text: [u8], size: Size) {
   }
 
   for miss in 0..miss_count {
+    invariant @extends(old self)
+
     at = @run.misses[miss]
     word = @run.word(at)
     if word.beyond_ascii() == 0 {
@@ -104,10 +168,17 @@ inline fn Run.word(self, at: Size) -> ShortWord { ShortWord { low: @lows[at], hi
 
 // Adds the numbers that aren't on the page yet, other than 0.
 inline fn note_all(numbers: [WordNumber], edit is_on_page: [Bool], edit on_page: List<WordNumber>) {
+  proved require is_marked_once(on_page, is_on_page)
+  claim is_marked_once(on_page, is_on_page)
+
   var count = on_page.size
   on_page.grow_by(numbers.size, 0)
   is_on_page[0] = true
   for number in numbers {
+    invariant count <= on_page.size
+      and is_on_page[0]
+      and is_marked_once(on_page[..count], is_on_page)
+
     on_page[count] = number
     count += Int(not is_on_page[number])
     is_on_page[number] = true
@@ -152,23 +223,36 @@ inline fn find_edges(text: [u8], size: Size, edit edges: [u16]) -> Size {
 }
 
 fn Lexicon.add_slowly(edit self, text: [u8]) {
+  claim @extends(old self)
+
   var folded = @folded.take()
-  words.each_word(text, edit folded, (word, _, _) => @add_word(word))
+  words.each_word(text, edit folded, (word, _, _) => {
+    invariant @extends(old self)
+
+    @add_word(word)
+  })
+
   @folded = folded
 }
 
 fn Lexicon.add_word(edit self, word: [u8]) {
+  claim @extends(old self)
+
   number = if ShortWord.of(word) is some(short) { @intern(short) } else { @intern_long(word) }
   if not replace(edit @is_on_page[number], true) { @on_page.push(number) }
 }
 
 fn Lexicon.intern(edit self, word: ShortWord) -> WordNumber {
+  claim @extends(old self) and 1 <= result < @table.end()
+
   number = @table.intern(word)
   make_room(edit @page_counts, edit @is_on_page, number)
   number
 }
 
 fn Lexicon.intern_long(edit self, word: [u8]) -> WordNumber {
+  claim @extends(old self) and 1 <= result < @table.end()
+
   number = @table.intern_long(word)
   make_room(edit @page_counts, edit @is_on_page, number)
   number

@@ -31,7 +31,7 @@ pub fn index_of(site: [List<Text>], share: Percent) -> Index {
     whole.add(files[number], Set.of(words))
 
     edit part = parts[(number + words.size) % parts.size]
-    part.known.add(Window.whole(window.padded(words.join(" "))))
+    part.add(Window.whole(window.padded(words.join(" "))))
     part.finish_page(number)
   }
 

@@ -78,8 +78,8 @@ pub fn Site.read_words(self) -> List<Corpus> {
   @share_out(
     () => Corpus(),
     (edit part, edit reader, number) => {
-      title = @show(@pages[number], edit reader, edit part.known)
-      part.known.add(Window.whole(window.padded(title)))
+      title = @show(@pages[number], edit reader, edit part)
+      part.add(Window.whole(window.padded(title)))
       part.finish_page(number)
     },
   )
