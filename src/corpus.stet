@@ -1,4 +1,6 @@
 // Builds an index from a site's words, on all cores.
+part proofs/corpus
+
 import parallel
 import xxh
 import ./index { Group, Index, PageFile }
@@ -26,6 +28,16 @@ data WordList { low: List<u16>, high: List<WordNumber> }
 
 // A page, with the position of the `Terms` that its words' numbers are for.
 data Member { number: Size, words: WordList, terms: Size, signature_size: Size }
+
+spec fn Corpus.has_word(self, page: CorpusPage, word: [u8]) -> Bool {
+  any number in page.words.numbers() { @known.table.word(number) == word }
+}
+
+spec fn Corpus.pages_with(self, word: [u8]) -> Int { @pages.count(page => @has_word(page, word)) }
+
+spec fn total_pages_with(parts: [Corpus], word: [u8]) -> Int {
+  parts.sum(part => part.pages_with(word))
+}
 
 pub fn Corpus.new() -> Corpus { Corpus { known: Lexicon(), pages: [] } }
 
@@ -113,33 +125,112 @@ fn WordList.all(self) -> List<WordNumber> {
 // Returns how many pages each word is on, for those on at least `fewest`. Such a word has at least
 // an even share of that many in some part, and the first such part adds it up.
 fn frequent_words(parts: [Corpus], fewest: Size) -> Map<Text, Size> {
-  found = parallel.filled_by(parts.size, position => {
-    known = parts[position].known
-    var totals = List<(Text, Size)>()
-    for number in 1..known.table.end() {
-      if known.page_count(number) * parts.size < fewest { continue }
-      known.table.with_word(number, word => {
-        var total: Size = 0
-        for other, part in parts {
-          count =
-            part.known.table.number_of(word).map(theirs => part.known.page_count(theirs)) else 0
-          if other < position and count * parts.size >= fewest { return }
-          total += count
-        }
+  proved require fewest >= 1
+  claim every word, total in result { total == total_pages_with(parts, word) }
+  claim every word: Text {
+    result.has(word) == (total_pages_with(parts, word) >= fewest)
+  }
 
-        if total >= fewest { totals.push((word.utf8_lossy(), total)) }
-      })
+  found = parallel.filled_by(parts.size, position => totals_from(parts, position, fewest))
+  prove every word: Text {
+    if total_pages_with(parts, word) >= fewest {
+      any totals in found {
+        any entry in totals { entry.0 == word }
+      }
     }
-
-    totals
-  })
+  } by {
+    some_part_adds_up(parts, word, fewest)
+    prove every position in 0..parts.size {
+      if adds_up(parts, position, word, fewest) {
+        any entry in found[position] { entry.0 == word }
+      }
+    }
+  }
 
   var counts = Map<Text, Size>()
-  for totals in take found {
-    for (word, total) in take totals { counts.put(word, total) }
+  for done, totals in found {
+    invariant every word, total in counts {
+      total == total_pages_with(parts, word) and total >= fewest
+    }
+
+    invariant every at in 0..done, entry in found[at] { counts.has(entry.0) }
+
+    for seen, (word, total) in totals {
+      invariant every other, count in counts {
+        count == total_pages_with(parts, other) and count >= fewest
+      }
+
+      invariant every at in 0..done, entry in found[at] { counts.has(entry.0) }
+      invariant every at in 0..seen { counts.has(totals[at].0) }
+
+      counts.put(word, total)
+    }
   }
 
   counts
+}
+
+// Returns the frequent words that are this part's to add up.
+fn totals_from(parts: [Corpus], position: Size, fewest: Size) -> List<(Text, Size)> {
+  require position < parts.size
+  claim every entry in result {
+    entry.1 == total_pages_with(parts, entry.0) and entry.1 >= fewest
+  }
+
+  claim every word: Text {
+    if fewest >= 1 and adds_up(parts, position, word, fewest) {
+      any entry in result { entry.0 == word }
+    }
+  }
+
+  known = parts[position].known
+  var totals = List<(Text, Size)>()
+  for number in 1..known.table.end() {
+    invariant every entry in totals {
+      entry.1 == total_pages_with(parts, entry.0) and entry.1 >= fewest
+    }
+
+    invariant every done in 1..number {
+      if adds_up(parts, position, known.table.word(done), fewest) {
+        any entry in totals { entry.0.bytes == known.table.word(done) }
+      }
+    }
+
+    proof parts[position].count_is_exact(number)
+    if known.page_count(number) * parts.size < fewest { continue }
+    known.table.with_word(number, word => {
+      if total_at(parts, position, word, fewest) is some(total) {
+        totals.push((word.utf8() else panic("a word is UTF-8"), total))
+      }
+    })
+  }
+
+  totals
+}
+
+// Returns none if the word isn't frequent, or an earlier part adds it up.
+inline fn total_at(parts: [Corpus], position: Size, word: [u8], fewest: Size) -> Size? {
+  claim if result is some(total) { total == total_pages_with(parts, word) and total >= fewest }
+  claim if adds_up(parts, position, word, fewest) { result is not none }
+
+  var total: Size = 0
+  for other, part in parts {
+    invariant total == total_pages_with(parts[..other], word)
+
+    count = part.count_of(word)
+    if other < position and count * parts.size >= fewest { return none }
+    total += count
+  }
+
+  if total >= fewest { total } else { none }
+}
+
+fn Corpus.count_of(self, word: [u8]) -> Size {
+  claim result == @pages_with(word)
+
+  number = @known.table.number_of(word) else return 0
+  proof @count_is_exact(number)
+  @known.page_count(number)
 }
 
 // A word that isn't in `listed` gets all the bits.

@@ -83,6 +83,7 @@ pub proof fn own_rows_are_not_shared(vocabulary: Vocabulary, a: Text, b: Text) {
 
 // A word on fewer pages than this gets all the bits, so `plan` needn't be told of it.
 pub fn fewest_pages_listed(site_pages: Size, share: Percent) -> Size {
+  claim result >= 1
   claim every count in 0..result {
     not is_common(count, site_pages, share) and bits_for(count, site_pages) == max_bits
   }

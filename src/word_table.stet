@@ -30,6 +30,14 @@ pub spec fn WordTable.extends(self, earlier: WordTable) -> Bool {
     and every number in 1..earlier.end() { @word(number) == earlier.word(number) }
 }
 
+pub proof fn WordTable.words_are_distinct(self) {
+  claim every a in 1..@end(), b in 1..@end() {
+    if @word(a) == @word(b) { a == b }
+  } by {
+    words.short_form_is_unique(@entries[a], @entries[b], @word(a))
+  }
+}
+
 pub fn WordTable.new() -> WordTable {
   claim result.end() == 1
 
