@@ -46,7 +46,11 @@ pub fn Terms.put(edit self, word: Size, term: Term) {
 }
 
 // A page's length is the number of bits that its words set in its signature.
-pub fn Terms.length(self, words: [u32]) -> Size { words.sum(word => Int(@bits[word])) }
+pub fn Terms.length(self, words: [u32]) -> Size {
+  claim result == words.sum(word => @term(word).length())
+
+  words.sum(word => Int(@bits[word]))
+}
 
 // Whether the column has all of the term's bits.
 pub spec fn Signatures.holds(self, column: Int, term: Term) -> Bool {
@@ -94,9 +98,29 @@ pub fn size_for(length: Size) -> Size {
   claim result >= min_size and result * 100 >= length * 145
   claim result == min_size or result * 100 <= length * 182
 
+  claim result == size_to_hold(length)
+
   var size: Size = min_size
-  while size * 100 < length * 145 { size += size / 4 }
+  while size * 100 < length * 145 {
+    invariant size_from(length, size) == size_to_hold(length)
+
+    size += size / 4
+  }
+
   size
+}
+
+// What `size_for` gives, for claims, whose numbers have no limit.
+pub spec fn size_to_hold(length: Int) -> Int { size_from(length, min_size) }
+
+spec fn size_from(length: Int, least: Int) -> Int {
+  decreases length * 145 - least * 100
+
+  if least < min_size or least * 100 >= length * 145 {
+    least
+  } else {
+    size_from(length, least + least / 4)
+  }
 }
 
 // Takes the first `own_rows` rows of the matrix as own rows, and the rest as the signatures.

@@ -22,6 +22,11 @@ pub fn Term.bits(self) -> Bits {
   if self is :hashed(_, bits) { bits } else { 1 }
 }
 
+// What the term adds to its page's length.
+pub spec fn Term.length(self) -> Int {
+  if self is :hashed(_, bits) { bits } else { 0 }
+}
+
 pub data Vocabulary {
   common: Set<Text>,          // A word's position here is its row.
   middling: Map<Text, Bits>,  // the hashed words that get fewer than max_bits
@@ -42,6 +47,11 @@ pub fn Vocabulary.plan(
     if result.term(word) is :hashed(_, bits) { bits == bits_for(count, site_pages) }
   }
 
+  claim result.common.keys().is_sorted()
+  claim every word: Text {
+    result.stores(word, page_counts.get(word) else 0, site_pages, share)
+  }
+
   var common = List<Text>(), middling = Map<Text, Bits>()
   for word, count in page_counts {
     invariant every other, pages in page_counts {
@@ -57,6 +67,11 @@ pub fn Vocabulary.plan(
         }
     }
 
+    invariant every other in common { page_counts.has(other) and not middling.has(other) }
+    invariant every other, bits in middling {
+      page_counts.has(other) and not _rest.has(other) and bits < max_bits
+    }
+
     bits = bits_for(count, site_pages)
     if is_common(count, site_pages, share) {
       common.push(word)
@@ -66,7 +81,23 @@ pub fn Vocabulary.plan(
   }
 
   // Words in order share their first letters, which makes the saved list smaller.
-  Vocabulary { common: Set.of(common.sorted()), middling }
+  Vocabulary { common: sorted_set(common), middling }
+}
+
+fn sorted_set(words: [Text]) -> Set<Text> {
+  claim every word: Text { result.has(word) == words.has(word) }
+  claim result.keys().is_sorted()
+
+  in_order = words.sorted()
+  var found = Set<Text>()
+  for done, word in in_order {
+    invariant every other: Text { found.has(other) == in_order[..done].has(other) }
+    invariant found.keys().is_sorted()
+
+    found.add(word)
+  }
+
+  found
 }
 
 pub fn Vocabulary.term(self, word: Str) -> Term {
@@ -74,6 +105,33 @@ pub fn Vocabulary.term(self, word: Str) -> Term {
 
   if @common.position(word) is some(row) { return :own_row(row) }
   :hashed(xxh.xxh64(word), @middling.get(word) else max_bits)
+}
+
+// Like `term`, for bytes that may not be UTF-8.
+pub spec fn Vocabulary.term_of(self, word: [u8]) -> Term {
+  opaque
+
+  if word.size > 1 << 48 { return :hashed(0, max_bits) }
+  if word.utf8() is some(text) { @term(text) } else { :hashed(xxh.xxh64(word), max_bits) }
+}
+
+// Whether the word is stored as one that's on `count` of the site's pages should be.
+pub spec fn Vocabulary.stores(
+  self,
+  word: Str,
+  count: Int,
+  site_pages: Int,
+  share: Percent,
+) -> Bool {
+  0 <= count <= 1 << 56
+    and 0 <= site_pages <= 1 << 56
+    and if count * 100 * 100 > share.units * site_pages {
+      @common.has(word) and not @middling.has(word)
+    } else {
+      bits = bits_for(count, site_pages)
+      not @common.has(word)
+        and @middling.get(word) == if bits < max_bits { some(bits) } else { none }
+    }
 }
 
 pub proof fn own_rows_are_not_shared(vocabulary: Vocabulary, a: Text, b: Text) {
