@@ -22,6 +22,13 @@ pub fn Index.candidates(self, words: [Text]) -> Set<Text> {
     }
   }
 
+  claim every name in result {
+    any group in @groups, column in 0..group.files.size {
+      group.files[column].name == name
+        and every word in words { group.signatures.holds(column, @vocabulary.term(word)) }
+    }
+  }
+
   terms = words.map(word => @vocabulary.term(word))
   var names = Set<Text>()
   for group in @groups {

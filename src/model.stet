@@ -54,6 +54,12 @@ pub spec fn numbers_of_size(site: [PageWords], planned: Vocabulary, size: Int) -
     0 <= number < site.size and size_of(site[number], planned) == size
   }
 
+  claim every number in 0..site.size {
+    if size_of(site[number], planned) == size { result.has(number) }
+  } by {
+    prove range_list(0, site.size)[number] == number
+  }
+
   range_list(0, site.size).filter(number => size_of(site.get(number) else [], planned) == size)
 }
 

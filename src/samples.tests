@@ -24,15 +24,26 @@ pub fn page_name(number: Int) -> Text { "site/{number.zero_pad(3)}.txt" }
 
 // Builds the index as three cores would, and checks that the plain version builds the same one.
 pub fn index_of(site: [List<Text>], share: Percent) -> Index {
-  var files = List<PageFile>(), parts = List.filled(3, Corpus()), whole = plain_build.Corpus()
+  dealt_index(
+    site,
+    share,
+    3,
+    List.filled_by(site.size, number => (number, (number + site[number].size) % 3)),
+  )
+}
+
+// Like `index_of`, where each of the turns is a page's number and the core that reads it.
+pub fn dealt_index(site: [List<Text>], share: Percent, cores: Size, turns: [(Int, Int)]) -> Index {
+  var files = List<PageFile>(), parts = List.filled(cores, Corpus()), whole = plain_build.Corpus()
   for number, words in site {
     modified = FileTime.from_seconds(1_800_000_000 - number, number * 1000)
     files.push(PageFile { name: page_name(number), size: words.size, modified })
     whole.add(files[number], Set.of(words))
+  }
 
-    edit part = parts[(number + words.size) % parts.size]
-    part.add(Window.whole(window.padded(words.join(" "))))
-    part.finish_page(number)
+  for (number, core) in turns {
+    parts[core].add(Window.whole(window.padded(site[number].join(" "))))
+    parts[core].finish_page(number)
   }
 
   built = corpus.build(files, parts, share)

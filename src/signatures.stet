@@ -65,6 +65,26 @@ pub spec fn uses_row(term: Term, row: Int, own_rows: Size, size: Size) -> Bool {
   }
 }
 
+pub proof fn Signatures.holds_the_rows_used(self, column: Int, term: Term) {
+  require if term is :own_row(row) { row < @own_rows }
+  claim @holds(column, term) == every row in 0..@matrix.row_count {
+    if uses_row(term, row, @own_rows, @size()) { @matrix.has(row, column) }
+  }
+
+  prove every probe in 0..term.bits() {
+    @row_of(term, probe) < @matrix.row_count
+      and uses_row(term, @row_of(term, probe), @own_rows, @size())
+  }
+
+  prove every row in 0..@matrix.row_count {
+    if uses_row(term, row, @own_rows, @size()) {
+      any probe in 0..term.bits() { @row_of(term, probe) == row }
+    }
+  } by {
+    prove @row_of(term, 0) >= 0
+  }
+}
+
 // Whether one of the hash's first `bits` probes gives this row of a signature.
 spec fn is_probe(row: Int, hash: u64, bits: Int, size: Size) -> Bool {
   claim if result and size > 0 { 0 <= row < size }
