@@ -29,10 +29,25 @@ pub fn Finder.new(wanted: Set<Text>) -> Finder {
 
 // Makes `hits` the places where a search word is in `text[..to]`, in order. The text is a window's,
 // and `folded` is scratch space.
-pub simd fn Finder.find(self, text: [u8], to: Size, edit hits: List<Hit>, edit folded: List<u8>) {
-  require to + window.padding <= text.size, text[0].is_space()
+pub fn Finder.find(self, text: [u8], to: Size, edit hits: List<Hit>, edit folded: List<u8>) {
+  // Nothing is left over from an earlier text.
+  claim hits == @hits_in(text, to)
 
   hits.clear()
+  folded.clear()
+  @add_hits(text, to, edit hits, edit folded)
+}
+
+// What `find` gives with new lists. It's for claims.
+pub fn Finder.hits_in(self, text: [u8], to: Size) -> List<Hit> {
+  var hits = List<Hit>(), folded = List<u8>()
+  @add_hits(text, to, edit hits, edit folded)
+  hits
+}
+
+simd fn Finder.add_hits(self, text: [u8], to: Size, edit hits: List<Hit>, edit folded: List<u8>) {
+  require to + window.padding <= text.size, text[0].is_space()
+
   if @needles.size > max_needles { return @find_in_words(text, 0, to, edit hits, edit folded) }
 
   is_all_ascii = @needles.size == @wanted.size

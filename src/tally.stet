@@ -7,8 +7,8 @@ import ./window { Viewer, Window }
 
 // What's been seen of one page. It's used for page after page, to keep its scratch space.
 pub type Tally {
-  finder: Finder,
-  is_seen: List<Bool>,  // for each search word
+  pub readonly finder: Finder,
+  pub readonly is_seen: List<Bool>,  // for each search word
   hit_count: Size = 0,
   most: Size = 0,  // how many different search words the excerpt's stretch has
   excerpt: Text? = none,
@@ -18,7 +18,23 @@ pub type Tally {
   counts: List<Size>,
 }
 
+// Whether it has seen nothing of a page.
+pub spec fn Tally.is_fresh(self) -> Bool {
+  not @is_seen.has(true) and @hit_count == 0 and @most == 0 and @excerpt is none
+}
+
+// Whether it looks for the same words as the earlier one.
+pub spec fn Tally.is_for_search_of(self, earlier: Tally) -> Bool {
+  identical(@finder, earlier.finder) and @is_seen.size == earlier.is_seen.size
+}
+
+spec fn has_word(hits: [Hit], word: Int) -> Bool {
+  any hit in hits { hit.word == word }
+}
+
 pub fn Tally.new(wanted: Query) -> Tally {
+  claim result.is_fresh() and result.is_seen.size == wanted.words.size
+
   Tally {
     finder: Finder(wanted.words),
     is_seen: List.filled(wanted.words.size, false),
@@ -28,11 +44,21 @@ pub fn Tally.new(wanted: Query) -> Tally {
 
 pub Tally is Viewer {
   fn reset(edit self) {
+    claim @is_fresh() and @is_for_search_of(old self)
+
     @is_seen.fill(false)
     (@hit_count, @most, @excerpt) = (0, 0, none)
   }
 
   fn add(edit self, part: Window) {
+    claim @is_for_search_of(old self)
+
+    // The words that are found in this window are now seen, and no others are added.
+    claim every word in 0..@is_seen.size {
+      @is_seen[word]
+        == ((old @is_seen)[word] or has_word(@finder.hits_in(part.text, part.to), word))
+    }
+
     @finder.find(part.text, part.to, edit @hits, edit @folded)
     first_new = @hits.partition_point(hit => hit.start < part.from)
     @hit_count += @hits.size - first_new
@@ -48,6 +74,13 @@ pub Tally is Viewer {
 
 // Returns none unless the title and the windows hold every word, and resets the tally.
 pub fn Tally.finish(edit self, name: Str, title: Str) -> Match? {
+  claim (result is not none) == every word in 0..old @is_seen.size {
+    (old @is_seen)[word] or has_word(title_hits(@finder, title), word)
+  }
+
+  // What it saw of this page can't count for the next.
+  claim @is_fresh() and @is_for_search_of(old self)
+
   padded = window.padded(title)
   @find_in_line(padded, 0, padded.size - window.padding)
   mark_seen(edit @is_seen, @hits)
@@ -60,6 +93,13 @@ pub fn Tally.finish(edit self, name: Str, title: Str) -> Match? {
 
   @reset()
   found
+}
+
+// The search words in a title. It's for claims.
+fn title_hits(finder: Finder, title: Str) -> List<Hit> {
+  padded = window.padded(title)
+  line = window.squeezed(padded, 0, padded.size - window.padding)
+  finder.hits_in(line, line.size - window.padding)
 }
 
 // Returns the start and end of the first short stretch that has the most different search words,
@@ -100,6 +140,10 @@ fn Tally.cut_excerpt(edit self, text: [u8], first: Size, last: Size) {
 
 // Puts `text[from..to]` on one line, and finds the hits in that line's text.
 fn Tally.find_in_line(edit self, text: [u8], from: Size, to: Size) {
+  claim @line == window.squeezed(text, from, to)
+  claim @hits.map(hit => hit.word)
+    == @finder.hits_in(@line, @line.size - window.padding).map(hit => hit.word)
+
   window.squeeze(text, from, to, edit @line)
   @finder.find(@line, @line.size - window.padding, edit @hits, edit @folded)
   for edit hit in @hits { (hit.start, hit.end) = (hit.start - 1, hit.end - 1) }
@@ -111,7 +155,7 @@ fn line_text(line: [u8]) -> Str {
 
 fn mark_seen(edit is_seen: [Bool], hits: [Hit]) {
   claim every word in 0..is_seen.size {
-    is_seen[word] == ((old is_seen)[word] or any hit in hits { hit.word == word })
+    is_seen[word] == ((old is_seen)[word] or has_word(hits, word))
   }
 
   for hit in hits { is_seen[hit.word] = true }

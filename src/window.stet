@@ -73,8 +73,22 @@ pub inline fn is_within(text: [u8], from: Size, to: Size, limit: Size) -> Bool {
 
 // Makes `line` the padded text of `text[from..to]`, with single spaces between its words. `from` is
 // at a space, and `to` is at a space or in the padding.
-pub simd fn squeeze(text: [u8], from: Size, to: Size, edit line: List<u8>) {
+pub fn squeeze(text: [u8], from: Size, to: Size, edit line: List<u8>) {
+  // Nothing is left over from an earlier text.
+  claim line == squeezed(text, from, to)
+
   line.clear()
+  fill_line(text, from, to, edit line)
+}
+
+// What `squeeze` gives with a new list. It's for claims.
+pub fn squeezed(text: [u8], from: Size, to: Size) -> List<u8> {
+  var line = List<u8>()
+  fill_line(text, from, to, edit line)
+  line
+}
+
+simd fn fill_line(text: [u8], from: Size, to: Size, edit line: List<u8>) {
   line.grow_by(to - from + 1 + padding, ' ')
   var at = from + 1, size: Size = 1
   while at < to {
