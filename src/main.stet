@@ -3,15 +3,14 @@ import cli
 import cores
 import io
 import printf
+import ./confirm { confirm }
 import ./corpus
 import ./index { Index }
 import ./index_file
 import ./pages
-import ./query { Match, Outcome, Query, Reading }
+import ./query { Query }
 import ./report
-import ./site { Site }
-import ./tally { Tally }
-import ./triage { Standing, Triage }
+import ./triage { Triage }
 import ./vocabulary { Percent }
 import ./walk { Walk }
 
@@ -134,7 +133,7 @@ fn search(folder: Path, saved: cli.File, wanted: Query, is_size_only: Bool) -> u
 
   to_read = walking.finish(listed => sorter.standing(listed.file, is_size_only) is not :ruled_out)
   standings = to_read.pages.map(listed => sorter.standing(listed.file, is_size_only))
-  outcome = Outcome.of(confirm(to_read, standings, wanted))
+  outcome = confirm(to_read, standings, wanted)
   io.with_stdout(add => {
     for some_matches in outcome.matches.chunks(matches_per_write) {
       var text = ""
@@ -145,24 +144,4 @@ fn search(folder: Path, saved: cli.File, wanted: Query, is_size_only: Bool) -> u
 
   io.print_error(report.summary(outcome))
   if outcome.matches.is_empty() { exit_no_match } else { 0 }
-}
-
-// Reads each of the pages, which has the standing at its own position.
-fn confirm(to_read: Site, standings: [Standing], wanted: Query) -> List<Reading> {
-  shares = to_read.share_out(
-    () => (Tally(wanted), List<(Size, Match)>()),
-    (edit share, edit reader, number) => {
-      listed = to_read.pages[number]
-      title = to_read.show(listed, edit reader, edit share.0)
-      if share.0.finish(listed.file.name, title) is some(found) { share.1.push((number, found)) }
-    },
-  )
-
-  var readings =
-    standings.map(standing => Reading { is_candidate: standing is :candidate, found: none })
-  for (_, matches) in take shares {
-    for (number, found) in take matches { readings[number].found = found }
-  }
-
-  readings
 }

@@ -27,6 +27,7 @@ pub fn Outcome.of(take readings: List<Reading>) -> Outcome {
   claim result.candidates == (old readings).count(reading => reading.is_candidate)
   claim result.false_candidates
     == (old readings).count(reading => reading.is_candidate and reading.found is none)
+  claim result.changed_pages == (old readings).size - result.candidates
 
   // What's shown is what was confirmed, with nothing dropped and nothing added.
   claim is_permutation(result.matches, (old readings).filter_map(reading => reading.found))
