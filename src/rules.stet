@@ -4,6 +4,7 @@ part proofs/rules
 import ./index { Group, Index, PageFile }
 import ./model { PageWords, is_index_of, pages_with }
 import ./signatures { Signatures }
+import ./triage { Triage }
 import ./vocabulary { Percent, Vocabulary }
 
 // A page that holds all the words is a candidate.
@@ -30,6 +31,48 @@ pub proof fn no_page_is_missed(
       }
     }
   }
+}
+
+// A search only leaves a file unread if the build saw a page of that name, size and time, which
+// lacked one of the words.
+pub proof fn only_a_page_that_lacks_a_word_is_ruled_out(
+  built: Index,
+  files: [PageFile],
+  site: [PageWords],
+  share: Percent,
+  sorter: Triage,
+  words: [Text],
+  file: PageFile,
+  is_size_only: Bool,
+) {
+  require is_index_of(built, files, site, share), sorter.is_of(built, words)
+  require sorter.standing(file, is_size_only) is :ruled_out
+  claim any number, seen in files {
+    looks_unchanged(file, seen, is_size_only) and any word in words { not site[number].has(word) }
+  }
+
+  spec terms = words.map(word => built.vocabulary.term(word))
+  prove every group in built.groups, column in 0..group.files.size {
+    if triage.is_entry_of(file.name, sorter.indexed[file.name], group, column, terms) {
+      any number, seen in files {
+        looks_unchanged(file, seen, is_size_only)
+          and any word in words { not site[number].has(word) }
+      }
+    }
+  } by {
+    spec number = model.numbers_of_size(site, built.vocabulary, group.signatures.size())[column]
+    prove every word in words {
+      if site[number].has(word) { group.signatures.holds(column, built.vocabulary.term(word)) }
+    } by {
+      column_holds_its_words(group.signatures, column, site[number], built.vocabulary, word)
+    }
+  }
+}
+
+pub spec fn looks_unchanged(file: PageFile, seen: PageFile, is_size_only: Bool) -> Bool {
+  file.name == seen.name
+    and file.size == seen.size
+    and (is_size_only or file.modified == seen.modified)
 }
 
 // A word gets its own row exactly when it's on more than the share, which is in hundredths of a
