@@ -11,7 +11,7 @@
 //   checksum  the CRC-32 of all the above, in four bytes, lowest first
 //
 // A name is one byte for how much it shares with the name before it, and a list of the other bytes.
-part skim
+part layout, skim
 
 import crc
 import cursor { Cursor }
@@ -37,6 +37,8 @@ pub table Refusal | message: LogLine {
 }
 
 pub fn encode(saved: Index) -> List<u8> {
+  claim result == file_bytes(saved)
+
   var out = copy header.bytes
   put_number(edit out, saved.share.units)
   put_vocabulary(edit out, saved.vocabulary)
@@ -44,7 +46,12 @@ pub fn encode(saved: Index) -> List<u8> {
   out.reserve(
     saved.groups.sum(group => group.signatures.matrix.packed.size + 64 * group.files.size)
   )
-  for group in saved.groups { put_group(edit out, group) }
+  for at, group in saved.groups {
+    invariant out + groups_from(saved.groups, at) == header.bytes + index_bytes(saved)
+
+    put_group(edit out, group)
+  }
+
   out.put_le32(crc.crc32(0, out))
   out
 }
@@ -61,32 +68,60 @@ pub fn decode(contents: [u8]) -> Index fails Refusal {
 }
 
 fn put_vocabulary(edit out: List<u8>, saved: Vocabulary) {
+  claim out == old out + vocabulary_bytes(saved)
+
   var names = Names {}
   put_number(edit out, saved.common.size)
-  for word in saved.common { names.put(edit out, word) }
+  spec common_start = out
+  for at, word in saved.common.keys() {
+    invariant names.last == name_before(saved.common.keys(), at)
+    invariant out + common_from(saved.common.keys(), at)
+      == common_start + common_from(saved.common.keys(), 0)
+
+    names.put(edit out, word)
+  }
 
   put_number(edit out, saved.middling.size)
-  for word in saved.middling.keys().sorted() {
+  spec middling_start = out
+  for at, word in saved.middling.keys().sorted() {
+    invariant names.last == middling_before(saved, at)
+    invariant out + middling_from(saved, at) == middling_start + middling_from(saved, 0)
+
     names.put(edit out, word)
     out.push(u8(saved.middling[word]))
   }
 }
 
 fn put_group(edit out: List<u8>, group: Group) {
+  claim out == old out + group_bytes(group)
+
   var names = Names {}
   put_number(edit out, group.files.size)
-  for file in group.files {
-    names.put(edit out, file.name)
-    put_number(edit out, file.size)
-    leb128.put_zigzag(edit out, file.modified.seconds)
-    put_number(edit out, file.modified.subsecond_nanos)
+  for at, file in group.files {
+    invariant names.last == page_before(group.files, at)
+    invariant out + pages_from(group.files, at) == old out + pages_bytes(group.files)
+
+    put_page(edit out, edit names, file)
   }
 
   put_number(edit out, group.signatures.size())
   cursor.put_length_prefixed(edit out, group.signatures.matrix.packed)
 }
 
-fn put_number(edit out: List<u8>, number: Int) { leb128.put(edit out, u64(number)) }
+fn put_page(edit out: List<u8>, edit names: Names, file: PageFile) {
+  claim out == old out + page_bytes(old names.last, file) and names.last == file.name.bytes
+
+  names.put(edit out, file.name)
+  put_number(edit out, file.size)
+  leb128.put_zigzag(edit out, file.modified.seconds)
+  put_number(edit out, file.modified.subsecond_nanos)
+}
+
+fn put_number(edit out: List<u8>, number: Int) {
+  claim out == old out + number_bytes(number)
+
+  leb128.put(edit out, u64(number))
+}
 
 // No count is trusted with memory: each item is read before there's room made for it.
 fn read_index(body: [u8]) -> Index {
@@ -139,9 +174,16 @@ fn read_page(edit input: Cursor, edit names: Names) -> PageFile {
 type Names { last: List<u8> = [] }
 
 fn Names.put(edit self, edit out: List<u8>, name: Str) {
+  claim out == old out + name_bytes(old @last, name) and @last == name.bytes
+
   most = min(min(name.size, @last.size), 255)
   var shared: Size = 0
-  while shared < most and name[shared] == @last[shared] { shared += 1 }
+  while shared < most and name[shared] == @last[shared] {
+    invariant shared <= most and shared_from(@last, name, shared) == shared_from(@last, name, 0)
+
+    shared += 1
+  }
+
   out.push(u8(shared))
   cursor.put_length_prefixed(edit out, name.bytes[shared..])
   @last = name.bytes

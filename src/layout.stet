@@ -1,0 +1,123 @@
+// The bytes of an index's file, for claims. Each writer claims to add its part's bytes. A list is
+// described from some item on, so that a loop can say what it still has to write or read.
+part of index_file
+
+pub spec fn file_bytes(saved: Index) -> [u8] { sealed(header.bytes + index_bytes(saved)) }
+
+spec fn sealed(body: [u8]) -> [u8] {
+  body + big_endian_bytes(Int(crc.crc32_of(0, body)), 4).reversed()
+}
+
+spec fn index_bytes(saved: Index) -> [u8] {
+  number_bytes(saved.share.units)
+    + vocabulary_bytes(saved.vocabulary)
+    + number_bytes(saved.groups.size)
+    + groups_from(saved.groups, 0)
+}
+
+spec fn vocabulary_bytes(saved: Vocabulary) -> [u8] {
+  opaque
+
+  common = saved.common.keys()
+  number_bytes(common.size)
+    + common_from(common, 0)
+    + number_bytes(saved.middling.size)
+    + middling_from(saved, 0)
+}
+
+spec fn common_from(words: [Text], at: Int) -> [u8] {
+  decreases words.size - at
+
+  word = words.get(at) else return []
+  name_bytes(name_before(words, at), word) + common_from(words, at + 1)
+}
+
+// The first of these follows the last of the common words.
+spec fn middling_from(saved: Vocabulary, at: Int) -> [u8] {
+  decreases saved.middling.size - at
+
+  word = middling_words(saved).get(at) else return []
+  name_bytes(middling_before(saved, at), word)
+    + [u8(saved.middling.get(word) else 0)]
+    + middling_from(saved, at + 1)
+}
+
+spec fn middling_words(saved: Vocabulary) -> [Text] {
+  claim result.size == saved.middling.size
+
+  saved.middling.keys().sorted()
+}
+
+spec fn middling_before(saved: Vocabulary, at: Int) -> [u8] {
+  if at == 0 {
+    name_before(saved.common.keys(), saved.common.size)
+  } else {
+    name_before(middling_words(saved), at)
+  }
+}
+
+spec fn groups_from(groups: [Group], at: Int) -> [u8] {
+  decreases groups.size - at
+
+  group = groups.get(at) else return []
+  group_bytes(group) + groups_from(groups, at + 1)
+}
+
+spec fn group_bytes(group: Group) -> [u8] {
+  opaque
+
+  packed = group.signatures.matrix.packed
+  pages_bytes(group.files)
+    + number_bytes(group.signatures.size())
+    + number_bytes(packed.size)
+    + packed
+}
+
+spec fn pages_bytes(files: [PageFile]) -> [u8] { number_bytes(files.size) + pages_from(files, 0) }
+
+spec fn pages_from(files: [PageFile], at: Int) -> [u8] {
+  decreases files.size - at
+
+  file = files.get(at) else return []
+  page_bytes(page_before(files, at), file) + pages_from(files, at + 1)
+}
+
+spec fn page_before(files: [PageFile], at: Int) -> [u8] {
+  if files.get(at - 1) is some(file) { file.name.bytes } else { [] }
+}
+
+spec fn page_bytes(last: [u8], file: PageFile) -> [u8] {
+  opaque
+
+  name_bytes(last, file.name)
+    + number_bytes(file.size)
+    + number_bytes(Int(leb128.zigzag(file.modified.seconds)))
+    + number_bytes(file.modified.subsecond_nanos)
+}
+
+spec fn name_before(names: [Text], at: Int) -> [u8] {
+  if names.get(at - 1) is some(name) { name.bytes } else { [] }
+}
+
+spec fn name_bytes(last: [u8], name: [u8]) -> [u8] {
+  opaque
+
+  shared = shared_from(last, name, 0)
+  [u8(shared)] + number_bytes(name.size - shared) + name[shared..]
+}
+
+// Where the names first differ, from `at` on, or else 255.
+spec fn shared_from(last: [u8], name: [u8], at: Int) -> Int {
+  require 0 <= at <= min(min(last.size, name.size), 255)
+  decreases 255 - at
+  claim at <= result <= min(min(last.size, name.size), 255)
+  claim every i in at..result { last[i] == name[i] }
+
+  if at < min(min(last.size, name.size), 255) and last[at] == name[at] {
+    shared_from(last, name, at + 1)
+  } else {
+    at
+  }
+}
+
+spec fn number_bytes(number: Int) -> [u8] { leb128.encoding(max(number, 0)) }
