@@ -11,7 +11,7 @@
 //   checksum  the CRC-32 of all the above, in four bytes, lowest first
 //
 // A name is one byte for how much it shares with the name before it, and a list of the other bytes.
-part layout, skim
+part layout, skim, proofs/index_file
 
 import crc
 import cursor { Cursor }
@@ -56,8 +56,22 @@ pub fn encode(saved: Index) -> List<u8> {
   out
 }
 
+// `==` alone would ignore the order of the common words, which says which row is whose.
+pub spec fn is_same_index(a: Index, b: Index) -> Bool {
+  a.share == b.share and is_same_vocabulary(a.vocabulary, b.vocabulary) and a.groups == b.groups
+}
+
+spec fn is_same_vocabulary(a: Vocabulary, b: Vocabulary) -> Bool {
+  a.common.keys() == b.common.keys() and a.middling == b.middling
+}
+
 pub fn decode(contents: [u8]) -> Index fails Refusal {
   claim never panics
+  claim every saved: Index {
+    if contents == file_bytes(saved) and is_saveable(saved) {
+      succeeds and is_same_index(result, saved)
+    }
+  }
 
   if not contents.starts_with(magic) { fail :not_an_index }
   end = contents.size - 4
@@ -65,6 +79,11 @@ pub fn decode(contents: [u8]) -> Index fails Refusal {
   if crc.crc32(0, contents[..end]) != checksum { fail :damaged }
   body = contents[..end].strip_prefix(header) else fail :other_version
   read_index(body) catch _ { fail :damaged }
+}
+
+pub proof fn reads_back(saved: Index) {
+  require is_saveable(saved)
+  claim if encode(saved) returns contents { is_same_index(decode(contents), saved) }
 }
 
 fn put_vocabulary(edit out: List<u8>, saved: Vocabulary) {
@@ -125,49 +144,209 @@ fn put_number(edit out: List<u8>, number: Int) {
 
 // No count is trusted with memory: each item is read before there's room made for it.
 fn read_index(body: [u8]) -> Index {
+  claim every saved: Index {
+    if body == index_bytes(saved) and is_saveable(saved) {
+      succeeds and is_same_index(result, saved)
+    }
+  }
+
   var input = cursor.new(body)
   share = read_share(edit input)
   known = read_vocabulary(edit input)
+  count = read_size(edit input)
   var groups = List<Group>()
-  for _ in 0..input.varint_size() { groups.push(read_group(edit input, known.common.size)) }
+  for at in 0..count {
+    invariant every saved: Index {
+      if body == index_bytes(saved) and is_saveable(saved) {
+        count == saved.groups.size
+          and groups == saved.groups[..at]
+          and input.rest == groups_from(saved.groups, at)
+      }
+    }
+
+    groups.push(read_group(edit input, known.common.size))
+  }
+
   if not input.is_at_end() { fail Refusal.damaged }
   Index { share, vocabulary: known, groups }
 }
 
 fn read_share(edit input: Cursor) -> Percent {
-  Percent.of(Hundredths.units(input.varint_size())) else fail Refusal.damaged
+  claim input.rest.size <= old input.rest.size
+  claim every share: Percent {
+    if overlaps(old input.rest, number_bytes(share.units)) {
+      succeeds == (number_bytes(share.units).size <= old input.rest.size)
+        and if succeeds {
+          result == share and old input.rest == number_bytes(share.units) + input.rest
+        }
+    }
+  }
+
+  Percent.of(Hundredths.units(read_size(edit input))) else fail Refusal.damaged
 }
 
 fn read_bits(edit input: Cursor) -> Bits { Bits.of(input.u8()) else fail Refusal.damaged }
 
 fn read_vocabulary(edit input: Cursor) -> Vocabulary {
-  var names = Names {}, common = Set<Text>(), middling = Map<Text, Bits>()
-  for _ in 0..input.varint_size() { common.put(names.read(edit input)) }
-  for _ in 0..input.varint_size() {
+  claim every saved: Vocabulary {
+    if (old input.rest).starts_with(vocabulary_bytes(saved)) {
+      succeeds
+        and is_same_vocabulary(result, saved)
+        and old input.rest == vocabulary_bytes(saved) + input.rest
+    }
+  }
+
+  var names = Names {}
+  common = read_common(edit input, edit names)
+  Vocabulary { common, middling: read_middling(edit input, edit names) }
+}
+
+fn read_common(edit input: Cursor, edit names: Names) -> Set<Text> {
+  proved require names.last.is_empty()
+  claim every saved: Vocabulary {
+    if (old input.rest).starts_with(common_bytes(saved)) {
+      succeeds
+        and result.keys() == saved.common.keys()
+        and names.last == middling_before(saved, 0)
+        and old input.rest == common_bytes(saved) + input.rest
+    }
+  }
+
+  count = read_size(edit input)
+  var common = Set<Text>()
+  for at in 0..count {
+    invariant every saved: Vocabulary {
+      if (old input.rest).starts_with(common_bytes(saved)) {
+        count == saved.common.size
+          and common.keys() == saved.common.keys()[..at]
+          and names.last == name_before(saved.common.keys(), at)
+          and input.rest
+            == common_from(saved.common.keys(), at) + (old input.rest)[common_bytes(saved).size..]
+      }
+    }
+
+    common.put(names.read(edit input))
+  }
+
+  common
+}
+
+fn read_middling(edit input: Cursor, edit names: Names) -> Map<Text, Bits> {
+  claim every saved: Vocabulary {
+    if (old input.rest).starts_with(middling_bytes(saved))
+        and old names.last == middling_before(saved, 0) {
+      succeeds and result == saved.middling and old input.rest == middling_bytes(saved) + input.rest
+    }
+  }
+
+  count = read_size(edit input)
+  var middling = Map<Text, Bits>()
+  for at in 0..count {
+    invariant every saved: Vocabulary {
+      if (old input.rest).starts_with(middling_bytes(saved))
+          and old names.last == middling_before(saved, 0) {
+        count == saved.middling.size
+          and (every word: Text { middling.get(word) == bits_so_far(saved, word, at) })
+          and names.last == middling_before(saved, at)
+          and input.rest
+            == middling_from(saved, at) + (old input.rest)[middling_bytes(saved).size..]
+      }
+    }
+
     word = names.read(edit input)
     middling.put(word, read_bits(edit input))
   }
 
-  Vocabulary { common, middling }
+  middling
 }
 
 fn read_group(edit input: Cursor, own_rows: Size) -> Group {
-  var names = Names {}, files = List<PageFile>()
-  for _ in 0..input.varint_size() { files.push(read_page(edit input, edit names)) }
+  claim every group: Group {
+    if (old input.rest).starts_with(group_bytes(group)) and is_saveable_group(group, own_rows) {
+      succeeds and result == group and old input.rest == group_bytes(group) + input.rest
+    }
+  }
 
-  row_count = Size.of(own_rows + input.varint_size()) else fail Refusal.damaged
+  files = read_pages(edit input)
+  row_count = Size.of(own_rows + read_size(edit input)) else fail Refusal.damaged
   if row_count == own_rows { fail Refusal.damaged }
-  rows = Matrix.unpack(row_count, files.size, input.length_prefixed()) else fail Refusal.damaged
+  rows = Matrix.unpack(row_count, files.size, input.bytes(read_size(edit input)))
+    else fail Refusal.damaged
   Group { files, signatures: Signatures(own_rows, rows) }
 }
 
+fn read_pages(edit input: Cursor) -> List<PageFile> {
+  claim every files: List<PageFile> {
+    if (old input.rest).starts_with(pages_bytes(files)) and files.all(is_saveable_page) {
+      succeeds and result == files and old input.rest == pages_bytes(files) + input.rest
+    }
+  }
+
+  count = read_size(edit input)
+  var names = Names {}, found = List<PageFile>()
+  for at in 0..count {
+    invariant every files: List<PageFile> {
+      if (old input.rest).starts_with(pages_bytes(files)) and files.all(is_saveable_page) {
+        count == files.size
+          and found == files[..at]
+          and names.last == page_before(files, at)
+          and input.rest == pages_from(files, at) + (old input.rest)[pages_bytes(files).size..]
+      }
+    }
+
+    found.push(read_page(edit input, edit names))
+  }
+
+  found
+}
+
 fn read_page(edit input: Cursor, edit names: Names) -> PageFile {
+  claim input.rest.size <= old input.rest.size
+  claim every file: PageFile {
+    bytes = page_bytes(old names.last, file)
+    if overlaps(old input.rest, bytes) and is_saveable_page(file) {
+      succeeds == (bytes.size <= old input.rest.size)
+        and if succeeds {
+          result == file and names.last == file.name.bytes and old input.rest == bytes + input.rest
+        }
+    }
+  }
+
   name = names.read(edit input)
-  size = Int.of(input.varint()) else fail Refusal.damaged
-  seconds = input.zigzag_varint()
-  nanos = input.varint_size()
+  size = Int.of(read_number(edit input)) else fail Refusal.damaged
+  seconds = leb128.from_zigzag(read_number(edit input))
+  nanos = read_size(edit input)
   if nanos >= 1_000_000_000 { fail Refusal.damaged }
   PageFile { name, size, modified: FileTime.from_seconds(seconds, nanos) }
+}
+
+inline fn read_size(edit input: Cursor) -> Size {
+  claim input.rest.size <= old input.rest.size
+  claim every size: Size {
+    if overlaps(old input.rest, number_bytes(size)) {
+      succeeds == (number_bytes(size).size <= old input.rest.size)
+        and if succeeds {
+          result == size and old input.rest == number_bytes(size) + input.rest
+        }
+    }
+  }
+
+  Size.of(read_number(edit input)) else fail Refusal.damaged
+}
+
+inline fn read_number(edit input: Cursor) -> u64 {
+  claim input.rest.size <= old input.rest.size
+  claim every number: u64 {
+    bytes = number_bytes(Int(number))
+    if overlaps(old input.rest, bytes) {
+      succeeds == (bytes.size <= old input.rest.size)
+        and if succeeds { result == number and old input.rest == bytes + input.rest }
+    }
+  } by {
+    number_reads_back(old input.rest, number)
+  }
+
+  input.varint()
 }
 
 // Writes or reads a series of names, each of which leaves out what it shares with the last.
@@ -190,15 +369,35 @@ fn Names.put(edit self, edit out: List<u8>, name: Str) {
 }
 
 fn Names.read(edit self, edit input: Cursor) -> Text {
+  claim input.rest.size <= old input.rest.size
+  claim every name: Text {
+    bytes = name_bytes(old @last, name)
+    if overlaps(old input.rest, bytes) {
+      succeeds == (bytes.size <= old input.rest.size)
+        and if succeeds {
+          result == name and @last == name.bytes and old input.rest == bytes + input.rest
+        }
+    }
+  }
+
   @advance(edit input)
   @text()
 }
 
 fn Names.advance(edit self, edit input: Cursor) {
+  claim input.rest.size <= old input.rest.size
+  claim every name: Text {
+    bytes = name_bytes(old @last, name)
+    if overlaps(old input.rest, bytes) {
+      succeeds == (bytes.size <= old input.rest.size)
+        and if succeeds { @last == name.bytes and old input.rest == bytes + input.rest }
+    }
+  }
+
   shared = input.u8()
   if shared > @last.size { fail Refusal.damaged }
   @last.truncate(shared)
-  @last.extend(input.length_prefixed())
+  @last.extend(input.bytes(read_size(edit input)))
 }
 
 fn Names.text(self) -> Str { @last.utf8() else fail Refusal.damaged }

@@ -28,7 +28,8 @@ fn with_checksum(take contents: List<u8>) -> List<u8> {
 
 test "an index reads back as it was written" (seed: u64, page_count: u8, share: Percent) {
   built = index_of(random_site(seed, page_count), share)
-  expect decode(encode(built)) == built
+  opened = decode(encode(built))
+  expect opened == built and opened.vocabulary.common.keys() == built.vocabulary.common.keys()
 }
 
 test "skimming an index gives what decoding it does" (

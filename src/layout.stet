@@ -15,14 +15,10 @@ spec fn index_bytes(saved: Index) -> [u8] {
     + groups_from(saved.groups, 0)
 }
 
-spec fn vocabulary_bytes(saved: Vocabulary) -> [u8] {
-  opaque
+spec fn vocabulary_bytes(saved: Vocabulary) -> [u8] { common_bytes(saved) + middling_bytes(saved) }
 
-  common = saved.common.keys()
-  number_bytes(common.size)
-    + common_from(common, 0)
-    + number_bytes(saved.middling.size)
-    + middling_from(saved, 0)
+spec fn common_bytes(saved: Vocabulary) -> [u8] {
+  number_bytes(saved.common.size) + common_from(saved.common.keys(), 0)
 }
 
 spec fn common_from(words: [Text], at: Int) -> [u8] {
@@ -30,6 +26,10 @@ spec fn common_from(words: [Text], at: Int) -> [u8] {
 
   word = words.get(at) else return []
   name_bytes(name_before(words, at), word) + common_from(words, at + 1)
+}
+
+spec fn middling_bytes(saved: Vocabulary) -> [u8] {
+  number_bytes(saved.middling.size) + middling_from(saved, 0)
 }
 
 // The first of these follows the last of the common words.
@@ -46,6 +46,15 @@ spec fn middling_words(saved: Vocabulary) -> [Text] {
   claim result.size == saved.middling.size
 
   saved.middling.keys().sorted()
+}
+
+// The word's bits, if it's among the first `count` middling words.
+spec fn bits_so_far(saved: Vocabulary, word: Text, count: Int) -> Bits? {
+  if any at in 0..count { middling_words(saved).get(at) == word } {
+    saved.middling.get(word)
+  } else {
+    none
+  }
 }
 
 spec fn middling_before(saved: Vocabulary, at: Int) -> [u8] {
@@ -121,3 +130,23 @@ spec fn shared_from(last: [u8], name: [u8], at: Int) -> Int {
 }
 
 spec fn number_bytes(number: Int) -> [u8] { leb128.encoding(max(number, 0)) }
+
+// Whether a file can hold this index. A build makes no other kind, if the disk's times are valid.
+pub spec fn is_saveable(saved: Index) -> Bool {
+  every group in saved.groups { is_saveable_group(group, saved.vocabulary.common.size) }
+}
+
+spec fn is_saveable_group(group: Group, own_rows: Int) -> Bool {
+  group.signatures.own_rows == own_rows
+    and group.files.size > 0
+    and every file in group.files { is_saveable_page(file) }
+}
+
+pub spec fn is_saveable_page(file: PageFile) -> Bool {
+  file.size >= 0 and 0 <= file.modified.subsecond_nanos < 1_000_000_000
+}
+
+// Whether `rest` begins with these bytes, or is cut off partway through them, as a buffer may be.
+spec fn overlaps(rest: [u8], bytes: [u8]) -> Bool {
+  every at in 0..min(rest.size, bytes.size) { rest[at] == bytes[at] }
+}

@@ -2,6 +2,7 @@
 part proofs/rules
 
 import ./index { Group, Index, PageFile }
+import ./index_file { is_saveable, is_saveable_page }
 import ./model { PageWords, is_index_of, pages_with }
 import ./signatures { Signatures }
 import ./triage { Triage }
@@ -73,6 +74,17 @@ pub spec fn looks_unchanged(file: PageFile, seen: PageFile, is_size_only: Bool) 
   file.name == seen.name
     and file.size == seen.size
     and (is_size_only or file.modified == seen.modified)
+}
+
+// What a build makes can be saved, so that `index_file.reads_back` applies to it.
+pub proof fn a_build_is_saveable(
+  built: Index,
+  files: [PageFile],
+  site: [PageWords],
+  share: Percent,
+) {
+  require is_index_of(built, files, site, share), files.all(is_saveable_page)
+  claim is_saveable(built)
 }
 
 // A word gets its own row exactly when it's on more than the share, which is in hundredths of a
