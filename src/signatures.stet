@@ -309,6 +309,10 @@ pub fn Signatures.candidates(self, terms: [Term]) -> List<Size> {
 
 // Returns the rows that a page needs to hold all of the terms, if its signature has this size.
 pub fn rows_for(terms: [Term], own_rows: Size, size: Size) -> List<Size> {
+  claim if size > 0 and every term in terms { term.fits(own_rows) } {
+    every row in result { row < own_rows + size }
+  }
+
   terms.flat_map(term => List.filled_by(term.bits(), probe => row_for(term, probe, own_rows, size)))
 }
 

@@ -16,18 +16,19 @@ type Pieces {
   offset: Size = 0,
   checksum: u32 = 0,
 }
+  claim @start <= @end <= @buffer.size and @end <= @offset
+  claim @offset + @left <= 1 << 56
 
 // Returns none if anything is amiss, and leaves `decode` to say what.
 pub fn skim(path: Path, words: Set<Text>, piece_size: Size = 1 << 16) -> Triage? {
+  claim never panics
+
   {
     stat = try io.stat(path)
     if stat.kind is not :file { return none }  // A pipe can only be read once.
-    var input = Pieces {
-      file: io.open(path),
-      left: try Size.of(stat.size - 4),
-      buffer: List.filled(piece_size, u8(0)),
-    }
-
+    file = io.open(path)
+    left = try Size.of(file.size() - 4)
+    var input = Pieces { file, left, buffer: List.filled(piece_size, u8(0)) }
     skim_pieces(edit input, words)
   } catch _ {
     none
@@ -64,9 +65,34 @@ fn skim_vocabulary(edit input: Pieces, words: Set<Text>) -> Vocabulary {
 }
 
 fn skim_group(edit input: Pieces, own_rows: Size, terms: [Term], edit found: Triage) {
-  var names = Names {}
-  (first, column_count) = (found.indexed.size, input.size())
+  proved require every term in terms { term.fits(own_rows) }
+  claim never panics
+
+  first = found.indexed.size
+  column_count = skim_pages(edit input, edit found)
+  (size, packed_size) = (input.size(), input.size())
+  row_count = Size.of(own_rows + size) else fail Refusal.damaged
+  if size == 0 or not matrix.fits(row_count, column_count, packed_size) { fail Refusal.damaged }
+
+  rows = signatures.rows_for(terms, own_rows, size).sorted()
+  survivors = combine_rows(edit input, rows, row_count, column_count, packed_size)
   for column in 0..column_count {
+    invariant found.indexed.size == first + column_count
+
+    found.indexed.value_at(first + column).is_candidate =
+      (survivors[column / 64] >> (column % 64)) & 1 == 1
+  }
+}
+
+// Adds a group's pages, with none as a candidate, and returns how many there are.
+fn skim_pages(edit input: Pieces, edit found: Triage) -> Size {
+  claim if succeeds { found.indexed.size == old found.indexed.size + result }
+
+  var names = Names {}
+  (first, count) = (found.indexed.size, input.size())
+  for column in 0..count {
+    invariant found.indexed.size == first + column
+
     file = input.item(item => read_page(edit item, edit names))
     found.indexed.put(take file.name, Indexed {
       size: file.size,
@@ -77,12 +103,27 @@ fn skim_group(edit input: Pieces, own_rows: Size, terms: [Term], edit found: Tri
     if found.indexed.size != first + column + 1 { fail Refusal.damaged }  // The name came twice.
   }
 
-  (size, packed_size) = (input.size(), input.size())
-  row_count = Size.of(own_rows + size) else fail Refusal.damaged
-  if size == 0 or not matrix.fits(row_count, column_count, packed_size) { fail Refusal.damaged }
+  count
+}
+
+// Moves past a packed matrix. Returns a bit for each column, set if all of these rows have it.
+fn combine_rows(
+  edit input: Pieces,
+  rows: [Size],
+  row_count: Size,
+  column_count: Size,
+  packed_size: Size,
+) -> List<u64> {
+  proved require matrix.fits(row_count, column_count, packed_size)
+  proved require rows.is_sorted() and every row in rows { row < row_count }
+  claim never panics
+  claim if succeeds { result.size == (column_count + 63) / 64 }
 
   var survivors = List.filled((column_count + 63) / 64, u64.max_value()), passed: Size = 0
-  for row in signatures.rows_for(terms, own_rows, size).sorted() {
+  for done, row in rows {
+    invariant survivors.size == (column_count + 63) / 64 and passed <= packed_size
+    invariant every later in done..rows.size { passed <= rows[later] * column_count / 8 }
+
     position = i128(row) * column_count
     (byte, bit) = (Size(position / 8), Size(position % 8))
     input.skip(byte - passed)
@@ -93,10 +134,7 @@ fn skim_group(edit input: Pieces, own_rows: Size, terms: [Term], edit found: Tri
   }
 
   input.skip(packed_size - passed)
-  for column in 0..column_count {
-    found.indexed.value_at(first + column).is_candidate =
-      (survivors[column / 64] >> (column % 64)) & 1 == 1
-  }
+  survivors
 }
 
 fn Pieces.size(edit self) -> Size { @item(item => item.varint_size()) }
@@ -107,7 +145,7 @@ inline fn Pieces.item<T: Owned, E>(
 ) -> T {
   var input = cursor.new(@ahead(max_item_size))
   found = read(edit input)
-  @start += input.position()
+  @start = @end - input.remaining()
   found
 }
 

@@ -27,6 +27,11 @@ pub spec fn Term.length(self) -> Int {
   if self is :hashed(_, bits) { bits } else { 0 }
 }
 
+// Whether an index with this many own rows can have the term.
+pub spec fn Term.fits(self, own_rows: Int) -> Bool {
+  if self is :own_row(row) { row < own_rows } else { true }
+}
+
 pub data Vocabulary {
   common: Set<Text>,          // A word's position here is its row.
   middling: Map<Text, Bits>,  // the hashed words that get fewer than max_bits
