@@ -37,7 +37,7 @@ pub table Refusal | message: LogLine {
 }
 
 pub fn encode(saved: Index) -> List<u8> {
-  claim result == file_bytes(saved)
+  claim result == file_bytes(saved) and is_sealed(result)
 
   var out = copy header.bytes
   put_number(edit out, saved.share.units)
@@ -67,6 +67,7 @@ spec fn is_same_vocabulary(a: Vocabulary, b: Vocabulary) -> Bool {
 
 pub fn decode(contents: [u8]) -> Index fails Refusal {
   claim never panics
+  claim if succeeds { is_sealed(contents) }
   claim every saved: Index {
     if contents == file_bytes(saved) and is_saveable(saved) {
       succeeds and is_same_index(result, saved)
@@ -84,6 +85,16 @@ pub fn decode(contents: [u8]) -> Index fails Refusal {
 pub proof fn reads_back(saved: Index) {
   require is_saveable(saved)
   claim if encode(saved) returns contents { is_same_index(decode(contents), saved) }
+}
+
+// So `decode` and `skim` both refuse a saved index in which any one byte has changed.
+pub proof fn a_changed_byte_breaks_the_seal(contents: [u8], at: Size, byte: u8) {
+  require is_sealed(contents), at < contents.size, byte != contents[at]
+  claim not is_sealed(contents.with_item_at(at, byte))
+
+  if at < contents.size - 4 {
+    crc.crc32_shows_change(0, contents[..contents.size - 4], at, byte)
+  }
 }
 
 fn put_vocabulary(edit out: List<u8>, saved: Vocabulary) {

@@ -8,6 +8,12 @@ spec fn sealed(body: [u8]) -> [u8] {
   body + big_endian_bytes(Int(crc.crc32_of(0, body)), 4).reversed()
 }
 
+// Whether the file ends with the checksum of the rest.
+pub spec fn is_sealed(contents: [u8]) -> Bool {
+  end = contents.size - 4
+  end >= 0 and little_endian(contents[end..]) == crc.crc32_of(0, contents[..end])
+}
+
 spec fn index_bytes(saved: Index) -> [u8] {
   number_bytes(saved.share.units)
     + vocabulary_bytes(saved.vocabulary)

@@ -19,9 +19,29 @@ type Pieces {
   claim @start <= @end <= @buffer.size and @end <= @offset
   claim @offset + @left <= 1 << 56
 
+spec fn Pieces.position(self) -> Int { @offset - (@end - @start) }
+
+// Whether its buffer, its checksum and its counts are right for a file with these contents.
+spec fn Pieces.is_in(self, contents: [u8]) -> Bool {
+  @offset + @left + 4 == contents.size
+    and @buffer[@start..@end] == contents[@position()..@offset]
+    and @checksum == crc.crc32_of(0, contents[..@offset])
+}
+
+// Whether it has kept track of the file since it was the earlier one.
+spec fn Pieces.follows(self, earlier: Pieces) -> Bool {
+  @file.name == earlier.file.name and every contents: List<u8> {
+    if io.holds(@file.name, contents) and earlier.is_in(contents) { @is_in(contents) }
+  }
+}
+
 // Returns none if anything is amiss, and leaves `decode` to say what.
 pub fn skim(path: Path, words: Set<Text>, piece_size: Size = 1 << 16) -> Triage? {
   claim never panics
+  claim never uses files except [files.read]
+  claim every contents: List<u8> {
+    if io.holds(path.display(), contents) and result is not none { is_sealed(contents) }
+  }
 
   {
     stat = try io.stat(path)
@@ -36,13 +56,24 @@ pub fn skim(path: Path, words: Set<Text>, piece_size: Size = 1 << 16) -> Triage?
 }
 
 fn skim_pieces(edit input: Pieces, words: Set<Text>) -> Triage {
+  claim every contents: List<u8> {
+    if succeeds and io.holds(old input.file.name, contents) and (old input).is_in(contents) {
+      is_sealed(contents)
+    }
+  }
+
   if input.item(item => item.bytes(header.size) != header.bytes) { fail Refusal.other_version }
   _ = input.item(item => read_share(edit item))
   known = skim_vocabulary(edit input, words)
   terms = words.map(word => known.term(word))
 
   var found = Triage { indexed: Map() }
-  for _ in 0..input.size() { skim_group(edit input, known.common.size, terms, edit found) }
+  for _ in 0..input.size() {
+    invariant input.follows(old input)
+
+    skim_group(edit input, known.common.size, terms, edit found)
+  }
+
   if input.start < input.end or input.left > 0 { fail Refusal.damaged }
   ending = input.file.read_exact(input.offset, 4) else fail Refusal.damaged
   if ending.le32(0) != input.checksum { fail Refusal.damaged }
@@ -51,9 +82,18 @@ fn skim_pieces(edit input: Pieces, words: Set<Text>) -> Triage {
 
 // Of the middling words, it only keeps those in `words`.
 fn skim_vocabulary(edit input: Pieces, words: Set<Text>) -> Vocabulary {
+  claim if succeeds { input.follows(old input) }
+
   var names = Names {}, common = Set<Text>(), middling = Map<Text, Bits>()
-  for _ in 0..input.size() { common.put(input.item(item => names.read(edit item))) }
   for _ in 0..input.size() {
+    invariant input.follows(old input)
+
+    common.put(input.item(item => names.read(edit item)))
+  }
+
+  for _ in 0..input.size() {
+    invariant input.follows(old input)
+
     input.item(item => {
       names.advance(edit item)
       (word, bits) = (names.text(), read_bits(edit item))
@@ -67,6 +107,7 @@ fn skim_vocabulary(edit input: Pieces, words: Set<Text>) -> Vocabulary {
 fn skim_group(edit input: Pieces, own_rows: Size, terms: [Term], edit found: Triage) {
   proved require every term in terms { term.fits(own_rows) }
   claim never panics
+  claim if succeeds { input.follows(old input) }
 
   first = found.indexed.size
   column_count = skim_pages(edit input, edit found)
@@ -86,11 +127,13 @@ fn skim_group(edit input: Pieces, own_rows: Size, terms: [Term], edit found: Tri
 
 // Adds a group's pages, with none as a candidate, and returns how many there are.
 fn skim_pages(edit input: Pieces, edit found: Triage) -> Size {
+  claim if succeeds { input.follows(old input) }
   claim if succeeds { found.indexed.size == old found.indexed.size + result }
 
   var names = Names {}
   (first, count) = (found.indexed.size, input.size())
   for column in 0..count {
+    invariant input.follows(old input)
     invariant found.indexed.size == first + column
 
     file = input.item(item => read_page(edit item, edit names))
@@ -117,10 +160,12 @@ fn combine_rows(
   proved require matrix.fits(row_count, column_count, packed_size)
   proved require rows.is_sorted() and every row in rows { row < row_count }
   claim never panics
+  claim if succeeds { input.follows(old input) }
   claim if succeeds { result.size == (column_count + 63) / 64 }
 
   var survivors = List.filled((column_count + 63) / 64, u64.max_value()), passed: Size = 0
   for done, row in rows {
+    invariant input.follows(old input)
     invariant survivors.size == (column_count + 63) / 64 and passed <= packed_size
     invariant every later in done..rows.size { passed <= rows[later] * column_count / 8 }
 
@@ -137,7 +182,11 @@ fn combine_rows(
   survivors
 }
 
-fn Pieces.size(edit self) -> Size { @item(item => item.varint_size()) }
+fn Pieces.size(edit self) -> Size {
+  claim if succeeds { @follows(old self) }
+
+  @item(item => read_size(edit item))
+}
 
 inline fn Pieces.item<T: Owned, E>(
   edit self,
@@ -156,8 +205,14 @@ inline fn Pieces.ahead(edit self, count: Size) -> edit [u8] fails Refusal | io.E
 }
 
 fn Pieces.skip(edit self, count: Size) {
+  claim if succeeds {
+    @follows(old self) and @position() == (old self).position() + count
+  }
+
   var rest = count
   while rest > 0 {
+    invariant @follows(old self) and @position() + rest == (old self).position() + count
+
     step = min(@ahead(1).size, rest)
     if step == 0 { fail Refusal.damaged }
     (@start, rest) = (@start + step, rest - step)
@@ -165,11 +220,22 @@ fn Pieces.skip(edit self, count: Size) {
 }
 
 fn Pieces.refill(edit self, count: Size) {
+  claim if succeeds { @follows(old self) and @position() == (old self).position() }
+
   kept = @end - @start
   @buffer.copy_items(@start, 0, kept)
   @buffer.grow_to(count, 0)
   more = min(@buffer.size - kept, @left)
   if @file.read_at(@offset, edit @buffer[kept..kept + more]) < more { fail Refusal.damaged }
+  prove every contents: List<u8> {
+    if io.holds(@file.name, contents) and (old self).is_in(contents) {
+      crc.crc32_of(@checksum, @buffer[kept..kept + more])
+        == crc.crc32_of(0, contents[..@offset + more])
+    }
+  } by {
+    crc.crc32_of_concatenation(0, contents[..@offset], contents[@offset..@offset + more])
+  }
+
   @checksum = crc.crc32(@checksum, @buffer[kept..kept + more])
   (@start, @end, @offset, @left) = (0, kept + more, @offset + more, @left - more)
 }
