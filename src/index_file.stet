@@ -20,7 +20,7 @@ import leb128
 import system { FileTime }
 import unicode
 import ./index { Group, Index, PageFile }
-import ./matrix { Matrix }
+import ./matrix { Matrix, is_set }
 import ./signatures { Signatures }
 import ./triage { Indexed, Triage }
 import ./vocabulary { Bits, Hundredths, Percent, Term, Vocabulary }

@@ -18,7 +18,7 @@ pub spec fn Matrix.has(self, row: Int, column: Int) -> Bool {
     and is_set(@packed, row * @column_count + column)
 }
 
-spec fn is_set(bytes: [u8], position: Int) -> Bool {
+pub spec fn is_set(bytes: [u8], position: Int) -> Bool {
   has_bit(bytes.get(position / 8) else 0, position % 8)
 }
 

@@ -35,6 +35,11 @@ spec fn Pieces.follows(self, earlier: Pieces) -> Bool {
   }
 }
 
+// Whether the file has these contents, and these bytes come next.
+spec fn Pieces.is_before(self, contents: [u8], bytes: [u8]) -> Bool {
+  io.holds(@file.name, contents) and @is_in(contents) and appears_at(contents, bytes, @position())
+}
+
 // Returns none if anything is amiss, and leaves `decode` to say what.
 pub fn skim(path: Path, words: Set<Text>, piece_size: Size = 1 << 16) -> Triage? {
   claim never panics
@@ -162,12 +167,30 @@ fn combine_rows(
   claim never panics
   claim if succeeds { input.follows(old input) }
   claim if succeeds { result.size == (column_count + 63) / 64 }
+  claim if succeeds { input.position() == (old input).position() + packed_size }
+  claim every contents: List<u8>, packed: List<u8> {
+    if succeeds and (old input).is_before(contents, packed) and packed.size == packed_size {
+      every column in 0..column_count {
+        has_column(result, column)
+          == every row in rows { is_set(packed, row * column_count + column) }
+      }
+    }
+  }
 
   var survivors = List.filled((column_count + 63) / 64, u64.max_value()), passed: Size = 0
   for done, row in rows {
     invariant input.follows(old input)
     invariant survivors.size == (column_count + 63) / 64 and passed <= packed_size
     invariant every later in done..rows.size { passed <= rows[later] * column_count / 8 }
+    invariant input.position() == (old input).position() + passed
+    invariant every contents: List<u8>, packed: List<u8> {
+      if (old input).is_before(contents, packed) and packed.size == packed_size {
+        every column in 0..column_count {
+          has_column(survivors, column)
+            == every i in 0..done { is_set(packed, rows[i] * column_count + column) }
+        }
+      }
+    }
 
     position = i128(row) * column_count
     (byte, bit) = (Size(position / 8), Size(position % 8))
@@ -175,11 +198,25 @@ fn combine_rows(
     passed = byte
     bytes = input.ahead((bit + column_count + 7) / 8)
     if bytes.size * 8 < bit + column_count { fail Refusal.damaged }
-    for block, edit survivor in survivors { survivor &= matrix.word_at(bytes, bit + block * 64) }
+    keep_those_set(edit survivors, bytes, bit)
   }
 
   input.skip(packed_size - passed)
   survivors
+}
+
+spec fn has_column(survivors: [u64], column: Int) -> Bool {
+  has_bit(survivors.get(column / 64) else 0, column % 64)
+}
+
+// Tests sixty-four columns at a time against the row that starts at this bit.
+inline fn keep_those_set(edit survivors: [u64], bytes: [u8], first: Size) {
+  claim every column in 0..survivors.size * 64 {
+    has_column(survivors, column)
+      == (has_column(old survivors, column) and is_set(bytes, first + column))
+  }
+
+  for block, edit survivor in survivors { survivor &= matrix.word_at(bytes, first + block * 64) }
 }
 
 fn Pieces.size(edit self) -> Size {
