@@ -15,10 +15,7 @@ pub spec fn is_sealed(contents: [u8]) -> Bool {
 }
 
 spec fn index_bytes(saved: Index) -> [u8] {
-  number_bytes(saved.share.units)
-    + vocabulary_bytes(saved.vocabulary)
-    + number_bytes(saved.groups.size)
-    + groups_from(saved.groups, 0)
+  number_bytes(saved.share.units) + vocabulary_bytes(saved.vocabulary) + groups_bytes(saved.groups)
 }
 
 spec fn vocabulary_bytes(saved: Vocabulary) -> [u8] { common_bytes(saved) + middling_bytes(saved) }
@@ -71,6 +68,8 @@ spec fn middling_before(saved: Vocabulary, at: Int) -> [u8] {
   }
 }
 
+spec fn groups_bytes(groups: [Group]) -> [u8] { number_bytes(groups.size) + groups_from(groups, 0) }
+
 spec fn groups_from(groups: [Group], at: Int) -> [u8] {
   decreases groups.size - at
 
@@ -81,11 +80,11 @@ spec fn groups_from(groups: [Group], at: Int) -> [u8] {
 spec fn group_bytes(group: Group) -> [u8] {
   opaque
 
-  packed = group.signatures.matrix.packed
-  pages_bytes(group.files)
-    + number_bytes(group.signatures.size())
-    + number_bytes(packed.size)
-    + packed
+  pages_bytes(group.files) + signatures_bytes(group.signatures)
+}
+
+spec fn signatures_bytes(saved: Signatures) -> [u8] {
+  number_bytes(saved.size()) + number_bytes(saved.matrix.packed.size) + saved.matrix.packed
 }
 
 spec fn pages_bytes(files: [PageFile]) -> [u8] { number_bytes(files.size) + pages_from(files, 0) }
@@ -139,7 +138,11 @@ spec fn number_bytes(number: Int) -> [u8] { leb128.encoding(max(number, 0)) }
 
 // Whether a file can hold this index. A build makes no other kind, if the disk's times are valid.
 pub spec fn is_saveable(saved: Index) -> Bool {
-  every group in saved.groups { is_saveable_group(group, saved.vocabulary.common.size) }
+  are_saveable(saved.groups, saved.vocabulary.common.size)
+}
+
+spec fn are_saveable(groups: [Group], own_rows: Int) -> Bool {
+  every group in groups { is_saveable_group(group, own_rows) }
 }
 
 spec fn is_saveable_group(group: Group, own_rows: Int) -> Bool {

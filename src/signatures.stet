@@ -313,6 +313,13 @@ pub fn rows_for(terms: [Term], own_rows: Size, size: Size) -> List<Size> {
     every row in result { row < own_rows + size }
   }
 
+  claim every built: Signatures, column: Int {
+    if built.own_rows == own_rows and built.size() == size {
+      (every row in result { built.matrix.has(row, column) })
+        == every term in terms { built.holds(column, term) }
+    }
+  }
+
   terms.flat_map(term => List.filled_by(term.bits(), probe => row_for(term, probe, own_rows, size)))
 }
 

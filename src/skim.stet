@@ -40,12 +40,27 @@ spec fn Pieces.is_before(self, contents: [u8], bytes: [u8]) -> Bool {
   io.holds(@file.name, contents) and @is_in(contents) and appears_at(contents, bytes, @position())
 }
 
+spec fn Pieces.is_past(self, earlier: Pieces, bytes: [u8]) -> Bool {
+  @position() == earlier.position() + bytes.size
+}
+
+// Whether `rest` is what's left of the `whole` that came next for the earlier one.
+spec fn Pieces.has_left(self, earlier: Pieces, contents: [u8], whole: [u8], rest: [u8]) -> Bool {
+  @is_before(contents, rest) and @position() + rest.size == earlier.position() + whole.size
+}
+
 // Returns none if anything is amiss, and leaves `decode` to say what.
 pub fn skim(path: Path, words: Set<Text>, piece_size: Size = 1 << 16) -> Triage? {
   claim never panics
   claim never uses files except [files.read]
   claim every contents: List<u8> {
     if io.holds(path.display(), contents) and result is not none { is_sealed(contents) }
+  }
+
+  claim every saved: Index, contents: List<u8> {
+    if io.holds(path.display(), contents) and contents == file_bytes(saved) and is_saveable(saved) {
+      if result is some(found) { found.is_of(saved, words.keys()) }
+    }
   }
 
   {
@@ -67,18 +82,33 @@ fn skim_pieces(edit input: Pieces, words: Set<Text>) -> Triage {
     }
   }
 
-  if input.item(item => item.bytes(header.size) != header.bytes) { fail Refusal.other_version }
-  _ = input.item(item => read_share(edit item))
-  known = skim_vocabulary(edit input, words)
-  terms = words.map(word => known.term(word))
-
-  var found = Triage { indexed: Map() }
-  for _ in 0..input.size() {
-    invariant input.follows(old input)
-
-    skim_group(edit input, known.common.size, terms, edit found)
+  claim every saved: Index, contents: List<u8> {
+    if succeeds
+        and (old input).is_before(contents, header.bytes + index_bytes(saved))
+        and is_saveable(saved) {
+      result.is_of(saved, words.keys())
+    }
   }
 
+  if input.item(item => item.bytes(header.size) != header.bytes) { fail Refusal.other_version }
+  _ = input.share()
+  prove every saved: Index, contents: List<u8> {
+    if (old input).is_before(contents, header.bytes + index_bytes(saved)) {
+      input.is_before(contents, vocabulary_bytes(saved.vocabulary) + groups_bytes(saved.groups))
+    }
+  }
+
+  known = skim_vocabulary(edit input, words)
+  terms = words.keys().map(word => known.term(word))
+  prove every saved: Index, contents: List<u8> {
+    if (old input).is_before(contents, header.bytes + index_bytes(saved)) {
+      input.is_before(contents, groups_bytes(saved.groups))
+        and known.common.size == saved.vocabulary.common.size
+        and terms == words.keys().map(word => saved.vocabulary.term(word))
+    }
+  }
+
+  found = skim_groups(edit input, known.common.size, terms)
   if input.start < input.end or input.left > 0 { fail Refusal.damaged }
   ending = input.file.read_exact(input.offset, 4) else fail Refusal.damaged
   if ending.le32(0) != input.checksum { fail Refusal.damaged }
@@ -88,60 +118,175 @@ fn skim_pieces(edit input: Pieces, words: Set<Text>) -> Triage {
 // Of the middling words, it only keeps those in `words`.
 fn skim_vocabulary(edit input: Pieces, words: Set<Text>) -> Vocabulary {
   claim if succeeds { input.follows(old input) }
-
-  var names = Names {}, common = Set<Text>(), middling = Map<Text, Bits>()
-  for _ in 0..input.size() {
-    invariant input.follows(old input)
-
-    common.put(input.item(item => names.read(edit item)))
+  claim every contents: List<u8>, saved: Vocabulary {
+    if succeeds and (old input).is_before(contents, vocabulary_bytes(saved)) {
+      input.is_past(old input, vocabulary_bytes(saved))
+        and result.common.size == saved.common.size
+        and every word in words { result.term(word) == saved.term(word) }
+    }
   }
 
-  for _ in 0..input.size() {
-    invariant input.follows(old input)
+  var names = Names {}
+  common = skim_common(edit input, edit names)
+  Vocabulary { common, middling: skim_middling(edit input, edit names, words) }
+}
 
-    input.item(item => {
-      names.advance(edit item)
-      (word, bits) = (names.text(), read_bits(edit item))
-      if words.has(word) { middling.put(word, bits) }
-    })
+fn skim_common(edit input: Pieces, edit names: Names) -> Set<Text> {
+  proved require names.last.is_empty()
+  claim if succeeds { input.follows(old input) }
+  claim every contents: List<u8>, saved: Vocabulary {
+    if succeeds and (old input).is_before(contents, common_bytes(saved)) {
+      input.is_past(old input, common_bytes(saved))
+        and result.keys() == saved.common.keys()
+        and names.last == middling_before(saved, 0)
+    }
   }
 
-  Vocabulary { common, middling }
+  count = input.size()
+  var common = Set<Text>()
+  for at in 0..count {
+    invariant input.follows(old input)
+    invariant every contents: List<u8>, saved: Vocabulary {
+      if (old input).is_before(contents, common_bytes(saved)) {
+        count == saved.common.size
+          and common.keys() == saved.common.keys()[..at]
+          and names.last == name_before(saved.common.keys(), at)
+          and input.has_left(
+            old input,
+            contents,
+            common_bytes(saved),
+            common_from(saved.common.keys(), at),
+          )
+      }
+    }
+
+    common.put(input.name(edit names))
+  }
+
+  common
+}
+
+fn skim_middling(edit input: Pieces, edit names: Names, words: Set<Text>) -> Map<Text, Bits> {
+  claim if succeeds { input.follows(old input) }
+  claim every contents: List<u8>, saved: Vocabulary {
+    if succeeds
+        and (old input).is_before(contents, middling_bytes(saved))
+        and old names.last == middling_before(saved, 0) {
+      input.is_past(old input, middling_bytes(saved))
+        and every word in words { result.get(word) == saved.middling.get(word) }
+    }
+  }
+
+  count = input.size()
+  var middling = Map<Text, Bits>()
+  for at in 0..count {
+    invariant input.follows(old input)
+    invariant every contents: List<u8>, saved: Vocabulary {
+      if (old input).is_before(contents, middling_bytes(saved))
+          and old names.last == middling_before(saved, 0) {
+        count == saved.middling.size
+          and (every word in words { middling.get(word) == bits_so_far(saved, word, at) })
+          and names.last == middling_before(saved, at)
+          and input.has_left(old input, contents, middling_bytes(saved), middling_from(saved, at))
+      }
+    }
+
+    prove every saved: Vocabulary { is_next_middling(saved, at) } by { next_middling(saved, at) }
+    bits = input.middling_word(edit names)
+    word = names.text()
+    if words.has(word) { middling.put(word, bits) }
+  }
+
+  middling
+}
+
+fn skim_groups(edit input: Pieces, own_rows: Size, terms: [Term]) -> Triage {
+  proved require every term in terms { term.fits(own_rows) }
+  claim if succeeds { input.follows(old input) }
+  claim every contents: List<u8>, groups: List<Group> {
+    if succeeds
+        and (old input).is_before(contents, groups_bytes(groups))
+        and are_saveable(groups, own_rows) {
+      result.covers(groups, terms)
+    }
+  }
+
+  count = input.size()
+  var found = Triage { indexed: Map() }
+  for at in 0..count {
+    invariant input.follows(old input)
+    invariant every contents: List<u8>, groups: List<Group> {
+      if (old input).is_before(contents, groups_bytes(groups)) and are_saveable(groups, own_rows) {
+        count == groups.size
+          and found.covers(groups[..at], terms)
+          and input.is_before(contents, groups_from(groups, at))
+      }
+    }
+
+    skim_group(edit input, own_rows, terms, edit found)
+  }
+
+  found
 }
 
 fn skim_group(edit input: Pieces, own_rows: Size, terms: [Term], edit found: Triage) {
   proved require every term in terms { term.fits(own_rows) }
   claim never panics
   claim if succeeds { input.follows(old input) }
+  claim every contents: List<u8>, group: Group {
+    if succeeds
+        and (old input).is_before(contents, group_bytes(group))
+        and is_saveable_group(group, own_rows) {
+      input.is_past(old input, group_bytes(group)) and found.has_gained(old found, group, terms)
+    }
+  }
 
   first = found.indexed.size
   column_count = skim_pages(edit input, edit found)
-  (size, packed_size) = (input.size(), input.size())
-  row_count = Size.of(own_rows + size) else fail Refusal.damaged
-  if size == 0 or not matrix.fits(row_count, column_count, packed_size) { fail Refusal.damaged }
+  survivors = skim_signatures(edit input, own_rows, column_count, terms)
+  mark(edit found, first, survivors)
+}
 
-  rows = signatures.rows_for(terms, own_rows, size).sorted()
-  survivors = combine_rows(edit input, rows, row_count, column_count, packed_size)
-  for column in 0..column_count {
-    invariant found.indexed.size == first + column_count
-
-    found.indexed.value_at(first + column).is_candidate =
-      (survivors[column / 64] >> (column % 64)) & 1 == 1
-  }
+// Whether it's the earlier one, followed by these pages.
+spec fn has_added(found: Triage, earlier: Triage, files: [PageFile]) -> Bool {
+  (before, after) = (earlier.indexed.entry_list(), found.indexed.entry_list())
+  after.size == before.size + files.size
+    and after[..before.size] == before
+    and every column, file in files {
+      entry = after[before.size + column]
+      entry.key == file.name
+        and entry.value.size == file.size
+        and entry.value.modified == file.modified
+    }
 }
 
 // Adds a group's pages, with none as a candidate, and returns how many there are.
 fn skim_pages(edit input: Pieces, edit found: Triage) -> Size {
   claim if succeeds { input.follows(old input) }
   claim if succeeds { found.indexed.size == old found.indexed.size + result }
+  claim every contents: List<u8>, files: List<PageFile> {
+    if succeeds
+        and (old input).is_before(contents, pages_bytes(files))
+        and files.all(is_saveable_page) {
+      input.is_past(old input, pages_bytes(files)) and has_added(found, old found, files)
+    }
+  }
 
   var names = Names {}
   (first, count) = (found.indexed.size, input.size())
   for column in 0..count {
     invariant input.follows(old input)
     invariant found.indexed.size == first + column
+    invariant every contents: List<u8>, files: List<PageFile> {
+      if (old input).is_before(contents, pages_bytes(files)) and files.all(is_saveable_page) {
+        count == files.size
+          and has_added(found, old found, files[..column])
+          and names.last == page_before(files, column)
+          and input.has_left(old input, contents, pages_bytes(files), pages_from(files, column))
+      }
+    }
 
-    file = input.item(item => read_page(edit item, edit names))
+    file = input.page(edit names)
     found.indexed.put(take file.name, Indexed {
       size: file.size,
       modified: file.modified,
@@ -152,6 +297,80 @@ fn skim_pages(edit input: Pieces, edit found: Triage) -> Size {
   }
 
   count
+}
+
+// Says which of the pages from `first` on are candidates.
+fn mark(edit found: Triage, first: Size, survivors: [u64]) {
+  proved require first <= found.indexed.size <= first + survivors.size * 64
+  claim never panics
+  claim is_marked(found, old found, first, found.indexed.size, survivors)
+
+  for at in first..found.indexed.size {
+    invariant is_marked(found, old found, first, at, survivors)
+
+    column = at - first
+    found.indexed.value_at(at).is_candidate = (survivors[column / 64] >> (column % 64)) & 1 == 1
+  }
+}
+
+// Whether it's the earlier one, except that the survivors give the marks from `first` up to `end`.
+spec fn is_marked(found: Triage, earlier: Triage, first: Int, end: Int, survivors: [u64]) -> Bool {
+  found.indexed.size == earlier.indexed.size and every at, entry in found.indexed.entry_list() {
+    was = earlier.indexed.entry_list()[at]
+    entry.key == was.key
+      and entry.value
+        == if first <= at < end {
+          Indexed { ..was.value, is_candidate: has_column(survivors, at - first) }
+        } else {
+          was.value
+        }
+  }
+}
+
+// Returns a bit for each of a group's columns, which is set if the column holds all of the terms.
+fn skim_signatures(
+  edit input: Pieces,
+  own_rows: Size,
+  column_count: Size,
+  terms: [Term],
+) -> List<u64> {
+  proved require every term in terms { term.fits(own_rows) }
+  claim never panics
+  claim if succeeds {
+    input.follows(old input) and result.size == (column_count + 63) / 64
+  }
+
+  claim every contents: List<u8>, saved: Signatures {
+    if succeeds
+        and (old input).is_before(contents, signatures_bytes(saved))
+        and saved.own_rows == own_rows
+        and saved.matrix.column_count == column_count {
+      input.is_past(old input, signatures_bytes(saved)) and every column in 0..column_count {
+        has_column(result, column) == every term in terms { saved.holds(column, term) }
+      }
+    }
+  }
+
+  (size, packed_size) = (input.size(), input.size())
+  prove every contents: List<u8>, saved: Signatures {
+    if (old input).is_before(contents, signatures_bytes(saved)) {
+      saved.size() == size
+        and saved.matrix.packed.size == packed_size
+        and input.is_before(contents, saved.matrix.packed)
+    }
+  }
+
+  row_count = Size.of(own_rows + size) else fail Refusal.damaged
+  if size == 0 or not matrix.fits(row_count, column_count, packed_size) { fail Refusal.damaged }
+
+  rows = signatures.rows_for(terms, own_rows, size).sorted()
+  prove every saved: Signatures {
+    if saved.own_rows == own_rows and saved.size() == size { decide_terms(rows, saved, terms) }
+  } by {
+    rows_decide_terms(rows, saved, terms)
+  }
+
+  combine_rows(edit input, rows, row_count, column_count, packed_size)
 }
 
 // Moves past a packed matrix. Returns a bit for each column, set if all of these rows have it.
@@ -221,8 +440,63 @@ inline fn keep_those_set(edit survivors: [u64], bytes: [u8], first: Size) {
 
 fn Pieces.size(edit self) -> Size {
   claim if succeeds { @follows(old self) }
+  claim every contents: List<u8>, size: Size {
+    if succeeds and (old self).is_before(contents, number_bytes(size)) {
+      @is_past(old self, number_bytes(size)) and result == size
+    }
+  }
 
   @item(item => read_size(edit item))
+}
+
+fn Pieces.share(edit self) -> Percent {
+  claim if succeeds { @follows(old self) }
+  claim every contents: List<u8>, share: Percent {
+    bytes = number_bytes(share.units)
+    if succeeds and (old self).is_before(contents, bytes) { @is_past(old self, bytes) }
+  }
+
+  @item(item => read_share(edit item))
+}
+
+inline fn Pieces.name(edit self, edit names: Names) -> Text {
+  claim if succeeds { @follows(old self) }
+  claim every contents: List<u8>, name: Text {
+    bytes = name_bytes(old names.last, name)
+    if succeeds and (old self).is_before(contents, bytes) {
+      @is_past(old self, bytes) and result == name and names.last == name.bytes
+    }
+  }
+
+  @item(item => names.read(edit item))
+}
+
+// Returns the word's bits, and leaves the word in `names`.
+inline fn Pieces.middling_word(edit self, edit names: Names) -> Bits {
+  claim if succeeds { @follows(old self) }
+  claim every contents: List<u8>, word: Text, bits: Bits {
+    bytes = name_bytes(old names.last, word) + [u8(bits)]
+    if succeeds and (old self).is_before(contents, bytes) {
+      @is_past(old self, bytes) and result == bits and names.last == word.bytes
+    }
+  }
+
+  @item(item => {
+    names.advance(edit item)
+    read_bits(edit item)
+  })
+}
+
+inline fn Pieces.page(edit self, edit names: Names) -> PageFile {
+  claim if succeeds { @follows(old self) }
+  claim every contents: List<u8>, file: PageFile {
+    bytes = page_bytes(old names.last, file)
+    if succeeds and (old self).is_before(contents, bytes) and is_saveable_page(file) {
+      @is_past(old self, bytes) and result == file and names.last == file.name.bytes
+    }
+  }
+
+  @item(item => read_page(edit item, edit names))
 }
 
 inline fn Pieces.item<T: Owned, E>(

@@ -32,3 +32,37 @@ proof fn never_ends(rest: [u8], at: Int) {
 
   if 0 <= at < 10 { never_ends(rest, at + 1) }
 }
+
+// What reading the middling word at this position does, if there is one.
+spec fn is_next_middling(saved: Vocabulary, at: Int) -> Bool {
+  word = middling_words(saved).get(at) else return true
+  bits = saved.middling.get(word) else return false
+  middling_from(saved, at)
+      == name_bytes(middling_before(saved, at), word) + [u8(bits)] + middling_from(saved, at + 1)
+    and middling_before(saved, at + 1) == word.bytes
+    and every other: Text {
+      bits_so_far(saved, other, at + 1)
+        == if other == word { some(bits) } else { bits_so_far(saved, other, at) }
+    }
+}
+
+proof fn next_middling(saved: Vocabulary, at: Size) { claim is_next_middling(saved, at) }
+
+// Whether a column holds all of the terms just when it has a bit in each of these rows.
+spec fn decide_terms(rows: [Size], saved: Signatures, terms: [Term]) -> Bool {
+  count = saved.matrix.column_count
+  every column in 0..count {
+    (every row in rows { is_set(saved.matrix.packed, row * count + column) })
+      == every term in terms { saved.holds(column, term) }
+  }
+}
+
+proof fn rows_decide_terms(rows: [Size], saved: Signatures, terms: [Term]) {
+  require every row in rows { row < saved.matrix.row_count }
+  require every column in 0..saved.matrix.column_count {
+    (every row in rows { saved.matrix.has(row, column) })
+      == every term in terms { saved.holds(column, term) }
+  }
+
+  claim decide_terms(rows, saved, terms)
+}
