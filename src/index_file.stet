@@ -11,7 +11,7 @@
 //   checksum  the CRC-32 of all the above, in four bytes, lowest first
 //
 // A name is one byte for how much it shares with the name before it, and a list of the other bytes.
-part layout, skim, proofs/index_file
+part layout, pieces, skim, proofs/index_file
 
 import crc
 import cursor { Cursor }
