@@ -12,6 +12,11 @@ pub data Group { files: List<PageFile>, signatures: Signatures }
 
 pub data Index { share: Percent, vocabulary: Vocabulary, groups: List<Group> }
 
+// Whether each group has a row for each of the common words.
+pub spec fn Index.has_its_own_rows(self) -> Bool {
+  every group in @groups { group.signatures.own_rows == @vocabulary.common.size }
+}
+
 // Returns the names of the pages that may hold all of the words, which include all that do.
 pub fn Index.candidates(self, words: [Text]) -> Set<Text> {
   claim every group in @groups {

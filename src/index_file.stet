@@ -67,7 +67,7 @@ spec fn is_same_vocabulary(a: Vocabulary, b: Vocabulary) -> Bool {
 
 pub fn decode(contents: [u8]) -> Index fails Refusal {
   claim never panics
-  claim if succeeds { is_sealed(contents) }
+  claim if succeeds { is_sealed(contents) and result.has_its_own_rows() }
   claim every saved: Index {
     if contents == file_bytes(saved) and is_saveable(saved) {
       succeeds and is_same_index(result, saved)
@@ -155,6 +155,7 @@ fn put_number(edit out: List<u8>, number: Int) {
 
 // No count is trusted with memory: each item is read before there's room made for it.
 fn read_index(body: [u8]) -> Index {
+  claim if succeeds { result.has_its_own_rows() }
   claim every saved: Index {
     if body == index_bytes(saved) and is_saveable(saved) {
       succeeds and is_same_index(result, saved)
@@ -167,6 +168,7 @@ fn read_index(body: [u8]) -> Index {
   count = read_size(edit input)
   var groups = List<Group>()
   for at in 0..count {
+    invariant every group in groups { group.signatures.own_rows == known.common.size }
     invariant every saved: Index {
       if body == index_bytes(saved) and is_saveable(saved) {
         count == saved.groups.size
@@ -272,6 +274,7 @@ fn read_middling(edit input: Cursor, edit names: Names) -> Map<Text, Bits> {
 }
 
 fn read_group(edit input: Cursor, own_rows: Size) -> Group {
+  claim if succeeds { result.signatures.own_rows == own_rows }
   claim every group: Group {
     if (old input.rest).starts_with(group_bytes(group)) and is_saveable_group(group, own_rows) {
       succeeds and result == group and old input.rest == group_bytes(group) + input.rest

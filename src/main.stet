@@ -7,9 +7,11 @@ import ./confirm { confirm }
 import ./corpus
 import ./index { Index }
 import ./index_file
+import ./model { is_index_of }
 import ./pages
 import ./query { Query }
 import ./report
+import ./site { Site }
 import ./triage { Triage }
 import ./vocabulary { Percent }
 import ./walk { Walk }
@@ -52,6 +54,9 @@ BadIndex is Shown {
   fn text(self) -> LogLine { "{@name}: {@refusal.message}" }
 }
 
+// Saving an index is the only way that the program changes a file.
+claim never uses files except [files.read, build_index]
+
 const matches_per_write = 256
 
 const exit_no_match: u8 = 1
@@ -90,6 +95,25 @@ fn run(command: Command) -> u8 {
 }
 
 fn build_index(folder: Path, out: Path, share: Percent) {
+  claim never uses files except [files.read, io.save]
+  claim io.save.calls.size <= 1
+
+  // What's saved is the whole index of the pages that were read, so a failure saves nothing.
+  claim before io.save(path, contents, _) {
+    path == out
+      and last Site.read_words(listing) returned parts
+      and last corpus.build(_, _, _) returned built
+      and is_index_of(
+        built,
+        listing.pages.map(listed => listed.file),
+        corpus.site_of(parts, listing.pages.size),
+        share,
+      )
+      and contents == index_file.file_bytes(built)
+  }
+
+  claim if succeeds { io.save returned _ }
+
   cores.use_huge_pages()  // The tables of words are read at random.
   if holds_other_data(out) { fail Misuse.out_is_other_file }
 
@@ -120,6 +144,42 @@ fn load(file: cli.File) -> Index {
   index_file.decode(contents) catch refusal { fail BadIndex { name: file.text(), refusal } }
 }
 
+// Returns what the index says of each page. It's read whole if it can't be skimmed.
+fn consult(file: cli.File, wanted: Query) -> Triage {
+  claim never panics
+  claim never uses files except [files.read]
+  claim every saved: Index, contents: List<u8> {
+    if succeeds
+        and holds(file.path(), contents)
+        and contents == index_file.file_bytes(saved)
+        and index_file.is_saveable(saved) {
+      result.is_of(saved, wanted.words.keys())
+    }
+  }
+
+  claim every contents: List<u8> {
+    if succeeds and holds(file.path(), contents) { index_file.is_sealed(contents) }
+  }
+
+  if take index_file.skim(file.path(), wanted.words) is some(skimmed) { return skimmed }
+
+  (opened, words) = (load(file), wanted.words.keys())
+  found = Triage(opened, words)
+  prove every saved: Index {
+    if index_file.is_same_index(opened, saved) { found.is_of(saved, words) }
+  } by {
+    index_file.same_index_says_the_same(opened, saved, found, words)
+  }
+
+  found
+}
+
+// Whether every read of the file, whole or in pieces, has agreed with `contents`.
+spec fn holds(path: Path, contents: [u8]) -> Bool {
+  io.holds(path.display(), contents)
+    and every io.read(from, _) returned whole { from != path or whole == contents }
+}
+
 fn search(folder: Path, saved: cli.File, wanted: Query, is_size_only: Bool) -> u8 {
   var walking = Walk(folder)
   walking.widen() catch e {
@@ -127,10 +187,7 @@ fn search(folder: Path, saved: cli.File, wanted: Query, is_size_only: Bool) -> u
     fail e
   }
 
-  sorter = walking.list_beside(() => {
-    index_file.skim(saved.path(), wanted.words) else Triage(load(saved), wanted.words.keys())
-  })
-
+  sorter = walking.list_beside(() => consult(saved, wanted))
   to_read = walking.finish(listed => sorter.standing(listed.file, is_size_only) is not :ruled_out)
   standings = to_read.pages.map(listed => sorter.standing(listed.file, is_size_only))
   outcome = confirm(to_read, standings, wanted)

@@ -143,6 +143,18 @@ test "a long page is read in pieces, and an unusual one is read again" with scen
   })
 }
 
+test "an index that can't be skimmed is read whole" with scenarios {
+  with_site(() => {
+    // This word is listed in the index, and is longer than the buffer that a search skims with.
+    write_file("site/long.txt", "{"x".repeat(70_000)} salt")
+    index_site("--share 0")
+    expect run_command("search site idx salt water") == CommandResult {
+      stdout: "posts/bread.md: Bread\n  Flour, [water] and [salt]. More [water]!\n",
+      stderr: "1 match; 1 candidate, 0 false\n",
+    }
+  })
+}
+
 // Compares a search with a look at every page, and returns the number of false candidates.
 fn check_search(contents: [List<Text>], words: [Text]) -> Int {
   var holders = List<Text>()

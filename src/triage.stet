@@ -43,6 +43,8 @@ pub spec fn Triage.is_of(self, saved: Index, words: [Text]) -> Bool {
 }
 
 pub fn Triage.new(saved: Index, words: [Text]) -> Triage {
+  proved require saved.has_its_own_rows()
+  claim never panics
   claim result.is_of(saved, words)
 
   terms = words.map(word => saved.vocabulary.term(word))
@@ -67,6 +69,8 @@ pub spec fn Triage.has_gained(self, earlier: Triage, group: Group, terms: [Term]
 }
 
 fn Triage.add(edit self, group: Group, terms: [Term]) {
+  proved require every term in terms { term.fits(group.signatures.own_rows) }
+  claim never panics
   claim @has_gained(old self, group, terms)
 
   candidates = Set.of(group.signatures.candidates(terms))

@@ -66,3 +66,11 @@ proof fn rows_decide_terms(rows: [Size], saved: Signatures, terms: [Term]) {
 
   claim decide_terms(rows, saved, terms)
 }
+
+pub proof fn same_index_says_the_same(a: Index, b: Index, found: Triage, words: [Text]) {
+  require is_same_index(a, b), found.is_of(a, words)
+  claim found.is_of(b, words)
+
+  prove every word in words { a.vocabulary.term(word) == b.vocabulary.term(word) }
+  prove words.map(word => a.vocabulary.term(word)) == words.map(word => b.vocabulary.term(word))
+}
