@@ -1,3 +1,8 @@
+import system { FakeDisk }
+import ./walk { Walk }
+
+with Fs, Disk, FileInfo, FileControl = FakeDisk.new()
+
 test "verdicts that come in any order go with their own pages' standings" {
   (first, second) = (Match { text: "a", hit_count: 1 }, Match { text: "b", hit_count: 1 })
   verdicts = [
@@ -9,4 +14,19 @@ test "verdicts that come in any order go with their own pages' standings" {
 
   expect outcome_of(verdicts, [:changed, :candidate, :changed, :candidate])
     == Outcome { matches: [first, second], candidates: 2, false_candidates: 1, changed_pages: 2 }
+}
+
+test "a page that's listed and then can't be read is a failure, and not a false candidate" {
+  io.make_folders("site")
+  for name in ["a", "b", "c"] { io.save("site/{name}.txt", "tea") }
+  var walking = Walk("site")
+  walking.list_rest()
+  listing = walking.finish(_ => true)
+  wanted = Query.parse("tea") else panic("the search has a word")
+  standings = [Standing.candidate; 3]
+  expect confirm(listing, standings, wanted).matches.size == 3
+
+  Fs.denied = ["site/{each("a", "b", "c")}.txt"]
+  expect confirm(listing, standings, wanted) fails io.Error { reason: :denied, .. }
+  expect listing.read_words() fails io.Error { reason: :denied, .. }
 }

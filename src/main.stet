@@ -101,7 +101,9 @@ fn build_index(folder: Path, out: Path, share: Percent) {
   // What's saved is the whole index of the pages that were read, so a failure saves nothing.
   claim before io.save(path, contents, _) {
     path == out
+      and last Walk.finish(walking, _) returned _
       and last Site.read_words(listing) returned parts
+      and is_permutation(listing.pages, walking.found())
       and last corpus.build(_, _, _) returned built
       and is_index_of(
         built,
@@ -117,7 +119,9 @@ fn build_index(folder: Path, out: Path, share: Percent) {
   cores.use_huge_pages()  // The tables of words are read at random.
   if holds_other_data(out) { fail Misuse.out_is_other_file }
 
-  listing = Walk(folder).finish(_ => true)
+  var walking = Walk(folder)
+  walking.list_rest()
+  listing = walking.finish(_ => true)
   for link in listing.links {
     io.print_error("sitesearch: skipped the link {printf.replace_control_chars(link)}")
   }
@@ -181,6 +185,24 @@ spec fn holds(path: Path, contents: [u8]) -> Bool {
 }
 
 fn search(folder: Path, saved: cli.File, wanted: Query, is_size_only: Bool) -> u8 {
+  // It reads each page that's listed and isn't ruled out, and knows which are candidates.
+  claim before confirm(to_read, standings, query) {
+    identical(query, wanted)
+      and last Walk.list_beside<Triage>(_, _) returned sorter
+      and last Walk.finish(walking, _) returned _
+      and is_permutation(
+        to_read.pages,
+        walking.found()
+          .filter(listed => sorter.standing(listed.file, is_size_only) is not :ruled_out),
+      )
+      and standings == to_read.pages.map(listed => sorter.standing(listed.file, is_size_only))
+  }
+
+  // It reports the counts that `confirm` gave.
+  claim before report.summary(reported) {
+    last confirm(_, _, _) returned outcome and reported == outcome
+  }
+
   var walking = Walk(folder)
   walking.widen() catch e {
     _ = load(saved)  // If the index is wrong too, that's the one to report.
@@ -188,6 +210,7 @@ fn search(folder: Path, saved: cli.File, wanted: Query, is_size_only: Bool) -> u
   }
 
   sorter = walking.list_beside(() => consult(saved, wanted))
+  walking.list_rest()
   to_read = walking.finish(listed => sorter.standing(listed.file, is_size_only) is not :ruled_out)
   standings = to_read.pages.map(listed => sorter.standing(listed.file, is_size_only))
   outcome = confirm(to_read, standings, wanted)

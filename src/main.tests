@@ -1,7 +1,7 @@
 // These tests run the real main on a simulated machine.
 import server/scenarios {
-  CommandResult, check_all_or_nothing, read_file, read_file_bytes, remove_file, run_command, wait,
-  write_file,
+  CommandResult, check_all_or_nothing, check_concurrent, main_host, read_file, read_file_bytes,
+  remove_file, run_command, wait, write_file,
 }
 import ./samples { page_name, random_site }
 
@@ -59,6 +59,32 @@ test "whatever fails, the index is the old one or the new one" with scenarios {
     index_site()
     write_file("site/new.txt", "new")
     check_all_or_nothing("index site -o idx")
+  })
+}
+
+test "a search that overlaps a build uses the old index or the new one" with scenarios {
+  with_site(() => {
+    index_site()
+    write_file("site/new.txt", "water")
+    check_concurrent("search site idx water", "index site -o idx --share 100")
+    check_concurrent("index site -o idx", "search site idx water")
+  })
+}
+
+test "a page or folder that can't be read fails the command, with no partial answer"
+    with scenarios {
+  with_site(() => {
+    index_site()
+    saved = read_file_bytes("idx")
+
+    // The fake disk also denies a look at the entry, so it's listing the site that fails.
+    denied = each("site/tea.html", "site/posts")
+    main_host().edit_disk(disk => disk.denied = [denied])
+    for command in ["search site idx water", "index site -o idx --share 100"] {
+      expect run_command(command) == trouble(`"site": access is denied`)
+    }
+
+    expect read_file_bytes("idx") == saved
   })
 }
 

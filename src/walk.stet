@@ -47,14 +47,37 @@ pub fn Walk.list_beside<T: Copy + Owned, E: Copy>(
   result else panic("the job was among the items")
 }
 
-// Returns the pages that pass `keep`, in order of name. Hidden files and folders are left out.
-pub fn Walk.finish(take self, keep: pure fn(Listed) -> Bool) -> Site {
+// Lists the folders that are left. Hidden files and folders are left out.
+pub fn Walk.list_rest(edit self) {
+  claim if succeeds { @is_done() }
+
   while not @folders.is_empty() { @list_level() }
+}
+
+pub spec fn Walk.is_done(self) -> Bool { @folders.is_empty() }
+
+// The pages that have been listed.
+pub spec fn Walk.found(self) -> [Listed] { joined(@pages) }
+
+spec fn joined(lists: [List<Listed>]) -> [Listed] { lists.flat_map(in_folder => in_folder) }
+
+// Returns the pages that pass `keep`, in order of name.
+pub fn Walk.finish(take self, keep: pure fn(Listed) -> Bool) -> Site {
+  proved require @is_done()
+  claim is_permutation(result.pages, (old self).found().filter(keep))
+
   @pages.parallel_each((_, edit in_folder) => in_folder.retain(keep))
+  spec lists = @pages
+  prove lists == (old @pages).map(in_folder => in_folder.filter(keep))
 
   var kept = List<Listed>()
   kept.reserve(@pages.sum(in_folder => in_folder.size))
-  for in_folder in take @pages { kept.append(in_folder) }
+  for done, in_folder in take @pages {
+    invariant kept == joined((old @pages)[..done]).filter(keep)
+
+    kept.append(in_folder)
+  }
+
   kept.sort_by(listed => listed.file.name[..])
   @links.sort()
   Site { folder: @top, pages: kept, links: take @links }

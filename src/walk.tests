@@ -29,5 +29,6 @@ test "a walk finds the pages that io.walk does, in the same order" (count: u8) {
   var walking = Walk("site")
   if Sim.below(2) == 0 { walking.widen() }
   expect walking.list_beside(() => 7) == 7
+  walking.list_rest()
   expect walking.finish(_ => true).pages == expected
 }
