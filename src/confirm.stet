@@ -29,6 +29,8 @@ spec fn is_outcome_of(outcome: Outcome, verdicts: [Verdict], standings: [Standin
 
 // Reads each of the pages, which has the standing at its own position.
 pub fn confirm(to_read: Site, standings: [Standing], wanted: Query) -> Outcome {
+  claim before Tally.new(query) { identical(query, wanted) }
+
   // The outcome is that of all the cores' verdicts.
   claim if succeeds {
     any Site.share_out<Checker>(_, _, _) returned checkers {

@@ -185,6 +185,8 @@ spec fn holds(path: Path, contents: [u8]) -> Bool {
 }
 
 fn search(folder: Path, saved: cli.File, wanted: Query, is_size_only: Bool) -> u8 {
+  claim before consult(_, query) { identical(query, wanted) }
+
   // It reads each page that's listed and isn't ruled out, and knows which are candidates.
   claim before confirm(to_read, standings, query) {
     identical(query, wanted)
