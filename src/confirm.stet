@@ -127,7 +127,6 @@ proof fn order_keeps_matches(a: [Verdict], b: [Verdict]) {
       == b.filter_map(verdict => verdict.found).count_of(found)
   } by {
     matches_are_counted(a, found)
-    matches_are_counted(b, found)
   }
 }
 

@@ -248,21 +248,10 @@ fn frequent_words(parts: [Corpus], fewest: Size) -> Map<Text, Size> {
     }
   } by {
     some_part_adds_up(parts, word, fewest)
-    prove every position in 0..parts.size {
-      if adds_up(parts, position, word, fewest) {
-        any entry in found[position] { entry.0 == word }
-      }
-    }
   }
 
   var counts = Map<Text, Size>()
   for done, totals in found {
-    invariant every word, total in counts {
-      total == total_pages_with(parts, word) and total >= fewest
-    }
-
-    invariant every at in 0..done, entry in found[at] { counts.has(entry.0) }
-
     for seen, (word, total) in totals {
       invariant every other, count in counts {
         count == total_pages_with(parts, other) and count >= fewest
@@ -323,8 +312,6 @@ inline fn total_at(parts: [Corpus], position: Size, word: [u8], fewest: Size) ->
 
   var total: Size = 0
   for other, part in parts {
-    invariant total == total_pages_with(parts[..other], word)
-
     count = part.count_of(word)
     if other < position and count * parts.size >= fewest { return none }
     total += count
@@ -337,7 +324,6 @@ fn Corpus.count_of(self, word: [u8]) -> Size {
   claim result == @pages_with(word)
 
   number = @known.table.number_of(word) else return 0
-  proof @count_is_exact(number)
   @known.page_count(number)
 }
 
@@ -349,7 +335,6 @@ fn terms_of(table: WordTable, planned: Vocabulary) -> Terms {
 
   var terms = Terms(table.end())
   for number in 1..table.end() {
-    invariant terms.size() == table.end()
     invariant every done in 1..number { terms.term(done) == unlisted(table.word(done)) }
 
     terms.put(number, :hashed(table.with_word(number, word => xxh.xxh64(word)), max_bits))

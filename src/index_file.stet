@@ -168,7 +168,6 @@ fn read_index(body: [u8]) -> Index {
   count = read_size(edit input)
   var groups = List<Group>()
   for at in 0..count {
-    invariant every group in groups { group.signatures.own_rows == known.common.size }
     invariant every saved: Index {
       if body == index_bytes(saved) and is_saveable(saved) {
         count == saved.groups.size
@@ -371,11 +370,7 @@ fn Names.put(edit self, edit out: List<u8>, name: Str) {
 
   most = min(min(name.size, @last.size), 255)
   var shared: Size = 0
-  while shared < most and name[shared] == @last[shared] {
-    invariant shared <= most and shared_from(@last, name, shared) == shared_from(@last, name, 0)
-
-    shared += 1
-  }
+  while shared < most and name[shared] == @last[shared] { shared += 1 }
 
   out.push(u8(shared))
   cursor.put_length_prefixed(edit out, name.bytes[shared..])

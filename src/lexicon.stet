@@ -61,8 +61,6 @@ pub Lexicon is Viewer {
 
     var at = part.from
     while at < part.to {
-      invariant @extends(old self)
-
       end = min(at + run_size, part.to)
       cut = words.stretch_end(part.text, end)
       @add_run(part.text[at..cut + window.padding], cut - at)
@@ -74,7 +72,6 @@ pub Lexicon is Viewer {
     claim identical(@table, old @table) and @page_counts == old @page_counts
 
     for done, number in @on_page {
-      invariant @is_on_page.size == old @is_on_page.size
       invariant every other in 1..@is_on_page.size {
         @is_on_page[other]
           == ((old @is_on_page)[other] and every at in 0..done { @on_page[at] != other })
@@ -97,15 +94,7 @@ pub fn Lexicon.finish_page(edit self) -> List<WordNumber> {
   }
 
   found = copy @on_page
-  for done, number in found {
-    invariant @page_counts.size == old @page_counts.size
-    invariant every other in 1..@page_counts.size {
-      @page_counts[other]
-        == (old @page_counts)[other] + Int(any at in 0..done { found[at] == other })
-    }
-
-    @page_counts[number] += 1
-  }
+  for number in found { @page_counts[number] += 1 }
 
   @reset()
   found
@@ -175,6 +164,7 @@ inline fn note_all(numbers: [WordNumber], edit is_on_page: [Bool], edit on_page:
   on_page.grow_by(numbers.size, 0)
   is_on_page[0] = true
   for number in numbers {
+    // Each number is written just past the list, and only a new one makes the list longer.
     invariant count <= on_page.size
       and is_on_page[0]
       and is_marked_once(on_page[..count], is_on_page)

@@ -148,13 +148,13 @@ fn Pieces.refill(edit self, count: Size) {
   @buffer.grow_to(count, 0)
   more = min(@buffer.size - kept, @left)
   if @file.read_at(@offset, edit @buffer[kept..kept + more]) < more { fail Refusal.damaged }
+
+  // Continuing the checksum over the new piece gives that of all the bytes so far.
   prove every contents: List<u8> {
     if io.holds(@file.name, contents) and (old self).is_in(contents) {
       crc.crc32_of(@checksum, @buffer[kept..kept + more])
         == crc.crc32_of(0, contents[..@offset + more])
     }
-  } by {
-    crc.crc32_of_concatenation(0, contents[..@offset], contents[@offset..@offset + more])
   }
 
   @checksum = crc.crc32(@checksum, @buffer[kept..kept + more])

@@ -145,9 +145,6 @@ pub proof fn rarer_words_never_get_fewer_bits(
     built.vocabulary.term(rarer) is :hashed(_, bits) and bits >= fewer
   }
 
-  prove built.vocabulary.stores(commoner, pages_with(site, commoner), site.size, share)
-  prove built.vocabulary.stores(rarer, pages_with(site, rarer), site.size, share)
-
   vocabulary.rarer_words_never_get_fewer_bits(
     pages_with(site, rarer),
     pages_with(site, commoner),
@@ -184,7 +181,6 @@ pub proof fn dealing_is_ignored(
   sizes_are_the_pages(b, files, site_b, share)
   same_members_sorted(sizes_of(a), sizes_of(b), (x, y) => x < y)
   prove every at in 0..a.groups.size { are_alike(a.groups[at], b.groups[at]) } by {
-    prove sizes_of(a)[at] == sizes_of(b)[at]
     group_is_unique(a.groups[at], b.groups[at], files, site_a, site_b, a.vocabulary, b.vocabulary)
   }
 }

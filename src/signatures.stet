@@ -70,19 +70,6 @@ pub proof fn Signatures.holds_the_rows_used(self, column: Int, term: Term) {
   claim @holds(column, term) == every row in 0..@matrix.row_count {
     if uses_row(term, row, @own_rows, @size()) { @matrix.has(row, column) }
   }
-
-  prove every probe in 0..term.bits() {
-    @row_of(term, probe) < @matrix.row_count
-      and uses_row(term, @row_of(term, probe), @own_rows, @size())
-  }
-
-  prove every row in 0..@matrix.row_count {
-    if uses_row(term, row, @own_rows, @size()) {
-      any probe in 0..term.bits() { @row_of(term, probe) == row }
-    }
-  } by {
-    prove @row_of(term, 0) >= 0
-  }
 }
 
 // Whether one of the hash's first `bits` probes gives this row of a signature.
@@ -121,11 +108,7 @@ pub fn size_for(length: Size) -> Size {
   claim result == size_to_hold(length)
 
   var size: Size = min_size
-  while size * 100 < length * 145 {
-    invariant size_from(length, size) == size_to_hold(length)
-
-    size += size / 4
-  }
+  while size * 100 < length * 145 { size += size / 4 }
 
   size
 }
@@ -197,8 +180,6 @@ pub simd fn Signatures.add_words(edit self, column: Size, words: [u32], terms: T
     batch = words[at..min(at + batch_size, words.size)]
     (own_count, count) = terms.sort_out(batch, edit own, edit hashes, edit bit_counts)
     for done, row in own[..own_count] {
-      invariant @matrix.row_count == before.matrix.row_count
-        and @matrix.column_count == before.matrix.column_count
       invariant every r in 0..@matrix.row_count, c in 0..@matrix.column_count {
         @matrix.has(r, c)
           == (before.matrix.has(r, c) or c == column and any k in 0..done { own[k] == r })
@@ -238,8 +219,9 @@ inline fn Terms.sort_out(
 
   var count: Size = 0, own_count: Size = 0
   for done, word in words {
+    // A word is written to both kinds of list, and only one of them grows to keep it.
     invariant own_count + count == done
-    invariant @is_sorted_out(words[..done], own[..own_count], hashes[..count], bit_counts[..count])
+      and @is_sorted_out(words[..done], own[..own_count], hashes[..count], bit_counts[..count])
 
     (key, bits) = (@keys[word], @bits[word])
     (own[own_count], hashes[count], bit_counts[count]) = (key, key, bits)
@@ -264,21 +246,16 @@ inline fn probe_all(
 
   var row_count: Size = 0
   for at, key in hashes {
+    // The probes that don't count are past `row_count`, where the next hash overwrites them.
     invariant row_count <= rows.size
       and are_probes(rows[..row_count], hashes[..at], bit_counts, size)
 
-    spec kept = rows[..row_count]
     var mixed = [u64(0); max_bits]
     for probe in 0..max_bits { mixed[probe] = scale(mix(key, probe), size) }
     edit out = rows[row_count..row_count + max_bits]
     for probe in 0..max_bits { out[probe] = u32(mixed[probe]) }
-    prove rows[..row_count] == kept
     prove every probe in 0..max_bits { rows[row_count + probe] == probe_row(key, probe, size) }
 
-    spec added = rows[row_count..row_count + bit_counts[at]]
-    prove every probe, row in added { row == probe_row(key, probe, size) }
-    proof are_probes_grows(kept, added, hashes, bit_counts, at, size)
-    prove rows[..row_count + bit_counts[at]] == kept + added
     row_count += bit_counts[at]
   }
 

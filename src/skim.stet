@@ -45,12 +45,6 @@ fn skim_pieces(edit input: Pieces, words: Set<Text>) -> Triage {
 
   if input.item(item => item.bytes(header.size) != header.bytes) { fail Refusal.other_version }
   _ = input.share()
-  prove every saved: Index, contents: List<u8> {
-    if (old input).is_before(contents, header.bytes + index_bytes(saved)) {
-      input.is_before(contents, vocabulary_bytes(saved.vocabulary) + groups_bytes(saved.groups))
-    }
-  }
-
   known = skim_vocabulary(edit input, words)
   terms = words.keys().map(word => known.term(word))
   prove every saved: Index, contents: List<u8> {

@@ -97,7 +97,6 @@ fn sorted_set(words: [Text]) -> Set<Text> {
   var found = Set<Text>()
   for done, word in in_order {
     invariant every other: Text { found.has(other) == in_order[..done].has(other) }
-    invariant found.keys().is_sorted()
 
     found.add(word)
   }

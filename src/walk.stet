@@ -67,8 +67,6 @@ pub fn Walk.finish(take self, keep: pure fn(Listed) -> Bool) -> Site {
   claim is_permutation(result.pages, (old self).found().filter(keep))
 
   @pages.parallel_each((_, edit in_folder) => in_folder.retain(keep))
-  spec lists = @pages
-  prove lists == (old @pages).map(in_folder => in_folder.filter(keep))
 
   var kept = List<Listed>()
   kept.reserve(@pages.sum(in_folder => in_folder.size))

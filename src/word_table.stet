@@ -69,7 +69,6 @@ pub fn WordTable.number_of(self, word: [u8]) -> WordNumber? {
 
   short = ShortWord.of(word) else return @long_words.get(word)
   if word.last() == 0 { return none }  // It would be taken for the word without that byte.
-  proof words.spelling_is_unique(short, word)
   prove every number in 1..@end() {
     if @word(number) == word { @entries[number] == short and short.low != 0 }
   } by {
@@ -109,7 +108,6 @@ pub fn WordTable.intern_long(edit self, word: [u8]) -> WordNumber {
 
   number = WordNumber(@entries.size)
   @entries.push(ShortWord { low: 0, high: u64(@long_words.size) })
-  proof table_ignores_later_entries(@slots, old @entries, @entries)
   @long_words.put(word, number)
   number
 }
@@ -122,8 +120,6 @@ fn table_of(entries: [ShortWord], size: Size) -> List<WordNumber> {
 
   var slots = List.filled(size, WordNumber(0))
   for number, entry in entries {
-    invariant slots.size == size and is_table_of(slots, entries, number)
-
     if entry.low == 0 { continue }
     var slot: Size = home_slot(entry, shift_for(size))
     while slots[slot] != 0 {
@@ -132,7 +128,6 @@ fn table_of(entries: [ShortWord], size: Size) -> List<WordNumber> {
       slot = next_slot(slot, size)
     }
 
-    proof fills_slot(slots, entries, number, slot)
     slots[slot] = WordNumber(number)
   }
 

@@ -145,11 +145,6 @@ pub inline fn ShortWord.padded(self) -> [u8; max_short] {
   bytes
 }
 
-pub proof fn spelling_is_unique(short: ShortWord, word: [u8]) {
-  require short.is_form_of(word), word.last() != 0
-  claim short.bytes() == word
-}
-
 pub proof fn short_form_is_unique(a: ShortWord, b: ShortWord, word: [u8]) {
   claim if a.is_form_of(word) and b.is_form_of(word) { a == b }
 }

@@ -6,9 +6,6 @@ proof fn Corpus.count_is_exact(self, number: Int) {
   claim @known.count(number) == @pages_with(@known.table.word(number))
 
   @known.table.words_are_distinct()
-  prove every page in @pages {
-    page.words.has(number) == @has_word(page, @known.table.word(number))
-  }
 }
 
 // Whether the word is frequent, and this is the first part that has an even share of `fewest`.
@@ -23,9 +20,7 @@ proof fn some_part_adds_up(parts: [Corpus], word: [u8], fewest: Int) {
   require 1 <= fewest <= total_pages_with(parts, word)
   claim any position in 0..parts.size { adds_up(parts, position, word, fewest) }
 
-  if parts.find_where(part => part.pages_with(word) * parts.size >= fewest) is some(position) {
-    prove adds_up(parts, position, word, fewest)
-  } else {
+  if parts.find_where(part => part.pages_with(word) * parts.size >= fewest) is none {
     prove every count in 0..=parts.size {
       total_pages_with(parts[..count], word) * parts.size <= count * (fewest - 1)
     }
@@ -71,7 +66,6 @@ proof fn members_are_the_site(parts: [Corpus], members: [Member]) {
   }
 
   members_are_from_parts(parts)
-  prove site_of(parts, members.size) == members.map(member => words_of(parts, member))
 }
 
 // Whether each member's numbers have the terms of its page's words.
@@ -113,22 +107,7 @@ proof fn sizes_are_the_models(
     sizes[at] == size_by_terms(member.page.words.numbers(), terms[member.part])
   }
 
-  claim every at in 0..site.size { sizes[at] == model.size_of(site[at], planned) } by {
-    size_is_the_models(members[at].page.words.numbers(), terms[members[at].part], site[at], planned)
-  }
-}
-
-proof fn size_is_the_models(
-  numbers: [WordNumber],
-  terms: Terms,
-  page: PageWords,
-  planned: Vocabulary,
-) {
-  require has_terms_of(numbers, terms, page, planned)
-  claim size_by_terms(numbers, terms) == model.size_of(page, planned)
-
-  prove numbers.sum(number => terms.term(number).length())
-    == page.sum(word => planned.term_of(word).length())
+  claim every at in 0..site.size { sizes[at] == model.size_of(site[at], planned) }
 }
 
 spec fn positions_of(sizes: [Size], size: Size) -> [Int] {
@@ -168,9 +147,6 @@ proof fn group_is_the_models(
   spec numbers = positions_of(sizes, group.signatures.size())
   prove numbers == model.numbers_of_size(site, planned, group.signatures.size())
   if sizes.find(group.signatures.size()) is some(first) { prove numbers.has(first) }
-  prove every column, number in numbers {
-    model.is_column_of(group.signatures, column, site[number], planned)
-  }
 }
 
 spec fn unlisted(word: [u8]) -> Term {

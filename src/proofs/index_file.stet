@@ -10,19 +10,7 @@ proof fn number_reads_back(rest: [u8], number: u64) {
     leb128.end(rest, 0) == 0
   }
 
-  if rest.size >= number_bytes(Int(number)).size {
-    leb128.reads_back(rest, number)
-  } else {
-    number_goes_on(Int(number))
-    never_ends(rest, 0)
-  }
-}
-
-proof fn number_goes_on(number: Int) {
-  require number >= 0
-  claim every at in 0..leb128.encoding(number).size - 1 { leb128.encoding(number)[at] >= 128 }
-
-  if number >= 128 { number_goes_on(number / 128) }
+  if rest.size < number_bytes(Int(number)).size { never_ends(rest, 0) }
 }
 
 proof fn never_ends(rest: [u8], at: Int) {

@@ -13,8 +13,6 @@ proof fn column_holds_its_words(
   claim built.holds(column, planned.term(word))
 
   prove planned.term_of(word) == planned.term(word)
-
-  built.holds_the_rows_used(column, planned.term(word))
 }
 
 proof fn own_row_is_its_words(
@@ -30,8 +28,6 @@ proof fn own_row_is_its_words(
 
   built.holds_the_rows_used(column, planned.term(word))
   if planned.term(word) is :own_row(row) {
-    prove signatures.uses_row(planned.term(word), row, built.own_rows, built.size())
-    prove built.matrix.has(row, column)
     prove every other in page {
       if signatures.uses_row(planned.term_of(other), row, built.own_rows, built.size()) {
         other == word.bytes
@@ -83,8 +79,6 @@ proof fn size_is_unique(a: Vocabulary, b: Vocabulary, page_a: PageWords, page_b:
   prove every word in page_a { a.term_of(word) == b.term_of(word) } by {
     term_is_unique(a, b, word)
   }
-
-  prove page_a.sum(word => a.term_of(word).length()) == page_a.sum(word => b.term_of(word).length())
 }
 
 spec fn sizes_of(built: Index) -> [Int] { built.groups.map(group => Int(group.signatures.size())) }
@@ -96,15 +90,6 @@ proof fn sizes_are_the_pages(built: Index, files: [PageFile], site: [PageWords],
   }
 
   claim every page in site { sizes_of(built).has(model.size_of(page, built.vocabulary)) }
-
-  prove every group in built.groups {
-    any page in site {
-      model.size_of(page, built.vocabulary) == group.signatures.size()
-    }
-  } by {
-    spec first = model.numbers_of_size(site, built.vocabulary, group.signatures.size())[0]
-    prove model.size_of(site[first], built.vocabulary) == group.signatures.size()
-  }
 }
 
 proof fn group_is_unique(

@@ -20,24 +20,6 @@ spec fn are_probes(rows: [u32], hashes: [u64], bit_counts: [BitCount], size: u32
   }
 }
 
-proof fn are_probes_grows(
-  kept: [u32],
-  added: [u32],
-  hashes: [u64],
-  bit_counts: [BitCount],
-  at: Size,
-  size: u32,
-) {
-  require at < hashes.size, hashes.size == bit_counts.size, added.size == bit_counts[at]
-  require are_probes(kept, hashes[..at], bit_counts, size)
-  require every probe, row in added { row == probe_row(hashes[at], probe, size) }
-  claim are_probes(kept + added, hashes[..at + 1], bit_counts, size)
-
-  prove every row: u32 {
-    added.has(row) == is_probe(row, hashes[at], bit_counts[at], size)
-  }
-}
-
 // The two stages of a batch give the rows that its words use, and no others.
 proof fn Terms.covers_rows(
   self,
@@ -71,18 +53,7 @@ proof fn Terms.covers_rows(
       (any key in own { key == r }) or any row in rows { own_rows + row == r }
     }
   } by {
-    if (@bits.get(word) else 0) != 0 {
-      prove hashed.has(word)
-      prove rows.has(u32(r - own_rows))
-    }
-  }
-
-  prove every key in own {
-    any word in words { @term(word) == :own_row(Size(key)) }
-  }
-
-  prove every key in own {
-    any word in words { uses_row(@term(word), key, own_rows, size) }
+    if (@bits.get(word) else 0) != 0 { prove hashed.has(word) }
   }
 
   prove every row in rows {

@@ -77,6 +77,4 @@ proof fn fills_slot(slots: [WordNumber], entries: [ShortWord], number: Int, slot
   claim if WordNumber.of(number) is some(short) {
     is_table_of(slots.with_item_at(slot, short), entries, number + 1)
   }
-
-  prove if WordNumber.of(number) is some(short) { slots.with_item_at(slot, short)[slot] == number }
 }
