@@ -22,23 +22,46 @@ The search prints each page that holds all the words, and then its counts on sta
 The exit code is 0 on success, 1 if a search finds nothing, and 2 for any error.
 
 ## How it works
-Each page is a column of bits, stored a row at a time, so that one AND tests sixty-four pages. A common word has its own row. Any other word is hashed to some rows of the page's signature: eight if it's rare, and fewer as it gets commoner. Pages of similar length share a signature size, which leaves a signature about half full at most. A search combines its words' rows, and reads the pages that are left. Those that turn out to lack a word are the false candidates. The file's layout is at the top of src/index_file.stet.
+Each page is a column of bits, stored a row at a time, so that one AND tests sixty-four pages. A common word has its own row. Any other word is hashed to some rows of the page's signature: eight if it's rare, and fewer as it gets commoner. Pages of similar length share a signature size, which leaves a signature about half full at most. A search combines its words' rows, and reads the pages that are left. Those that turn out to lack a word are the false candidates. The file's layout is at the top of src/index_file.stet, and src/layout.stet spells it out for the proofs.
 
 Listing, reading and building use all cores. Vector code takes the text out of ordinary UTF-8 pages, a long one in pieces, and finds the search words in it. A page in another charset, or with unusual markup such as a `<template>` or MathML, is read whole by the library's tokenizer, which is slower. A search checks all of the index, but keeps only the rows that it needs.
 
 `python3 bench/load.py FOLDER PROGRAM...` makes a site of 5,000 pages and 62 MB, and times builds of the program on it. On four cores its 4 MB index takes about 130 ms and 45 MB of memory. A search takes about 7 ms and 5 MB, or 36 ms and 8 MB if nearly every page matches.
 
 ## What's proved
-- Given each page's words, the plain build in src/plain_build.stet makes every page that has all the search words a candidate, when the index is read whole. The program builds and skims the index in a faster way, which is only tested against that.
-- Given how many pages each word is on, a word gets its own row exactly when that's more than the share, and no two words get the same one. Of the other words, a rarer one never gets fewer bits.
-- Given where the search words appear in a piece of a page, exactly those that appear are added to the words seen. That a match needs all of them is only tested.
-- Given which pages were confirmed, the matches are exactly those pages, and the count of false candidates is exactly the number of candidates that weren't.
-- No file can crash the code that decodes a whole index, as `inspect` does. For the code that skims one for a search, that's only tested.
+These are about the code that the commands run. They start from the pages that were listed and the words that were found in each, since listing and finding words are only tested. src/model.stet says what a site's index has to be, and src/rules.stet derives the spec's rules from that.
+
+**Building**
+- `index` saves the model's index of the listed pages, in one call of `io.save`. Nothing else in the program changes a file.
+- A word gets its own row exactly when it's on more than the share of pages. That row has just the pages that hold the word. Of the other words, a rarer one never gets fewer bits.
+- The index has the same words, groups and bits however the pages were dealt among the cores.
+
+**The file**
+- A saved index reads back as it was, given that the disk's sizes and times are valid ones.
+- If a search accepts a saved index, it learns each page's size and time, and exactly which pages have all of the words' bits. That holds whether the file is skimmed or read whole, as long as nothing rewrites it meanwhile. That skimming accepts a good index is only tested, and if it didn't, the file would be read whole.
+- An index is only accepted with the right checksum, so one in which a single byte has changed is refused. Other damage is only tested.
+- No file can crash the code that skims or decodes an index, or that picks a search's candidates from it. What `inspect` then does with a forged one is only tested.
+
+**Searching**
+- A listed page is only left unread if the build saw a page of that name, size and time, which lacked one of the words. With `--size-only`, the time doesn't count.
+- A page that's read is a match exactly when every search word was found in its title or its text. Nothing that was found in one page counts for the next.
+- The matches are exactly the pages that were confirmed, and the count of false candidates is exactly the number of candidates that weren't.
+
+The proofs take the libraries' own claims as given, and most say nothing of a call that panics.
+
+## What's checked at run time
+A build and a search each check that every page was read by exactly one core, and panic if it wasn't. The proofs above rely on that check.
 
 ## What's only tested
-Getting the words out of a page, counting the pages that a word is on, noticing changed pages, saving the index and reading it back, and all that's printed. So are that own rows have no false candidates, that other words have few, that a damaged index is refused, and that a failed build leaves the old one. Whole searches are compared with a plain look at every page, on generated sites and on the large one in test/large.py.
+- Listing a site, getting the text out of a page, and finding its words, both in a build and in a search. So it's only tested that the two find the same words.
+- That the cores hand back what they worked out, in `Site.share_out` and `Walk.list_beside`.
+- The order of the matches, the snippets, and all that's printed.
+- That hashed words have few false candidates.
+- That a build which is killed, or whose disk fails, leaves the old index, that a search can overlap a build, and that an unreadable page or folder fails the command.
 
-Each fast part is compared with a plain version, on generated inputs:
+Whole searches are compared with a plain look at every page, on generated sites and on the large one in test/large.py.
+
+Each fast part is also compared with a plain version, on generated inputs:
 
 | Fast | Plain |
 |-|-|
