@@ -128,6 +128,17 @@ test "a page can't send control characters to the terminal" with scenarios {
   })
 }
 
+test "a control character after a word doesn't count the word twice" with scenarios {
+  with_site(() => {
+    write_file("site/a.txt", "4")
+    write_file("site/b.txt", "4\u{14}")
+    write_file("site/c.txt", "1 A’B\u{11}")
+    index_site()
+    expect run_command("search site idx 4").stdout == "a.txt\n  [4]\nb.txt\n  [4]\u{fffd}\n"
+    expect run_command("search site idx a b 1").stdout == "c.txt\n  [1] [A]’[B]\u{fffd}\n"
+  })
+}
+
 test "pages that were added, edited or removed since the build are searched as they are now"
     with scenarios {
   with_site(() => {
