@@ -26,6 +26,16 @@ test "no character that the finder passes over can be part of an ASCII word" {
   }
 }
 
+test "any ASCII character may come before, after or between search words" {
+  search = "a z 0 9 00 99"
+  for code in 0..128 {
+    char = Char(u8(code))
+    for word in "{search} A Z A’Z".words() {
+      check_hits("{char}{word}{char}{word}{char}{char} {word}{char}", search)
+    }
+  }
+}
+
 test "a word is found at any place in a block, whatever its size" {
   for size in [1, 8, 9, 16, 17, 32, 33, 70] {
     word = "w".repeat(size)
