@@ -72,7 +72,7 @@ simd fn Finder.add_hits(self, text: [u8], to: Size, edit hits: List<Hit>, edit f
         for needle in @needles {
           if needle.short == short { hits.push(Hit { word: needle.word, start: spot, end: done }) }
         }
-      } else {
+      } else if is_in_stretch(text[spot]) {  // A needle can take a control character for a digit.
         var start = spot
         while is_in_stretch(text[start - 1]) { start -= 1 }
         done = words.stretch_end(text, spot)
