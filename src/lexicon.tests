@@ -23,17 +23,18 @@ fn check_pages(texts: [Text]) {
     expect known.page_count(number) == (counts.get(word) else 0)
   }
 
-  expect known.table.number_of("absent") is none
-    and known.table.number_of("absent".repeat(5)) is none
+  // No word folds to capitals.
+  expect known.table.number_of("ABSENT") is none
+    and known.table.number_of("ABSENT".repeat(5)) is none
 }
 
 test "a lexicon agrees with plain sets of words" (size: u8) {
   check_pages(List.filled_by(3, _ => any_prose(Sim.below(2 * Int(size) + 1))))
 }
 
-test "a lexicon takes any text" (texts: List<Text>) {
-  check_pages(texts.map(text => text.replace("absent", "")))
-}
+test "a lexicon takes any text" (texts: List<Text>) { check_pages(texts) }
+
+test "a word is only known in its folded form" { check_pages(["aBsent ABSENT"]) }
 
 test "the table grows, and takes the densest text and the longest word" {
   many = List.filled_by(3000, number => "w{number}").join(" ")
