@@ -54,6 +54,17 @@ test "index refuses a bad share, a missing site, and to overwrite another file" 
   })
 }
 
+test "a script that runs sitesearch isn't taken for an index" with scenarios {
+  with_site(() => {
+    script = "sitesearch index site -o idx\n"
+    write_file("reindex.sh", script)
+    expect run_command("index site -o reindex.sh")
+      == trouble("--out would replace a file that isn't an index")
+    expect read_file("reindex.sh") == script
+    expect run_command("search site reindex.sh tea") == trouble(`"reindex.sh": this isn't an index`)
+  })
+}
+
 test "whatever fails, the index is the old one or the new one" with scenarios {
   with_site(() => {
     index_site()

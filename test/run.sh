@@ -17,9 +17,22 @@ grep -qx 'sitesearch: skipped the link link.txt' err
 printf 'tea.txt\n  Green [tea]\n' | diff - out
 grep -qx '1 match; 1 candidate, 0 false' err
 
-# A page can't be overwritten through a link.
-ln -s site/tea.txt linked.idx
-code=0
-"$PROGRAM" index site -o linked.idx 2> err || code=$?
-test "$code" = 2
+fails_with_2() {
+  code=0
+  "$PROGRAM" "$@" 2> err || code=$?
+  test "$code" = 2
+}
+
+# A page can't be overwritten or made through a link.
+: > site/empty.txt
+for page in tea.txt empty.txt new.txt; do
+  ln -sf "site/$page" linked.idx
+  fails_with_2 index site -o linked.idx
+done
 grep -qx 'Green tea' site/tea.txt
+test ! -s site/empty.txt
+test ! -e site/new.txt
+
+# On standard output, the summary would follow the index and damage it.
+fails_with_2 index site -o /dev/stdout > out
+test ! -s out
