@@ -1,4 +1,6 @@
 // These tests run the real main on a simulated machine.
+import file_details
+import system
 import server/scenarios {
   CommandResult, check_all_or_nothing, check_concurrent, main_host, read_file, read_file_bytes,
   remove_file, run_command, wait, write_file,
@@ -62,6 +64,50 @@ test "a script that runs sitesearch isn't taken for an index" with scenarios {
       == trouble("--out would replace a file that isn't an index")
     expect read_file("reindex.sh") == script
     expect run_command("search site reindex.sh tea") == trouble(`"reindex.sh": this isn't an index`)
+  })
+}
+
+test "a build replaces no other file, however much of it is like an index" (
+  shared: u8,
+  ending: Text,
+) with scenarios {
+  with_site(() => {
+    index_site()
+    saved = read_file_bytes("idx") else panic("the index was saved")
+    start = saved[..Int(shared) % "sitesearch index 1 unicode ".size]
+    other = concat([start, "-", ending])
+    write_file("other", other)
+    expect run_command("index site -o other").exit_code == 2
+    expect read_file_bytes("other") == other
+  })
+}
+
+test "a build replaces an empty file, a damaged index and one of another version" with scenarios {
+  with_site(() => {
+    index_site()
+    saved = read_file_bytes("idx") else panic("the index was saved")
+    for before in [[], copy saved[..40], copy "sitesearch index 10 unicode 99.0.0\n".bytes] {
+      write_file("idx", before)
+      index_site()
+      expect read_file_bytes("idx") == saved
+    }
+  })
+}
+
+test "through a link, a build only replaces an index" with scenarios {
+  with_site(() => {
+    index_site("--share 50")
+    write_file("site/empty.md", "")
+    target = each("idx", "site/empty.md", "site/tea.html", "site/missing.md")
+    main_host().edit_disk(disk => {
+      with Fs, Disk, FileInfo, FileControl = edit disk {
+        file_details.make_symlink(system.any_path(target), "link")
+      }
+    })
+
+    before = read_file_bytes(target)
+    expect run_command("index site -o link").exit_code == if target == "idx" { 0 } else { 2 }
+    expect (read_file_bytes(target) == before) == (target != "idx")
   })
 }
 
