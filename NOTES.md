@@ -25,5 +25,5 @@ The spec leaves these open. Each has the answer that the program gives today.
 - Matches come in order of how often the search words appear, and then by name. Each has one snippet, of the first stretch that has the most different search words.
 - A new or changed page is never counted as a candidate, true or false. The summary counts such pages apart.
 - If a page or folder that's needed can't be read, the command fails, and gives no partial index or results.
-- `index` won't replace a file that isn't an index, or give an index a page's name.
+- `index` only replaces an index or an empty file, and won't give an index a page's name. So `--out` can't be a device or a stream, and if it's a link, that has to lead to an index.
 - An index from another version of the format or of Unicode is refused.

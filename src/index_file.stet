@@ -27,13 +27,25 @@ import ./vocabulary { Bits, Hundredths, Percent, Term, Vocabulary }
 
 // An index that split or hashed its words in another way would miss pages. So raise the version
 // with any change to that, and not only with a change to the layout.
-pub const magic = "sitesearch index "
+const magic = "sitesearch index "
 const header: Text = "{magic}1 unicode {unicode.version}\n"
+const digits = ascii_set_where(c => c is '0'..='9')
 
 pub table Refusal | message: LogLine {
   not_an_index    | "this isn't an index"
   other_version   | "another version of sitesearch made this index, so build it again"
   damaged         | "the index is damaged, so build it again"
+}
+
+// This much of a file is enough for `begins_like_index`.
+pub const start_size = 64
+
+// Whether the file's first line begins as that of any version does. `magic` alone doesn't tell,
+// since a command begins that way too.
+pub fn begins_like_index(contents: [u8]) -> Bool {
+  rest = contents.strip_prefix(magic) else return false
+  version_size = rest.skip(0, digits)
+  version_size > 0 and rest[version_size..].starts_with(" unicode ")
 }
 
 pub fn encode(saved: Index) -> List<u8> {
@@ -74,7 +86,7 @@ pub fn decode(contents: [u8]) -> Index fails Refusal {
     }
   }
 
-  if not contents.starts_with(magic) { fail :not_an_index }
+  if not begins_like_index(contents) { fail :not_an_index }
   end = contents.size - 4
   checksum = contents.le32(end) else fail :damaged
   if crc.crc32(0, contents[..end]) != checksum { fail :damaged }

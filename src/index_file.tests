@@ -72,18 +72,21 @@ test "the format and the hashing are as they were" {
 
 test "an index is refused if any byte is changed, or it's cut short" {
   whole = sample()
+  telling_size = "sitesearch index 1 unicode ".size
   for at in 0..whole.size {
     var changed = copy whole
     changed[at] ^= u8(1) << (at % 8)
-    expected: Refusal = if at < magic.size { :not_an_index } else { :damaged }
-    expect decode(changed) fails expected
+    expected: Refusal = if at < telling_size { :not_an_index } else { :damaged }
+    is_other_digit = at == magic.size and changed[at].is_digit()
+    when_changed: Refusal = if is_other_digit { :damaged } else { expected }
+    expect decode(changed) fails when_changed
     expect decode(whole[..at]) fails expected
     expect skimmed(changed, ["a"]) is none and skimmed(whole[..at], ["a"]) is none
   }
 }
 
 test "an index of another version is refused" {
-  expect decode(with_checksum("sitesearch index 2\n".bytes)) fails :other_version
+  expect decode(with_checksum("sitesearch index 10 unicode 99\n".bytes)) fails :other_version
   body = sample()[..sample().size - 4].replace("index 1", "index 2")
   expect skimmed(with_checksum(body), ["a"]) is none
 }

@@ -97,6 +97,7 @@ fn run(command: Command) -> u8 {
 fn build_index(folder: Path, out: Path, share: Percent) {
   claim never uses files except [files.read, io.save]
   claim io.save.calls.size <= 1
+  claim before io.save(path, _, _) { may_replace(path) returned true }
 
   // What's saved is the whole index of the pages that were read, so a failure saves nothing.
   claim before io.save(path, contents, _) {
@@ -117,7 +118,7 @@ fn build_index(folder: Path, out: Path, share: Percent) {
   claim if succeeds { io.save returned _ }
 
   cores.use_huge_pages()  // The tables of words are read at random.
-  if holds_other_data(out) { fail Misuse.out_is_other_file }
+  if not may_replace(out) { fail Misuse.out_is_other_file }
 
   var walking = Walk(folder)
   walking.list_rest()
@@ -134,11 +135,16 @@ fn build_index(folder: Path, out: Path, share: Percent) {
   )
 }
 
-fn holds_other_data(path: Path) -> Bool {
-  stat = io.stat(path) else return false
-  if stat.kind is not :file or stat.size == 0 { return false }
-  start = io.open(path).read_exact(0, index_file.magic.size) else return true
-  not start.starts_with(index_file.magic)
+// Whether the name is free, or is that of an empty file or an index. A link has to lead to an
+// index, since it might lead to a page's name or to a stream.
+fn may_replace(path: Path) -> Bool {
+  named = io.stat_no_follow(path) else return true
+  if named.kind is :file and named.size == 0 { return true }
+  if io.stat(path)?.kind != :file { return false }
+
+  var start = [u8(0); index_file.start_size]
+  count = io.open(path).read_at(0, edit start)
+  index_file.begins_like_index(start[..count])
 }
 
 fn parse_query(words: [Text]) -> Query { Query.parse(words.join(" ")) else fail Misuse.no_words }
