@@ -36,3 +36,10 @@ test ! -e site/new.txt
 # On standard output, the summary would follow the index and damage it.
 fails_with_2 index site -o /dev/stdout > out
 test ! -s out
+
+# Output that's lost is an error like any other.
+if test -w /dev/full; then
+  fails_with_2 index site -o site/search.idx > /dev/full
+  fails_with_2 search site site/search.idx tea > /dev/full
+  fails_with_2 inspect site/search.idx > /dev/full
+fi
