@@ -26,4 +26,5 @@ The spec leaves these open. Each has the answer that the program gives today.
 - A new or changed page is never counted as a candidate, true or false. The summary counts such pages apart.
 - If a page or folder that's needed can't be read, the command fails, and gives no partial index or results.
 - `index` only replaces an index or an empty file, and won't give an index a page's name. So `--out` can't be a device or a stream, and if it's a link, that has to lead to an index.
+- If `index` saves the index and then can't print its summary, it exits with 2, and the new index stays.
 - An index from another version of the format or of Unicode is refused.

@@ -19,7 +19,7 @@ The search prints each page that holds all the words, and then its counts on sta
 - `search SITE INDEX WORDS...` also reads any page that's new or changed since the build. Copying or downloading a site changes its files' times, so pass `--size-only` there, or every page is read.
 - `inspect INDEX` lists the groups of pages, and `inspect INDEX WORDS...` says how each word is stored.
 
-The exit code is 0 on success, 1 if a search finds nothing, and 2 for any error.
+The exit code is 0 on success, 1 if a search finds nothing, and 2 for any error. As with other commands, a pipe that's closed early may end it with 141.
 
 ## How it works
 Each page is a column of bits, stored a row at a time, so that one AND tests sixty-four pages. A common word has its own row. Any other word is hashed to some rows of the page's signature: eight if it's rare, and fewer as it gets commoner. Pages of similar length share a signature size, which leaves a signature about half full at most. A search combines its words' rows, and reads the pages that are left. Those that turn out to lack a word are the false candidates. The file's layout is at the top of src/index_file.stet, and src/layout.stet spells it out for the proofs.

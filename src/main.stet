@@ -130,9 +130,8 @@ fn build_index(folder: Path, out: Path, share: Percent) {
   files = listing.pages.map(listed => copy listed.file)
   contents = index_file.encode(corpus.build(files, listing.read_words(), share))
   io.save(out, contents)
-  Console.print(
-    "indexed {listing.pages.size.with_noun("page", "pages")} in {contents.size.with_commas()} bytes"
-  )
+  page_count = listing.pages.size.with_noun("page", "pages")
+  io.write_stdout("indexed {page_count} in {contents.size.with_commas()} bytes\n")
 }
 
 // Whether the name is free, or is that of an empty file or an index. A link has to lead to an
