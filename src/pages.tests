@@ -20,6 +20,8 @@ test html_words {
   "<svg><style/><title>a</title><text>b</text><text>c</text></svg>d" => "a b c d"
   "<title>a</title>b<title>c</title>d"               => "a b c d"
   "<button>a</button><button>b</button><option>c<option>d<img>e" => "a b c d e"
+  "<a>Home<svg></svg></a><a>About</a>"               => "home about"
+  "<label>Name<input></label><label>Email<input></label>" => "name email"
   "1 < 2 <p"                                         => "1 2"
 }
 
