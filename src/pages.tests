@@ -25,6 +25,25 @@ test html_words {
   "1 < 2 <p"                                         => "1 2"
 }
 
+// HTML's elements, by what a reader sees of them.
+const within_words = """
+  a abbr b bdi bdo big cite code data del dfn em font i ins kbd label link map mark meta nobr
+  noscript output ruby s samp script slot small span strike strong style sub template time tt u var
+  wbr
+  """
+
+const between_words = """
+  address article aside audio blockquote br button canvas caption center dd details dialog dir div
+  dl dt embed fieldset figcaption figure footer form h1 h2 h3 h4 h5 h6 header hgroup hr iframe img
+  input legend li listing main marquee menu meter nav object ol optgroup option p pre progress q
+  search section select summary sup svg table td textarea th title tr ul video xmp
+  """
+
+test "an element ends a word just if a reader sees something between the letters" {
+  for name in within_words.words() { expect html_words("a<{name}></{name}>b") == "ab" }
+  for name in between_words.words() { expect html_words("a<{name}></{name}>b") == "a b" }
+}
+
 test "the title is kept apart from the body" {
   page = Page.parse(:html, "<title> Tea &amp; cake </title><p>Recipes")
   expect page.title == "Tea & cake" and page.body.trim() == "Recipes"
