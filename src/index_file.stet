@@ -1,6 +1,6 @@
 // The index as a file. A number is a LEB128 varint, and a list is a count and then its items.
 //
-//   header    the line "sitesearch index 1 unicode 17.0.0"
+//   header    the line "sitesearch index 2 unicode 17.0.0"
 //   share     a number, in hundredths of a percent
 //   common    a list of names: the words that have their own rows, in the order of those rows
 //   middling  a list of a name and one byte: a word and how many bits it gets
@@ -28,7 +28,7 @@ import ./vocabulary { Bits, Hundredths, Percent, Term, Vocabulary }
 // An index that split or hashed its words in another way would miss pages. So raise the version
 // with any change to that, and not only with a change to the layout.
 const magic = "sitesearch index "
-const header: Text = "{magic}1 unicode {unicode.version}\n"
+const header: Text = "{magic}2 unicode {unicode.version}\n"
 const digits = ascii_set_where(c => c is '0'..='9')
 
 pub table Refusal | message: LogLine {

@@ -67,12 +67,12 @@ test "names read back, however much they share" (endings: List<Text>, repeats: u
 
 // If this fails, saved indexes would be misread: raise the version in the header.
 test "the format and the hashing are as they were" {
-  expect codec.hex(sample().last_items(4)) == "f74d637a"
+  expect codec.hex(sample().last_items(4)) == "dabbeefd"
 }
 
 test "an index is refused if any byte is changed, or it's cut short" {
   whole = sample()
-  telling_size = "sitesearch index 1 unicode ".size
+  telling_size = "sitesearch index 2 unicode ".size
   for at in 0..whole.size {
     var changed = copy whole
     changed[at] ^= u8(1) << (at % 8)
@@ -87,7 +87,7 @@ test "an index is refused if any byte is changed, or it's cut short" {
 
 test "an index of another version is refused" {
   expect decode(with_checksum("sitesearch index 10 unicode 99\n".bytes)) fails :other_version
-  body = sample()[..sample().size - 4].replace("index 1", "index 2")
+  body = sample()[..sample().size - 4].replace("index 2", "index 1")
   expect skimmed(with_checksum(body), ["a"]) is none
 }
 

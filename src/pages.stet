@@ -60,9 +60,13 @@ fn is_unseen(tag: html.Tag) -> Bool {
   tag.name is "script" | "style" | "template" and not (tag.foreign and tag.is_self_closing)
 }
 
-// Beside blocks, a picture, a footnote's number and a drawing's label each end a word.
+// Beside blocks, a word ends at anything that has a box of its own, such as a picture or a form's
+// field, and at a quotation, a footnote's number or a drawing's label.
 pub fn separates_words(tag_name: Str) -> Bool {
-  appearance.separates_words(tag_name) or tag_name is "img" | "sup" | "title" | "text"
+  appearance.separates_words(tag_name)
+    or tag_name is "img" | "svg" | "canvas" | "video" | "audio" | "iframe" | "embed" | "object"
+    or tag_name is "input" | "meter" | "progress" | "marquee"
+    or tag_name is "q" | "sup" | "title" | "text"
 }
 
 // Moves past the end tag that matches a start tag which has just been read.
