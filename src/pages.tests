@@ -22,6 +22,8 @@ test html_words {
   "<button>a</button><button>b</button><option>c<option>d<img>e" => "a b c d e"
   "<a>Home<svg></svg></a><a>About</a>"               => "home about"
   "<label>Name<input></label><label>Email<input></label>" => "name email"
+  `<iframe src=a><p class="secret">No frames</p></iframe>seen` => "seen"
+  `<noframes><body bgcolor=red><a href="a.html">b</a></noframes>seen` => "seen"
   "1 < 2 <p"                                         => "1 2"
 }
 
