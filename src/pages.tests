@@ -46,6 +46,13 @@ test "an element ends a word just if a reader sees something between the letters
   for name in between_words.words() { expect html_words("a<{name}></{name}>b") == "a b" }
 }
 
+test "markup is only searched where a browser shows it as it's written" {
+  for name in "{within_words} {between_words} noembed noframes".words() {
+    found = Page.parse(:html, "<{name}><a href=secret>a</a><!-- secret --></{name}>").words()
+    expect found.has("secret") == (name is "textarea" | "title" | "xmp")
+  }
+}
+
 test "the title is kept apart from the body" {
   page = Page.parse(:html, "<title> Tea &amp; cake </title><p>Recipes")
   expect page.title == "Tea & cake" and page.body.trim() == "Recipes"
