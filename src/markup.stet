@@ -264,25 +264,23 @@ fn Markup.read_tag(edit self, source: [u8], name_start: Size, edit out: [u8]) ->
 }
 
 fn has_own_rules(name: Str) -> Bool {
-  name is "script" | "style" | "template" | "math" | "plaintext" | "title" | "textarea"
-    or is_raw_text(name)
+  name is "template" | "math" | "plaintext" | "title" | "textarea" | "xmp"
+    or pages.is_unseen_raw_text(name)
     or html.is_integration_tag(name)
 }
-
-fn is_raw_text(name: Str) -> Bool { name is "iframe" | "noembed" | "noframes" | "xmp" }
 
 // Returns how much to pass over of `rest`, which follows the start tag of an element that has its
 // own rules. One that holds only plain text is read the same way under any rules.
 fn Markup.pass_contents(edit self, name: Str, rest: [u8]) -> Size? {
   if name is "template" | "math" | "plaintext" { fail Unusual {} }
-  if name is "script" | "style" {
+  if pages.is_unseen_raw_text(name) {
     if @open_drawings > 0 { fail Unusual {} }
-    return script_end(name, rest)
+    return raw_text_end(name, rest)
   }
 
   contents = rest[..try rest.find('<')]
   if not (try is_end_tag(name, rest[contents.size..])) { fail Unusual {} }
-  if is_raw_text(name) and contents.has('&') { fail Unusual {} }
+  if name == "xmp" and contents.has('&') { fail Unusual {} }
   if name != "title" or @title != "" { return 0 }
 
   if @open_drawings > 0 or contents.has(0) { fail Unusual {} }
@@ -290,8 +288,8 @@ fn Markup.pass_contents(edit self, name: Str, rest: [u8]) -> Size? {
   contents.size
 }
 
-// Returns where the end tag of a script or a style sheet ends.
-fn script_end(name: Str, rest: [u8]) -> Size? {
+// Returns where the end tag of a script, a style sheet or the like ends.
+fn raw_text_end(name: Str, rest: [u8]) -> Size? {
   var at: Size = 0
   loop {
     at += try rest[at..].find('<')

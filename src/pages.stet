@@ -40,7 +40,10 @@ fn parse_html(source: Str) -> Page {
   var tokens = html.tokenizer(source)
   while tokens.next() is some(token) {
     match token {
-      :start(tag) if is_unseen(tag) => skip_element(edit tokens, tag.name)
+      :start(tag) if is_unseen(tag) => {
+        if separates_words(tag.name) { body.push(' ') }
+        skip_element(edit tokens, tag.name)
+      }
       :start(tag) if tag.name == "title" and not tag.foreign and title == "" => is_in_title = true
       :start(tag) => if separates_words(tag.name) { body.push(' ') }
       :end(name) => {
@@ -57,7 +60,13 @@ fn parse_html(source: Str) -> Page {
 
 // Only in SVG and MathML does `/>` close an element.
 fn is_unseen(tag: html.Tag) -> Bool {
-  tag.name is "script" | "style" | "template" and not (tag.foreign and tag.is_self_closing)
+  (is_unseen_raw_text(tag.name) or tag.name == "template")
+    and not (tag.foreign and tag.is_self_closing)
+}
+
+// Whether a browser neither shows the element's contents nor reads them as markup.
+pub fn is_unseen_raw_text(tag_name: Str) -> Bool {
+  tag_name is "script" | "style" | "iframe" | "noembed" | "noframes"
 }
 
 // Beside blocks, a word ends at anything that has a box of its own, such as a picture or a form's

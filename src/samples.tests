@@ -125,6 +125,9 @@ const ordinary_markup: List<Text> = [
   "<script>if (a<b) x = '</p>'</script>",
   "<STYLE>a>b\{}</style\n>",
   "<iframe src=a></iframe>",
+  "<iframe><a href=tea>green &amp; tea</a></iframe>",
+  "<noframes><p>tea</noframes>",
+  "<input value=tea>",
   "<title>Green &amp; tea</title>",
   "<textarea>a &lt; b</textarea>",
   "1 < 2",
@@ -196,6 +199,8 @@ const scraps: List<Text> = [
   "</textarea>",
   "<plaintext>",
   "<noscript>",
+  "<iframe>",
+  "</iframe>",
   "<noembed>",
   "<noframes>",
   "<text>",
