@@ -24,6 +24,8 @@ test html_words {
   "<label>Name<input></label><label>Email<input></label>" => "name email"
   `<iframe src=a><p class="secret">No frames</p></iframe>seen` => "seen"
   `<noframes><body bgcolor=red><a href="a.html">b</a></noframes>seen` => "seen"
+  `<svg><script href="a.js"></svg><p>seen`           => "seen"
+  "<template><svg><template/></svg></template>seen"  => "seen"
   "1 < 2 <p"                                         => "1 2"
 }
 
