@@ -55,6 +55,19 @@ test "markup is only searched where a browser shows it as it's written" {
   }
 }
 
+test "no element in a drawing or a formula hides the text after that" {
+  for name in "{within_words} {between_words} noembed noframes".words() {
+    for outer in ["svg", "math"] {
+      for inside in ["<{name}>", "<{name}/>", "<{name}><{name}></{name}>"] {
+        expect Page.parse(:html, "<{outer}>{inside}</{outer}><p>seen").words().has("seen")
+      }
+
+      hidden = "<template><{outer}><{name}/></{outer}></template>"
+      expect html_words("{hidden}seen") == "seen"
+    }
+  }
+}
+
 test "the title is kept apart from the body" {
   page = Page.parse(:html, "<title> Tea &amp; cake </title><p>Recipes")
   expect page.title == "Tea & cake" and page.body.trim() == "Recipes"
