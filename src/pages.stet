@@ -42,7 +42,7 @@ fn parse_html(source: Str) -> Page {
     match token {
       :start(tag) if is_unseen(tag) => {
         if separates_words(tag.name) { body.push(' ') }
-        skip_element(edit tokens, tag.name)
+        skip_element(edit tokens, tag)
       }
       :start(tag) if tag.name == "title" and not tag.foreign and title == "" => is_in_title = true
       :start(tag) => if separates_words(tag.name) { body.push(' ') }
@@ -78,11 +78,16 @@ pub fn separates_words(tag_name: Str) -> Bool {
     or tag_name is "q" | "sup" | "title" | "text"
 }
 
-// Moves past the end tag that matches a start tag which has just been read.
-fn skip_element(edit tokens: html.Tokenizer, name: Str) {
+// Moves past the end tag that matches a start tag which has just been read. The end of a drawing or
+// a formula also ends what was left open in it.
+fn skip_element(edit tokens: html.Tokenizer, opened: html.Tag) {
   var depth = 1
   while depth > 0 and tokens.next() is some(token) {
-    if token is :start(tag) and tag.name == name { depth += 1 }
-    if token is :end(ended) and ended == name { depth -= 1 }
+    match token {
+      :start(tag) if tag.name == opened.name and is_unseen(tag) => depth += 1
+      :end(name) if name == opened.name => depth -= 1
+      :end(name) if opened.foreign and name is "svg" | "math" => return
+      else => {}
+    }
   }
 }
