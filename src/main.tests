@@ -176,6 +176,16 @@ test "search refuses an empty search, and a missing or bad index" with scenarios
   })
 }
 
+test "a word is found when its reading is written above it" with scenarios {
+  with_site(() => {
+    write_file("site/a.html", "<ruby>東<rt>とう</rt>京<rt>きょう</rt></ruby>")
+    write_file("site/b.html", "<ruby>Kyoto<rt>kyouto</rt></ruby>")
+    index_site()
+    expect run_command("search site idx 東京").stdout == "a.html\n  [東京] とう きょう\n"
+    expect run_command("search site idx kyoto").stdout == "b.html\n  [Kyoto] kyouto\n"
+  })
+}
+
 test "a page can't send control characters to the terminal" with scenarios {
   with_site(() => {
     write_file("site/odd\n.html", "<title>\u{1b}c</title>odd\n\u{1b}c")
