@@ -1,3 +1,5 @@
+import sim
+
 test kind_of {
   "index.html"     => :html
   "old/PAGE.HTM"   => :html
@@ -66,6 +68,33 @@ test "no element in a drawing or a formula hides the text after that" {
       expect html_words("{hidden}seen") == "seen"
     }
   }
+}
+
+test "readings add their own words to a page, and change none of the others" (size: u8) {
+  var source = "", line = "", readings = ""
+  for _ in 0..size % 16 {
+    base = sim.one_of(["東", "京都", "く", "tea", " "])
+    reading = sim.one_of(["とう", "cha"])
+    line.add(base)
+    if Sim.below(3) == 0 {
+      source.add(base)
+      continue
+    }
+
+    // Most of the end tags are optional.
+    (before, after) = sim.one_of([
+      ("<rt>", "</rt>"),
+      ("<rt>", ""),
+      ("<rt><b>", "</b><rb>"),
+      ("<rp>(</rp><rt>", "</rt><rp>)</rp>"),
+      ("<rp>(<rt>", "<rp>)"),
+    ])
+
+    source.add("<ruby>{base}{before}{reading}{after}</ruby>")
+    readings.add(" {reading}")
+  }
+
+  expect Page.parse(:html, source).words() == words.distinct_words(line + readings)
 }
 
 test "the title is kept apart from the body" {

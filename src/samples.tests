@@ -201,6 +201,11 @@ const scraps: List<Text> = [
   "<noscript>",
   "<iframe>",
   "</iframe>",
+  "<ruby>",
+  "<rb>",
+  "<rt>",
+  "</rt>",
+  "<rp>",
   "<noembed>",
   "<noframes>",
   "<text>",
