@@ -18,6 +18,7 @@ The spec leaves these open. Each has the answer that the program gives today.
 ## Other rules
 - A page is a file that ends in .html, .htm, .md, .markdown or .txt, in any case. Hidden files and folders are left out. So are symbolic links, which `index` names on standard error.
 - In HTML, the title and the text count, but not attributes, comments, scripts, styles, templates, or what `<iframe>`, `<noframes>` and `<noembed>` hold for old browsers. Text that CSS hides still counts. A block, a picture, a player, a frame, a form's field, a quotation or a superscript ends a word, and other inline tags don't.
+- A reading that ruby writes above a word is searched apart from it, as if it came at the end of the page.
 - Markdown is searched as it's written, links included. In Markdown or text, a first line that begins with `# ` is the title.
 - A page is decoded as a browser would: by its byte order mark or `<meta>` charset, or else as UTF-8 if it's valid, and as Windows-1252 if not.
 - A word on fewer than eight pages gets all eight bits, however small the site is, unless it has its own row.

@@ -266,13 +266,14 @@ fn Markup.read_tag(edit self, source: [u8], name_start: Size, edit out: [u8]) ->
 fn has_own_rules(name: Str) -> Bool {
   name is "template" | "math" | "plaintext" | "title" | "textarea" | "xmp"
     or pages.is_unseen_raw_text(name)
+    or pages.is_reading(name)
     or html.is_integration_tag(name)
 }
 
 // Returns how much to pass over of `rest`, which follows the start tag of an element that has its
 // own rules. One that holds only plain text is read the same way under any rules.
 fn Markup.pass_contents(edit self, name: Str, rest: [u8]) -> Size? {
-  if name is "template" | "math" | "plaintext" { fail Unusual {} }
+  if name is "template" | "math" | "plaintext" or pages.is_reading(name) { fail Unusual {} }
   if pages.is_unseen_raw_text(name) {
     if @open_drawings > 0 { fail Unusual {} }
     return raw_text_end(name, rest)

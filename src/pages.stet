@@ -35,8 +35,12 @@ fn parse_plain(text: Str) -> Page {
   Page { title: title.trim(), body: rest else "" }
 }
 
+// Where the text that comes next belongs. A reading is what ruby writes above a word.
+type Place = body | title | reading
+
+// The readings go after the rest of the body, so that they don't break up the words below them.
 fn parse_html(source: Str) -> Page {
-  var title = "", body = "", is_in_title = false
+  var title = "", body = "", readings = "", place = Place.body
   var tokens = html.tokenizer(source)
   while tokens.next() is some(token) {
     match token {
@@ -44,19 +48,33 @@ fn parse_html(source: Str) -> Page {
         if separates_words(tag.name) { body.push(' ') }
         skip_element(edit tokens, tag)
       }
-      :start(tag) if tag.name == "title" and not tag.foreign and title == "" => is_in_title = true
-      :start(tag) => if separates_words(tag.name) { body.push(' ') }
-      :end(name) => {
-        is_in_title = false
-        if separates_words(name) { body.push(' ') }
+      :start(tag) if tag.name == "title" and not tag.foreign and title == "" => place = :title
+      :start(tag) if is_reading(tag.name) => {
+        readings.push(' ')
+        place = :reading
       }
-      :text(text) => if is_in_title { title.add(text) } else { body.add(text) }
+      :start(tag) => pass_tag(tag.name, edit body, edit place)
+      :end(name) => pass_tag(name, edit body, edit place)
+      :text(text) => match place {
+        :body => body.add(text)
+        :title => title.add(text)
+        :reading => readings.add(text)
+      }
       :comment(_) => {}
     }
   }
 
+  body.add(readings)
   Page { title: title.trim(), body }
 }
+
+// A reading's end tag is optional, so what follows one or holds it ends it too.
+fn pass_tag(name: Str, edit body: Text, edit place: Place) {
+  if separates_words(name) { body.push(' ') }
+  if separates_words(name) or is_reading(name) or name is "ruby" | "rb" { place = :body }
+}
+
+pub fn is_reading(tag_name: Str) -> Bool { tag_name is "rt" | "rp" }
 
 // Only in SVG and MathML does `/>` close an element.
 fn is_unseen(tag: html.Tag) -> Bool {
