@@ -22,6 +22,8 @@ test words_of {
   "a\u{a0}b—c🙂d ❤\u{fe0f}"   => "a b c d"
   "in東京都now"               => "in 東 東京 京 京都 都 now"
   "コーヒ、か\u{3099}"        => "コ コー ー ーヒ ヒ が"
+  "一〇〇円"                  => "一 一〇 〇 〇〇 〇 〇円 円"
+  "ﾃﾚﾋﾞCM"                    => "ﾃ ﾃﾚ ﾚ ﾚﾋﾞ ﾋﾞ cm"
 }
 
 expect distinct_words("to be or not To Be").keys() == ["to", "be", "or", "not"]
