@@ -62,6 +62,30 @@ test "letters fold the same way beside any others" (size: u8) {
   _ = places_in(text)
 }
 
+// Returns the characters that Unicode says are used with the script.
+fn used_with(script: Str) -> List<Char> {
+  ends = unicode.property_ranges("scx={script}") else panic("it's a script's name")
+  var chars = List<Char>()
+  for at in 0..ends.size by 2 {
+    for code in ends[at]..=ends[at + 1] { chars.push(char_of(code)) }
+  }
+
+  chars
+}
+
+test "no letter that's only used without spaces runs into a Latin word after it" {
+  set_time_limit(120s)
+  latin = Set.of(used_with("Latin"))
+  scripts = ["Han", "Hiragana", "Katakana", "Thai", "Lao", "Khmer", "Myanmar"]
+  joined = scripts.flat_map(script => used_with(script)).filter(char => {
+    unicode.category(char) is not :decimal_number
+      and not latin.has(char)
+      and not distinct_words("字{char}tea").has("tea")
+  })
+
+  expect joined == []
+}
+
 // `WordTable` relies on this, since it pads a short word with zeros.
 test "no character makes an empty word, or one with a zero byte" {
   set_time_limit(120s)
