@@ -257,18 +257,23 @@ fn role_at(text: Str, at: Size) -> (Role, Size) {
 fn role_of(char: Char) -> Role {
   if char == zero_width_space { return :separator }
   if unicode.is_default_ignorable(char) { return :mark }
+  if char is 'ﾞ' | 'ﾟ' { return :mark }  // Unicode calls the half-width voicing marks letters.
   match unicode.category(char) {
     :uppercase_letter | :lowercase_letter | :titlecase_letter => :letter
-    :decimal_number | :letter_number => :letter
-    :modifier_letter | :other_letter => if is_unspaced(char) { :unspaced } else { :letter }
+    :decimal_number => :letter
+    :modifier_letter | :other_letter | :letter_number => if is_unspaced(char) {
+      :unspaced
+    } else {
+      :letter
+    }
     :nonspacing_mark | :spacing_mark | :enclosing_mark => :mark
     else => :separator
   }
 }
 
 fn is_unspaced(char: Char) -> Bool {
-  // The long-vowel signs are shared by both kinds of kana, so Unicode gives them no script.
-  char is 'ー' | 'ｰ'
+  // Unicode gives no script to the signs for a long vowel, a repeat and the like.
+  char is 'ー' | 'ｰ' | '〆' | '〼' | '〱'..='〵'
     or unicode.script(char) is :han | :hiragana | :katakana | :thai | :lao | :khmer | :myanmar
 }
 
