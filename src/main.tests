@@ -176,6 +176,19 @@ test "search refuses an empty search, and a missing or bad index" with scenarios
   })
 }
 
+test "a word in a script without spaces has to be on the page in one piece" with scenarios {
+  with_site(() => {
+    write_file("site/a.txt", "東京と京都")
+    write_file("site/b.txt", "東、東、東京都")
+    write_file("site/c.txt", "東京都と東京都")
+    index_site()
+    expect run_command("search site idx 東京都") == CommandResult {
+      stdout: "c.txt\n  [東京都]と[東京都]\nb.txt\n  東、東、[東京都]\n",
+      stderr: "2 matches; 3 candidates, 1 false\n",
+    }
+  })
+}
+
 test "a word is found when its reading is written above it" with scenarios {
   with_site(() => {
     write_file("site/a.html", "<ruby>東<rt>とう</rt>京<rt>きょう</rt></ruby>")
