@@ -1,5 +1,6 @@
 // These tests run the real main on a simulated machine.
 import file_details
+import sim
 import system
 import server/scenarios {
   CommandResult, check_all_or_nothing, check_concurrent, main_host, read_file, read_file_bytes,
@@ -272,6 +273,10 @@ test "an index that can't be skimmed is read whole" with scenarios {
   })
 }
 
+fn pages_shown(result: CommandResult) -> List<Text> {
+  result.stdout.lines().filter(line => not line.starts_with(" ")).map(line => "{line}").sorted()
+}
+
 // Compares a search with a look at every page, and returns the number of false candidates.
 fn check_search(contents: [List<Text>], words: [Text]) -> Int {
   var holders = List<Text>()
@@ -284,8 +289,7 @@ fn check_search(contents: [List<Text>], words: [Text]) -> Int {
   false_count = candidates.count(name => not holders.has(name))
 
   result = run_command("search site idx {words.join(" ")}")
-  shown = result.stdout.lines().filter(line => not line.starts_with(" ")).map(line => "{line}")
-  expect shown.sorted() == holders
+  expect pages_shown(result) == holders
   expect result.exit_code == if holders.is_empty() { 1 } else { 0 }
   expect result.stderr.contains("; {candidates.size} candidate")
   expect result.stderr.ends_with(", {false_count} false\n")
@@ -313,6 +317,27 @@ test "a search agrees with reading every page" (
   with_pages(contents, share, () => {
     _ = check_search(contents, ["w{first}"])
     _ = check_search(contents, ["w{first % 8}", "w{second % 32}"])
+  })
+}
+
+fn any_letters(most: Size, letters: [Text]) -> Text {
+  List.filled_by(1 + Sim.below(most), _ => sim.one_of(letters)).join("")
+}
+
+test "without spaces, a search agrees with looking for each word's text" (share: Percent)
+    with scenarios {
+  letters: List<Text> = ["東", "京", "ก"]
+  contents = List.filled_by(8, _ => List.filled_by(3, _ => any_letters(8, letters)))
+  searches = List.filled_by(4, _ => List.filled_by(1 + Sim.below(2), _ => any_letters(4, letters)))
+  with_pages(contents, share, () => {
+    for search in searches {
+      var holders = List<Text>()
+      for number, page in contents {
+        if search.all(word => page.join(" ").contains(word)) { holders.push(page_name(number)) }
+      }
+
+      expect pages_shown(run_command("search site idx {search.join(" ")}")) == holders
+    }
   })
 }
 
