@@ -3,7 +3,7 @@
 ## Open questions
 The spec leaves these open. Each has the answer that the program gives today.
 - **What is a word?** A run of letters and digits, compared without regard to case. Accents count, there's no stemming, and punctuation separates words, so "e-mail" is a search for "e" and "mail".
-- **What about scripts that have no spaces,** such as Chinese, Japanese and Thai? There each letter is a word, and so is each pair of neighbors. A search for three or more letters therefore finds a page that has each of their pairs, even in different places.
+- **What about scripts that have no spaces,** such as Chinese, Japanese and Thai? There a search word is a run of letters, and a page holds it if it has them together anywhere, with no space or line break between them. The index stores each letter and each pair of neighbors as a word, so the share and `inspect` are about those, and a page that only has the pairs in different places is a false candidate.
 - **What if the site has changed since it was indexed?** A search reads every page that's new, or has another size or modification time, so that none is missed. An edit that keeps both can't be noticed.
 - **What is a page's length?** The number of bits that its distinct words set in its signature, since that's what the signature's size has to suit.
 

@@ -1,6 +1,7 @@
 // Finds the search words in a text, without splitting all of it into words. Vector code marks each
 // spot where one might be, and only the words at those spots are looked at.
 import masks
+import ./query { Query }
 import ./snippet { Hit }
 import ./window
 import ./words { ShortWord, is_common_punctuation, is_in_stretch }
@@ -16,15 +17,21 @@ type Reach = Size where 1 <= it <= max_reach
 // word.
 data Needle { word: Size, short: ShortWord?, first: u8, last: u8, reach: Reach, is_whole: Bool }
 
-pub type Finder { wanted: Set<List<u8>>, needles: List<Needle> }
+// `wanted` and the needles are the query's pieces. If each search word is one piece, the two are
+// numbered alike, and `spellings` is none.
+pub type Finder { wanted: Set<List<u8>>, needles: List<Needle>, spellings: List<List<Size>>? }
 
-pub fn Finder.new(wanted: Set<Text>) -> Finder {
+pub fn Finder.new(query: Query) -> Finder {
   var needles = List<Needle>()
-  for position, word in wanted.keys() {
+  for position, word in query.pieces.keys() {
     if word.is_ascii() { needles.push(needle_for(word, position)) }
   }
 
-  Finder { wanted: Set.of(wanted.map(word => copy word.bytes)), needles }
+  Finder {
+    wanted: Set.of(query.pieces.map(piece => copy piece.bytes)),
+    needles,
+    spellings: if query.words.any(pieces => pieces.size > 1) { query.words.keys() } else { none },
+  }
 }
 
 // Makes `hits` the places where a search word is in `text[..to]`, in order. The text is a window's,
@@ -45,7 +52,30 @@ pub fn Finder.hits_in(self, text: [u8], to: Size) -> List<Hit> {
   hits
 }
 
-simd fn Finder.add_hits(self, text: [u8], to: Size, edit hits: List<Hit>, edit folded: List<u8>) {
+fn Finder.add_hits(self, text: [u8], to: Size, edit hits: List<Hit>, edit folded: List<u8>) {
+  @add_pieces(text, to, edit hits, edit folded)
+  if @spellings is some(spellings) { hits = whole_words(hits, spellings) }
+}
+
+// Returns a hit wherever all of a word's pieces are in a row. A pair only comes right between its
+// own two letters, so those pieces are together in the text too.
+fn whole_words(pieces: [Hit], spellings: [List<Size>]) -> List<Hit> {
+  numbers = pieces.map(piece => piece.word)
+  var hits = List<Hit>(), end: Size = 0
+  for at, first in pieces {
+    for word, spelling in spellings {
+      if numbers[at..].first_items(spelling.size) != spelling[..] { continue }
+
+      // No hit may end before an earlier one, so a word inside another ends with it.
+      end = max(end, pieces[at + spelling.size - 1].end)
+      hits.push(Hit { word, start: first.start, end })
+    }
+  }
+
+  hits
+}
+
+simd fn Finder.add_pieces(self, text: [u8], to: Size, edit hits: List<Hit>, edit folded: List<u8>) {
   require to + window.padding <= text.size, text[0].is_space()
 
   if @needles.size > max_needles { return @find_in_words(text, 0, to, edit hits, edit folded) }

@@ -1,15 +1,12 @@
+import ./plain
 import ./samples { any_prose, any_search }
 import ./window
 
 fn check_hits(text: Str, search: Str) {
-  wanted = words.distinct_words(search)
-  var expected = List<Hit>(), hits = List<Hit>(), folded = List<u8>()
-  words.plain_each_word(" {text}", (found, start, end) => {
-    if wanted.position(found) is some(word) { expected.push(Hit { word, start, end }) }
-  })
-
+  wanted = Query.parse(search) else panic("the search has words")
+  var hits = List<Hit>(), folded = List<u8>()
   Finder(wanted).find(window.padded(text), 1 + text.size, edit hits, edit folded)
-  expect hits == expected
+  expect hits == plain.hits_in(" {text}", wanted)
 }
 
 test "the finder agrees with looking at every word" (size: u8) {

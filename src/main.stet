@@ -162,7 +162,7 @@ fn consult(file: cli.File, wanted: Query) -> Triage {
         and holds(file.path(), contents)
         and contents == index_file.file_bytes(saved)
         and index_file.is_saveable(saved) {
-      result.is_of(saved, wanted.words.keys())
+      result.is_of(saved, wanted.pieces.keys())
     }
   }
 
@@ -170,9 +170,9 @@ fn consult(file: cli.File, wanted: Query) -> Triage {
     if succeeds and holds(file.path(), contents) { index_file.is_sealed(contents) }
   }
 
-  if take index_file.skim(file.path(), wanted.words) is some(skimmed) { return skimmed }
+  if take index_file.skim(file.path(), wanted.pieces) is some(skimmed) { return skimmed }
 
-  (opened, words) = (load(file), wanted.words.keys())
+  (opened, words) = (load(file), wanted.pieces.keys())
   found = Triage(opened, words)
   prove every saved: Index {
     if index_file.is_same_index(opened, saved) { found.is_of(saved, words) }

@@ -19,11 +19,25 @@ pub fn confirm(wanted: Query, name: Str, page: Page) -> Match? {
 
 pub fn on_one_line(text: Str) -> Text { text.words().list().join(" ") }
 
-fn hits_in(text: Str, wanted: Query) -> List<Hit> {
-  var hits = List<Hit>()
-  words.plain_each_word(text, (found, start, end) => {
-    if wanted.words.position(found) is some(word) { hits.push(Hit { word, start, end }) }
+// A search word is wherever the text splits into the same pieces as it does.
+pub fn hits_in(text: Str, wanted: Query) -> List<Hit> {
+  var found = List<Text>(), places = List<(Size, Size)>()
+  words.plain_each_word(text, (piece, start, end) => {
+    found.push(piece)
+    places.push((start, end))
   })
+
+  pieces = wanted.pieces.keys()
+  spellings = wanted.words.keys().map(positions => positions.map(at => copy pieces[at]))
+  var hits = List<Hit>()
+  for at in 0..found.size {
+    for word, spelling in spellings {
+      if found[at..].first_items(spelling.size) == spelling[..] {
+        end = max(places[at + spelling.size - 1].1, hits.last()?.end else 0)
+        hits.push(Hit { word, start: places[at].0, end })
+      }
+    }
+  }
 
   hits
 }

@@ -1,7 +1,9 @@
 // A search, and what came of it.
 import ./words
 
-pub type Query { pub readonly words: Set<Text> }
+// The index is asked about the pieces, which are what `words.each_word` gives. A search word is the
+// positions of its pieces, in order. That's just one, except in a script without spaces.
+pub type Query { pub readonly pieces: Set<Text>, pub readonly words: Set<List<Size>> }
 
 // A page that holds all the search words. `text` is what's printed for it.
 pub data Match { text: Text, hit_count: Size }
@@ -18,8 +20,15 @@ pub data Outcome {
 
 // Returns none if the text has no words.
 pub fn Query.parse(text: Str) -> Query? {
-  found = words.distinct_words(text)
-  if found.is_empty() { none } else { Query { words: found } }
+  var pieces = Set<Text>(), found = List<List<Size>>(), word_end: Size = 0
+  words.plain_each_word(text, (piece, start, end) => {
+    if start >= word_end { found.push([]) }  // The pieces of one word overlap.
+    pieces.add(piece)
+    found[found.size - 1].push(pieces.position(piece) else panic("it's just been added"))
+    word_end = end
+  })
+
+  if found.is_empty() { none } else { Query { pieces, words: Set.of(found) } }
 }
 
 // The matches that have the most hits come first, and ties keep their order.

@@ -1,5 +1,11 @@
 expect Query.parse(" ?! ") is none
 
+test "a search word is split into pieces, and each word and piece is kept once" {
+  wanted = Query.parse("Tea東京東 tea 京") else panic("the search has words")
+  expect wanted.pieces.keys() == ["tea", "東", "東京", "京", "京東"]
+  expect wanted.words.keys() == [[0], [1, 2, 3, 4, 1], [3]]
+}
+
 test "only a candidate can be a false one, and the best match comes first" {
   weak = Match { text: "a", hit_count: 1 }
   strong = Match { ..weak, text: "b", hit_count: 2 }

@@ -56,10 +56,10 @@ pub fn overview(saved: Index) -> Text {
     """
 }
 
-// Says how each word is stored, and how many pages it alone would make candidates.
+// Says how each piece is stored, and how many pages it alone would make candidates.
 pub fn storage(saved: Index, wanted: Query) -> Text {
   var out = ""
-  for word in wanted.words {
+  for word in wanted.pieces {
     count = saved.candidates([word]).size
     out.add(match saved.vocabulary.term(word) {
       :own_row(_) => "{word}: its own row, {count.with_noun("page", "pages")}\n"

@@ -72,6 +72,8 @@ const search_words: List<Text> = [
   "ЧАЙ",
   "東京",
   "京",
+  "東京都",
+  "京都",
   "sixteenbyteslong",
   "seventeenbytesxyz",
   "averyveryverylongwordofmorethan32bytes",

@@ -36,7 +36,7 @@ pub fn Tally.new(wanted: Query) -> Tally {
   claim result.is_fresh() and result.is_seen.size == wanted.words.size
 
   Tally {
-    finder: Finder(wanted.words),
+    finder: Finder(wanted),
     is_seen: List.filled(wanted.words.size, false),
     counts: List.filled(wanted.words.size, Size(0)),
   }
