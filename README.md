@@ -32,7 +32,8 @@ Listing, reading and building use all cores. Vector code takes the text out of o
 These are about the code that the commands run. They start from the pages that were listed and the words that were found in each, since listing and finding words are only tested. src/model.stet says what a site's index has to be, and src/rules.stet derives the spec's rules from that.
 
 **Building**
-- `index` saves the model's index of the listed pages, in one call of `io.save`. Nothing else in the program changes a file.
+- `index` saves the model's index of the listed pages, in one call of `io.save`, and only after checking what that would replace. Nothing else in the program changes a file. The check itself is only tested.
+- The words that a build keeps for a page come from reading that page, and include its title's.
 - A word gets its own row exactly when it's on more than the share of pages. That row has just the pages that hold the word. Of the other words, a rarer one never gets fewer bits.
 - The index has the same words, groups and bits however the pages were dealt among the cores.
 
@@ -46,6 +47,7 @@ These are about the code that the commands run. They start from the pages that w
 - A listed page is only left unread if the build saw a page of that name, size and time, which lacked one of the words. With `--size-only`, the time doesn't count.
 - A page that's read is a match exactly when every search word was found in its title or its text. Nothing that was found in one page counts for the next.
 - The matches are exactly the pages that were confirmed, and the count of false candidates is exactly the number of candidates that weren't.
+- A search that doesn't fail has confirmed those pages, and returns 1 just if none matched.
 
 The proofs take the libraries' own claims as given, and most say nothing of a call that panics.
 

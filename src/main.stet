@@ -210,6 +210,14 @@ fn search(folder: Path, saved: cli.File, wanted: Query, is_size_only: Bool) -> u
     last confirm(_, _, _) returned outcome and reported == outcome
   }
 
+  // It only ends well once the pages are confirmed, and its exit code says whether any matched.
+  claim if succeeds {
+    any confirm(_, _, _) returned outcome {
+      report.summary(outcome) returned _
+        and result == if outcome.matches.is_empty() { 1 } else { 0 }
+    }
+  }
+
   var walking = Walk(folder)
   walking.widen() catch e {
     _ = load(saved)  // If the index is wrong too, that's the one to report.

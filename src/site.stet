@@ -77,12 +77,27 @@ fn Site.batches(self) -> List<List<Size>> {
 pub fn Site.read_words(self) -> List<Corpus> {
   @share_out(
     () => Corpus(),
-    (edit part, edit reader, number) => {
-      title = @show(@pages[number], edit reader, edit part)
-      part.add(Window.whole(window.padded(title)))
-      part.finish_page(number)
-    },
+    (edit part, edit reader, number) => @add_page(number, edit reader, edit part),
   )
+}
+
+fn Site.add_page(self, number: Size, edit reader: Scanner, edit part: Corpus) fails io.Error {
+  // The words that are kept under a number are those of that page's body and its title.
+  claim before Site.show<Corpus>(_, listed, _, _) { @pages.get(number) == listed }
+  claim before Corpus.finish_page(_, finished) {
+    finished == number
+      and last Site.show<Corpus>(_, _, _, _) returned title
+      and last window.padded(added) returned text
+      and added == title.bytes
+      and last Corpus.add(_, shown) returned _
+      and shown == Window.whole(text)
+  }
+
+  claim if succeeds { Corpus.finish_page returned _ }
+
+  title = @show(@pages[number], edit reader, edit part)
+  part.add(Window.whole(window.padded(title)))
+  part.finish_page(number)
 }
 
 fn Site.read(self, listed: Listed) -> Page {
