@@ -2,9 +2,11 @@
 
 ## Open questions
 The spec leaves these open. Each has the answer that the program gives today.
-- **What is a word?** A run of letters and digits, compared without regard to case. Accents count, there's no stemming, and punctuation separates words, so "e-mail" is a search for "e" and "mail".
+- **What is a word?** A run of letters and digits, compared without regard to case. Accents count, there's no stemming, and punctuation separates words, so "e-mail" is a search for "e" and "mail". Case follows Unicode's default rules, so "istanbul" doesn't find "İstanbul", and "tea" doesn't find the full-width "ＴＥＡ". Folding those too would find more, and would show pages that only have a near spelling.
 - **What about scripts that have no spaces,** such as Chinese, Japanese and Thai? There a search word is a run of letters, and a page holds it if it has them together anywhere, with no space or line break between them. The index stores each letter and each pair of neighbors as a word, so the share and `inspect` are about those, and a page that only has the pairs in different places is a false candidate.
-- **What if the site has changed since it was indexed?** A search reads every page that's new, or has another size or modification time, so that none is missed. An edit that keeps both can't be noticed.
+- **What if the site has changed since it was indexed?** A search reads every page that's new, or has another size or modification time, so that none is missed. An edit that keeps both isn't noticed, and that page can be missed until the next build. That can happen where a tool gives every file one fixed time, or with `--size-only`. Noticing it for certain would mean reading every page in every search.
+- **Is a symbolic link a page?** No, so a page that's only linked into the site is never found. Following links would let a search show files from outside the site.
+- **Does a page hold words that a reader can't see?** Text that CSS hides, a Markdown link's address and a formula's annotation all count, so a page can be shown for them. Leaving them out would take a style engine and a Markdown parser.
 - **What is a page's length?** The number of bits that its distinct words set in its signature, since that's what the signature's size has to suit.
 
 ## Rules that must always hold
@@ -17,11 +19,12 @@ The spec leaves these open. Each has the answer that the program gives today.
 
 ## Other rules
 - A page is a file that ends in .html, .htm, .md, .markdown or .txt, in any case. Hidden files and folders are left out. So are symbolic links, which `index` names on standard error.
-- In HTML, the title and the text count, but not attributes, comments, scripts, styles, templates, or what `<iframe>`, `<noframes>` and `<noembed>` hold for old browsers. Text that CSS hides still counts. A block, a picture, a player, a frame, a form's field, a quotation or a superscript ends a word, and other inline tags don't.
+- In HTML, the title and the text count, but not attributes, comments, scripts, styles, templates, or what `<iframe>`, `<noframes>` and `<noembed>` hold for old browsers. A block, a picture, a player, a frame, a form's field, a quotation or a superscript ends a word, and other inline tags don't.
 - A reading that ruby writes above a word is searched apart from it, as if it came at the end of the page.
 - Markdown is searched as it's written, links included. In Markdown or text, a first line that begins with `# ` is the title.
 - A page is decoded as a browser would: by its byte order mark or `<meta>` charset, or else as UTF-8 if it's valid, and as Windows-1252 if not.
 - A word on fewer than eight pages gets all eight bits, however small the site is, unless it has its own row.
+- A byte in a search that isn't UTF-8 separates words, as punctuation does.
 - The share is from 0 to 100, with up to two decimal places.
 - Matches come in order of how often the search words appear, and then by name. Each has one snippet, of the first stretch that has the most different search words.
 - A new or changed page is never counted as a candidate, true or false. The summary counts such pages apart.

@@ -29,7 +29,7 @@ Listing, reading and building use all cores. Vector code takes the text out of o
 `python3 bench/load.py FOLDER PROGRAM...` makes a site of 5,000 pages and 62 MB, and times builds of the program on it. On four cores its 4 MB index takes about 130 ms and 45 MB of memory. A search takes about 7 ms and 5 MB, or 36 ms and 8 MB if nearly every page matches.
 
 ## What's proved
-These are about the code that the commands run. They start from the pages that were listed and the words that were found in each, since listing and finding words are only tested. src/model.stet says what a site's index has to be, and src/rules.stet derives the spec's rules from that.
+These are about the code that the commands run. They start from the pages that were listed and the words that were found in each, since listing and finding words are only tested. In a script without spaces, the index's words are letters and pairs of letters. src/model.stet says what a site's index has to be, and src/rules.stet derives the spec's rules from that.
 
 **Building**
 - `index` saves the model's index of the listed pages, in one call of `io.save`, and only after checking what that would replace. Nothing else in the program changes a file. The check itself is only tested.
@@ -55,7 +55,7 @@ The proofs take the libraries' own claims as given, and most say nothing of a ca
 A build and a search each check that every page was read by exactly one core, and panic if it wasn't. The proofs above rely on that check.
 
 ## What's only tested
-- Listing a site, getting the text out of a page, and finding its words, both in a build and in a search. So it's only tested that the two find the same words.
+- Listing a site, getting the text out of a page, and finding its words, both in a build and in a search. So it's only tested that the two find the same words, and that a page with a word in a script without spaces has all of its letters and pairs.
 - That the cores hand back what they worked out, in `Site.share_out` and `Walk.list_beside`.
 - The order of the matches, the snippets, and all that's printed.
 - That hashed words have few false candidates.
@@ -68,7 +68,8 @@ Each fast part is also compared with a plain version, on generated inputs:
 | Fast | Plain |
 |-|-|
 | `Scanner` and `Markup` | `Page.parse` |
-| `words.each_word`, `Finder` and `Lexicon` | `words.plain_each_word` |
+| `words.each_word` and `Lexicon` | `words.plain_each_word` |
+| `Finder` | `hits_in`, in src/plain.tests |
 | `Tally` | `confirm`, in src/plain.tests |
 | `corpus.build` | `plain_build.build` |
 | `Signatures.add_words` | `Signatures.add_words_plainly` |
