@@ -200,6 +200,16 @@ test "a word is found when its reading is written above it" with scenarios {
   })
 }
 
+test "front matter gives a page its title, and the word before that isn't searched" with scenarios {
+  with_site(() => {
+    write_file("site/a.md", "---\ntitle: \"Oolong\"\ntags: [china]\n---\nRolled leaves")
+    index_site("--share 0")
+    expect run_command("search site idx oolong china").stdout
+      == "a.md: Oolong\n  --- tags: [[china]] --- Rolled leaves\n"
+    expect run_command("search site idx title").stderr == "0 matches; 0 candidates, 0 false\n"
+  })
+}
+
 test "a page can't send control characters to the terminal" with scenarios {
   with_site(() => {
     write_file("site/odd\n.html", "<title>\u{1b}c</title>odd\n\u{1b}c")

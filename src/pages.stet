@@ -4,7 +4,7 @@ import extra/mime
 import html/appearance
 import ./words
 
-pub type Kind = html | plain
+pub type Kind = html | markdown | plain
 
 // The title is empty if the page has none. It isn't repeated in the body.
 pub data Page { title: Text, body: Text }
@@ -14,13 +14,15 @@ pub fn kind_of(name: Str) -> Kind? {
   (_, extension) = name.cut_last('.')
   found = try extension
   if ["html", "htm"].any(known => found.equals_no_case_ascii(known)) { return :html }
-  if ["md", "markdown", "txt"].any(known => found.equals_no_case_ascii(known)) { return :plain }
+  if ["md", "markdown"].any(known => found.equals_no_case_ascii(known)) { return :markdown }
+  if found.equals_no_case_ascii("txt") { return :plain }
   none
 }
 
 pub fn Page.parse(kind: Kind, contents: [u8]) -> Page {
   match kind {
     :html => parse_html(mime.decode_web_page_lossy(contents, "text/html"))
+    :markdown => parse_markdown(mime.decode_web_page_lossy(contents, "text/plain"))
     :plain => parse_plain(mime.decode_web_page_lossy(contents, "text/plain"))
   }
 }
@@ -33,6 +35,34 @@ fn parse_plain(text: Str) -> Page {
   (first_line, rest) = text.cut('\n')
   title = first_line.strip_prefix("# ") else return Page { title: "", body: text }
   Page { title: title.trim(), body: rest else "" }
+}
+
+// Front matter stays in the body, apart from its title's line.
+fn parse_markdown(text: Str) -> Page {
+  var lines = text.split('\n').list()
+  end = front_matter_end(lines) else return parse_plain(text)
+  at = lines[..end].find_where(line => line.starts_with("title:"))
+    else return Page { title: "", body: text }
+  title = without_quotes(lines.remove(at).trim_prefix("title:").trim())
+  Page { title, body: lines.join("\n") }
+}
+
+// Returns the position of the line that ends the front matter. Each but the last had an LF.
+fn front_matter_end(lines: [Str]) -> Size? {
+  if lines[0].trim_suffix("\r") != "---" { return none }
+  for at in 1..lines.size {
+    if lines[at] == "---" or (lines[at] == "---\r" and at < lines.size - 1) { return at }
+  }
+
+  none
+}
+
+fn without_quotes(value: Str) -> Str {
+  for quote in ["\"", "'"] {
+    if value.strip_prefix(quote)?.strip_suffix(quote) is some(inside) { return inside }
+  }
+
+  value
 }
 
 // Where the text that comes next belongs. A reading is what ruby writes above a word.

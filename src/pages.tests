@@ -3,7 +3,8 @@ import sim
 test kind_of {
   "index.html"     => :html
   "old/PAGE.HTM"   => :html
-  "notes.md"       => :plain
+  "notes.md"       => :markdown
+  "a.Markdown"     => :markdown
   "a.b/readme.txt" => :plain
   "a.html/logo"    => none
   "style.css"      => none
@@ -102,6 +103,38 @@ test "the title is kept apart from the body" {
   expect page.title == "Tea & cake" and page.body.trim() == "Recipes"
   expect Page.parse(:plain, "# Tea\r\n<b>") == Page { title: "Tea", body: "<b>" }
   expect Page.parse(:plain, "Tea\n# Cake") == Page { title: "", body: "Tea\n# Cake" }
+}
+
+fn title_and_body(markdown: Str) -> (Text, Text) {
+  page = Page.parse(:markdown, markdown)
+  (page.title, page.body)
+}
+
+test title_and_body {
+  "# Tea\n---\ntitle: a\n---"                 => ("Tea", "---\ntitle: a\n---")
+  "---\na: b\ntitle:  Tea \nc: d\n---\nGreen" => ("Tea", "---\na: b\nc: d\n---\nGreen")
+  "\u{feff}---\r\ntitle:'Tea'\r\n---\r\n"     => ("Tea", "---\r\n---\r\n")
+  "---\ntitle:\ntitle: b\n---"                => ("", "---\ntitle: b\n---")
+  "---\n title: a\nTitle: b\n---\n"           => ("", "---\n title: a\nTitle: b\n---\n")
+  "---\n---\ntitle: a\n---\n"                 => ("", "---\n---\ntitle: a\n---\n")
+  "---\n---\n# Tea"                           => ("", "---\n---\n# Tea")
+  "---\ntitle: a\n--- \n----\n"               => ("", "---\ntitle: a\n--- \n----\n")
+  "--- \ntitle: a\n---\n"                     => ("", "--- \ntitle: a\n---\n")
+  "\n---\ntitle: a\n---\n"                    => ("", "\n---\ntitle: a\n---\n")
+}
+
+test without_quotes {
+  `"a"`   => "a"
+  `''a''` => "'a'"
+  `"'a'"` => "'a'"
+  `"a'`   => `"a'`
+  `"a" b` => `"a" b`
+  `""`    => ""
+  `"`     => `"`
+}
+
+test "only Markdown has front matter" {
+  expect Page.parse(each(:plain, :html), "---\ntitle: Tea\n---\n").title == ""
 }
 
 test "a page that isn't in UTF-8 is read as a browser would" {

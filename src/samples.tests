@@ -241,6 +241,35 @@ pub fn any_html(size: Size, scrap_percent: Int) -> Text {
   text
 }
 
+const line_starts: List<Text> = [
+  "",
+  "",
+  "---",
+  "----",
+  "title:",
+  "title: ",
+  "title: '",
+  "title: \"",
+  " title: ",
+  "# ",
+]
+
+// Returns Markdown with about `size` lines, which often has front matter.
+pub fn any_markdown(size: Size) -> Text {
+  var text = sim.one_of<Text>(["", "---\n", "---\r\n", "\u{feff}---\r\n"])
+  for _ in 0..size {
+    text.add(sim.one_of(line_starts))
+    if Sim.below(2) == 0 {
+      text.add(any_prose(Sim.below(4)) + sim.one_of(["", "'", "\""]))
+    }
+
+    text.add(sim.one_of(["\n", "\n", "\r\n", "\r", ""]))
+    if Sim.below(8) == 0 { text.add(sim.one_of(["---", "---\n", "---\r\n"])) }
+  }
+
+  text
+}
+
 pub fn any_search() -> Text {
   List.filled_by(1 + Sim.below(3), _ => sim.one_of(search_words)).join(" ")
 }

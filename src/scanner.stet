@@ -2,6 +2,7 @@
 // in memory whole. It only takes UTF-8, and fails with `Unusual` for a page that needs
 // `Page.parse`.
 import masks
+import ./markdown
 import ./markup { Markup, Unusual }
 import ./pages { Kind }
 import ./window { Window }
@@ -10,8 +11,8 @@ import ./window { Window }
 pub type Scanner {
   kind: Kind = :plain,
   is_at_start: Bool = true,
-  checked: Size = 0,  // how much of the source that's left is known to be UTF-8
-  heading: Text = "",
+  checked: Size = 0,       // how much of the source that's left is known to be UTF-8
+  plain_title: Text = "",  // that of a page which isn't HTML
   tags: Markup = Markup(),
   text: List<u8> = [],  // The first `size` bytes are in use, and those before `from` were visited.
   size: Size = 0,
@@ -23,7 +24,7 @@ const byte_order_mark = "\u{feff}"
 pub fn Scanner.new() -> Scanner { Scanner {} }
 
 pub fn Scanner.begin(edit self, kind: Kind) {
-  (@kind, @is_at_start, @checked, @heading, @size, @from) = (kind, true, 0, "", 1, 0)
+  (@kind, @is_at_start, @checked, @plain_title, @size, @from) = (kind, true, 0, "", 1, 0)
   @tags.reset()
   @text.grow_to(1, ' ')
   @text[0] = ' '
@@ -31,7 +32,7 @@ pub fn Scanner.begin(edit self, kind: Kind) {
 
 // The page's title, once all of the page has been added.
 pub fn Scanner.title(self) -> Str {
-  if @kind is :html { @tags.title } else { @heading }
+  if @kind is :html { @tags.title } else { @plain_title }
 }
 
 // How much text is waiting for more context. With pieces that are at least this long, and as long
@@ -50,9 +51,8 @@ pub fn Scanner.add(edit self, source: [u8], is_last: Bool, visit: fn(Window)) ->
   @text.grow_to(@size + source.size + 2 * markup.margin + window.padding, ' ')
   used = match @kind {
     :html => start + @add_html(source[start..])
-    :plain => {
-      @text[@size..@size + end - start].copy_from(source[start..end])
-      @size += end - start
+    :markdown | :plain => {
+      @add_text(source[start..end])
       end
     }
   }
@@ -97,7 +97,8 @@ inline fn misplaced_bytes(block: [u8], edit owed: u64) -> u64 {
   (following ^ expected) | (high ^ (leads | following))
 }
 
-// Passes over a byte order mark and a Markdown title. Returns none if it needs more of the page.
+// Reads a byte order mark, and a first line that's a title, or front matter. Returns where to go on
+// from, or none if it needs more of the page.
 fn Scanner.body_start(edit self, source: [u8], is_last: Bool) -> Size? {
   if not @is_at_start { return 0 }
   if source.size < 8 and not is_last { return none }
@@ -105,15 +106,31 @@ fn Scanner.body_start(edit self, source: [u8], is_last: Bool) -> Size? {
   // A zero byte here may mean UTF-16.
   var body = source.strip_prefix(byte_order_mark) else source
   if body.starts_with(byte_order_mark) or body.first_items(4).has(0) { fail Unusual {} }
-  if @kind is :plain and body.strip_prefix("# ") is some(heading) {
+  if @kind is not :html and body.strip_prefix("# ") is some(heading) {
     (title, rest) = heading.cut('\n')
     if rest is none and not is_last { return none }
-    @heading = title.utf8_lossy()
+    @plain_title = title.utf8_lossy()
     body = rest else []
+  } else if @kind is :markdown and markdown.opens_front_matter(body) {
+    whole_lines = if is_last { body } else { body[..1 + (try body.find_last('\n'))] }
+    if markdown.front_matter(whole_lines) is some(front) {
+      @plain_title = front.title.utf8_lossy()
+      @add_text(front.before)
+      @add_text(front.after)
+      body = body[front.size..]
+    } else if not is_last {
+      return none
+    }
   }
 
   @is_at_start = false
   source.size - body.size
+}
+
+fn Scanner.add_text(edit self, text: [u8]) {
+  @text.grow_to(@size + text.size, ' ')
+  @text[@size..@size + text.size].copy_from(text)
+  @size += text.size
 }
 
 // Returns how much of `source` it has read.

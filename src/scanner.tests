@@ -2,7 +2,7 @@ import sim
 import ./pages { Page }
 import ./plain
 import ./query { Query }
-import ./samples { any_html, any_prose, any_search }
+import ./samples { any_html, any_markdown, any_prose, any_search }
 import ./tally { Tally }
 
 // Scans a page in pieces of at most `most` bytes.
@@ -49,6 +49,14 @@ test "broken HTML has the tokenizer's text, or is left to it" (size: u8) {
   }
 }
 
+test "Markdown is scanned, and has the plain version's text" (size: u8) {
+  var reader = Scanner()
+  for _ in 0..10 {
+    page = any_markdown(size % 24)
+    expect reader.check(:markdown, page) and reader.check(:plain, page)
+  }
+}
+
 test "any bytes have the plain version's text, or are left to it" (contents: List<u8>, kind: Kind) {
   var reader = Scanner()
   _ = reader.check(kind, contents)
@@ -57,7 +65,7 @@ test "any bytes have the plain version's text, or are left to it" (contents: Lis
 test "a title and a byte order mark are taken off a text" {
   var reader = Scanner()
   for page in ["", "# ", "# Tea", "\u{feff}# Tea\r\nGreen\n# Cake", "#Tea\n", " # Tea\n"] {
-    expect reader.check(:plain, page)
+    expect reader.check(:plain, page) and reader.check(:markdown, page)
   }
 }
 
