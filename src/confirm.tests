@@ -1,10 +1,11 @@
 import system { FakeDisk }
+import ./samples { match_with }
 import ./walk { Walk }
 
 with Fs, Disk, FileInfo, FileControl = FakeDisk.new()
 
 test "verdicts that come in any order go with their own pages' standings" {
-  (first, second) = (Match { text: "a", hit_count: 1 }, Match { text: "b", hit_count: 1 })
+  (first, second) = (match_with("a"), match_with("b"))
   verdicts = [
     Verdict { number: 3, found: second },
     Verdict { number: 0, found: none },

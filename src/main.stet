@@ -232,7 +232,7 @@ fn search(folder: Path, saved: cli.File, wanted: Query, is_size_only: Bool) -> u
   io.with_stdout(add => {
     for some_matches in outcome.matches.chunks(matches_per_write) {
       var text = ""
-      for found in some_matches { text.add(found.text) }
+      for found in some_matches { report.add_match(edit text, found) }
       add(text)
     }
   })

@@ -1,5 +1,4 @@
 // The plain versions, which the tests compare the fast ones with.
-import printf { replace_control_chars }
 import ./pages { Page }
 import ./query { Match, Query }
 import ./snippet { Hit }
@@ -12,9 +11,7 @@ pub fn confirm(wanted: Query, name: Str, page: Page) -> Match? {
   hits = hits_in(page.title, wanted) + body_hits
   if Set.of(hits.map(hit => hit.word)).size < wanted.words.size { return none }
   title = on_one_line(page.title)
-  heading = replace_control_chars(if title.is_empty() { name } else { "{name}: {title}" })
-  excerpt = replace_control_chars(snippet.excerpt(body, body_hits))
-  Match { text: "{heading}\n  {excerpt}\n", hit_count: hits.size }
+  Match { name, title, snippet: snippet.excerpt(body, body_hits), hit_count: hits.size }
 }
 
 pub fn on_one_line(text: Str) -> Text { text.words().list().join(" ") }

@@ -1,12 +1,13 @@
 // A search, and what came of it.
+import ./snippet { Snippet }
 import ./words
 
 // The index is asked about the pieces, which are what `words.each_word` gives. A search word is the
 // positions of its pieces, in order. That's just one, except in a script without spaces.
 pub type Query { pub readonly pieces: Set<Text>, pub readonly words: Set<List<Size>> }
 
-// A page that holds all the search words. `text` is what's printed for it.
-pub data Match { text: Text, hit_count: Size }
+// A page that holds all the search words. The title and the snippet have single spaces.
+pub data Match { name: Text, title: Text, snippet: Snippet, hit_count: Size }
 
 // What came of reading one page, which is either a candidate or has changed since the build.
 pub data Reading { is_candidate: Bool, found: Match? }

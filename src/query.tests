@@ -1,3 +1,5 @@
+import ./samples { match_with }
+
 expect Query.parse(" ?! ") is none
 
 test "a search word is split into pieces, and each word and piece is kept once" {
@@ -7,9 +9,9 @@ test "a search word is split into pieces, and each word and piece is kept once" 
 }
 
 test "only a candidate can be a false one, and the best match comes first" {
-  weak = Match { text: "a", hit_count: 1 }
-  strong = Match { ..weak, text: "b", hit_count: 2 }
-  tied = Match { ..weak, text: "c" }
+  weak = match_with("a")
+  strong = Match { ..weak, name: "b", hit_count: 2 }
+  tied = Match { ..weak, name: "c" }
   outcome = Outcome.of([
     Reading { is_candidate: true, found: weak },
     Reading { is_candidate: true, found: none },

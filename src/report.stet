@@ -2,22 +2,26 @@
 import printf { replace_control_chars }
 import unicode
 import ./index { Index }
-import ./query { Outcome, Query }
+import ./query { Match, Outcome, Query }
 import ./vocabulary { max_bits }
 
 const printable = ascii_set_where(c => c is ' '..='~')
 
 // Control characters are replaced, so that a page can't drive the terminal.
-pub fn match_text(name: Str, title: Str, excerpt: Str) -> Text {
-  var out = ""
-  out.reserve(name.size + title.size + excerpt.size + ": \n  \n".size)
-  add_safely(edit out, name)
-  if not title.is_empty() { out.add(": ") }
-  add_safely(edit out, title)
+pub fn add_match(edit out: Text, found: Match) {
+  add_safely(edit out, found.name)
+  if not found.title.is_empty() { out.add(": ") }
+  add_safely(edit out, found.title)
   out.add("\n  ")
-  add_safely(edit out, excerpt)
+  for at, part in found.snippet {
+    if at > 0 {
+      out.push(if at % 2 == 1 { '[' } else { ']' })
+    }
+
+    add_safely(edit out, part)
+  }
+
   out.add("\n")
-  out
 }
 
 // Most text has nothing to replace, and only what's beyond ASCII has to be decoded to tell.

@@ -5,6 +5,8 @@ import system { FileTime }
 import ./corpus { Corpus }
 import ./index { Index, PageFile }
 import ./plain_build
+import ./query { Match }
+import ./snippet { Snippet }
 import ./vocabulary { Percent }
 import ./window { Window }
 
@@ -49,6 +51,10 @@ pub fn dealt_index(site: [List<Text>], share: Percent, cores: Size, turns: [(Int
   built = corpus.build(files, parts, share)
   expect built == plain_build.build(whole, share)
   built
+}
+
+pub fn match_with(name: Str, title: Str = "", snippet: Snippet = [""]) -> Match {
+  Match { name, title, snippet, hit_count: 1 }
 }
 
 // These differ in case, in size, and in how they fold.

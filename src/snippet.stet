@@ -1,4 +1,7 @@
-// Cuts a short excerpt out of a page, with the search words in brackets.
+// Cuts a short excerpt out of a page, with the search words set apart.
+
+// Plain text and hits in turn. It begins and ends with plain text, which may be empty.
+pub type Snippet = List<Text>
 
 // One place where a search word appears. `word` is its position in the query.
 pub data Hit { word: Size, start: Size, end: Size }
@@ -10,23 +13,24 @@ pub const stretch_size = target_size - lead_in
 
 // `text` has single spaces between its words, and `hits` are in order. With no hits, the excerpt
 // is the start of the text.
-pub fn excerpt(text: Str, hits: [Hit]) -> Text {
+pub fn excerpt(text: Str, hits: [Hit]) -> Snippet {
   require hits.all(hit => text.slice(hit.start, hit.end) is not none)
 
   (first, last) = best_stretch(hits)
   from = start_before(text, first)
   to = end_after(text, last, from + target_size)
 
-  var out = "", at = from
-  if from > 0 { out.add("…") }
+  var parts = List<Text>(), at = from
   for (start, end) in merged(hits.filter(hit => from <= hit.start and hit.end <= to)) {
-    out.add("{text[at..start]}[{text[start..end]}]")
+    parts.push(text[at..start])
+    parts.push(text[start..end])
     at = end
   }
 
-  out.add(text[at..to])
-  if to < text.size { out.add("…") }
-  out
+  parts.push(text[at..to])
+  if from > 0 { parts[0].insert(0, "…") }
+  if to < text.size { parts[parts.size - 1].add("…") }
+  parts
 }
 
 // Returns the start and end of the first short stretch that has the most different search words.

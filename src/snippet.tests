@@ -7,7 +7,12 @@ fn cut_out(text: Str, search: Str) -> Text {
     if wanted.position(word) is some(position) { hits.push(Hit { word: position, start, end }) }
   })
 
-  excerpt(text, hits)
+  var out = ""
+  for at, part in excerpt(text, hits) {
+    out.add(if at % 2 == 0 { part } else { "[{part}]" })
+  }
+
+  out
 }
 
 test cut_out {
@@ -16,6 +21,12 @@ test cut_out {
   "tea\u{feff}, or", "tea"     => "[tea\u{feff}], or"
   "No hits here", "tea"        => "No hits here"
   "私は東京都に住む", "東京都" => "私は[東京都]に住む"
+}
+
+test "an excerpt begins and ends with plain text, and has some between any two hits" {
+  hits = [Hit { word: 0, start: 0, end: 3 }, Hit { word: 1, start: 3, end: 6 }]
+  expect excerpt("tea猫", hits) == ["", "tea", "", "猫", ""]
+  expect excerpt("", []) == [""]
 }
 
 test "the excerpt is where the words come together, and is cut between words" {

@@ -1,8 +1,7 @@
 // Confirms a candidate against its page, a window at a time.
 import ./finder { Finder }
 import ./query { Match, Query }
-import ./report
-import ./snippet { Hit }
+import ./snippet { Hit, Snippet }
 import ./window { Viewer, Window }
 
 // What's been seen of one page. It's used for page after page, to keep its scratch space.
@@ -11,7 +10,7 @@ pub type Tally {
   pub readonly is_seen: List<Bool>,  // for each search word
   hit_count: Size = 0,
   most: Size = 0,  // how many different search words the excerpt's stretch has
-  excerpt: Text? = none,
+  excerpt: Snippet? = none,
   hits: List<Hit> = [],
   line: List<u8> = [],
   folded: List<u8> = [],
@@ -87,8 +86,12 @@ pub fn Tally.finish(edit self, name: Str, title: Str) -> Match? {
   found = if @is_seen.has(false) {
     none
   } else {
-    text = report.match_text(name, line_text(@line), @excerpt.take() else "")
-    Match { text, hit_count: @hit_count + @hits.size }
+    Match {
+      name,
+      title: line_text(@line),
+      snippet: @excerpt.take() else [""],
+      hit_count: @hit_count + @hits.size,
+    }
   }
 
   @reset()
