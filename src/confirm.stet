@@ -1,7 +1,8 @@
 // Reads the pages that the index couldn't rule out, on all cores, and puts together what they
 // found.
 import io
-import ./query { Match, Outcome, Query, Reading }
+import ./query { Outcome, Query, Reading }
+import ./ranking { Match }
 import ./scanner { Scanner }
 import ./site { Site }
 import ./tally { Tally }
@@ -55,15 +56,13 @@ pub fn confirm(to_read: Site, standings: [Standing], wanted: Query) -> Outcome {
 }
 
 fn Checker.check(edit self, to_read: Site, number: Size, edit reader: Scanner) fails io.Error {
-  // The verdict is on this page, and is shown under its name.
+  // The verdict is on this page, and is shown under its name and ranked by its size.
   claim before Site.show<Tally>(_, listed, _, tally) {
     to_read.pages.get(number) == listed and tally.is_fresh()
   }
 
-  claim before Tally.finish(_, name, title) {
-    last Site.show<Tally>(_, listed, _, _) returned shown
-      and name == listed.file.name
-      and title == shown
+  claim before Tally.finish(_, file, title) {
+    last Site.show<Tally>(_, listed, _, _) returned shown and file == listed.file and title == shown
   }
 
   claim if succeeds {
@@ -78,7 +77,7 @@ fn Checker.check(edit self, to_read: Site, number: Size, edit reader: Scanner) f
     fail e
   }
 
-  @verdicts.push(Verdict { number, found: @tally.finish(listed.file.name, title) })
+  @verdicts.push(Verdict { number, found: @tally.finish(listed.file, title) })
 }
 
 // The verdicts can be in any order, but there has to be one for each page.

@@ -162,6 +162,20 @@ test "search shows the pages that hold every word, best first" with scenarios {
   })
 }
 
+test "a short title comes first, and a long page doesn't win by its length" with scenarios {
+  with_site(() => {
+    write_file("site/a.txt", "{"oolong leaf ".repeat(3)}{" ".repeat(11_000)}")
+    write_file("site/b.txt", "{"oolong ".repeat(9)}leaf")
+    write_file("site/c.txt", "oolong leaf oolong leaf")
+    write_file("site/d.html", "<title>Oolong leaves</title>leaf")
+    write_file("site/e.html", "<title>An oolong leaf</title>oolong leaf")
+    write_file("site/f.html", "<title>Oolong \n\n &mdash; leaf</title>")
+    index_site()
+    expect names_shown(run_command("search site idx oolong leaf"))
+      == ["f.html", "e.html", "c.txt", "d.html", "b.txt", "a.txt"]
+  })
+}
+
 test "search refuses an empty search, and a missing or bad index" with scenarios {
   with_site(() => {
     expect run_command("search site idx tea") == trouble(`"idx": no such file or folder`)
@@ -281,6 +295,10 @@ test "an index that can't be skimmed is read whole" with scenarios {
       stderr: "1 match; 1 candidate, 0 false\n",
     }
   })
+}
+
+fn names_shown(result: CommandResult) -> List<Text> {
+  result.stdout.lines().filter(line => not line.starts_with(" ")).map(line => "{line.cut(':').0}")
 }
 
 fn pages_shown(result: CommandResult) -> List<Text> {

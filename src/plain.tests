@@ -1,17 +1,33 @@
 // The plain versions, which the tests compare the fast ones with.
+import printf { replace_control_chars }
+import ./index { PageFile }
 import ./pages { Page }
-import ./query { Match, Query }
+import ./query { Query }
+import ./ranking { Match }
 import ./snippet { Hit }
 import ./words
 
 // Returns none unless the page holds every word.
-pub fn confirm(wanted: Query, name: Str, page: Page) -> Match? {
+pub fn confirm(wanted: Query, file: PageFile, page: Page) -> Match? {
   body = on_one_line(page.body)
   body_hits = hits_in(body, wanted)
   hits = hits_in(page.title, wanted) + body_hits
   if Set.of(hits.map(hit => hit.word)).size < wanted.words.size { return none }
   title = on_one_line(page.title)
-  Match { name, title, snippet: snippet.excerpt(body, body_hits), hit_count: hits.size }
+  counts = List.filled_by(wanted.words.size, word => hits.count(hit => hit.word == word))
+  Match {
+    name: file.name,
+    title,
+    snippet: snippet.excerpt(body, body_hits),
+    class: if holds_all(page.title, wanted) { :title } else { :text },
+    title_length: replace_control_chars(title).char_list().size,
+    fewest_hits: counts.sorted()[0],
+    file_size: file.size,
+  }
+}
+
+fn holds_all(text: Str, wanted: Query) -> Bool {
+  Set.of(hits_in(text, wanted).map(hit => hit.word)).size == wanted.words.size
 }
 
 pub fn on_one_line(text: Str) -> Text { text.words().list().join(" ") }

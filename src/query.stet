@@ -1,13 +1,10 @@
 // A search, and what came of it.
-import ./snippet { Snippet }
+import ./ranking { Match }
 import ./words
 
 // The index is asked about the pieces, which are what `words.each_word` gives. A search word is the
 // positions of its pieces, in order. That's just one, except in a script without spaces.
 pub type Query { pub readonly pieces: Set<Text>, pub readonly words: Set<List<Size>> }
-
-// A page that holds all the search words. The title and the snippet have single spaces.
-pub data Match { name: Text, title: Text, snippet: Snippet, hit_count: Size }
 
 // What came of reading one page, which is either a candidate or has changed since the build.
 pub data Reading { is_candidate: Bool, found: Match? }
@@ -32,7 +29,7 @@ pub fn Query.parse(text: Str) -> Query? {
   if found.is_empty() { none } else { Query { pieces, words: Set.of(found) } }
 }
 
-// The matches that have the most hits come first, and ties keep their order.
+// The best matches come first.
 pub fn Outcome.of(take readings: List<Reading>) -> Outcome {
   claim result.candidates == (old readings).count(reading => reading.is_candidate)
   claim result.false_candidates
@@ -53,6 +50,6 @@ pub fn Outcome.of(take readings: List<Reading>) -> Outcome {
     }
   }
 
-  matches.sort_by_int(found => -found.hit_count)
+  ranking.sort(edit matches)
   Outcome { matches, candidates, false_candidates, changed_pages: page_count - candidates }
 }

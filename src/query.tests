@@ -10,7 +10,7 @@ test "a search word is split into pieces, and each word and piece is kept once" 
 
 test "only a candidate can be a false one, and the best match comes first" {
   weak = match_with("a")
-  strong = Match { ..weak, name: "b", hit_count: 2 }
+  strong = Match { ..weak, name: "b", fewest_hits: 2 }
   tied = Match { ..weak, name: "c" }
   outcome = Outcome.of([
     Reading { is_candidate: true, found: weak },

@@ -2,7 +2,8 @@
 import printf { replace_control_chars }
 import unicode
 import ./index { Index }
-import ./query { Match, Outcome, Query }
+import ./query { Outcome, Query }
+import ./ranking { Match }
 import ./vocabulary { max_bits }
 
 const printable = ascii_set_where(c => c is ' '..='~')

@@ -5,7 +5,7 @@ import system { FileTime }
 import ./corpus { Corpus }
 import ./index { Index, PageFile }
 import ./plain_build
-import ./query { Match }
+import ./ranking { Match }
 import ./snippet { Snippet }
 import ./vocabulary { Percent }
 import ./window { Window }
@@ -54,7 +54,19 @@ pub fn dealt_index(site: [List<Text>], share: Percent, cores: Size, turns: [(Int
 }
 
 pub fn match_with(name: Str, title: Str = "", snippet: Snippet = [""]) -> Match {
-  Match { name, title, snippet, hit_count: 1 }
+  Match {
+    name,
+    title,
+    snippet,
+    class: :text,
+    title_length: title.char_count(),
+    fewest_hits: 1,
+    file_size: 0,
+  }
+}
+
+pub fn file_with(name: Str, size: Size = 0) -> PageFile {
+  PageFile { name, size, modified: FileTime.from_seconds(0) }
 }
 
 // These differ in case, in size, and in how they fold.

@@ -2,7 +2,7 @@ import sim
 import ./pages { Page }
 import ./plain
 import ./query { Query }
-import ./samples { any_html, any_markdown, any_prose, any_search }
+import ./samples { any_html, any_markdown, any_prose, any_search, file_with }
 import ./tally { Tally }
 
 // Scans a page in pieces of at most `most` bytes.
@@ -83,7 +83,8 @@ test "windows give the match that the whole page does" (size: u8) {
   page = "{any_search()} ".repeat(Sim.below(2)) + any_prose(Int(size) * 2)
   var reader = Scanner(), tally = Tally(wanted)
   reader.scan(:plain, page, sim.one_of([20, 500]), part => tally.add(part))
-  expect tally.finish("a", "") == plain.confirm(wanted, "a", Page { title: "", body: page })
+  file = file_with("a")
+  expect tally.finish(file, "") == plain.confirm(wanted, file, Page { title: "", body: page })
 }
 
 test "the quick check passes only UTF-8, at any place in a block" {

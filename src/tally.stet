@@ -1,6 +1,8 @@
 // Confirms a candidate against its page, a window at a time.
 import ./finder { Finder }
-import ./query { Match, Query }
+import ./index { PageFile }
+import ./query { Query }
+import ./ranking { Match }
 import ./snippet { Hit, Snippet }
 import ./window { Viewer, Window }
 
@@ -8,8 +10,8 @@ import ./window { Viewer, Window }
 pub type Tally {
   pub readonly finder: Finder,
   pub readonly is_seen: List<Bool>,  // for each search word
-  hit_count: Size = 0,
-  most: Size = 0,  // how many different search words the excerpt's stretch has
+  hit_counts: List<Size>,            // also for each
+  most: Size = 0,                    // how many different search words the excerpt's stretch has
   excerpt: Snippet? = none,
   hits: List<Hit> = [],
   line: List<u8> = [],
@@ -19,7 +21,10 @@ pub type Tally {
 
 // Whether it has seen nothing of a page.
 pub spec fn Tally.is_fresh(self) -> Bool {
-  not @is_seen.has(true) and @hit_count == 0 and @most == 0 and @excerpt is none
+  not @is_seen.has(true)
+    and (every count in @hit_counts { count == 0 })
+    and @most == 0
+    and @excerpt is none
 }
 
 // Whether it looks for the same words as the earlier one.
@@ -37,6 +42,7 @@ pub fn Tally.new(wanted: Query) -> Tally {
   Tally {
     finder: Finder(wanted),
     is_seen: List.filled(wanted.words.size, false),
+    hit_counts: List.filled(wanted.words.size, Size(0)),
     counts: List.filled(wanted.words.size, Size(0)),
   }
 }
@@ -46,7 +52,8 @@ pub Tally is Viewer {
     claim @is_fresh() and @is_for_search_of(old self)
 
     @is_seen.fill(false)
-    (@hit_count, @most, @excerpt) = (0, 0, none)
+    @hit_counts.fill(0)
+    (@most, @excerpt) = (0, none)
   }
 
   fn add(edit self, part: Window) {
@@ -60,7 +67,7 @@ pub Tally is Viewer {
 
     @finder.find(part.text, part.to, edit @hits, edit @folded)
     first_new = @hits.partition_point(hit => hit.start < part.from)
-    @hit_count += @hits.size - first_new
+    for hit in @hits[first_new..] { @hit_counts[hit.word] += 1 }
     mark_seen(edit @is_seen, @hits)
 
     if @better_stretch(part.text, first_new) is some((first, last)) {
@@ -72,7 +79,7 @@ pub Tally is Viewer {
 }
 
 // Returns none unless the title and the windows hold every word, and resets the tally.
-pub fn Tally.finish(edit self, name: Str, title: Str) -> Match? {
+pub fn Tally.finish(edit self, file: PageFile, title: Str) -> Match? {
   claim (result is not none) == every word in 0..old @is_seen.size {
     (old @is_seen)[word] or has_word(title_hits(@finder, title), word)
   }
@@ -83,14 +90,19 @@ pub fn Tally.finish(edit self, name: Str, title: Str) -> Match? {
   padded = window.padded(title)
   @find_in_line(padded, 0, padded.size - window.padding)
   mark_seen(edit @is_seen, @hits)
+  for hit in @hits { @hit_counts[hit.word] += 1 }
   found = if @is_seen.has(false) {
     none
   } else {
+    shown_title = line_text(@line)
     Match {
-      name,
-      title: line_text(@line),
+      name: file.name,
+      title: shown_title,
       snippet: @excerpt.take() else [""],
-      hit_count: @hit_count + @hits.size,
+      class: if has_every_word(@hits, @is_seen.size) { :title } else { :text },
+      title_length: shown_title.char_count(),
+      fewest_hits: @hit_counts.min() else panic("a search has a word"),
+      file_size: file.size,
     }
   }
 
@@ -154,6 +166,13 @@ fn Tally.find_in_line(edit self, text: [u8], from: Size, to: Size) {
 
 fn line_text(line: [u8]) -> Str {
   line[1..line.size - window.padding].utf8() else panic("a window is UTF-8")
+}
+
+fn has_every_word(hits: [Hit], word_count: Size) -> Bool {
+  if hits.size < word_count { return false }
+  var is_seen = List.filled(word_count, false)
+  mark_seen(edit is_seen, hits)
+  not is_seen.has(false)
 }
 
 fn mark_seen(edit is_seen: [Bool], hits: [Hit]) {

@@ -1,31 +1,41 @@
 import sim
 import ./pages { Page }
 import ./plain
-import ./samples { any_prose, any_search }
+import ./samples { any_prose, any_search, file_with }
+
+const file = file_with("a", 7)
 
 fn query_of(search: Str) -> Query { Query.parse(search) else panic("the search has words") }
 
 fn Tally.confirm(edit self, page: Page) -> Match? {
   @add(Window.whole(window.padded(page.body)))
-  @finish("a", page.title)
+  @finish(file, page.title)
 }
 
-fn hit_count(search: Str) -> Size? {
+fn fewest_hits(search: Str) -> Size? {
   var tally = Tally(query_of(search))
   tally.confirm(Page {
     title: "Green Tea",
     body: "Steep the tea, then the teapot's done.",
-  })?.hit_count
+  })?.fewest_hits
 }
 
-test hit_count {
+test fewest_hits {
   "tea"         => 2
   "TEA tea"     => 2
-  "green steep" => 2
-  "teapot's"    => 2
+  "green steep" => 1
+  "teapot's"    => 1
+  "tea the"     => 2
+  "tea green"   => 1
   "tea coffee"  => none
   "pot"         => none
   "teasteep"    => none
+}
+
+test "a title's length is its characters as they're printed" {
+  var tally = Tally(query_of("thé"))
+  found = tally.confirm(Page { title: " Thé \r\n 東京\u{1b} ", body: "" }) else panic("it matches")
+  expect found.class == :title and found.title_length == 7
 }
 
 test "a tally agrees with the plain version, page after page" (size: u8) {
@@ -38,7 +48,7 @@ test "a tally agrees with the plain version, page after page" (size: u8) {
       body: any_prose(Sim.below(Int(size) + 1)),
     }
 
-    expect tally.confirm(page) == plain.confirm(wanted, "a", page)
+    expect tally.confirm(page) == plain.confirm(wanted, file, page)
   }
 }
 
@@ -51,6 +61,6 @@ test "words are near each other if they would be with single spaces" {
       body: "tea {"so on ".repeat(40)} green \n\n {"x".repeat(gap)}     tea",
     }
 
-    expect tally.confirm(page) == plain.confirm(wanted, "a", page)
+    expect tally.confirm(page) == plain.confirm(wanted, file, page)
   }
 }
