@@ -176,6 +176,18 @@ test "a short title comes first, and a long page doesn't win by its length" with
   })
 }
 
+test "a heading with every word comes after titles and before text" with scenarios {
+  with_site(() => {
+    write_file("site/a.html", "<h2>Oolong</h2><h2>Leaf</h2>oolong leaf")
+    write_file("site/b.html", "<h2>Oolong leaf</h2>")
+    write_file("site/c.html", "<h2>Oolong leaf</h2><template></template>")  // This one is unusual.
+    write_file("site/d.html", "<title>A long title about an oolong leaf</title>")
+    index_site()
+    expect names_shown(run_command("search site idx oolong leaf"))
+      == ["d.html", "b.html", "c.html", "a.html"]
+  })
+}
+
 test "search refuses an empty search, and a missing or bad index" with scenarios {
   with_site(() => {
     expect run_command("search site idx tea") == trouble(`"idx": no such file or folder`)

@@ -3,6 +3,7 @@
 import html
 import masks
 import ./pages
+import ./window { HeadingEdge }
 
 pub data Unusual {}
 
@@ -40,8 +41,14 @@ pub fn Markup.new() -> Markup { Markup {} }
 pub fn Markup.reset(edit self) { (@title, @open_drawings) = ("", 0) }
 
 // Writes the text of `source` to `out`, and returns how many bytes it has read and written. It
-// stops within `margin` of the end, or before something that doesn't end in `source`.
-pub simd fn Markup.extract(edit self, source: [u8], edit out: [u8]) -> (Size, Size) {
+// stops within `margin` of the end, or before something that doesn't end in `source`. It calls
+// `visit` for each heading's tag, with the position in `out`.
+pub simd fn Markup.extract(
+  edit self,
+  source: [u8],
+  edit out: [u8],
+  visit: fn(HeadingEdge),
+) -> (Size, Size) {
   require out.size >= source.size
 
   limit = source.size - margin + 1
@@ -76,7 +83,11 @@ pub simd fn Markup.extract(edit self, source: [u8], edit out: [u8]) -> (Size, Si
         }
       }
 
-      (used, written) = @read_markup(source[at..], edit out[size..]) else return (at, size)
+      (used, written) = @read_markup(source[at..], edit out[size..], is_start => visit(HeadingEdge {
+        at: size,
+        is_start,
+      })) else return (at, size)
+
       (at, size) = (at + used, size + written)
     }
 
@@ -188,13 +199,19 @@ inline fn key_of(block: [u8], length: Size) -> u64 {
 inline fn slot_of(key: u64) -> Size { Size((key *% 0x9e37_79b9_7f4a_7c15) >> (64 - memo_bits)) }
 
 // Reads what's at the start of `source`, and returns how many bytes it has read and written, or
-// none if that doesn't end in `source`.
-fn Markup.read_markup(edit self, source: [u8], edit out: [u8]) -> (Size, Size)? {
+// none if that doesn't end in `source`. If it's a heading's tag, `on_heading` is told whether it's
+// a start tag.
+fn Markup.read_markup(
+  edit self,
+  source: [u8],
+  edit out: [u8],
+  on_heading: fn(Bool),
+) -> (Size, Size)? {
   match source[..3] {
     [0, ..] => fail Unusual {}
     ['&', ..] => @read_reference(source, edit out)
-    ['<', first, _] if first.is_letter() => @read_tag(source, 1, edit out)
-    ['<', '/', first] if first.is_letter() => @read_tag(source, 2, edit out)
+    ['<', first, _] if first.is_letter() => @read_tag(source, 1, edit out, on_heading)
+    ['<', '/', first] if first.is_letter() => @read_tag(source, 2, edit out, on_heading)
     ['<', '!' | '?' | '/', _] => (try @comment_end(source), 0)
     else => {
       out[0] = '<'
@@ -240,7 +257,13 @@ fn Markup.comment_end(self, source: [u8]) -> Size? {
   (try source.find('>')) + 1
 }
 
-fn Markup.read_tag(edit self, source: [u8], name_start: Size, edit out: [u8]) -> (Size, Size)? {
+fn Markup.read_tag(
+  edit self,
+  source: [u8],
+  name_start: Size,
+  edit out: [u8],
+  on_heading: fn(Bool),
+) -> (Size, Size)? {
   name_end = name_start + source[name_start..].find_in_or_end(name_enders)
   end = try tag_end(source, name_end)
   key = key_of(source, name_end + 1)
@@ -248,10 +271,16 @@ fn Markup.read_tag(edit self, source: [u8], name_start: Size, edit out: [u8]) ->
   out[0] = ' '
   if memo.key == key { return (end, memo.size) }
 
+  // A heading's tag never gets a memo, or `extract` would pass over it.
+  is_start = name_start == 1
+  if source[name_start..name_end] is ['h' | 'H', '1'..='6'] {
+    on_heading(is_start)
+    return (end, 1)
+  }
+
   // The tokenizer changes a zero byte in a name, but no such name means anything.
   name = source[name_start..name_end].lower_ascii().into_text() else fail Unusual {}
   gap = if pages.separates_words(name) { " " } else { "" }
-  is_start = name_start == 1
   if name == "svg" {
     @open_drawings = if is_start { @open_drawings + 1 } else { max(@open_drawings - 1, 0) }
   } else if is_start and has_own_rules(name) {

@@ -2,12 +2,14 @@
 import html
 import extra/mime
 import html/appearance
+import ./window { HeadingEdge }
 import ./words
 
 pub type Kind = html | markdown | plain
 
-// The title is empty if the page has none. It isn't repeated in the body.
-pub data Page { title: Text, body: Text }
+// The title is empty if the page has none. It isn't repeated in the body. The edges' positions are
+// in `window.padded(body)`, which has one more space at its start.
+pub data Page { title: Text, body: Text, edges: List<HeadingEdge> = [] }
 
 // Returns none for a file that isn't a page.
 pub fn kind_of(name: Str) -> Kind? {
@@ -71,7 +73,7 @@ type Place = body | title | reading
 // The readings go after the rest of the body, so that they don't break up the words below them.
 fn parse_html(source: Str) -> Page {
   var title = "", body = "", readings = "", place = Place.body
-  var tokens = html.tokenizer(source)
+  var edges = List<HeadingEdge>(), tokens = html.tokenizer(source)
   while tokens.next() is some(token) {
     match token {
       :start(tag) if is_unseen(tag) => {
@@ -83,8 +85,14 @@ fn parse_html(source: Str) -> Page {
         readings.push(' ')
         place = :reading
       }
-      :start(tag) => pass_tag(tag.name, edit body, edit place)
-      :end(name) => pass_tag(name, edit body, edit place)
+      :start(tag) => {
+        pass_tag(tag.name, edit body, edit place)
+        if is_heading(tag.name) { edges.push(HeadingEdge { at: body.size, is_start: true }) }
+      }
+      :end(name) => {
+        pass_tag(name, edit body, edit place)
+        if is_heading(name) { edges.push(HeadingEdge { at: body.size, is_start: false }) }
+      }
       :text(text) => match place {
         :body => body.add(text)
         :title => title.add(text)
@@ -95,7 +103,7 @@ fn parse_html(source: Str) -> Page {
   }
 
   body.add(readings)
-  Page { title: title.trim(), body }
+  Page { title: title.trim(), body, edges }
 }
 
 // A reading's end tag is optional, so what follows one or holds it ends it too.
@@ -103,6 +111,8 @@ fn pass_tag(name: Str, edit body: Text, edit place: Place) {
   if separates_words(name) { body.push(' ') }
   if separates_words(name) or is_reading(name) or name is "ruby" | "rb" { place = :body }
 }
+
+fn is_heading(tag_name: Str) -> Bool { tag_name is "h1" | "h2" | "h3" | "h4" | "h5" | "h6" }
 
 pub fn is_reading(tag_name: Str) -> Bool { tag_name is "rt" | "rp" }
 

@@ -1,4 +1,5 @@
 import sim
+import ./plain
 
 test kind_of {
   "index.html"     => :html
@@ -103,6 +104,20 @@ test "the title is kept apart from the body" {
   expect page.title == "Tea & cake" and page.body.trim() == "Recipes"
   expect Page.parse(:plain, "# Tea\r\n<b>") == Page { title: "Tea", body: "<b>" }
   expect Page.parse(:plain, "Tea\n# Cake") == Page { title: "", body: "Tea\n# Cake" }
+}
+
+fn html_headings(source: Str) -> List<Text> { plain.headings(Page.parse(:html, source)) }
+
+test html_headings {
+  "a<h1>b <em>c</em></h1>d<H6 id=e>f</H6>" => ["b c", "f"]
+  "<h2>a</h3>b</h2>c"                      => ["a"]
+  "<h2>a<h3>b</h3>c</h2>"                  => ["a", "b"]
+  "<div><h4/>a</div><p>b"                  => ["a b"]
+  "<h0>a<h7>b<h11>c<hr>d<header>e"         => []
+  "<h5>a<!-- </h5> --><script></h5></script><template></h5></template> b" => ["a b"]
+  "<template><h1></template><textarea><h1></textarea>&lt;h1>" => []
+  "<h1><ruby>東<rt>とう</rt></ruby></h1>"  => ["東"]
+  "# a\n"                                  => []
 }
 
 fn title_and_body(markdown: Str) -> (Text, Text) {

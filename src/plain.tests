@@ -19,7 +19,13 @@ pub fn confirm(wanted: Query, file: PageFile, page: Page) -> Match? {
     name: file.name,
     title,
     snippet: snippet.excerpt(body, body_hits),
-    class: if holds_all(page.title, wanted) { :title } else { :text },
+    class: if holds_all(page.title, wanted) {
+      :title
+    } else if headings(page).any(heading => holds_all(heading, wanted)) {
+      :heading
+    } else {
+      :text
+    },
     title_length: replace_control_chars(title).char_list().size,
     fewest_hits: counts.sorted()[0],
     file_size: file.size,
@@ -28,6 +34,17 @@ pub fn confirm(wanted: Query, file: PageFile, page: Page) -> Match? {
 
 fn holds_all(text: Str, wanted: Query) -> Bool {
   Set.of(hits_in(text, wanted).map(hit => hit.word)).size == wanted.words.size
+}
+
+// The text of each heading, on one line.
+pub fn headings(page: Page) -> List<Text> {
+  var found = List<Text>()
+  for number, edge in page.edges {
+    end = page.edges.get(number + 1)?.at else page.body.size
+    if edge.is_start { found.push(on_one_line(page.body[edge.at..end])) }
+  }
+
+  found
 }
 
 pub fn on_one_line(text: Str) -> Text { text.words().list().join(" ") }

@@ -2,7 +2,7 @@
 import ./snippet { Snippet }
 
 // What holds all the search words, best first.
-pub type Class = title | text
+pub type Class = title | heading | text
 
 // A page that holds all the search words. The title and the snippet have single spaces.
 // `title_length` is in characters, and `fewest_hits` counts the search word that the page has least

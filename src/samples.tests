@@ -124,6 +124,13 @@ const ordinary_markup: List<Text> = [
   "<p>",
   "</p>",
   "<P\nclass='a>b'>",
+  "<h1>",
+  "</h1>",
+  "<H6 id='a>b'>",
+  "</h3 >",
+  "<h2/>",
+  "<h7>",
+  "<h11>",
   "<em>",
   "</EM>",
   "<br/>",
@@ -185,6 +192,9 @@ const scraps: List<Text> = [
   "\r",
   "<a ",
   "<p ",
+  "<h1",
+  "<h2>",
+  "</h2>",
   "b=",
   "<!--",
   "-->",

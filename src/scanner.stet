@@ -5,7 +5,7 @@ import masks
 import ./markdown
 import ./markup { Markup, Unusual }
 import ./pages { Kind }
-import ./window { Window }
+import ./window { HeadingEdge, Window }
 
 // It's used for page after page, to keep its buffers.
 pub type Scanner {
@@ -17,6 +17,7 @@ pub type Scanner {
   text: List<u8> = [],  // The first `size` bytes are in use, and those before `from` were visited.
   size: Size = 0,
   from: Size = 0,
+  edges: List<HeadingEdge> = [],  // those in `text` that haven't been visited
 }
 
 const byte_order_mark = "\u{feff}"
@@ -26,6 +27,7 @@ pub fn Scanner.new() -> Scanner { Scanner {} }
 pub fn Scanner.begin(edit self, kind: Kind) {
   (@kind, @is_at_start, @checked, @plain_title, @size, @from) = (kind, true, 0, "", 1, 0)
   @tags.reset()
+  @edges.clear()
   @text.grow_to(1, ' ')
   @text[0] = ' '
 }
@@ -136,8 +138,11 @@ fn Scanner.add_text(edit self, text: [u8]) {
 // Returns how much of `source` it has read.
 fn Scanner.add_html(edit self, source: [u8]) -> Size {
   if markup.may_name_other_charset(source) { fail Unusual {} }
-  (used, written) =
-    @tags.extract(source[..max(source.size - markup.margin, 0)], edit @text[@size..])
+  (used, written) = @tags.extract(
+    source[..max(source.size - markup.margin, 0)],
+    edit @text[@size..],
+    edge => @edges.push(HeadingEdge { ..edge, at: @size + edge.at }),
+  )
   @size += written
   used
 }
@@ -155,10 +160,13 @@ fn Scanner.show_what_is_ready(edit self, visit: fn(Window)) {
   keep = window.reach_back(@text, to, window.context)
   @text.copy_items(keep, 0, @size - keep)
   (@size, @from) = (@size - keep, to - keep)
+  for edit edge in @edges { edge.at -= keep }
 }
 
 // Shows the text up to `to`, with context up to `end`.
 fn Scanner.show(edit self, to: Size, end: Size, visit: fn(Window)) {
   @text[end..end + window.padding].fill(' ')
-  visit(Window { text: @text[..end + window.padding], from: @from, to })
+  shown = @edges.partition_point(edge => edge.at < to)
+  visit(Window { text: @text[..end + window.padding], from: @from, to, edges: @edges[..shown] })
+  @edges.remove_range(0, shown)
 }

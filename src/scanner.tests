@@ -16,21 +16,26 @@ fn Scanner.scan(edit self, kind: Kind, contents: [u8], most: Size, visit: fn(Win
   }
 }
 
-// Returns false if the page is unusual. Otherwise its text has to be the plain version's.
+// Returns false if the page is unusual. Otherwise its text and headings have to be the plain
+// version's.
 fn Scanner.check(edit self, kind: Kind, contents: [u8]) -> Bool {
-  var body = List<u8>()
-  @scan(
-    kind,
-    contents,
-    sim.one_of([1 << 20, 300, 9]),
-    part => body.extend(part.text[part.from..part.to]),
-  ) catch _ {
+  var body = List<u8>(), edges = List<HeadingEdge>()
+  @scan(kind, contents, sim.one_of([1 << 20, 300, 9]), part => {
+    for edge in part.edges {
+      expect part.from <= edge.at < part.to and part.text[edge.at].is_space()
+      edges.push(HeadingEdge { ..edge, at: body.size + edge.at - part.from })
+    }
+
+    body.extend(part.text[part.from..part.to])
+  }) catch _ {
     return false
   }
 
   expected = Page.parse(kind, contents)
   expect plain.on_one_line(@title()) == plain.on_one_line(expected.title)
   expect body.utf8().map(text => plain.on_one_line(text)) == plain.on_one_line(expected.body)
+  expect plain.headings(Page { title: "", body: body.utf8_lossy(), edges })
+    == plain.headings(expected)
   true
 }
 
@@ -85,6 +90,23 @@ test "windows give the match that the whole page does" (size: u8) {
   reader.scan(:plain, page, sim.one_of([20, 500]), part => tally.add(part))
   file = file_with("a")
   expect tally.finish(file, "") == plain.confirm(wanted, file, Page { title: "", body: page })
+}
+
+test "a heading is searched as one, however many windows it takes" (size: u8) {
+  search = any_search()
+  wanted = Query.parse(search) else panic("the search has words")
+  var reader = Scanner(), tally = Tally(wanted)
+  for _ in 0..3 {
+    var page = ""
+    for _ in 0..size % 24 {
+      page.add(sim.one_of<Text>(["<h1>", "</h2>", "so on ".repeat(90), "so on ".repeat(9)]))
+      page.add(" {sim.one_of(search.words().list())} ")
+    }
+
+    reader.scan(:html, page, sim.one_of([20, 500]), part => tally.add(part))
+    file = file_with("a")
+    expect tally.finish(file, "") == plain.confirm(wanted, file, Page.parse(:html, page))
+  }
 }
 
 test "the quick check passes only UTF-8, at any place in a block" {

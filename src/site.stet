@@ -110,7 +110,7 @@ pub fn Site.show<V: Viewer>(self, listed: Listed, edit reader: Scanner, edit vie
 
   viewer.reset()
   page = @read(listed)
-  viewer.add(Window.whole(window.padded(page.body)))
+  viewer.add(Window.whole(window.padded(page.body), page.edges))
   page.title
 }
 

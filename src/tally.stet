@@ -1,5 +1,6 @@
 // Confirms a candidate against its page, a window at a time.
 import ./finder { Finder }
+import ./headings { HeadingSearch }
 import ./index { PageFile }
 import ./query { Query }
 import ./ranking { Match }
@@ -11,7 +12,8 @@ pub type Tally {
   pub readonly finder: Finder,
   pub readonly is_seen: List<Bool>,  // for each search word
   hit_counts: List<Size>,            // also for each
-  most: Size = 0,                    // how many different search words the excerpt's stretch has
+  headings: HeadingSearch,
+  most: Size = 0,  // how many different search words the excerpt's stretch has
   excerpt: Snippet? = none,
   hits: List<Hit> = [],
   line: List<u8> = [],
@@ -23,6 +25,7 @@ pub type Tally {
 pub spec fn Tally.is_fresh(self) -> Bool {
   not @is_seen.has(true)
     and (every count in @hit_counts { count == 0 })
+    and @headings.is_fresh()
     and @most == 0
     and @excerpt is none
 }
@@ -43,6 +46,7 @@ pub fn Tally.new(wanted: Query) -> Tally {
     finder: Finder(wanted),
     is_seen: List.filled(wanted.words.size, false),
     hit_counts: List.filled(wanted.words.size, Size(0)),
+    headings: HeadingSearch(wanted.words.size),
     counts: List.filled(wanted.words.size, Size(0)),
   }
 }
@@ -53,6 +57,7 @@ pub Tally is Viewer {
 
     @is_seen.fill(false)
     @hit_counts.fill(0)
+    @headings.reset()
     (@most, @excerpt) = (0, none)
   }
 
@@ -68,6 +73,7 @@ pub Tally is Viewer {
     @finder.find(part.text, part.to, edit @hits, edit @folded)
     first_new = @hits.partition_point(hit => hit.start < part.from)
     for hit in @hits[first_new..] { @hit_counts[hit.word] += 1 }
+    @headings.add(part.edges, @hits[first_new..])
     mark_seen(edit @is_seen, @hits)
 
     if @better_stretch(part.text, first_new) is some((first, last)) {
@@ -99,7 +105,13 @@ pub fn Tally.finish(edit self, file: PageFile, title: Str) -> Match? {
       name: file.name,
       title: shown_title,
       snippet: @excerpt.take() else [""],
-      class: if has_every_word(@hits, @is_seen.size) { :title } else { :text },
+      class: if has_every_word(@hits, @is_seen.size) {
+        :title
+      } else if @headings.is_found {
+        :heading
+      } else {
+        :text
+      },
       title_length: shown_title.char_count(),
       fewest_hits: @hit_counts.min() else panic("a search has a word"),
       file_size: file.size,

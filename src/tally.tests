@@ -8,7 +8,7 @@ const file = file_with("a", 7)
 fn query_of(search: Str) -> Query { Query.parse(search) else panic("the search has words") }
 
 fn Tally.confirm(edit self, page: Page) -> Match? {
-  @add(Window.whole(window.padded(page.body)))
+  @add(Window.whole(window.padded(page.body), page.edges))
   @finish(file, page.title)
 }
 
@@ -30,6 +30,22 @@ test fewest_hits {
   "tea coffee"  => none
   "pot"         => none
   "teasteep"    => none
+}
+
+fn class_of(source: Str) -> ranking.Class? {
+  var tally = Tally(query_of("a 東京"))
+  tally.confirm(Page.parse(:html, source))?.class
+}
+
+test class_of {
+  "<title>東京 A</title><h1>a 東京</h1>"        => :title
+  "<title>a</title><h1>東京</h1><h1>a東京</h1>" => :heading
+  "<h1>東京 a</h1>"                             => :heading
+  "<title>a</title><h1>東京</h1>"               => :text
+  "<h1>a a</h1><h1>東京東京</h1>"               => :text
+  "a<h1>東京</h1>a"                             => :text
+  "<h1>a 東</h1>京 東京"                        => :text
+  "<h1>a 東</h1>京"                             => none
 }
 
 test "a title's length is its characters as they're printed" {

@@ -4,8 +4,12 @@ import masks
 
 // `text[from..to]` is the part, and the rest is there as context. On each side that's at least
 // `context` bytes other than spaces, or else all that the page has. The text is UTF-8, begins with
-// a space and ends with `padding` spaces. No word crosses `from` or `to`.
-pub data Window { text: [u8], from: Size, to: Size }
+// a space and ends with `padding` spaces. No word crosses `from` or `to`. `edges` are the part's
+// own, in order.
+pub data Window { text: [u8], from: Size, to: Size, edges: [HeadingEdge] }
+
+// The space at `at` ends any heading before it, and may start another.
+pub data HeadingEdge { at: Size, is_start: Bool }
 
 // Takes the windows of a page's body, in order.
 pub trait Viewer {
@@ -22,10 +26,10 @@ pub const padding = 128
 // Returns the text for a window that holds the whole of `body`.
 pub fn padded(body: [u8]) -> List<u8> { concat([" ", body, [u8(' '); padding]]) }
 
-pub fn Window.whole(text: [u8]) -> Window {
+pub fn Window.whole(text: [u8], edges: [HeadingEdge] = []) -> Window {
   require text.size > padding
 
-  Window { text, from: 0, to: text.size - padding }
+  Window { text, from: 0, to: text.size - padding, edges }
 }
 
 // Returns where a space is, with `count` or more other bytes between it and `from`, or else 0.
