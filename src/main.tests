@@ -181,10 +181,12 @@ test "a heading with every word comes after titles and before text" with scenari
     write_file("site/a.html", "<h2>Oolong</h2><h2>Leaf</h2>oolong leaf")
     write_file("site/b.html", "<h2>Oolong leaf</h2>")
     write_file("site/c.html", "<h2>Oolong leaf</h2><template></template>")  // This one is unusual.
+    write_file("site/c.md", "Dried\n## Oolong leaf, and much else besides that is rolled up\n")
+    write_file("site/d.txt", "Dried\n## Oolong leaf\n")
     write_file("site/d.html", "<title>A long title about an oolong leaf</title>")
     index_site()
     expect names_shown(run_command("search site idx oolong leaf"))
-      == ["d.html", "b.html", "c.html", "a.html"]
+      == ["d.html", "b.html", "c.html", "c.md", "a.html", "d.txt"]
   })
 }
 

@@ -41,22 +41,52 @@ fn parse_plain(text: Str) -> Page {
 
 // Front matter stays in the body, apart from its title's line.
 fn parse_markdown(text: Str) -> Page {
-  var lines = text.split('\n').list()
-  end = front_matter_end(lines) else return parse_plain(text)
-  at = lines[..end].find_where(line => line.starts_with("title:"))
-    else return Page { title: "", body: text }
-  title = without_quotes(lines.remove(at).trim_prefix("title:").trim())
-  Page { title, body: lines.join("\n") }
+  size = front_matter_size(text) else {
+    page = parse_plain(text)
+    return Page { ..page, edges: markdown_edges(page.body, 0) }
+  }
+
+  var lines = text[..size].split('\n').list(), title = ""
+  if lines.find_where(line => line.starts_with("title:")) is some(at) {
+    title = without_quotes(lines.remove(at).trim_prefix("title:").trim())
+  }
+
+  front = lines.join("\n")
+  body = front + text[size..]
+  Page { title, edges: markdown_edges(body, front.size), body }
 }
 
-// Returns the position of the line that ends the front matter. Each but the last had an LF.
-fn front_matter_end(lines: [Str]) -> Size? {
-  if lines[0].trim_suffix("\r") != "---" { return none }
-  for at in 1..lines.size {
-    if lines[at] == "---" or (lines[at] == "---\r" and at < lines.size - 1) { return at }
+// This counts both lines of dashes, with their endings.
+fn front_matter_size(text: Str) -> Size? {
+  var at: Size = 0
+  for line in text.split('\n') {
+    end = min(at + line.size + 1, text.size)
+    is_dashes = text[at..end] is "---" | "---\n" | "---\r\n"
+    if at == 0 and not is_dashes { break }
+    if at > 0 and is_dashes { return end }
+    at = end
   }
 
   none
+}
+
+fn markdown_edges(body: Str, from: Size) -> List<HeadingEdge> {
+  var edges = List<HeadingEdge>(), fence: Str? = none, at = from
+  for line in body[from..].split('\n') {
+    end = min(at + line.size + 1, body.size)
+    if fence is some(marks) {
+      if line.starts_with(marks) { fence = none }
+    } else if line.starts_with("```") or line.starts_with("~~~") {
+      fence = line[..3]
+    } else if line.cut(' ') is ("#" | "##" | "###" | "####" | "#####" | "######", some(_)) {
+      edges.push(HeadingEdge { at, is_start: true })
+      if end < body.size { edges.push(HeadingEdge { at: end, is_start: false }) }
+    }
+
+    at = end
+  }
+
+  edges
 }
 
 fn without_quotes(value: Str) -> Str {

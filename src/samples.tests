@@ -280,6 +280,15 @@ const line_starts: List<Text> = [
   "title: \"",
   " title: ",
   "# ",
+  "## ",
+  "###### ",
+  "####### ",
+  "#",
+  " # ",
+  "```",
+  "~~~",
+  "``",
+  "~~`",
 ]
 
 // Returns Markdown with about `size` lines, which often has front matter.

@@ -2,7 +2,7 @@
 // in memory whole. It only takes UTF-8, and fails with `Unusual` for a page that needs
 // `Page.parse`.
 import masks
-import ./markdown
+import ./markdown { Outline }
 import ./markup { Markup, Unusual }
 import ./pages { Kind }
 import ./window { HeadingEdge, Window }
@@ -14,6 +14,7 @@ pub type Scanner {
   checked: Size = 0,       // how much of the source that's left is known to be UTF-8
   plain_title: Text = "",  // that of a page which isn't HTML
   tags: Markup = Markup(),
+  outline: Outline = Outline(),
   text: List<u8> = [],  // The first `size` bytes are in use, and those before `from` were visited.
   size: Size = 0,
   from: Size = 0,
@@ -27,9 +28,10 @@ pub fn Scanner.new() -> Scanner { Scanner {} }
 pub fn Scanner.begin(edit self, kind: Kind) {
   (@kind, @is_at_start, @checked, @plain_title, @size, @from) = (kind, true, 0, "", 1, 0)
   @tags.reset()
+  @outline = Outline()
   @edges.clear()
   @text.grow_to(1, ' ')
-  @text[0] = ' '
+  @text[0] = '\n'  // The first line begins as any other does.
 }
 
 // The page's title, once all of the page has been added.
@@ -119,6 +121,12 @@ fn Scanner.body_start(edit self, source: [u8], is_last: Bool) -> Size? {
       @plain_title = front.title.utf8_lossy()
       @add_text(front.before)
       @add_text(front.after)
+
+      // On one line, it can't be taken for headings or fences.
+      for edit byte in @text[..@size] {
+        if byte == '\n' { byte = ' ' }
+      }
+
       body = body[front.size..]
     } else if not is_last {
       return none
@@ -166,7 +174,9 @@ fn Scanner.show_what_is_ready(edit self, visit: fn(Window)) {
 // Shows the text up to `to`, with context up to `end`.
 fn Scanner.show(edit self, to: Size, end: Size, visit: fn(Window)) {
   @text[end..end + window.padding].fill(' ')
+  text = @text[..end + window.padding]
+  if @kind is :markdown { @outline.add_edges(text, @from, to, edit @edges) }
   shown = @edges.partition_point(edge => edge.at < to)
-  visit(Window { text: @text[..end + window.padding], from: @from, to, edges: @edges[..shown] })
+  visit(Window { text, from: @from, to, edges: @edges[..shown] })
   @edges.remove_range(0, shown)
 }

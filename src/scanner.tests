@@ -54,7 +54,7 @@ test "broken HTML has the tokenizer's text, or is left to it" (size: u8) {
   }
 }
 
-test "Markdown is scanned, and has the plain version's text" (size: u8) {
+test "Markdown is scanned, and has the plain version's text and headings" (size: u8) {
   var reader = Scanner()
   for _ in 0..10 {
     page = any_markdown(size % 24)
@@ -69,7 +69,7 @@ test "any bytes have the plain version's text, or are left to it" (contents: Lis
 
 test "a title and a byte order mark are taken off a text" {
   var reader = Scanner()
-  for page in ["", "# ", "# Tea", "\u{feff}# Tea\r\nGreen\n# Cake", "#Tea\n", " # Tea\n"] {
+  for page in ["", "#", "# ", "# Tea", "\u{feff}# Tea\r\nGreen\n# Cake", "#Tea\n", " # Tea\n"] {
     expect reader.check(:plain, page) and reader.check(:markdown, page)
   }
 }
@@ -92,20 +92,27 @@ test "windows give the match that the whole page does" (size: u8) {
   expect tally.finish(file, "") == plain.confirm(wanted, file, Page { title: "", body: page })
 }
 
-test "a heading is searched as one, however many windows it takes" (size: u8) {
+test "a heading is searched as one, however many windows it takes" (size: u8, kind: Kind) {
   search = any_search()
   wanted = Query.parse(search) else panic("the search has words")
   var reader = Scanner(), tally = Tally(wanted)
   for _ in 0..3 {
     var page = ""
     for _ in 0..size % 24 {
-      page.add(sim.one_of<Text>(["<h1>", "</h2>", "so on ".repeat(90), "so on ".repeat(9)]))
+      page.add(sim.one_of<Text>([
+        "<h1>",
+        "</h2>",
+        "\n## ",
+        "\n~~~",
+        "so on ".repeat(90),
+        "so on ".repeat(9),
+      ]))
       page.add(" {sim.one_of(search.words().list())} ")
     }
 
-    reader.scan(:html, page, sim.one_of([20, 500]), part => tally.add(part))
+    reader.scan(kind, page, sim.one_of([20, 500]), part => tally.add(part))
     file = file_with("a")
-    expect tally.finish(file, "") == plain.confirm(wanted, file, Page.parse(:html, page))
+    expect tally.finish(file, "") == plain.confirm(wanted, file, Page.parse(kind, page))
   }
 }
 
