@@ -9,6 +9,7 @@ import ./index { Index }
 import ./index_file
 import ./model { is_index_of }
 import ./pages
+import ./paging { Count }
 import ./query { Query }
 import ./report
 import ./site { Site }
@@ -32,11 +33,15 @@ data IndexOptions {
 
 data SearchOptions {
   size_only: Bool,  // notice changed pages by their size alone, as a copy of the site needs
+  skip: Count = Count { value: 0 },  // leave out the first N matches
+  limit: Limit?,  // print at most N matches
 }
+
+type Limit = Count where it.value >= 1, "must be at least 1"
 
 Command is cli.Cli
 IndexOptions is cli.Cli { out as "-o --out INDEX", share as "--share PERCENT" }
-SearchOptions is cli.Cli
+SearchOptions is cli.Cli { skip as "--skip N", limit as "--limit N" }
 
 table Misuse            | message: LogLine {
   index_named_like_page | "--out can't be named like a page"
@@ -78,7 +83,7 @@ fn run(command: Command) -> u8 {
     }
     :search(folder, saved, words, options) => {
       wanted = parse_query(words)
-      search(folder.path(), saved, wanted, options.size_only)
+      search(folder.path(), saved, wanted, options)
     }
     :inspect(saved, words) => {
       opened = load(saved)
@@ -189,7 +194,7 @@ spec fn holds(path: Path, contents: [u8]) -> Bool {
     and every io.read(from, _) returned whole { from != path or whole == contents }
 }
 
-fn search(folder: Path, saved: cli.File, wanted: Query, is_size_only: Bool) -> u8 {
+fn search(folder: Path, saved: cli.File, wanted: Query, options: SearchOptions) -> u8 {
   claim before consult(_, query) { identical(query, wanted) }
 
   // It reads each page that's listed and isn't ruled out, and knows which are candidates.
@@ -200,9 +205,9 @@ fn search(folder: Path, saved: cli.File, wanted: Query, is_size_only: Bool) -> u
       and is_permutation(
         to_read.pages,
         walking.found()
-          .filter(listed => sorter.standing(listed.file, is_size_only) is not :ruled_out),
+          .filter(listed => sorter.standing(listed.file, options.size_only) is not :ruled_out),
       )
-      and standings == to_read.pages.map(listed => sorter.standing(listed.file, is_size_only))
+      and standings == to_read.pages.map(listed => sorter.standing(listed.file, options.size_only))
   }
 
   // It reports the counts that `confirm` gave.
@@ -226,11 +231,13 @@ fn search(folder: Path, saved: cli.File, wanted: Query, is_size_only: Bool) -> u
 
   sorter = walking.list_beside(() => consult(saved, wanted))
   walking.list_rest()
-  to_read = walking.finish(listed => sorter.standing(listed.file, is_size_only) is not :ruled_out)
-  standings = to_read.pages.map(listed => sorter.standing(listed.file, is_size_only))
+  to_read =
+    walking.finish(listed => sorter.standing(listed.file, options.size_only) is not :ruled_out)
+  standings = to_read.pages.map(listed => sorter.standing(listed.file, options.size_only))
   outcome = confirm(to_read, standings, wanted)
+  shown = paging.screenful(outcome.matches, options.skip.value, options.limit?.value)
   io.with_stdout(add => {
-    for some_matches in outcome.matches.chunks(matches_per_write) {
+    for some_matches in shown.chunks(matches_per_write) {
       var text = ""
       for found in some_matches { report.add_match(edit text, found) }
       add(text)

@@ -190,6 +190,43 @@ test "a heading with every word comes after titles and before text" with scenari
   })
 }
 
+test "screenfuls make up the full list, and each has the whole search's counts" with scenarios {
+  with_site(() => {
+    for number in 0..5 { write_file("site/{number}.txt", "water") }
+    index_site()
+    whole = run_command("search site idx water")
+    limit = each(1, 3, 7, 8)
+    var joined = ""
+    for skip in 0..7 + limit by limit {
+      result = run_command("search site idx water --skip {skip} --limit {limit}")
+      expect result.exit_code == 0 and result.stderr == whole.stderr
+      expect names_shown(result).size == (7 - skip).clamp(0, limit)
+      joined.add(result.stdout)
+    }
+
+    expect joined == whole.stdout
+  })
+}
+
+test "--skip and --limit take whole numbers of any size, and nothing else" with scenarios {
+  with_site(() => {
+    index_site()
+    whole = run_command("search site idx water")
+    huge = "9".repeat(30)
+    expect run_command("search site idx water --skip 0 --limit {huge}") == whole
+    expect run_command("search site idx water --skip {huge}")
+      == CommandResult { ..whole, stdout: "" }
+    expect run_command("search site idx coffee --skip 1").exit_code == 1
+    for option in [
+      "--limit 0", "--limit -1", "--limit ten", "--limit", "--skip -1", "--skip 1.5", "--skip=",
+    ] {
+      result = run_command("search site idx water {option}")
+      expect result.exit_code == 2 and result.stdout == ""
+      expect result.stderr.contains(option.first_bytes("--skip".size))
+    }
+  })
+}
+
 test "search refuses an empty search, and a missing or bad index" with scenarios {
   with_site(() => {
     expect run_command("search site idx tea") == trouble(`"idx": no such file or folder`)
