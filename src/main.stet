@@ -35,6 +35,7 @@ data SearchOptions {
   size_only: Bool,  // notice changed pages by their size alone, as a copy of the site needs
   skip: Count = Count { value: 0 },  // leave out the first N matches
   limit: Limit?,  // print at most N matches
+  json: Bool,  // print one line of JSON, for a script
 }
 
 type Limit = Count where it.value >= 1, "must be at least 1"
@@ -61,8 +62,6 @@ BadIndex is Shown {
 
 // Saving an index is the only way that the program changes a file.
 claim never uses files except [files.read, build_index]
-
-const matches_per_write = 256
 
 const exit_no_match: u8 = 1
 const exit_trouble: u8 = 2
@@ -237,10 +236,10 @@ fn search(folder: Path, saved: cli.File, wanted: Query, options: SearchOptions) 
   outcome = confirm(to_read, standings, wanted)
   shown = paging.screenful(outcome.matches, options.skip.value, options.limit?.value)
   io.with_stdout(add => {
-    for some_matches in shown.chunks(matches_per_write) {
-      var text = ""
-      for found in some_matches { report.add_match(edit text, found) }
-      add(text)
+    if options.json {
+      report.write_json(outcome.matches.size, shown, add)
+    } else {
+      report.write_text(shown, add)
     }
   })
 

@@ -227,6 +227,101 @@ test "--skip and --limit take whole numbers of any size, and nothing else" with 
   })
 }
 
+fn with_tea_site(scene: fn()) {
+  log = "## green tea\ngreen tea{" ".repeat(6000)}"
+  scenarios.run(
+    main,
+    autostart: false,
+    files: [
+      ("site/tea.html", "<title>Green tea</title><p>Use cooler water."),
+      (
+        "site/post.md",
+        "---\ntitle: \"Brewing green tea\"\ntags: [japan]\n---\nGreen tea, or \"green\" tea.\n",
+      ),
+      (
+        "site/drinks.html",
+        "<title>Drinks</title><h2>Tea, <em>green</em> or black</h2><p>Both are good.",
+      ),
+      ("site/shop.md", "# Shop\n## Green tea\nSold out.\n"),
+      ("site/split.html", "<title>Tea</title><h2>Green</h2><h2>Tea</h2><p>tea tea tea"),
+      ("site/script.md", "```\n# green tea\n```\nGreen tea.\n"),
+      ("site/log.txt", log),
+      ("site/bread.txt", "Flour, water and salt.\n"),
+    ],
+    () => {
+      index_site()
+      scene()
+    },
+  )
+}
+
+test "the best pages come first, a screenful at a time" with scenarios {
+  with_tea_site(() => {
+    expect run_command("search site idx green tea").stdout == """
+      tea.html: Green tea
+        Use cooler water.
+      post.md: Brewing green tea
+        --- tags: [japan] --- [Green] [tea], or "[green]" [tea].
+      shop.md: Shop
+        ## [Green] [tea] Sold out.
+      drinks.html: Drinks
+        [Tea], [green] or black Both are good.
+      script.md
+        ``` # [green] [tea] ``` [Green] [tea].
+      split.html: Tea
+        [Green] [Tea] [tea] [tea] [tea]
+      log.txt
+        ## [green] [tea] [green] [tea]
+
+      """
+    expect run_command("search site idx tea green tea --skip 2 --limit 2") == CommandResult {
+      stdout: "shop.md: Shop\n  ## [Green] [tea] Sold out.\n"
+        + "drinks.html: Drinks\n  [Tea], [green] or black Both are good.\n",
+      stderr: "7 matches; 7 candidates, 0 false\n",
+    }
+
+    write_file("site/zen.md", "---\r\ntitle: 'Tea: green'\r\n---\r\nSit.\r\n")
+    result = run_command("search site idx green tea --limit 3")
+    expect result.exit_code == 0 and result.stderr.starts_with("8 matches")
+    expect result.stdout == """
+      tea.html: Green tea
+        Use cooler water.
+      zen.md: Tea: green
+        --- --- Sit.
+      post.md: Brewing green tea
+        --- tags: [japan] --- [Green] [tea], or "[green]" [tea].
+
+      """
+  })
+}
+
+test "--json prints one line, or nothing after an error" with scenarios {
+  with_tea_site(() => {
+    counts = "7 matches; 7 candidates, 0 false\n"
+    expect run_command("search site idx green tea --json --skip 1 --limit 4") == CommandResult {
+      stdout: `{"matches":7,"results":[`
+        + `{"page":"post.md","title":"Brewing green tea","in":"title","snippet":`
+        + `["--- tags: [japan] --- ","Green"," ","tea",", or \"","green","\" ","tea","."]},`
+        + `{"page":"shop.md","title":"Shop","in":"heading","snippet":`
+        + `["## ","Green"," ","tea"," Sold out."]},`
+        + `{"page":"drinks.html","title":"Drinks","in":"heading","snippet":`
+        + `["","Tea",", ","green"," or black Both are good."]},`
+        + `{"page":"script.md","title":"","in":"text","snippet":`
+        + "[\"``` # \",\"green\",\" \",\"tea\",\" ``` \",\"Green\",\" \",\"tea\",\".\"]}]}\n",
+      stderr: counts,
+    }
+
+    expect run_command("search site idx green tea --json --skip 7")
+      == CommandResult { stdout: `{"matches":7,"results":[]}` + "\n", stderr: counts }
+    nothing = run_command("search site idx title --json")
+    expect nothing.exit_code == 1 and nothing.stdout == `{"matches":0,"results":[]}` + "\n"
+    expect run_command("search site idx green tea --json --limit 0")
+      == trouble("--limit: must be at least 1 (see --help)")
+    expect run_command("search site nowhere tea --json")
+      == trouble(`"nowhere": no such file or folder`)
+  })
+}
+
 test "search refuses an empty search, and a missing or bad index" with scenarios {
   with_site(() => {
     expect run_command("search site idx tea") == trouble(`"idx": no such file or folder`)

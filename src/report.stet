@@ -1,4 +1,5 @@
 // Words what the commands print.
+import io
 import printf { replace_control_chars }
 import unicode
 import ./index { Index }
@@ -7,9 +8,35 @@ import ./ranking { Match }
 import ./vocabulary { max_bits }
 
 const printable = ascii_set_where(c => c is ' '..='~')
+const matches_per_write = 256
+
+pub fn write_text(shown: [Match], write: fn([u8]) fails io.Error) {
+  write_each(shown, (edit out, _, found) => add_match(edit out, found), write)
+}
+
+// `match_count` is that of the whole search.
+pub fn write_json(match_count: Size, shown: [Match], write: fn([u8]) fails io.Error) {
+  write("\{\"matches\":{match_count},\"results\":[")
+  write_each(shown, (edit out, number, found) => {
+    if number > 0 { out.push(',') }
+    add_json_match(edit out, found)
+  }, write)
+
+  write("]}\n")
+}
+
+fn write_each(shown: [Match], add: fn(edit Text, Size, Match), write: fn([u8]) fails io.Error) {
+  var out = ""
+  for number, found in shown {
+    add(edit out, number, found)
+    if (number + 1) % matches_per_write == 0 { write(replace(edit out, "")) }
+  }
+
+  write(out)
+}
 
 // Control characters are replaced, so that a page can't drive the terminal.
-pub fn add_match(edit out: Text, found: Match) {
+fn add_match(edit out: Text, found: Match) {
   add_safely(edit out, found.name)
   if not found.title.is_empty() { out.add(": ") }
   add_safely(edit out, found.title)
@@ -23,6 +50,27 @@ pub fn add_match(edit out: Text, found: Match) {
   }
 
   out.add("\n")
+}
+
+fn add_json_match(edit out: Text, found: Match) {
+  out.add(`{"page":`)
+  add_json_string(edit out, found.name)
+  out.add(`,"title":`)
+  add_json_string(edit out, found.title)
+  out.add(",\"in\":\"{found.class.name}\",\"snippet\":[")
+  for at, part in found.snippet {
+    if at > 0 { out.push(',') }
+    add_json_string(edit out, part)
+  }
+
+  out.add("]}")
+}
+
+// Every other character that JSON would have to escape is an unsafe one.
+fn add_json_string(edit out: Text, text: Str) {
+  out.push('"')
+  add_safely(edit out, text.replace(`\`, `\\`).replace(`"`, `\"`))
+  out.push('"')
 }
 
 // Most text has nothing to replace, and only what's beyond ASCII has to be decoded to tell.

@@ -41,5 +41,6 @@ test ! -s out
 if test -w /dev/full; then
   fails_with_2 index site -o site/search.idx > /dev/full
   fails_with_2 search site site/search.idx tea > /dev/full
+  fails_with_2 search site site/search.idx coffee --json > /dev/full
   fails_with_2 inspect site/search.idx > /dev/full
 fi
