@@ -29,7 +29,10 @@ fn write_each(shown: [Match], add: fn(edit Text, Size, Match), write: fn([u8]) f
   var out = ""
   for number, found in shown {
     add(edit out, number, found)
-    if (number + 1) % matches_per_write == 0 { write(replace(edit out, "")) }
+    if (number + 1) % matches_per_write == 0 {
+      write(out)
+      out.clear()
+    }
   }
 
   write(out)
@@ -41,13 +44,14 @@ fn add_match(edit out: Text, found: Match) {
   if not found.title.is_empty() { out.add(": ") }
   add_safely(edit out, found.title)
   out.add("\n  ")
-  for at, part in found.snippet {
-    if at > 0 {
-      out.push(if at % 2 == 1 { '[' } else { ']' })
+  is_all_safe = is_safe(found.snippet.text)  // That's quicker to tell once than for each part.
+  found.snippet.each_part((number, part) => {
+    if number > 0 {
+      out.push(if number % 2 == 1 { '[' } else { ']' })
     }
 
-    add_safely(edit out, part)
-  }
+    if is_all_safe { out.add(part) } else { add_safely(edit out, part) }
+  })
 
   out.add("\n")
 }
@@ -58,10 +62,10 @@ fn add_json_match(edit out: Text, found: Match) {
   out.add(`,"title":`)
   add_json_string(edit out, found.title)
   out.add(",\"in\":\"{found.class.name}\",\"snippet\":[")
-  for at, part in found.snippet {
-    if at > 0 { out.push(',') }
+  found.snippet.each_part((number, part) => {
+    if number > 0 { out.push(',') }
     add_json_string(edit out, part)
-  }
+  })
 
   out.add("]}")
 }
@@ -73,16 +77,20 @@ fn add_json_string(edit out: Text, text: Str) {
   out.push('"')
 }
 
-// Most text has nothing to replace, and only what's beyond ASCII has to be decoded to tell.
 fn add_safely(edit out: Text, text: Str) {
+  if is_safe(text) { out.add(text) } else { out.add(replace_control_chars(text)) }
+}
+
+// Most text has nothing to replace, and only what's beyond ASCII has to be decoded to tell.
+fn is_safe(text: Str) -> Bool {
   var at = text.skip(0, printable)
   while at < text.size {
     (char, size) = text.bytes.decode_char(at) else panic("the scan stops only between characters")
-    if char.is_unsafe_to_print() { return out.add(replace_control_chars(text)) }
+    if char.is_unsafe_to_print() { return false }
     at = text.skip(at + size, printable)
   }
 
-  out.add(text)
+  true
 }
 
 pub fn summary(outcome: Outcome) -> Text {

@@ -1,5 +1,6 @@
 import json { Json }
 import ./samples { match_with }
+import ./snippet
 
 test "text is made safe as the library would" (text: Text) {
   var out = ""
@@ -13,7 +14,7 @@ test "each character is made safe as the library would" {
       text = "a{Char.of(u32(code)) else panic("it isn't a surrogate")}é"
       safe = replace_control_chars(text)
       var out = ""
-      add_match(edit out, match_with(text, text, [text, text, text]))
+      add_match(edit out, match_with(name: text, title: text, text: text))
       expect out == "{safe}: {safe}\n  {safe}[{safe}]{safe}\n"
     }
   }
@@ -54,20 +55,27 @@ fn check_json(shown: [Match]) {
   expect usual.utf8() == from_json
 }
 
-test "JSON has what the usual output has, whatever the matches hold" (matches: List<Match>) {
-  check_json(matches.filter(found => found.snippet.size % 2 == 1))
+test "JSON has what the usual output has, whatever the matches hold" (
+  texts: List<(Text, Text, Text)>,
+  class: ranking.Class,
+) {
+  check_json(texts.map(((name, title, text)) => Match { ..match_with(name, title, text), class }))
 }
 
 test "any ASCII character can be anywhere in JSON, in a list of any length" {
   size = each(0, 1, matches_per_write - 1, matches_per_write, 2 * matches_per_write + 1)
   check_json(List.filled_by(size, number => {
     text = "{Char(u8(number % 128))}"
-    match_with(text, text, [text, text, text])
+    match_with(name: text, title: text, text: text)
   }))
 }
 
 test "only quotes and backslashes are escaped" {
-  found = match_with(`a/"b".md`, "é\u{2028}\u{7f}", [`[\n]`, "東", "\t"])
+  found = Match {
+    ..match_with(`a/"b".md`, "é\u{2028}\u{7f}"),
+    snippet: snippet.Snippet { text: "[\\n]東\t", spans: [(4, 7)] },
+  }
+
   expect json_of(1000, [found])
     == `{"matches":1000,"results":[{"page":"a/\"b\".md","title":"é��","in":"text",`
       + `"snippet":["[\\n]","東","�"]}]}`

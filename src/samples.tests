@@ -53,11 +53,12 @@ pub fn dealt_index(site: [List<Text>], share: Percent, cores: Size, turns: [(Int
   built
 }
 
-pub fn match_with(name: Str, title: Str = "", snippet: Snippet = [""]) -> Match {
+// The snippet has `text` three times, and the second is a hit.
+pub fn match_with(name: Str, title: Str = "", text: Str = "") -> Match {
   Match {
     name,
     title,
-    snippet,
+    snippet: Snippet { text: text.repeat(3), spans: [(text.size, 2 * text.size)] },
     class: :text,
     title_length: title.char_count(),
     fewest_hits: 1,

@@ -1,7 +1,7 @@
 // Cuts a short excerpt out of a page, with the search words set apart.
 
-// Plain text and hits in turn. It begins and ends with plain text, which may be empty.
-pub type Snippet = List<Text>
+// `spans` are where the hits start and end in the text. They're in order, and don't overlap.
+pub data Snippet { text: Text = "", spans: List<(Size, Size)> = [] }
 
 // One place where a search word appears. `word` is its position in the query.
 pub data Hit { word: Size, start: Size, end: Size }
@@ -20,17 +20,26 @@ pub fn excerpt(text: Str, hits: [Hit]) -> Snippet {
   from = start_before(text, first)
   to = end_after(text, last, from + target_size)
 
-  var parts = List<Text>(), at = from
-  for (start, end) in merged(hits.filter(hit => from <= hit.start and hit.end <= to)) {
-    parts.push(text[at..start])
-    parts.push(text[start..end])
+  (before, after) = (if from > 0 { "…" } else { "" }, if to < text.size { "…" } else { "" })
+  var spans = merged(hits.filter(hit => from <= hit.start and hit.end <= to))
+  for edit span in spans {
+    span = (span.0 - from + before.size, span.1 - from + before.size)
+  }
+
+  Snippet { text: "{before}{text[from..to]}{after}", spans }
+}
+
+// Calls `visit` with plain text and hits in turn, and with their numbers. The first and the last
+// are plain text, which may be empty.
+pub fn Snippet.each_part(self, visit: fn(Size, Str)) {
+  var at: Size = 0
+  for number, (start, end) in @spans {
+    visit(2 * number, @text[at..start])
+    visit(2 * number + 1, @text[start..end])
     at = end
   }
 
-  parts.push(text[at..to])
-  if from > 0 { parts[0].insert(0, "…") }
-  if to < text.size { parts[parts.size - 1].add("…") }
-  parts
+  visit(2 * @spans.size, @text[at..])
 }
 
 // Returns the start and end of the first short stretch that has the most different search words.

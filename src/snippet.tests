@@ -8,9 +8,7 @@ fn cut_out(text: Str, search: Str) -> Text {
   })
 
   var out = ""
-  for at, part in excerpt(text, hits) {
-    out.add(if at % 2 == 0 { part } else { "[{part}]" })
-  }
+  excerpt(text, hits).each_part((at, part) => out.add(if at % 2 == 0 { part } else { "[{part}]" }))
 
   out
 }
@@ -23,10 +21,16 @@ test cut_out {
   "私は東京都に住む", "東京都" => "私は[東京都]に住む"
 }
 
+fn parts_of(cut: Snippet) -> List<Text> {
+  var parts = List<Text>()
+  cut.each_part((_, part) => parts.push(part))
+  parts
+}
+
 test "an excerpt begins and ends with plain text, and has some between any two hits" {
   hits = [Hit { word: 0, start: 0, end: 3 }, Hit { word: 1, start: 3, end: 6 }]
-  expect excerpt("tea猫", hits) == ["", "tea", "", "猫", ""]
-  expect excerpt("", []) == [""]
+  expect parts_of(excerpt("tea猫", hits)) == ["", "tea", "", "猫", ""]
+  expect parts_of(excerpt("", [])) == [""]
 }
 
 test "the excerpt is where the words come together, and is cut between words" {

@@ -104,7 +104,7 @@ pub fn Tally.finish(edit self, file: PageFile, title: Str) -> Match? {
     Match {
       name: file.name,
       title: shown_title,
-      snippet: @excerpt.take() else [""],
+      snippet: @excerpt.take() else Snippet {},
       class: if has_every_word(@hits, @is_seen.size) {
         :title
       } else if @headings.is_found {
