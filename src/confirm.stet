@@ -26,6 +26,7 @@ spec fn is_outcome_of(outcome: Outcome, verdicts: [Verdict], standings: [Standin
       verdict => standings.get(verdict.number) == :candidate and verdict.found is none
     )
     and is_permutation(outcome.matches, verdicts.filter_map(verdict => verdict.found))
+    and ranking.is_best_first(outcome.matches)
 }
 
 // Reads each of the pages, which has the standing at its own position.

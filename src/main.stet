@@ -214,6 +214,22 @@ fn search(folder: Path, saved: cli.File, wanted: Query, options: SearchOptions) 
     last confirm(_, _, _) returned outcome and reported == outcome
   }
 
+  // Either form of output is given the screenful that was asked for, and JSON has the whole count.
+  claim before report.write_text(shown, _) {
+    not options.json
+      and last confirm(_, _, _) returned outcome
+      and shown == paging.screenful(outcome.matches, options.skip.value, options.limit?.value)
+  }
+
+  claim before report.write_json(count, shown, _) {
+    options.json
+      and last confirm(_, _, _) returned outcome
+      and count == outcome.matches.size
+      and shown == paging.screenful(outcome.matches, options.skip.value, options.limit?.value)
+  }
+
+  claim if succeeds { report.write_text returned _ or report.write_json returned _ }
+
   // It only ends well once the pages are confirmed, and its exit code says whether any matched.
   claim if succeeds {
     any confirm(_, _, _) returned outcome {

@@ -38,6 +38,7 @@ pub fn Outcome.of(take readings: List<Reading>) -> Outcome {
 
   // What's shown is what was confirmed, with nothing dropped and nothing added.
   claim is_permutation(result.matches, (old readings).filter_map(reading => reading.found))
+  claim ranking.is_best_first(result.matches)
 
   var matches = List<Match>(), candidates: Size = 0, false_candidates: Size = 0
   page_count = readings.size

@@ -20,9 +20,37 @@ pub data Match {
 // A score counts a file as this many bytes longer, so that a tiny page can't win on size alone.
 const added_size = 5000
 
-pub fn sort(edit matches: [Match]) { matches.sort_with((a, b) => comes_before(a, b)) }
+// Whether `a` has to come before `b`, in the words of NOTES.md.
+spec fn is_better(a: Match, b: Match) -> Bool {
+  is_level = a.class == b.class and (a.class is not :title or a.title_length == b.title_length)
+  (a.class is :title and b.class is not :title)
+    or (a.class is :heading and b.class is :text)
+    or (a.class is :title and b.class is :title and a.title_length < b.title_length)
+    or (is_level and scores_higher(a, b))
+    or (is_level and not scores_higher(b, a) and a.name < b.name)
+}
+
+spec fn scores_higher(a: Match, b: Match) -> Bool {
+  a.fewest_hits * (b.file_size + 5000) > b.fewest_hits * (a.file_size + 5000)
+}
+
+pub spec fn is_best_first(matches: [Match]) -> Bool { matches.sorted((a, b) => is_better(a, b)) }
+
+pub fn sort(edit matches: [Match]) {
+  claim is_permutation(matches, old matches) and is_best_first(matches)
+
+  prove every a in matches, b in matches, c in matches {
+    if is_better(a, c) { is_better(a, b) or is_better(b, c) }
+  } by {
+    scores_are_ordered(a, b, c)
+  }
+
+  matches.sort_with((a, b) => comes_before(a, b))
+}
 
 fn comes_before(a: Match, b: Match) -> Bool {
+  claim result == is_better(a, b)
+
   if a.class != b.class { return Int(a.class) < Int(b.class) }
   if a.class is :title and a.title_length != b.title_length {
     return a.title_length < b.title_length
@@ -32,4 +60,19 @@ fn comes_before(a: Match, b: Match) -> Bool {
   a_score = i128(a.fewest_hits) * (b.file_size + added_size)
   b_score = i128(b.fewest_hits) * (a.file_size + added_size)
   if a_score != b_score { a_score > b_score } else { a.name < b.name }
+}
+
+// The same matches have only one order, so the order that they were found in can't show.
+pub proof fn order_is_unique(one: [Match], other: [Match]) {
+  require is_permutation(one, other), is_best_first(one), is_best_first(other)
+  require every at in 1..other.size { other[at - 1].name != other[at].name }
+  claim one == other
+
+  permutation_sorted(one, other, (a, b) => is_better(a, b))
+}
+
+proof fn scores_are_ordered(a: Match, b: Match, c: Match) {
+  claim if scores_higher(a, c) { scores_higher(a, b) or scores_higher(b, c) }
+  claim if scores_higher(b, a) { scores_higher(b, c) or scores_higher(c, a) }
+  claim if scores_higher(c, b) { scores_higher(c, a) or scores_higher(a, b) }
 }

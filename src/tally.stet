@@ -39,6 +39,10 @@ spec fn has_word(hits: [Hit], word: Int) -> Bool {
   any hit in hits { hit.word == word }
 }
 
+spec fn count_of(hits: [Hit], word: Int) -> Int {
+  hits.map(hit => hit.word).count(found => found == word)
+}
+
 pub fn Tally.new(wanted: Query) -> Tally {
   claim result.is_fresh() and result.is_seen.size == wanted.words.size
 
@@ -72,7 +76,7 @@ pub Tally is Viewer {
 
     @finder.find(part.text, part.to, edit @hits, edit @folded)
     first_new = @hits.partition_point(hit => hit.start < part.from)
-    for hit in @hits[first_new..] { @hit_counts[hit.word] += 1 }
+    count_hits(edit @hit_counts, @hits[first_new..])
     @headings.add(part.edges, @hits[first_new..])
     mark_seen(edit @is_seen, @hits)
 
@@ -90,13 +94,28 @@ pub fn Tally.finish(edit self, file: PageFile, title: Str) -> Match? {
     (old @is_seen)[word] or has_word(title_hits(@finder, title), word)
   }
 
+  // A match is ranked by its own file, and by what was found in its own title and windows.
+  claim if result is some(found) {
+    in_title = title_hits(@finder, title)
+    counts = range_list(0, old @hit_counts.size)
+      .map(word => (old @hit_counts)[word] + count_of(in_title, word))
+    found.name == file.name
+      and found.file_size == file.size
+      and found.title_length == found.title.char_count()
+      and (found.class is :title)
+        == (every word in 0..old @is_seen.size { has_word(in_title, word) })
+      and (found.class is :title or (found.class is :heading) == old @headings.is_found)
+      and counts.has(found.fewest_hits)
+      and every count in counts { found.fewest_hits <= count }
+  }
+
   // What it saw of this page can't count for the next.
   claim @is_fresh() and @is_for_search_of(old self)
 
   padded = window.padded(title)
   @find_in_line(padded, 0, padded.size - window.padding)
   mark_seen(edit @is_seen, @hits)
-  for hit in @hits { @hit_counts[hit.word] += 1 }
+  count_hits(edit @hit_counts, @hits)
   found = if @is_seen.has(false) {
     none
   } else {
@@ -181,10 +200,17 @@ fn line_text(line: [u8]) -> Str {
 }
 
 fn has_every_word(hits: [Hit], word_count: Size) -> Bool {
-  if hits.size < word_count { return false }
+  claim result == every word in 0..word_count { has_word(hits, word) }
+
   var is_seen = List.filled(word_count, false)
   mark_seen(edit is_seen, hits)
   not is_seen.has(false)
+}
+
+fn count_hits(edit counts: [Size], hits: [Hit]) {
+  claim every word in 0..counts.size { counts[word] == (old counts)[word] + count_of(hits, word) }
+
+  for hit in hits { counts[hit.word] += 1 }
 }
 
 fn mark_seen(edit is_seen: [Bool], hits: [Hit]) {
