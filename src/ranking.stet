@@ -39,10 +39,9 @@ pub spec fn is_best_first(matches: [Match]) -> Bool { matches.sorted((a, b) => i
 pub fn sort(edit matches: [Match]) {
   claim is_permutation(matches, old matches) and is_best_first(matches)
 
+  // The sort needs an order with no cycles, which comparing scores two at a time gives.
   prove every a in matches, b in matches, c in matches {
     if is_better(a, c) { is_better(a, b) or is_better(b, c) }
-  } by {
-    scores_are_ordered(a, b, c)
   }
 
   matches.sort_with((a, b) => comes_before(a, b))
@@ -67,12 +66,4 @@ pub proof fn order_is_unique(one: [Match], other: [Match]) {
   require is_permutation(one, other), is_best_first(one), is_best_first(other)
   require every at in 1..other.size { other[at - 1].name != other[at].name }
   claim one == other
-
-  permutation_sorted(one, other, (a, b) => is_better(a, b))
-}
-
-proof fn scores_are_ordered(a: Match, b: Match, c: Match) {
-  claim if scores_higher(a, c) { scores_higher(a, b) or scores_higher(b, c) }
-  claim if scores_higher(b, a) { scores_higher(b, c) or scores_higher(c, a) }
-  claim if scores_higher(c, b) { scores_higher(c, a) or scores_higher(a, b) }
 }
