@@ -31,7 +31,7 @@ The spec leaves these open. Each has the answer that the program gives today.
 - Matches come in three classes: `title` if the title holds every search word, then `heading` if one single heading does, and then `text`. In the first, shorter titles come first. A title's length is its Unicode code points as it's printed, with single spaces.
 - Within a class, and between titles of one length, the higher score comes first, and ties go by the bytes of the name. A score is the hits of the search word that the page has least often, in title and text together, divided by the file's present size in bytes plus 5,000. Scores are compared exactly.
 - Each match has one snippet, of the first stretch that has the most different search words.
-- `--skip` is a whole number from 0 and `--limit` one from 1, of any size. The counts on standard error and the exit code describe the whole search.
+- `--skip` is a whole number from 0 and `--limit` one from 1, of any size and in digits alone. The counts on standard error and the exit code describe the whole search.
 - With `--json`, standard output is one line, even with no match, and is empty after an error. A snippet alternates plain text and hits, and begins and ends with plain text, which may be empty. Unsafe characters are replaced as in the usual output, and only `"` and `\` are escaped.
 - A new or changed page is never counted as a candidate, true or false. The summary counts such pages apart.
 - If a page or folder that's needed can't be read, the command fails, and gives no partial index or results.
