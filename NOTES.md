@@ -2,11 +2,10 @@
 
 ## Open questions
 The spec leaves these open. Each has the answer that the program gives today.
-- **Is a ruby reading part of the heading that it's written in?** No. A reading counts as if it came at the end of the page, so it's only in a heading that runs to the page's end.
-- **Can a fence begin in front matter?** No, so backticks in a description don't hide the page's headings.
+- **May `--without` leave a page unread when the index only says that it may have the words?** No, since that would miss pages that don't have them, against rule 1. Only a word's own row is exact: for any other word, `inspect` counts candidates, and some are false. So a page is left out unread only if each word of the value has its own row, and none is three or more letters of a script without spaces. Otherwise it's read, and is a false candidate if it's then left out. A lower `--share` gives more words their own rows.
 
 ## Rules that must always hold
-1. A page that holds all the search words is never missed.
+1. A page that holds all the search words is never missed, unless it has all the words of a `--without`.
 2. A page that lacks one of the search words is never shown.
 3. A word gets its own row exactly when it's on more than the chosen share of pages.
 4. The reported count of false candidates is exact.
@@ -15,6 +14,8 @@ The spec leaves these open. Each has the answer that the program gives today.
 7. The order depends only on the pages as they are now and the search words. The share, the index's age, and the words' order or repetition never change it.
 8. Successive screenfuls, put end to end, are exactly the full list, with no page lost or repeated.
 9. `--json` gives valid JSON with the same pages, order and text as the usual output, whatever a page holds.
+10. A page that has all the words of a `--without` is never shown.
+11. `--without` never changes the order, the class or the snippet of a page that remains.
 
 ## Other rules
 - A page is a file that ends in .html, .htm, .md, .markdown or .txt, in any case. Hidden files and folders are left out. So are symbolic links, which `index` names on standard error.
@@ -31,6 +32,8 @@ The spec leaves these open. Each has the answer that the program gives today.
 - Matches come in three classes: `title` if the title holds every search word, then `heading` if one single heading does, and then `text`. In the first, shorter titles come first. A title's length is its Unicode code points as it's printed, with single spaces.
 - Within a class, and between titles of one length, the higher score comes first, and ties go by the bytes of the name. A score is the hits of the search word that the page has least often, in title and text together, divided by the file's present size in bytes plus 5,000. Scores are compared exactly.
 - Each match has one snippet, of the first stretch that has the most different search words.
+- Each `--without` takes one value, which is split into words as a search is, and needs a letter or a digit. It leaves out each page that has all of those words, in its title and text together. A page is left out if any one `--without` applies, and is then no match, for the counts, the exit code, `--skip`, `--limit` and `--json`.
+- A page that the index shows to have a `--without`'s words isn't read, and isn't a candidate. A candidate that's read and then left out is a false one. Every page that's read is checked for the unwanted words, whatever the index says of them.
 - `--skip` is a whole number from 0 and `--limit` one from 1, of any size and in digits alone. The counts on standard error and the exit code describe the whole search.
 - With `--json`, standard output is one line, even with no match, and is empty after an error. A snippet alternates plain text and hits, and begins and ends with plain text, which may be empty. Unsafe characters are replaced as in the usual output, and only `"` and `\` are escaped.
 - A new or changed page is never counted as a candidate, true or false. The summary counts such pages apart.
@@ -46,3 +49,5 @@ These were open questions, and the owner has settled them:
 - A symbolic link isn't a page, so a page that's only linked into the site is never found.
 - Text that CSS hides, a Markdown link's address and a formula's annotation all count as words, so a page can be shown for them.
 - In the index, a page's length is the number of bits that its distinct words set in its signature.
+- A ruby reading isn't part of the heading that it's written in. It counts as if it came at the end of the page, so it's only in a heading that runs to the page's end.
+- A fence can't begin in front matter, so backticks in a description don't hide the page's headings.
