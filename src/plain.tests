@@ -32,6 +32,13 @@ pub fn confirm(wanted: Query, file: PageFile, page: Page) -> Match? {
   }
 }
 
+// Whether the page has every word of one of the values.
+pub fn is_left_out(values: [Text], page: Page) -> Bool {
+  values.any(value => {
+    holds_all("{page.title} {page.body}", Query.parse(value) else panic("the value has words"))
+  })
+}
+
 fn holds_all(text: Str, wanted: Query) -> Bool {
   Set.of(hits_in(text, wanted).map(hit => hit.word)).size == wanted.words.size
 }

@@ -6,6 +6,10 @@ import ./words
 // positions of its pieces, in order. That's just one, except in a script without spaces.
 pub type Query { pub readonly pieces: Set<Text>, pub readonly words: Set<List<Size>> }
 
+// The words of every `--without` are together in `all`, so that one pass over a page finds them.
+// Each value is the positions of its own words there.
+pub type Unwanted { pub readonly all: Query, pub readonly values: List<List<Size>> }
+
 // What came of reading one page, which is either a candidate or has changed since the build.
 pub data Reading { is_candidate: Bool, found: Match? }
 
@@ -18,15 +22,29 @@ pub data Outcome {
 
 // Returns none if the text has no words.
 pub fn Query.parse(text: Str) -> Query? {
-  var pieces = Set<Text>(), found = List<List<Size>>(), word_end: Size = 0
+  var parsed = Query { pieces: Set(), words: Set() }
+  if parsed.add(text).is_empty() { none } else { parsed }
+}
+
+// Returns none if one of the texts has no words.
+pub fn Unwanted.parse(texts: [Text]) -> Unwanted? {
+  var all = Query { pieces: Set(), words: Set() }
+  values = texts.map(text => all.add(text))
+  if values.any(value => value.is_empty()) { none } else { Unwanted { all, values } }
+}
+
+// Adds the text's words, and returns their positions.
+fn Query.add(edit self, text: Str) -> List<Size> {
+  var found = List<List<Size>>(), word_end: Size = 0
   words.plain_each_word(text, (piece, start, end) => {
     if start >= word_end { found.push([]) }  // The pieces of one word overlap.
-    pieces.add(piece)
-    found[found.size - 1].push(pieces.position(piece) else panic("it's just been added"))
+    @pieces.add(piece)
+    found[found.size - 1].push(@pieces.position(piece) else panic("it's just been added"))
     word_end = end
   })
 
-  if found.is_empty() { none } else { Query { pieces, words: Set.of(found) } }
+  @words.extend(found)
+  found.map(word => @words.position(word) else panic("it's just been added"))
 }
 
 // The best matches come first.

@@ -8,6 +8,14 @@ test "a search word is split into pieces, and each word and piece is kept once" 
   expect wanted.words.keys() == [[0], [1, 2, 3, 4, 1], [3]]
 }
 
+expect Unwanted.parse(["tea", "?!"]) is none and Unwanted.parse([""]) is none
+
+test "each unwanted value is split by itself, and they share their words" {
+  unwanted = Unwanted.parse(["E-mail", "mail 東", "京"]) else panic("each has a word")
+  expect unwanted.all.pieces.keys() == ["e", "mail", "東", "京"]
+  expect unwanted.values == [[0, 1], [1, 2], [3]]
+}
+
 test "only a candidate can be a false one, and the best match comes first" {
   weak = match_with("a")
   strong = Match { ..weak, name: "b", fewest_hits: 2 }

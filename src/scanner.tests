@@ -1,8 +1,9 @@
 import sim
 import ./pages { Page }
 import ./plain
-import ./query { Query }
+import ./query { Query, Unwanted }
 import ./samples { any_html, any_markdown, any_prose, any_search, file_with }
+import ./sieve { Sieve }
 import ./tally { Tally }
 
 // Scans a page in pieces of at most `most` bytes.
@@ -90,6 +91,16 @@ test "windows give the match that the whole page does" (size: u8) {
   reader.scan(:plain, page, sim.one_of([20, 500]), part => tally.add(part))
   file = file_with("a")
   expect tally.finish(file, "") == plain.confirm(wanted, file, Page { title: "", body: page })
+}
+
+test "windows leave out a page just when the whole of it does, page after page" (size: u8) {
+  values = List.filled_by(Sim.below(4), _ => any_search())
+  var reader = Scanner(), sieve = Sieve(Unwanted.parse(values) else panic("each has words"))
+  for _ in 0..4 {
+    page = Page { title: any_prose(2), body: any_prose(Sim.below(Int(size) + 1)) }
+    reader.scan(:plain, page.body, sim.one_of([20, 500]), part => sieve.add(part))
+    expect sieve.finish(page.title) == plain.is_left_out(values, page)
+  }
 }
 
 test "a heading is searched as one, however many windows it takes" (size: u8, kind: Kind) {

@@ -35,7 +35,7 @@ pub spec fn Tally.is_for_search_of(self, earlier: Tally) -> Bool {
   identical(@finder, earlier.finder) and @is_seen.size == earlier.is_seen.size
 }
 
-spec fn has_word(hits: [Hit], word: Int) -> Bool {
+pub spec fn has_word(hits: [Hit], word: Int) -> Bool {
   any hit in hits { hit.word == word }
 }
 
@@ -213,7 +213,7 @@ fn count_hits(edit counts: [Size], hits: [Hit]) {
   for hit in hits { counts[hit.word] += 1 }
 }
 
-fn mark_seen(edit is_seen: [Bool], hits: [Hit]) {
+pub fn mark_seen(edit is_seen: [Bool], hits: [Hit]) {
   claim every word in 0..is_seen.size {
     is_seen[word] == ((old is_seen)[word] or has_word(hits, word))
   }
