@@ -24,10 +24,11 @@ test "a page that's listed and then can't be read is a failure, and not a false 
   walking.list_rest()
   listing = walking.finish(_ => true)
   wanted = Query.parse("tea") else panic("the search has a word")
+  unwanted = Unwanted.parse([]) else panic("no value lacks a word")
   standings = [Standing.candidate; 3]
-  expect confirm(listing, standings, wanted).matches.size == 3
+  expect confirm(listing, standings, wanted, unwanted).matches.size == 3
 
   Fs.denied = ["site/{each("a", "b", "c")}.txt"]
-  expect confirm(listing, standings, wanted) fails io.Error { reason: :denied, .. }
+  expect confirm(listing, standings, wanted, unwanted) fails io.Error { reason: :denied, .. }
   expect listing.read_words() fails io.Error { reason: :denied, .. }
 }

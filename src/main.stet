@@ -10,7 +10,7 @@ import ./index_file
 import ./model { is_index_of }
 import ./pages
 import ./paging { Count }
-import ./query { Query }
+import ./query { Query, Unwanted }
 import ./report
 import ./site { Site }
 import ./triage { Triage }
@@ -32,6 +32,7 @@ data IndexOptions {
 }
 
 data SearchOptions {
+  without: List<Text>,  // leave out the pages that have all of these words
   size_only: Bool,  // notice changed pages by their size alone, as a copy of the site needs
   skip: Count = Count { value: 0 },  // leave out the first N matches
   limit: Limit?,  // print at most N matches
@@ -42,12 +43,16 @@ type Limit = Count where it.value >= 1, "must be at least 1"
 
 Command is cli.Cli
 IndexOptions is cli.Cli { out as "-o --out INDEX", share as "--share PERCENT" }
-SearchOptions is cli.Cli { skip as "--skip N", limit as "--limit N" }
+
+SearchOptions is cli.Cli {
+  without as "--without WORDS", skip as "--skip N", limit as "--limit N"
+}
 
 table Misuse            | message: LogLine {
   index_named_like_page | "--out can't be named like a page"
   out_is_other_file     | "--out would replace a file that isn't an index"
   no_words              | "a search needs a letter or a digit"
+  no_unwanted_words     | "--without needs a letter or a digit"
 }
 
 Misuse is Shown {
@@ -82,7 +87,8 @@ fn run(command: Command) -> u8 {
     }
     :search(folder, saved, words, options) => {
       wanted = parse_query(words)
-      search(folder.path(), saved, wanted, options)
+      unwanted = Unwanted.parse(options.without) else fail Misuse.no_unwanted_words
+      search(folder.path(), saved, wanted, unwanted, options)
     }
     :inspect(saved, words) => {
       opened = load(saved)
@@ -193,12 +199,19 @@ spec fn holds(path: Path, contents: [u8]) -> Bool {
     and every io.read(from, _) returned whole { from != path or whole == contents }
 }
 
-fn search(folder: Path, saved: cli.File, wanted: Query, options: SearchOptions) -> u8 {
+fn search(
+  folder: Path,
+  saved: cli.File,
+  wanted: Query,
+  unwanted: Unwanted,
+  options: SearchOptions,
+) -> u8 {
   claim before consult(_, query) { identical(query, wanted) }
 
   // It reads each page that's listed and isn't ruled out, and knows which are candidates.
-  claim before confirm(to_read, standings, query) {
+  claim before confirm(to_read, standings, query, values) {
     identical(query, wanted)
+      and identical(values, unwanted)
       and last Walk.list_beside<Triage>(_, _) returned sorter
       and last Walk.finish(walking, _) returned _
       and is_permutation(
@@ -211,19 +224,19 @@ fn search(folder: Path, saved: cli.File, wanted: Query, options: SearchOptions) 
 
   // It reports the counts that `confirm` gave.
   claim before report.summary(reported) {
-    last confirm(_, _, _) returned outcome and reported == outcome
+    last confirm(_, _, _, _) returned outcome and reported == outcome
   }
 
   // Either form of output is given the screenful that was asked for, and JSON has the whole count.
   claim before report.write_text(shown, _) {
     not options.json
-      and last confirm(_, _, _) returned outcome
+      and last confirm(_, _, _, _) returned outcome
       and shown == paging.screenful(outcome.matches, options.skip.value, options.limit?.value)
   }
 
   claim before report.write_json(count, shown, _) {
     options.json
-      and last confirm(_, _, _) returned outcome
+      and last confirm(_, _, _, _) returned outcome
       and count == outcome.matches.size
       and shown == paging.screenful(outcome.matches, options.skip.value, options.limit?.value)
   }
@@ -232,7 +245,7 @@ fn search(folder: Path, saved: cli.File, wanted: Query, options: SearchOptions) 
 
   // It only ends well once the pages are confirmed, and its exit code says whether any matched.
   claim if succeeds {
-    any confirm(_, _, _) returned outcome {
+    any confirm(_, _, _, _) returned outcome {
       report.summary(outcome) returned _
         and result == if outcome.matches.is_empty() { 1 } else { 0 }
     }
@@ -249,7 +262,7 @@ fn search(folder: Path, saved: cli.File, wanted: Query, options: SearchOptions) 
   to_read =
     walking.finish(listed => sorter.standing(listed.file, options.size_only) is not :ruled_out)
   standings = to_read.pages.map(listed => sorter.standing(listed.file, options.size_only))
-  outcome = confirm(to_read, standings, wanted)
+  outcome = confirm(to_read, standings, wanted, unwanted)
   shown = paging.screenful(outcome.matches, options.skip.value, options.limit?.value)
   io.with_stdout(add => {
     if options.json {

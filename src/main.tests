@@ -322,6 +322,92 @@ test "--json prints one line, or nothing after an error" with scenarios {
   })
 }
 
+fn with_milk_site(share: Percent, scene: fn()) {
+  scenarios.run(
+    main,
+    autostart: false,
+    files: [
+      ("site/green.html", "<title>Green tea</title><p>Use cooler water."),
+      ("site/chai.md", "# Chai\nBlack tea with milk and sugar.\n"),
+      ("site/milk.html", "<title>Milk tea</title><p>Shake it cold."),
+      ("site/lemon.txt", "Tea with lemon and sugar.\n"),
+      ("site/shake.html", `<h2>Tea</h2><p class="milk">Not a milkshake.<!-- milk -->`),
+      ("site/bread.md", "Flour, milk and salt.\n"),
+    ],
+    () => {
+      index_site("--share {share}")
+      scene()
+    },
+  )
+}
+
+const green_shown = "green.html: Green tea\n  Use cooler water.\n"
+const shake_shown = "shake.html\n  [Tea] Not a milkshake.\n"
+const lemon_shown = "lemon.txt\n  [Tea] with lemon and sugar.\n"
+
+test "--without leaves out the pages that have all the words of any one value" with scenarios {
+  with_milk_site(each(0, 100), () => {
+    expect run_command("search site idx tea --without MILK").stdout
+      == green_shown + shake_shown + lemon_shown
+    expect run_command("search site idx --without milk tea --without lemon").stdout
+      == green_shown + shake_shown
+    expect run_command("search site idx tea --without 'sugar, milk'").stdout
+      == "milk.html: Milk tea\n  Shake it cold.\n" + green_shown + shake_shown + lemon_shown
+    expect run_command("search site idx tea --without milk --json --skip 1 --limit 1").stdout
+      == `{"matches":3,"results":[{"page":"shake.html","title":"","in":"heading","snippet":`
+        + `["","Tea"," Not a milkshake."]}]}`
+        + "\n"
+    nothing = run_command("search site idx tea --without tea")
+    expect nothing.exit_code == 1 and nothing.stdout == ""
+    expect nothing.stderr.starts_with("0 matches")
+  })
+}
+
+test "a candidate that's read and then left out is a false one" with scenarios {
+  with_milk_site(100, () => {
+    expect run_command("search site idx tea --without milk").stderr
+      == "3 matches; 5 candidates, 2 false\n"
+  })
+}
+
+test "each --without needs a word, and so does the search itself" with scenarios {
+  with_milk_site(0, () => {
+    for options in ["--without '?!' --json", "--without=", "--without milk --without ."] {
+      expect run_command("search site idx tea {options}")
+        == trouble("--without needs a letter or a digit")
+    }
+
+    for arguments in ["--without milk", "... --without milk", "tea --without"] {
+      result = run_command("search site idx {arguments}")
+      expect result.exit_code == 2 and result.stdout == ""
+    }
+  })
+}
+
+test "a page is left out even if the index missed the edit that gave it the word" with scenarios {
+  with_milk_site(0, () => {
+    write_file("site/lemon.txt", "Tea with milk, and sugar.\n")  // The size is as it was.
+    expect run_command("search site idx tea --without milk --size-only") == CommandResult {
+      stdout: green_shown + shake_shown,
+      stderr: "2 matches; 5 candidates, 3 false\n",
+    }
+  })
+}
+
+test "an unwanted word counts anywhere in a long page, and only as the page is finally read"
+    with scenarios {
+  with_site(() => {
+    filler = "<p>{"so on ".repeat(100)}</p>".repeat(250)
+    write_file("site/long.html", "oolong milk{filler}sugar")
+
+    // This page turns out not to be UTF-8, so its first word isn't "café" after all.
+    write_file("site/old.html", concat(["café oolong{filler}", [0xe9]]))
+    index_site("--share 100")
+    expect names_shown(run_command("search site idx oolong --without 'sugar milk' --without café"))
+      == ["old.html"]
+  })
+}
+
 test "search refuses an empty search, and a missing or bad index" with scenarios {
   with_site(() => {
     expect run_command("search site idx tea") == trouble(`"idx": no such file or folder`)
