@@ -22,7 +22,7 @@ import unicode
 import ./index { Group, Index, PageFile }
 import ./matrix { Matrix, is_set }
 import ./signatures { Signatures }
-import ./triage { Indexed, Triage }
+import ./triage { Criteria, Indexed, Triage }
 import ./vocabulary { Bits, Hundredths, Percent, Term, Vocabulary }
 
 // An index that split or hashed its words in another way would miss pages. So raise the version

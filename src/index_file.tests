@@ -4,9 +4,14 @@ import ./samples { index_of, random_site }
 
 with Fs, Disk, FileInfo, FileControl = FakeDisk.new()
 
-fn skimmed(contents: [u8], words: [Text], piece_size: Size = 1 << 16) -> Triage? {
+fn skimmed(
+  contents: [u8],
+  words: [Text],
+  piece_size: Size = 1 << 16,
+  unwanted: [List<Text>] = [],
+) -> Triage? {
   Fs.files["idx"] = contents
-  skim("idx", Set.of(words), piece_size)
+  skim("idx", Set.of(words), unwanted, piece_size)
 }
 
 // Has a common word, a middling one and rare ones, in two groups.
@@ -39,9 +44,14 @@ test "skimming an index gives what decoding it does" (
   word: u8,
 ) {
   built = index_of(random_site(seed, page_count), share)
+  saved = encode(built)
+  values: List<List<Text>> = [["w{word % 5}", "w1"], ["w{word % 23}"], ["w2", "w1"]]
   for words in [["w{word}", "w0"], ["w{word % 16}", "w{word % 4 + 16}"]] {
     for piece_size in [1, 1 << 16] {
-      expect skimmed(encode(built), Set.of(words).keys(), piece_size) == Triage(built, words)
+      for unwanted in [[], copy values] {
+        expect skimmed(saved, Set.of(words).keys(), piece_size, unwanted)
+          == Triage(built, words, unwanted)
+      }
     }
   }
 }
@@ -52,7 +62,8 @@ test "an index that's several pieces long is skimmed" {
   saved = encode(built)
   expect saved.size > 2 * max_item_size
   for word in ["w0", "w60", "w149", "w10281"] {
-    expect skimmed(saved, [word], 1) == Triage(built, [word])
+    expect skimmed(saved, [word], 1) == Triage(built, [word], [])
+    expect skimmed(saved, ["w0"], 1, [[word]]) == Triage(built, ["w0"], [[word]])
   }
 }
 
@@ -106,7 +117,7 @@ test "a forged index with a good checksum is refused or can be searched" {
       }
 
       expect opened.candidates(["the", "thé", "a"]).size <= opened.page_count()
-      expect found is none or found == Triage(opened, ["the", "thé"])
+      expect found is none or found == Triage(opened, ["the", "thé"], [])
     }
   }
 }

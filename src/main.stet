@@ -164,7 +164,7 @@ fn load(file: cli.File) -> Index {
 }
 
 // Returns what the index says of each page. It's read whole if it can't be skimmed.
-fn consult(file: cli.File, wanted: Query) -> Triage {
+fn consult(file: cli.File, wanted: Query, unwanted: [List<Text>]) -> Triage {
   claim never panics
   claim never uses files except [files.read]
   claim every saved: Index, contents: List<u8> {
@@ -172,7 +172,7 @@ fn consult(file: cli.File, wanted: Query) -> Triage {
         and holds(file.path(), contents)
         and contents == index_file.file_bytes(saved)
         and index_file.is_saveable(saved) {
-      result.is_of(saved, wanted.pieces.keys())
+      result.is_of(saved, wanted.pieces.keys(), unwanted)
     }
   }
 
@@ -180,14 +180,14 @@ fn consult(file: cli.File, wanted: Query) -> Triage {
     if succeeds and holds(file.path(), contents) { index_file.is_sealed(contents) }
   }
 
-  if take index_file.skim(file.path(), wanted.pieces) is some(skimmed) { return skimmed }
+  if take index_file.skim(file.path(), wanted.pieces, unwanted) is some(skimmed) { return skimmed }
 
   (opened, words) = (load(file), wanted.pieces.keys())
-  found = Triage(opened, words)
+  found = Triage(opened, words, unwanted)
   prove every saved: Index {
-    if index_file.is_same_index(opened, saved) { found.is_of(saved, words) }
+    if index_file.is_same_index(opened, saved) { found.is_of(saved, words, unwanted) }
   } by {
-    index_file.same_index_says_the_same(opened, saved, found, words)
+    index_file.same_index_says_the_same(opened, saved, found, words, unwanted)
   }
 
   found
@@ -206,7 +206,9 @@ fn search(
   unwanted: Unwanted,
   options: SearchOptions,
 ) -> u8 {
-  claim before consult(_, query) { identical(query, wanted) }
+  claim before consult(_, query, pieces) {
+    identical(query, wanted) and pieces == unwanted.telling_pieces()
+  }
 
   // It reads each page that's listed and isn't ruled out, and knows which are candidates.
   claim before confirm(to_read, standings, query, values) {
@@ -257,7 +259,8 @@ fn search(
     fail e
   }
 
-  sorter = walking.list_beside(() => consult(saved, wanted))
+  telling = unwanted.telling_pieces()
+  sorter = walking.list_beside(() => consult(saved, wanted, telling))
   walking.list_rest()
   to_read =
     walking.finish(listed => sorter.standing(listed.file, options.size_only) is not :ruled_out)

@@ -370,6 +370,54 @@ test "a candidate that's read and then left out is a false one" with scenarios {
   })
 }
 
+test "a page that the index shows to have the words isn't a candidate" with scenarios {
+  with_milk_site(0, () => {
+    for (values, counts) in [
+      ("MILK", "3 matches; 3 candidates, 0 false\n"),
+      ("milk --without lemon", "2 matches; 2 candidates, 0 false\n"),
+      ("'sugar, milk'", "4 matches; 4 candidates, 0 false\n"),
+      ("tea", "0 matches; 0 candidates, 0 false\n"),
+    ] {
+      expect run_command("search site idx tea --without {values}").stderr == counts
+    }
+  })
+}
+
+test "new and changed pages are left out for the words that they have now" with scenarios {
+  with_milk_site(0, () => {
+    write_file("site/latte.txt", "Tea and milk.\n")
+    write_file("site/mint.txt", "Mint tea.\n")
+    expect run_command("search site idx tea --without milk") == CommandResult {
+      stdout: green_shown + shake_shown + "mint.txt\n  Mint [tea].\n" + lemon_shown,
+      stderr: "4 matches; 3 candidates, 0 false; also read 2 new or changed pages, so build the index again\n",
+    }
+
+    write_file("site/chai.md", "Black tea")
+    write_file("site/lemon.txt", "Tea with milk")
+    expect names_shown(run_command("search site idx tea --without milk"))
+      == ["green.html", "shake.html", "chai.md", "mint.txt"]
+  })
+}
+
+test "a page isn't left out for having an unwanted word's pairs in different places"
+    with scenarios {
+  with_site(() => {
+    write_file("site/a.txt", "茶、東京と京都")
+    write_file("site/b.txt", "茶、東京都")
+    write_file("site/c.txt", "茶、京、東")
+    index_site("--share 0")
+    expect run_command("search site idx 茶 --without 東京都") == CommandResult {
+      stdout: "c.txt\n  [茶]、京、東\na.txt\n  [茶]、東京と京都\n",
+      stderr: "2 matches; 3 candidates, 1 false\n",
+    }
+
+    expect run_command("search site idx 茶 --without 東京") == CommandResult {
+      stdout: "c.txt\n  [茶]、京、東\n",
+      stderr: "1 match; 1 candidate, 0 false\n",
+    }
+  })
+}
+
 test "each --without needs a word, and so does the search itself" with scenarios {
   with_milk_site(0, () => {
     for options in ["--without '?!' --json", "--without=", "--without milk --without ."] {
@@ -389,7 +437,7 @@ test "a page is left out even if the index missed the edit that gave it the word
     write_file("site/lemon.txt", "Tea with milk, and sugar.\n")  // The size is as it was.
     expect run_command("search site idx tea --without milk --size-only") == CommandResult {
       stdout: green_shown + shake_shown,
-      stderr: "2 matches; 5 candidates, 3 false\n",
+      stderr: "2 matches; 3 candidates, 1 false\n",
     }
   })
 }
@@ -524,6 +572,11 @@ test "an index that can't be skimmed is read whole" with scenarios {
     index_site("--share 0")
     expect run_command("search site idx salt water") == CommandResult {
       stdout: "posts/bread.md: Bread\n  Flour, [water] and [salt]. More [water]!\n",
+      stderr: "1 match; 1 candidate, 0 false\n",
+    }
+
+    expect run_command("search site idx water --without salt") == CommandResult {
+      stdout: "tea.html: Tea\n  Green tea needs cooler [water].\n",
       stderr: "1 match; 1 candidate, 0 false\n",
     }
   })

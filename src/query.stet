@@ -2,6 +2,8 @@
 import ./ranking { Match }
 import ./words
 
+const pieces_of_two_letters = 3  // each letter, and the pair
+
 // The index is asked about the pieces, which are what `words.each_word` gives. A search word is the
 // positions of its pieces, in order. That's just one, except in a script without spaces.
 pub type Query { pub readonly pieces: Set<Text>, pub readonly words: Set<List<Size>> }
@@ -31,6 +33,15 @@ pub fn Unwanted.parse(texts: [Text]) -> Unwanted? {
   var all = Query { pieces: Set(), words: Set() }
   values = texts.map(text => all.add(text))
   if values.any(value => value.is_empty()) { none } else { Unwanted { all, values } }
+}
+
+// Returns the pieces of each value that a page has just if it has those pieces. A word of one or
+// two letters is itself a piece, but a page can have a longer one's pairs in different places.
+pub fn Unwanted.telling_pieces(self) -> List<List<Text>> {
+  (pieces, spellings) = (@all.pieces.keys(), @all.words.keys())
+  @values
+    .filter(value => value.all(word => spellings[word].size <= pieces_of_two_letters))
+    .map(value => value.flat_map(word => spellings[word].map(piece => copy pieces[piece])))
 }
 
 // Adds the text's words, and returns their positions.

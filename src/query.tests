@@ -16,6 +16,12 @@ test "each unwanted value is split by itself, and they share their words" {
   expect unwanted.values == [[0, 1], [1, 2], [3]]
 }
 
+test "its pieces don't tell whether a page has three letters together" {
+  unwanted =
+    Unwanted.parse(["e-mail", "東京都", "東京", "tea 東東東", "京"]) else panic("each has a word")
+  expect unwanted.telling_pieces() == [["e", "mail"], ["東", "東京", "京"], ["京"]]
+}
+
 test "only a candidate can be a false one, and the best match comes first" {
   weak = match_with("a")
   strong = Match { ..weak, name: "b", fewest_hits: 2 }

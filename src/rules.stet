@@ -35,29 +35,29 @@ pub proof fn no_page_is_missed(
 }
 
 // A search only leaves a file unread if the build saw a page of that name, size and time, which
-// lacked one of the words.
-pub proof fn only_a_page_that_lacks_a_word_is_ruled_out(
+// lacked one of the words, or had all of one list of unwanted ones.
+pub proof fn only_a_page_that_cannot_match_is_ruled_out(
   built: Index,
   files: [PageFile],
   site: [PageWords],
   share: Percent,
   sorter: Triage,
   words: [Text],
+  unwanted: [List<Text>],
   file: PageFile,
   is_size_only: Bool,
 ) {
-  require is_index_of(built, files, site, share), sorter.is_of(built, words)
+  require is_index_of(built, files, site, share), sorter.is_of(built, words, unwanted)
   require sorter.standing(file, is_size_only) is :ruled_out
   claim any number, seen in files {
-    looks_unchanged(file, seen, is_size_only) and any word in words { not site[number].has(word) }
+    looks_unchanged(file, seen, is_size_only) and cannot_match(site[number], words, unwanted)
   }
 
-  spec terms = words.map(word => built.vocabulary.term(word))
+  spec criteria = triage.criteria_for(built.vocabulary, words, unwanted)
   prove every group in built.groups, column in 0..group.files.size {
-    if triage.is_entry_of(file.name, sorter.indexed[file.name], group, column, terms) {
+    if triage.is_entry_of(file.name, sorter.indexed[file.name], group, column, criteria) {
       any number, seen in files {
-        looks_unchanged(file, seen, is_size_only)
-          and any word in words { not site[number].has(word) }
+        looks_unchanged(file, seen, is_size_only) and cannot_match(site[number], words, unwanted)
       }
     }
   } by {
@@ -67,6 +67,12 @@ pub proof fn only_a_page_that_lacks_a_word_is_ruled_out(
     } by {
       column_holds_its_words(group.signatures, column, site[number], built.vocabulary, word)
     }
+  }
+}
+
+pub spec fn cannot_match(page: PageWords, words: [Text], unwanted: [List<Text>]) -> Bool {
+  (any word in words { not page.has(word) }) or any value in unwanted {
+    every word in value { page.has(word) }
   }
 }
 

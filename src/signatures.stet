@@ -57,6 +57,10 @@ pub spec fn Signatures.holds(self, column: Int, term: Term) -> Bool {
   every probe in 0..term.bits() { @matrix.has(@row_of(term, probe), column) }
 }
 
+pub spec fn Signatures.holds_all(self, column: Int, terms: [Term]) -> Bool {
+  every term in terms { @holds(column, term) }
+}
+
 // Whether the row is one of the term's.
 pub spec fn uses_row(term: Term, row: Int, own_rows: Size, size: Size) -> Bool {
   match term {

@@ -3,7 +3,12 @@
 part of index_file
 
 // Returns none if anything is amiss, and leaves `decode` to say what.
-pub fn skim(path: Path, words: Set<Text>, piece_size: Size = 1 << 16) -> Triage? {
+pub fn skim(
+  path: Path,
+  words: Set<Text>,
+  unwanted: [List<Text>],
+  piece_size: Size = 1 << 16,
+) -> Triage? {
   claim never panics
   claim never uses files except [files.read]
   claim every contents: List<u8> {
@@ -12,7 +17,7 @@ pub fn skim(path: Path, words: Set<Text>, piece_size: Size = 1 << 16) -> Triage?
 
   claim every saved: Index, contents: List<u8> {
     if io.holds(path.display(), contents) and contents == file_bytes(saved) and is_saveable(saved) {
-      if result is some(found) { found.is_of(saved, words.keys()) }
+      if result is some(found) { found.is_of(saved, words.keys(), unwanted) }
     }
   }
 
@@ -22,13 +27,13 @@ pub fn skim(path: Path, words: Set<Text>, piece_size: Size = 1 << 16) -> Triage?
     file = io.open(path)
     left = try Size.of(file.size() - 4)
     var input = Pieces { file, left, buffer: List.filled(piece_size, u8(0)) }
-    skim_pieces(edit input, words)
+    skim_pieces(edit input, words, unwanted)
   } catch _ {
     none
   }
 }
 
-fn skim_pieces(edit input: Pieces, words: Set<Text>) -> Triage {
+fn skim_pieces(edit input: Pieces, words: Set<Text>, unwanted: [List<Text>]) -> Triage {
   claim every contents: List<u8> {
     if succeeds and io.holds(old input.file.name, contents) and (old input).is_in(contents) {
       is_sealed(contents)
@@ -39,23 +44,23 @@ fn skim_pieces(edit input: Pieces, words: Set<Text>) -> Triage {
     if succeeds
         and (old input).is_before(contents, header.bytes + index_bytes(saved))
         and is_saveable(saved) {
-      result.is_of(saved, words.keys())
+      result.is_of(saved, words.keys(), unwanted)
     }
   }
 
   if input.item(item => item.bytes(header.size) != header.bytes) { fail Refusal.other_version }
   _ = input.share()
   known = skim_vocabulary(edit input, words)
-  terms = words.keys().map(word => known.term(word))
+  criteria = Criteria(known, words.keys(), unwanted)
   prove every saved: Index, contents: List<u8> {
     if (old input).is_before(contents, header.bytes + index_bytes(saved)) {
       input.is_before(contents, groups_bytes(saved.groups))
         and known.common.size == saved.vocabulary.common.size
-        and terms == words.keys().map(word => saved.vocabulary.term(word))
+        and criteria == triage.criteria_for(saved.vocabulary, words.keys(), unwanted)
     }
   }
 
-  found = skim_groups(edit input, known.common.size, terms)
+  found = skim_groups(edit input, known.common.size, criteria)
   if input.start < input.end or input.left > 0 { fail Refusal.damaged }
   ending = input.file.read_exact(input.offset, 4) else fail Refusal.damaged
   if ending.le32(0) != input.checksum { fail Refusal.damaged }
@@ -68,7 +73,7 @@ fn skim_vocabulary(edit input: Pieces, words: Set<Text>) -> Vocabulary {
   claim every contents: List<u8>, saved: Vocabulary {
     if succeeds and (old input).is_before(contents, vocabulary_bytes(saved)) {
       input.is_past(old input, vocabulary_bytes(saved))
-        and result.common.size == saved.common.size
+        and result.common.keys() == saved.common.keys()
         and every word in words { result.term(word) == saved.term(word) }
     }
   }
@@ -147,14 +152,14 @@ fn skim_middling(edit input: Pieces, edit names: Names, words: Set<Text>) -> Map
   middling
 }
 
-fn skim_groups(edit input: Pieces, own_rows: Size, terms: [Term]) -> Triage {
-  proved require every term in terms { term.fits(own_rows) }
+fn skim_groups(edit input: Pieces, own_rows: Size, criteria: Criteria) -> Triage {
+  proved require criteria.fit(own_rows)
   claim if succeeds { input.follows(old input) }
   claim every contents: List<u8>, groups: List<Group> {
     if succeeds
         and (old input).is_before(contents, groups_bytes(groups))
         and are_saveable(groups, own_rows) {
-      result.covers(groups, terms)
+      result.covers(groups, criteria)
     }
   }
 
@@ -165,32 +170,32 @@ fn skim_groups(edit input: Pieces, own_rows: Size, terms: [Term]) -> Triage {
     invariant every contents: List<u8>, groups: List<Group> {
       if (old input).is_before(contents, groups_bytes(groups)) and are_saveable(groups, own_rows) {
         count == groups.size
-          and found.covers(groups[..at], terms)
+          and found.covers(groups[..at], criteria)
           and input.is_before(contents, groups_from(groups, at))
       }
     }
 
-    skim_group(edit input, own_rows, terms, edit found)
+    skim_group(edit input, own_rows, criteria, edit found)
   }
 
   found
 }
 
-fn skim_group(edit input: Pieces, own_rows: Size, terms: [Term], edit found: Triage) {
-  proved require every term in terms { term.fits(own_rows) }
+fn skim_group(edit input: Pieces, own_rows: Size, criteria: Criteria, edit found: Triage) {
+  proved require criteria.fit(own_rows)
   claim never panics
   claim if succeeds { input.follows(old input) }
   claim every contents: List<u8>, group: Group {
     if succeeds
         and (old input).is_before(contents, group_bytes(group))
         and is_saveable_group(group, own_rows) {
-      input.is_past(old input, group_bytes(group)) and found.has_gained(old found, group, terms)
+      input.is_past(old input, group_bytes(group)) and found.has_gained(old found, group, criteria)
     }
   }
 
   first = found.indexed.size
   column_count = skim_pages(edit input, edit found)
-  survivors = skim_signatures(edit input, own_rows, column_count, terms)
+  survivors = skim_signatures(edit input, own_rows, column_count, criteria)
   mark(edit found, first, survivors)
 }
 
@@ -274,14 +279,14 @@ spec fn is_marked(found: Triage, earlier: Triage, first: Int, end: Int, survivor
   }
 }
 
-// Returns a bit for each of a group's columns, which is set if the column holds all of the terms.
+// Returns a bit for each of a group's columns, which is set if the criteria admit the column.
 fn skim_signatures(
   edit input: Pieces,
   own_rows: Size,
   column_count: Size,
-  terms: [Term],
+  criteria: Criteria,
 ) -> List<u64> {
-  proved require every term in terms { term.fits(own_rows) }
+  proved require criteria.fit(own_rows)
   claim never panics
   claim if succeeds {
     input.follows(old input) and result.size == (column_count + 63) / 64
@@ -293,7 +298,7 @@ fn skim_signatures(
         and saved.own_rows == own_rows
         and saved.matrix.column_count == column_count {
       input.is_past(old input, signatures_bytes(saved)) and every column in 0..column_count {
-        has_column(result, column) == every term in terms { saved.holds(column, term) }
+        has_column(result, column) == criteria.admit(saved, column)
       }
     }
   }
@@ -310,65 +315,102 @@ fn skim_signatures(
   row_count = Size.of(own_rows + size) else fail Refusal.damaged
   if size == 0 or not matrix.fits(row_count, column_count, packed_size) { fail Refusal.damaged }
 
-  rows = signatures.rows_for(terms, own_rows, size).sorted()
+  lists = criteria.unwanted + [copy criteria.wanted]
+  needs = needs_of(lists, own_rows, size)
   prove every saved: Signatures {
-    if saved.own_rows == own_rows and saved.size() == size { decide_terms(rows, saved, terms) }
+    if saved.own_rows == own_rows and saved.size() == size { decide_terms(needs, saved, lists) }
   } by {
-    rows_decide_terms(rows, saved, terms)
+    rows_decide_terms(needs, saved, lists)
   }
 
-  combine_rows(edit input, rows, row_count, column_count, packed_size)
+  var holders = combine_rows(edit input, needs, lists.size, row_count, column_count, packed_size)
+  var survivors = holders.remove(criteria.unwanted.size)
+  for left_out in holders { drop_those_set(edit survivors, left_out) }
+
+  survivors
 }
 
-// Moves past a packed matrix. Returns a bit for each column, set if all of these rows have it.
+// A column needs this row, to hold all of the terms in the list that has this number.
+data Need { row: Size, list: Size }
+
+// The file is only read once, so the rows of all the lists are put in one order.
+fn needs_of(lists: [List<Term>], own_rows: Size, size: Size) -> List<Need> {
+  proved require size > 0 and own_rows + size <= 1 << 56
+  proved require every terms in lists, term in terms { term.fits(own_rows) }
+  claim result.sorted((a, b) => a.row < b.row)
+  claim every need in result { need.row < own_rows + size and need.list < lists.size }
+  claim every built: Signatures {
+    if built.own_rows == own_rows and built.size() == size { are_needs_of(result, built, lists) }
+  }
+
+  var needs = List<Need>()
+  for list, terms in lists {
+    for row in signatures.rows_for(terms, own_rows, size) { needs.push(Need { row, list }) }
+  }
+
+  needs.sort_by_int(need => need.row)
+  needs
+}
+
+// Moves past a packed matrix. For each list, returns a bit for each column, which is set if all of
+// the rows that the list needs have it.
 fn combine_rows(
   edit input: Pieces,
-  rows: [Size],
+  needs: [Need],
+  list_count: Size,
   row_count: Size,
   column_count: Size,
   packed_size: Size,
-) -> List<u64> {
+) -> List<List<u64>> {
   proved require matrix.fits(row_count, column_count, packed_size)
-  proved require rows.is_sorted() and every row in rows { row < row_count }
+  proved require needs.sorted((a, b) => a.row < b.row)
+  proved require every need in needs { need.row < row_count and need.list < list_count }
   claim never panics
   claim if succeeds { input.follows(old input) }
-  claim if succeeds { result.size == (column_count + 63) / 64 }
+  claim if succeeds {
+    result.size == list_count and every bits in result { bits.size == (column_count + 63) / 64 }
+  }
+
   claim if succeeds { input.position() == (old input).position() + packed_size }
   claim every contents: List<u8>, packed: List<u8> {
     if succeeds and (old input).is_before(contents, packed) and packed.size == packed_size {
-      every column in 0..column_count {
-        has_column(result, column)
-          == every row in rows { is_set(packed, row * column_count + column) }
+      every list in 0..list_count, column in 0..column_count {
+        has_column(result[list], column) == every need in needs {
+          need.list != list or is_set(packed, need.row * column_count + column)
+        }
       }
     }
   }
 
-  var survivors = List.filled((column_count + 63) / 64, u64.max_value()), passed: Size = 0
-  for done, row in rows {
+  var holders = List.filled(list_count, List.filled((column_count + 63) / 64, u64.max_value()))
+  var passed: Size = 0
+  for done, need in needs {
     invariant input.follows(old input)
-    invariant survivors.size == (column_count + 63) / 64 and passed <= packed_size
-    invariant every later in done..rows.size { passed <= rows[later] * column_count / 8 }
+    invariant holders.size == list_count and passed <= packed_size
+    invariant every bits in holders { bits.size == (column_count + 63) / 64 }
+    invariant every later in done..needs.size { passed <= needs[later].row * column_count / 8 }
     invariant input.position() == (old input).position() + passed
     invariant every contents: List<u8>, packed: List<u8> {
       if (old input).is_before(contents, packed) and packed.size == packed_size {
-        every column in 0..column_count {
-          has_column(survivors, column)
-            == every i in 0..done { is_set(packed, rows[i] * column_count + column) }
+        every list in 0..list_count, column in 0..column_count {
+          has_column(holders[list], column) == every i in 0..done {
+            needs[i].list != list or is_set(packed, needs[i].row * column_count + column)
+          }
         }
       }
     }
 
-    position = i128(row) * column_count
+    position = i128(need.row) * column_count
     (byte, bit) = (Size(position / 8), Size(position % 8))
     input.skip(byte - passed)
     passed = byte
     bytes = input.ahead((bit + column_count + 7) / 8)
     if bytes.size * 8 < bit + column_count { fail Refusal.damaged }
-    keep_those_set(edit survivors, bytes, bit)
+    keep_those_set(edit holders[need.list], bytes, bit)
   }
 
   input.skip(packed_size - passed)
-  survivors
+  holders
 }
 
 spec fn has_column(survivors: [u64], column: Int) -> Bool {
@@ -383,4 +425,14 @@ inline fn keep_those_set(edit survivors: [u64], bytes: [u8], first: Size) {
   }
 
   for block, edit survivor in survivors { survivor &= matrix.word_at(bytes, first + block * 64) }
+}
+
+fn drop_those_set(edit survivors: [u64], left_out: [u64]) {
+  proved require survivors.size == left_out.size
+  claim every column in 0..survivors.size * 64 {
+    has_column(survivors, column)
+      == (has_column(old survivors, column) and not has_column(left_out, column))
+  }
+
+  for block, edit survivor in survivors { survivor &= ~left_out[block] }
 }

@@ -2,7 +2,8 @@
 // was at the build, so a page that's new or changed is read whatever the rows say.
 import system { FileTime }
 import ./index { Group, Index, PageFile }
-import ./vocabulary { Term }
+import ./signatures { Signatures }
+import ./vocabulary { Term, Vocabulary }
 
 pub type Standing = candidate | ruled_out | changed
 
@@ -12,80 +13,126 @@ pub data Indexed { size: Int, modified: FileTime, is_candidate: Bool }
 // The index's pages, by name, for one search.
 pub data Triage { indexed: Map<Text, Indexed> }
 
-// What the group says of the page in this column, in a search for these terms.
+// A candidate holds all of the wanted terms, and not all of any one list of unwanted ones.
+pub data Criteria { wanted: List<Term>, unwanted: List<List<Term>> }
+
+// A page can have a hashed word's bits without having the word. So the index can only leave a page
+// out for unwanted words that all have their own rows.
+pub fn Criteria.new(known: Vocabulary, words: [Text], unwanted: [List<Text>]) -> Criteria {
+  claim result == criteria_for(known, words, unwanted) and result.fit(known.common.size)
+
+  Criteria {
+    wanted: words.map(word => known.term(word)),
+    unwanted: unwanted
+      .map(value => value.map(word => known.term(word)))
+      .filter(terms => terms.all(term => term is :own_row(_))),
+  }
+}
+
+pub spec fn criteria_for(known: Vocabulary, words: [Text], unwanted: [List<Text>]) -> Criteria {
+  Criteria {
+    wanted: words.map(word => known.term(word)),
+    unwanted: unwanted
+      .map(value => value.map(word => known.term(word)))
+      .filter(terms => terms.all(term => term is :own_row(_))),
+  }
+}
+
+pub proof fn same_terms_give_the_same_criteria(
+  a: Vocabulary,
+  b: Vocabulary,
+  words: [Text],
+  unwanted: [List<Text>],
+) {
+  require a.common.keys() == b.common.keys(), every word in words { a.term(word) == b.term(word) }
+  claim criteria_for(a, words, unwanted) == criteria_for(b, words, unwanted)
+}
+
+// Whether an index with this many own rows can have all the terms.
+pub spec fn Criteria.fit(self, own_rows: Int) -> Bool {
+  (every term in @wanted { term.fits(own_rows) })
+    and every terms in @unwanted, term in terms { term.fits(own_rows) }
+}
+
+pub spec fn Criteria.admit(self, built: Signatures, column: Int) -> Bool {
+  built.holds_all(column, @wanted) and not any terms in @unwanted { built.holds_all(column, terms) }
+}
+
+// What the group says of the page in this column, in a search with these criteria.
 pub spec fn is_entry_of(
   name: Str,
   entry: Indexed,
   group: Group,
   column: Int,
-  terms: [Term],
+  criteria: Criteria,
 ) -> Bool {
   group.files.get(column) is some(file)
     and name == file.name
     and entry.size == file.size
     and entry.modified == file.modified
-    and entry.is_candidate == every term in terms { group.signatures.holds(column, term) }
+    and entry.is_candidate == criteria.admit(group.signatures, column)
 }
 
 // Whether it has the groups' pages and no others, each with what its group says of it.
-pub spec fn Triage.covers(self, groups: [Group], terms: [Term]) -> Bool {
+pub spec fn Triage.covers(self, groups: [Group], criteria: Criteria) -> Bool {
   (every group in groups, file in group.files { @indexed.has(file.name) })
     and every name, entry in @indexed {
       any group in groups, column in 0..group.files.size {
-        is_entry_of(name, entry, group, column, terms)
+        is_entry_of(name, entry, group, column, criteria)
       }
     }
 }
 
-// Whether it's what the index says, in a search for these words.
-pub spec fn Triage.is_of(self, saved: Index, words: [Text]) -> Bool {
-  @covers(saved.groups, words.map(word => saved.vocabulary.term(word)))
+// Whether it's what the index says, in a search for these words and without those.
+pub spec fn Triage.is_of(self, saved: Index, words: [Text], unwanted: [List<Text>]) -> Bool {
+  @covers(saved.groups, criteria_for(saved.vocabulary, words, unwanted))
 }
 
-pub fn Triage.new(saved: Index, words: [Text]) -> Triage {
+pub fn Triage.new(saved: Index, words: [Text], unwanted: [List<Text>]) -> Triage {
   proved require saved.has_its_own_rows()
   claim never panics
-  claim result.is_of(saved, words)
+  claim result.is_of(saved, words, unwanted)
 
-  terms = words.map(word => saved.vocabulary.term(word))
+  criteria = Criteria(saved.vocabulary, words, unwanted)
   var found = Triage { indexed: Map() }
   for done, group in saved.groups {
-    invariant found.covers(saved.groups[..done], terms)
+    invariant found.covers(saved.groups[..done], criteria)
 
-    found.add(group, terms)
+    found.add(group, criteria)
   }
 
   found
 }
 
 // Whether it's the earlier one, with the group's pages put in.
-pub spec fn Triage.has_gained(self, earlier: Triage, group: Group, terms: [Term]) -> Bool {
+pub spec fn Triage.has_gained(self, earlier: Triage, group: Group, criteria: Criteria) -> Bool {
   (every file in group.files { @indexed.has(file.name) })
     and (every name, _ in earlier.indexed { @indexed.has(name) })
     and every name, entry in @indexed {
       earlier.indexed.get(name) == entry
-        or any column in 0..group.files.size { is_entry_of(name, entry, group, column, terms) }
+        or any column in 0..group.files.size { is_entry_of(name, entry, group, column, criteria) }
     }
 }
 
-fn Triage.add(edit self, group: Group, terms: [Term]) {
-  proved require every term in terms { term.fits(group.signatures.own_rows) }
+fn Triage.add(edit self, group: Group, criteria: Criteria) {
+  proved require criteria.fit(group.signatures.own_rows)
   claim never panics
-  claim @has_gained(old self, group, terms)
+  claim @has_gained(old self, group, criteria)
 
-  candidates = Set.of(group.signatures.candidates(terms))
+  candidates = Set.of(group.signatures.candidates(criteria.wanted))
+  left_out = Set.of(criteria.unwanted.flat_map(terms => group.signatures.candidates(terms)))
   for column, file in group.files {
     invariant every done in 0..column { @indexed.has(group.files[done].name) }
     invariant every name, _ in old @indexed { @indexed.has(name) }
     invariant every name, entry in @indexed {
       (old @indexed).get(name) == entry
-        or any done in 0..column { is_entry_of(name, entry, group, done, terms) }
+        or any done in 0..column { is_entry_of(name, entry, group, done, criteria) }
     }
 
     @indexed[file.name] = Indexed {
       size: file.size,
       modified: file.modified,
-      is_candidate: candidates.has(column),
+      is_candidate: candidates.has(column) and not left_out.has(column),
     }
   }
 }

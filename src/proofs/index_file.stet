@@ -36,29 +36,39 @@ spec fn is_next_middling(saved: Vocabulary, at: Int) -> Bool {
 
 proof fn next_middling(saved: Vocabulary, at: Size) { claim is_next_middling(saved, at) }
 
-// Whether a column holds all of the terms just when it has a bit in each of these rows.
-spec fn decide_terms(rows: [Size], saved: Signatures, terms: [Term]) -> Bool {
+// Whether a column holds all of a list's terms just when it has each row that the list needs.
+spec fn are_needs_of(needs: [Need], built: Signatures, lists: [List<Term>]) -> Bool {
+  every list, terms in lists, column in 0..built.matrix.column_count {
+    (every need in needs { need.list != list or built.matrix.has(need.row, column) })
+      == built.holds_all(column, terms)
+  }
+}
+
+// The same, of the packed rows.
+spec fn decide_terms(needs: [Need], saved: Signatures, lists: [List<Term>]) -> Bool {
   count = saved.matrix.column_count
-  every column in 0..count {
-    (every row in rows { is_set(saved.matrix.packed, row * count + column) })
-      == every term in terms { saved.holds(column, term) }
+  every list, terms in lists, column in 0..count {
+    (every need in needs {
+      need.list != list or is_set(saved.matrix.packed, need.row * count + column)
+    }) == saved.holds_all(column, terms)
   }
 }
 
-proof fn rows_decide_terms(rows: [Size], saved: Signatures, terms: [Term]) {
-  require every row in rows { row < saved.matrix.row_count }
-  require every column in 0..saved.matrix.column_count {
-    (every row in rows { saved.matrix.has(row, column) })
-      == every term in terms { saved.holds(column, term) }
-  }
-
-  claim decide_terms(rows, saved, terms)
+proof fn rows_decide_terms(needs: [Need], saved: Signatures, lists: [List<Term>]) {
+  require every need in needs { need.row < saved.matrix.row_count }
+  require are_needs_of(needs, saved, lists)
+  claim decide_terms(needs, saved, lists)
 }
 
-pub proof fn same_index_says_the_same(a: Index, b: Index, found: Triage, words: [Text]) {
-  require is_same_index(a, b), found.is_of(a, words)
-  claim found.is_of(b, words)
+pub proof fn same_index_says_the_same(
+  a: Index,
+  b: Index,
+  found: Triage,
+  words: [Text],
+  unwanted: [List<Text>],
+) {
+  require is_same_index(a, b), found.is_of(a, words, unwanted)
+  claim found.is_of(b, words, unwanted)
 
-  prove every word in words { a.vocabulary.term(word) == b.vocabulary.term(word) }
-  prove words.map(word => a.vocabulary.term(word)) == words.map(word => b.vocabulary.term(word))
+  triage.same_terms_give_the_same_criteria(a.vocabulary, b.vocabulary, words, unwanted)
 }
