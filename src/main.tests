@@ -609,6 +609,47 @@ fn check_search(contents: [List<Text>], words: [Text]) -> Int {
   false_count
 }
 
+// Checks that `--without` only takes the pages with those words from what a search prints, and that
+// the counts are exact. Returns how many pages remain although they have all of a value's bits.
+fn check_without(contents: [List<Text>], share: Percent, word: Str, values: [List<Text>]) -> Int {
+  saved = index_file.decode(read_file_bytes("idx") else panic("the index was saved"))
+  is_exact = values.map(value => {
+    value.all(unwanted => {
+      contents.count(page => page.has(unwanted)) * 100 * 100 > share.units * contents.size
+    })
+  })
+
+  var left_out = Set<Text>(), unread = Set<Text>(), suspects = Set<Text>()
+  for at, value in values {
+    suspects.add_all(saved.candidates(value))
+    for number, page in contents {
+      if not value.all(unwanted => page.has(unwanted)) { continue }
+
+      left_out.add(page_name(number))
+      if is_exact[at] { unread.add(page_name(number)) }
+    }
+  }
+
+  var expected = "", remaining = Set<Text>()
+  for lines in run_command("search site idx {word}").stdout.lines().chunks(2) {
+    if left_out.has(lines[0]) { continue }
+
+    expected.add("{lines[0]}\n{lines[1]}\n")
+    remaining.add(lines[0])
+  }
+
+  candidates = saved.candidates([word]).difference(unread).size
+  options = values.map(value => "--without {value.join("-")}").join(" ")
+  expect run_command("search site idx {word} {options}") == CommandResult {
+    exit_code: if remaining.is_empty() { 1 } else { 0 },
+    stdout: expected,
+    stderr: "{remaining.size.with_noun("match", "matches")}; "
+      + "{candidates.with_noun("candidate", "candidates")}, {candidates - remaining.size} false\n",
+  }
+
+  remaining.intersection(suspects).size
+}
+
 fn with_pages(contents: [List<Text>], share: Percent, scene: fn()) {
   scenarios.run(main, autostart: false, files: [("site/.keep", "")], () => {
     for number, page in contents { write_file("site/{page_name(number)}", page.join(" ")) }
@@ -633,6 +674,31 @@ test "a search agrees with reading every page" (
   })
 }
 
+test "--without agrees with reading every page" (
+  seed: u64,
+  page_count: PageCount,
+  share: Percent,
+  first: u8,
+  second: u8,
+) with scenarios {
+  contents = random_site(seed, page_count)
+  with_pages(contents, share, () => {
+    _ = check_without(contents, share, "w0", [
+      ["w{first % 8}", "w{second % 4}"],
+      ["w{second % 32}"],
+    ])
+  })
+}
+
+test "a page that only has an unwanted word's bits is still shown" with scenarios {
+  contents = random_site(7, 200)
+  with_pages(contents, 50, () => {
+    var total = 0
+    for number in 1..8 { total += check_without(contents, 50, "w0", [["w{number}"]]) }
+    expect total > 0
+  })
+}
+
 fn any_letters(most: Size, letters: [Text]) -> Text {
   List.filled_by(1 + Sim.below(most), _ => sim.one_of(letters)).join("")
 }
@@ -650,6 +716,26 @@ test "without spaces, a search agrees with looking for each word's text" (share:
       }
 
       expect pages_shown(run_command("search site idx {search.join(" ")}")) == holders
+    }
+  })
+}
+
+test "without spaces, --without agrees with looking for each word's text" (is_exact: Bool)
+    with scenarios {
+  letters: List<Text> = ["東", "京", "ก"]
+  contents = List.filled_by(8, _ => List.filled_by(2, _ => "tea {any_letters(8, letters)}"))
+  values = List.filled_by(4, _ => List.filled_by(1 + Sim.below(2), _ => any_letters(4, letters)))
+  with_pages(contents, if is_exact { 0 } else { 50 }, () => {
+    for value in values {
+      var remaining = List<Text>()
+      for number, page in contents {
+        if not value.all(word => page.join(" ").contains(word)) {
+          remaining.push(page_name(number))
+        }
+      }
+
+      expect pages_shown(run_command("search site idx tea --without {value.join(",")}"))
+        == remaining
     }
   })
 }

@@ -61,3 +61,19 @@ for search in searches:
     matches, candidates, false = map(int, re.findall(r"\d+", found.stderr.replace(",", "")))
     assert (matches, false) == (len(expected), candidates - len(expected)), search
     assert false < PAGES / 20
+
+# A page is only left out unread for words that have their own rows.
+many = [[word] for word in words[-20_000:]]
+for values in ([[words[50]]], [[words[1000]]], [words[20:23], [words[70], words[400]], [words[90]]], many):
+    start = time.monotonic()
+    found = run("search", "site", "site.idx", words[3], *(f"--without={' '.join(value)}" for value in values))
+    print(f"{words[3]} without {len(values)}: {found.stderr.strip()}, {time.monotonic() - start:.3f} s")
+    expected, read = set(holders[words[3]]), set(holders[words[3]])
+    for value in values:
+        left_out = set.intersection(*(holders[word] for word in value))
+        expected -= left_out
+        if all(len(holders[word]) * 10 > PAGES for word in value):
+            read -= left_out
+    assert sorted(line.split(":")[0] for line in found.stdout.splitlines()[::2]) == sorted(expected)
+    counts = [int(count) for count in re.findall(r"\d+", found.stderr.replace(",", ""))]
+    assert expected and counts == [len(expected), len(read), len(read) - len(expected)]

@@ -90,6 +90,23 @@ def check(index, search):
     return {result["in"] for result in results}
 
 
+def check_without(index, search, values):
+    """The pages that remain are as they were without the option, and in the same order."""
+    left_out = {
+        name.translate(UNSAFE)
+        for name, (_, _, words, _) in pages.items()
+        if any(set(words) >= set(value) for value in values)
+    }
+    whole = json.loads(run("search", "site", index, *search, "--json").stdout)["results"]
+    results = [result for result in whole if result["page"] not in left_out]
+    options = [f"--without={rng.choice(SIGNS + [' ', chr(0xDCFF)]).join(value)}" for value in values]
+    found = run("search", "site", index, *search, *options)
+    assert found.stdout == "".join(map(as_usual, results)), (search, options)
+    assert found.returncode == (0 if results else 1)
+    line = run("search", "site", index, *search, *options, "--json", "--skip=3", "--limit=9").stdout
+    assert json.loads(line) == {"matches": len(results), "results": results[3:12]}
+
+
 os.mkdir("site")
 pages = {}
 write_pages(300)
@@ -104,5 +121,6 @@ for size in (1, 1, 2, 2, 2, 2, 3, 3, 5):
     search = rng.sample(WORDS, size)
     for index in ("old.idx", "0.idx", "100.idx"):
         classes |= check(index, search)
+        check_without(index, search, [rng.sample(WORDS, rng.randint(1, 3)) for _ in range(rng.randint(1, 3))])
         search = rng.sample(search, len(search)) + [rng.choice(search)]
 assert classes == {"title", "heading", "text"}
