@@ -24,6 +24,8 @@ Viewers is Viewer {
   }
 
   fn add(edit self, part: Window) {
+    claim Tally.add(part: part) returned _ and Sieve.add(part: part) returned _
+
     @tally.add(part)
     @sieve.add(part)
   }

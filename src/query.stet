@@ -11,6 +11,7 @@ pub type Query { pub readonly pieces: Set<Text>, pub readonly words: Set<List<Si
 // The words of every `--without` are together in `all`, so that one pass over a page finds them.
 // Each value is the positions of its own words there.
 pub type Unwanted { pub readonly all: Query, pub readonly values: List<List<Size>> }
+  claim every value in @values, word in value { word < @all.words.size }
 
 // What came of reading one page, which is either a candidate or has changed since the build.
 pub data Reading { is_candidate: Bool, found: Match? }
@@ -30,9 +31,16 @@ pub fn Query.parse(text: Str) -> Query? {
 
 // Returns none if one of the texts has no words.
 pub fn Unwanted.parse(texts: [Text]) -> Unwanted? {
-  var all = Query { pieces: Set(), words: Set() }
-  values = texts.map(text => all.add(text))
-  if values.any(value => value.is_empty()) { none } else { Unwanted { all, values } }
+  claim if result is some(parsed) { parsed.values.size == texts.size }
+
+  var all = Query { pieces: Set(), words: Set() }, values = List<List<Size>>()
+  for text in texts {
+    value = all.add(text)
+    if value.is_empty() { return none }
+    values.push(value)
+  }
+
+  Unwanted { all, values }
 }
 
 // Returns the pieces of each value that a page has just if it has those pieces. A word of one or
@@ -46,6 +54,8 @@ pub fn Unwanted.telling_pieces(self) -> List<List<Text>> {
 
 // Adds the text's words, and returns their positions.
 fn Query.add(edit self, text: Str) -> List<Size> {
+  claim @words.size >= old @words.size and every word in result { word < @words.size }
+
   var found = List<List<Size>>(), word_end: Size = 0
   words.plain_each_word(text, (piece, start, end) => {
     if start >= word_end { found.push([]) }  // The pieces of one word overlap.

@@ -61,6 +61,16 @@ fn comes_before(a: Match, b: Match) -> Bool {
   if a_score != b_score { a_score > b_score } else { a.name < b.name }
 }
 
+// Leaving pages out can't reorder the rest: sorting what remains gives the whole list, less those.
+pub proof fn leaving_out_keeps_the_order(whole: [Match], rest: [Match], left_out: Set<Text>) {
+  require is_best_first(whole), is_best_first(rest)
+  require is_permutation(whole.filter(found => not left_out.has(found.name)), rest)
+  require every at in 1..rest.size { rest[at - 1].name != rest[at].name }
+  claim whole.filter(found => not left_out.has(found.name)) == rest
+
+  order_is_unique(whole.filter(found => not left_out.has(found.name)), rest)
+}
+
 // The same matches have only one order, so the order that they were found in can't show.
 pub proof fn order_is_unique(one: [Match], other: [Match]) {
   require is_permutation(one, other), is_best_first(one), is_best_first(other)

@@ -53,18 +53,56 @@ pub proof fn only_a_page_that_cannot_match_is_ruled_out(
     looks_unchanged(file, seen, is_size_only) and cannot_match(site[number], words, unwanted)
   }
 
-  spec criteria = triage.criteria_for(built.vocabulary, words, unwanted)
   prove every group in built.groups, column in 0..group.files.size {
-    if triage.is_entry_of(file.name, sorter.indexed[file.name], group, column, criteria) {
+    if not triage.is_candidate(built.vocabulary, group.signatures, column, words, unwanted) {
       any number, seen in files {
-        looks_unchanged(file, seen, is_size_only) and cannot_match(site[number], words, unwanted)
+        seen == group.files[column] and cannot_match(site[number], words, unwanted)
       }
     }
   } by {
     spec number = model.numbers_of_size(site, built.vocabulary, group.signatures.size())[column]
-    prove every word in words {
-      if site[number].has(word) { group.signatures.holds(column, built.vocabulary.term(word)) }
-    } by {
+    non_candidate_cannot_match(
+      group.signatures,
+      column,
+      site[number],
+      built.vocabulary,
+      words,
+      unwanted,
+    )
+  }
+}
+
+// A page is never a candidate if the build saw it with all of a list of unwanted words that have
+// their own rows.
+pub proof fn a_page_shown_to_be_unwanted_is_no_candidate(
+  built: Index,
+  files: [PageFile],
+  site: [PageWords],
+  share: Percent,
+  sorter: Triage,
+  words: [Text],
+  unwanted: [List<Text>],
+  value: List<Text>,
+  file: PageFile,
+  is_size_only: Bool,
+) {
+  require is_index_of(built, files, site, share), sorter.is_of(built, words, unwanted)
+  require unwanted.has(value), every word in value { built.vocabulary.term(word) is :own_row(_) }
+  require every number, seen in files {
+    if seen.name == file.name {
+      every word in value { site[number].has(word) }
+    }
+  }
+
+  claim sorter.standing(file, is_size_only) is not :candidate
+
+  prove every group in built.groups, column in 0..group.files.size {
+    if group.files[column].name == file.name {
+      triage.shows_all(built.vocabulary, group.signatures, column, value)
+    }
+  } by {
+    spec number = model.numbers_of_size(site, built.vocabulary, group.signatures.size())[column]
+    prove every word in value { group.signatures.holds(column, built.vocabulary.term(word)) } by {
       column_holds_its_words(group.signatures, column, site[number], built.vocabulary, word)
     }
   }

@@ -13,6 +13,7 @@ pub type Sieve {
   hits: List<Hit> = [],
   folded: List<u8> = [],
 }
+  claim every value in @unwanted.values, word in value { word < @is_seen.size }
 
 // Whether it has seen nothing of a page.
 pub spec fn Sieve.is_fresh(self) -> Bool { not @is_seen.has(true) }
@@ -59,10 +60,24 @@ pub Sieve is Viewer {
 
 // Returns whether the page is left out, and resets the sieve.
 pub fn Sieve.finish(edit self, title: Str) -> Bool {
+  // It's left out just if every word of some value was found, in its windows or in its title.
+  claim result == any value in @unwanted.values {
+    every word in value {
+      (old @is_seen)[word] or has_word(title_hits(@finder, title), word)
+    }
+  }
+
+  // What it saw of this page can't count for the next.
   claim @is_fresh() and @is_for_search_of(old self)
 
   @add(Window.whole(window.padded(title)))
   is_left_out = @unwanted.values.any(value => value.all(word => @is_seen[word]))
   @reset()
   is_left_out
+}
+
+// The unwanted words in a title. It's for claims.
+fn title_hits(finder: Finder, title: Str) -> List<Hit> {
+  padded = window.padded(title)
+  finder.hits_in(padded, padded.size - window.padding)
 }

@@ -56,8 +56,10 @@ fn skim_pieces(edit input: Pieces, words: Set<Text>, unwanted: [List<Text>]) -> 
     if (old input).is_before(contents, header.bytes + index_bytes(saved)) {
       input.is_before(contents, groups_bytes(saved.groups))
         and known.common.size == saved.vocabulary.common.size
-        and criteria == triage.criteria_for(saved.vocabulary, words.keys(), unwanted)
+        and criteria.are_for(saved.vocabulary, words.keys(), unwanted)
     }
+  } by {
+    criteria.suit_the_same_terms(known, saved.vocabulary, words.keys(), unwanted)
   }
 
   found = skim_groups(edit input, known.common.size, criteria)
@@ -323,9 +325,17 @@ fn skim_signatures(
     rows_decide_terms(needs, saved, lists)
   }
 
-  var holders = combine_rows(edit input, needs, lists.size, row_count, column_count, packed_size)
-  var survivors = holders.remove(criteria.unwanted.size)
-  for left_out in holders { drop_those_set(edit survivors, left_out) }
+  holders = combine_rows(edit input, needs, lists.size, row_count, column_count, packed_size)
+  survivors = last_less_the_rest(holders, (column_count + 63) / 64)
+  prove every saved: Signatures {
+    if saved.matrix.column_count == column_count and are_holders(holders, saved, lists) {
+      every column in 0..column_count {
+        has_column(survivors, column) == criteria.admit(saved, column)
+      }
+    }
+  } by {
+    holders_decide_criteria(holders, survivors, saved, criteria)
+  }
 
   survivors
 }
@@ -337,6 +347,7 @@ data Need { row: Size, list: Size }
 fn needs_of(lists: [List<Term>], own_rows: Size, size: Size) -> List<Need> {
   proved require size > 0 and own_rows + size <= 1 << 56
   proved require every terms in lists, term in terms { term.fits(own_rows) }
+  claim never panics
   claim result.sorted((a, b) => a.row < b.row)
   claim every need in result { need.row < own_rows + size and need.list < lists.size }
   claim every built: Signatures {
@@ -345,7 +356,14 @@ fn needs_of(lists: [List<Term>], own_rows: Size, size: Size) -> List<Need> {
 
   var needs = List<Need>()
   for list, terms in lists {
-    for row in signatures.rows_for(terms, own_rows, size) { needs.push(Need { row, list }) }
+    invariant every need in needs { need.row < own_rows + size and need.list < list }
+    invariant every built: Signatures {
+      if built.own_rows == own_rows and built.size() == size {
+        are_needs_of(needs, built, lists[..list])
+      }
+    }
+
+    needs.append(signatures.rows_for(terms, own_rows, size).map(row => Need { row, list }))
   }
 
   needs.sort_by_int(need => need.row)
@@ -425,6 +443,32 @@ inline fn keep_those_set(edit survivors: [u64], bytes: [u8], first: Size) {
   }
 
   for block, edit survivor in survivors { survivor &= matrix.word_at(bytes, first + block * 64) }
+}
+
+// Returns the columns that are set in the last of the lists, and in no other.
+fn last_less_the_rest(holders: [List<u64>], size: Size) -> List<u64> {
+  proved require holders.size > 0 and every bits in holders { bits.size == size }
+  claim never panics
+  claim result.size == size and every column in 0..size * 64 {
+    has_column(result, column) == is_only_in_last(holders, column, holders.size - 1)
+  }
+
+  var survivors = holders[holders.size - 1]
+  for list in 0..holders.size - 1 {
+    invariant survivors.size == size and every column in 0..size * 64 {
+      has_column(survivors, column) == is_only_in_last(holders, column, list)
+    }
+
+    drop_those_set(edit survivors, holders[list])
+  }
+
+  survivors
+}
+
+// Whether the last of the lists has the column, and none of the first `count` does.
+spec fn is_only_in_last(holders: [List<u64>], column: Int, count: Int) -> Bool {
+  has_column(holders.last() else [], column)
+    and every list in 0..min(count, holders.size) { not has_column(holders[list], column) }
 }
 
 fn drop_those_set(edit survivors: [u64], left_out: [u64]) {

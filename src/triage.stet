@@ -16,36 +16,76 @@ pub data Triage { indexed: Map<Text, Indexed> }
 // A candidate holds all of the wanted terms, and not all of any one list of unwanted ones.
 pub data Criteria { wanted: List<Term>, unwanted: List<List<Term>> }
 
-// A page can have a hashed word's bits without having the word. So the index can only leave a page
-// out for unwanted words that all have their own rows.
+// Whether a search has to read the page in this column. A page can have a hashed word's bits
+// without having the word, so it's only left out for unwanted words that all have their own rows.
+pub spec fn is_candidate(
+  known: Vocabulary,
+  built: Signatures,
+  column: Int,
+  words: [Text],
+  unwanted: [List<Text>],
+) -> Bool {
+  (every word in words { built.holds(column, known.term(word)) })
+    and not any value in unwanted { shows_all(known, built, column, value) }
+}
+
+pub spec fn shows_all(known: Vocabulary, built: Signatures, column: Int, words: [Text]) -> Bool {
+  every word in words {
+    known.term(word) is :own_row(_) and built.holds(column, known.term(word))
+  }
+}
+
 pub fn Criteria.new(known: Vocabulary, words: [Text], unwanted: [List<Text>]) -> Criteria {
-  claim result == criteria_for(known, words, unwanted) and result.fit(known.common.size)
+  claim never panics
+  claim result.are_for(known, words, unwanted) and result.fit(known.common.size)
 
-  Criteria {
-    wanted: words.map(word => known.term(word)),
-    unwanted: unwanted
-      .map(value => value.map(word => known.term(word)))
-      .filter(terms => terms.all(term => term is :own_row(_))),
+  var exact = List<List<Term>>()
+  for done, value in unwanted {
+    invariant every terms in exact, term in terms { term.fits(known.common.size) }
+    invariant every built: Signatures, column: Int {
+      (any terms in exact { built.holds_all(column, terms) })
+        == any earlier in unwanted[..done] { shows_all(known, built, column, earlier) }
+    }
+
+    terms = value.map(word => known.term(word))
+    if terms.all(term => term is :own_row(_)) { exact.push(terms) }
+  }
+
+  Criteria { wanted: words.map(word => known.term(word)), unwanted: exact }
+}
+
+// Whether they admit just the candidates of this search.
+pub spec fn Criteria.are_for(
+  self,
+  known: Vocabulary,
+  words: [Text],
+  unwanted: [List<Text>],
+) -> Bool {
+  every built: Signatures, column: Int {
+    @admit(built, column) == is_candidate(known, built, column, words, unwanted)
   }
 }
 
-pub spec fn criteria_for(known: Vocabulary, words: [Text], unwanted: [List<Text>]) -> Criteria {
-  Criteria {
-    wanted: words.map(word => known.term(word)),
-    unwanted: unwanted
-      .map(value => value.map(word => known.term(word)))
-      .filter(terms => terms.all(term => term is :own_row(_))),
-  }
-}
-
-pub proof fn same_terms_give_the_same_criteria(
+pub proof fn Criteria.suit_the_same_terms(
+  self,
   a: Vocabulary,
   b: Vocabulary,
   words: [Text],
   unwanted: [List<Text>],
 ) {
   require a.common.keys() == b.common.keys(), every word in words { a.term(word) == b.term(word) }
-  claim criteria_for(a, words, unwanted) == criteria_for(b, words, unwanted)
+  require @are_for(a, words, unwanted)
+  claim @are_for(b, words, unwanted)
+
+  prove every word: Text {
+    if a.term(word) is :own_row(_) or b.term(word) is :own_row(_) { a.term(word) == b.term(word) }
+  }
+
+  prove every built: Signatures, column: Int {
+    every value in unwanted {
+      shows_all(a, built, column, value) == shows_all(b, built, column, value)
+    }
+  }
 }
 
 // Whether an index with this many own rows can have all the terms.
@@ -85,7 +125,9 @@ pub spec fn Triage.covers(self, groups: [Group], criteria: Criteria) -> Bool {
 
 // Whether it's what the index says, in a search for these words and without those.
 pub spec fn Triage.is_of(self, saved: Index, words: [Text], unwanted: [List<Text>]) -> Bool {
-  @covers(saved.groups, criteria_for(saved.vocabulary, words, unwanted))
+  any criteria: Criteria {
+    criteria.are_for(saved.vocabulary, words, unwanted) and @covers(saved.groups, criteria)
+  }
 }
 
 pub fn Triage.new(saved: Index, words: [Text], unwanted: [List<Text>]) -> Triage {
@@ -129,6 +171,8 @@ fn Triage.add(edit self, group: Group, criteria: Criteria) {
         or any done in 0..column { is_entry_of(name, entry, group, done, criteria) }
     }
 
+    prove (candidates.has(column) and not left_out.has(column))
+      == criteria.admit(group.signatures, column)
     @indexed[file.name] = Indexed {
       size: file.size,
       modified: file.modified,

@@ -60,6 +60,34 @@ proof fn rows_decide_terms(needs: [Need], saved: Signatures, lists: [List<Term>]
   claim decide_terms(needs, saved, lists)
 }
 
+// Whether each list's bits say which columns hold all of its terms.
+spec fn are_holders(holders: [List<u64>], saved: Signatures, lists: [List<Term>]) -> Bool {
+  holders.size == lists.size
+    and every list, terms in lists, column in 0..saved.matrix.column_count {
+      has_column(holders[list], column) == saved.holds_all(column, terms)
+    }
+}
+
+proof fn holders_decide_criteria(
+  holders: [List<u64>],
+  survivors: [u64],
+  saved: Signatures,
+  criteria: Criteria,
+) {
+  require are_holders(holders, saved, criteria.unwanted + [criteria.wanted])
+  require every column in 0..saved.matrix.column_count {
+    has_column(survivors, column) == is_only_in_last(holders, column, holders.size - 1)
+  }
+
+  claim every column in 0..saved.matrix.column_count {
+    has_column(survivors, column) == criteria.admit(saved, column)
+  }
+
+  prove every list, terms in criteria.unwanted, column in 0..saved.matrix.column_count {
+    has_column(holders[list], column) == saved.holds_all(column, terms)
+  }
+}
+
 pub proof fn same_index_says_the_same(
   a: Index,
   b: Index,
@@ -70,5 +98,12 @@ pub proof fn same_index_says_the_same(
   require is_same_index(a, b), found.is_of(a, words, unwanted)
   claim found.is_of(b, words, unwanted)
 
-  triage.same_terms_give_the_same_criteria(a.vocabulary, b.vocabulary, words, unwanted)
+  prove every word in words { a.vocabulary.term(word) == b.vocabulary.term(word) }
+  prove every criteria: Criteria {
+    if criteria.are_for(a.vocabulary, words, unwanted) {
+      criteria.are_for(b.vocabulary, words, unwanted)
+    }
+  } by {
+    criteria.suit_the_same_terms(a.vocabulary, b.vocabulary, words, unwanted)
+  }
 }

@@ -36,6 +36,31 @@ proof fn own_row_is_its_words(
   }
 }
 
+proof fn non_candidate_cannot_match(
+  built: Signatures,
+  column: Int,
+  page: PageWords,
+  planned: Vocabulary,
+  words: [Text],
+  unwanted: [List<Text>],
+) {
+  require model.is_column_of(built, column, page, planned), built.own_rows == planned.common.size
+  require not triage.is_candidate(planned, built, column, words, unwanted)
+  claim cannot_match(page, words, unwanted)
+
+  prove every word in words {
+    if page.has(word) { built.holds(column, planned.term(word)) }
+  } by {
+    column_holds_its_words(built, column, page, planned, word)
+  }
+
+  prove every value in unwanted, word in value {
+    if triage.shows_all(planned, built, column, value) { page.has(word) }
+  } by {
+    own_row_is_its_words(built, column, page, planned, word)
+  }
+}
+
 spec fn have_same_terms(a: Vocabulary, b: Vocabulary) -> Bool {
   a.common.keys() == b.common.keys()
     and every word: Text { a.middling.get(word) == b.middling.get(word) }
