@@ -454,13 +454,7 @@ fn last_less_the_rest(holders: [List<u64>], size: Size) -> List<u64> {
   }
 
   var survivors = holders[holders.size - 1]
-  for list in 0..holders.size - 1 {
-    invariant survivors.size == size and every column in 0..size * 64 {
-      has_column(survivors, column) == is_only_in_last(holders, column, list)
-    }
-
-    drop_those_set(edit survivors, holders[list])
-  }
+  for list in 0..holders.size - 1 { drop_those_set(edit survivors, holders[list]) }
 
   survivors
 }

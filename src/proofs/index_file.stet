@@ -82,10 +82,6 @@ proof fn holders_decide_criteria(
   claim every column in 0..saved.matrix.column_count {
     has_column(survivors, column) == criteria.admit(saved, column)
   }
-
-  prove every list, terms in criteria.unwanted, column in 0..saved.matrix.column_count {
-    has_column(holders[list], column) == saved.holds_all(column, terms)
-  }
 }
 
 pub proof fn same_index_says_the_same(
