@@ -17,6 +17,7 @@ The search prints each page that holds all the words, and then its counts on sta
 
 - `index SITE -o INDEX` builds the index. A word on more than `--share` percent of the pages (10 by default) gets an exact row of its own.
 - `search SITE INDEX WORDS...` also reads any page that's new or changed since the build. Copying or downloading a site changes its files' times, so pass `--size-only` there, or every page is read.
+- `search --without WORDS` leaves out each page that has all of those words, in its title or text. Its one value is split as a search is, so `--without e-mail` leaves out the pages with both "e" and "mail". It may be given several times, and any one is enough. The pages that remain are printed as they would be without it, and only they count as matches.
 - `search --skip N --limit N` leaves out the first `--skip` matches, and prints at most `--limit` of the rest. The counts and the exit code are still the whole search's.
 - `search --json` prints one line for a script. See below.
 - `inspect INDEX` lists the groups of pages, and `inspect INDEX WORDS...` says how each word is stored.
@@ -42,6 +43,8 @@ With `--json`, the search above prints:
 ## How it works
 Each page is a column of bits, stored a row at a time, so that one AND tests sixty-four pages. A common word has its own row. Any other word is hashed to some rows of the page's signature: eight if it's rare, and fewer as it gets commoner. Pages of similar length share a signature size, which leaves a signature about half full at most. A search combines its words' rows, and reads the pages that are left. Those that turn out to lack a word are the false candidates. The file's layout is at the top of src/index_file.stet, and src/layout.stet spells it out for the proofs.
 
+The index also leaves out a page, unread and not as a candidate, if it shows that the page has a `--without`'s words. It only shows that when each word has its own row, and none is three or more letters of a script without spaces, since a page can have another word's bits by chance. For other words, the candidates are read, and those that are then left out count as false. So `--without` makes a search quicker when its words are common ones.
+
 Listing, reading and building use all cores. Vector code takes the text out of ordinary UTF-8 pages, a long one in pieces, and finds the search words in it. A page in another charset, or with unusual markup such as a `<template>`, ruby or MathML, is read whole by the library's tokenizer, which is slower. A Markdown page that begins with `---` is held in memory as far as the next such line. A search checks all of the index, but keeps only the rows that it needs.
 
 `python3 bench/load.py FOLDER PROGRAM...` makes a site of 5,000 pages and 62 MB, and times builds of the program on it. On four cores its 4 MB index takes about 130 ms and 45 MB of memory. A search takes about 7 ms and 5 MB, or 40 ms and 11 MB if nearly every page matches.
@@ -57,19 +60,21 @@ These are about the code that the commands run. They start from the pages that w
 
 **The file**
 - A saved index reads back as it was, given that the disk's sizes and times are valid ones.
-- If a search accepts a saved index, it learns each page's size and time, and exactly which pages have all of the words' bits. That holds whether the file is skimmed or read whole, as long as nothing rewrites it meanwhile. That skimming accepts a good index is only tested, and if it didn't, the file would be read whole.
+- If a search accepts a saved index, it learns each page's size and time, and exactly which pages are candidates: those that have all of the words' bits, and aren't in the own rows of all of a `--without`'s words. That holds whether the file is skimmed or read whole, as long as nothing rewrites it meanwhile. That skimming accepts a good index is only tested, and if it didn't, the file would be read whole.
 - An index is only accepted with the right checksum, so one in which a single byte has changed is refused. Other damage is only tested.
 - No file can crash the code that skims or decodes an index, or that picks a search's candidates from it. What `inspect` then does with a forged one is only tested.
 
 **Searching**
-- A listed page is only left unread if the build saw a page of that name, size and time, which lacked one of the words. With `--size-only`, the time doesn't count.
-- A page that's read is a match exactly when every search word was found in its title or its text. Nothing that was found in one page counts for the next.
+- A listed page is only left unread if the build saw a page of that name, size and time, which lacked one of the words, or had all of a `--without`'s. With `--size-only`, the time doesn't count.
+- A page that the build saw with all of a `--without`'s words is no candidate, if the index is asked about those and each has its own row. Splitting the values into words, and not asking about a long word in a script without spaces, are only tested.
+- A page that's read is a match exactly when every search word was found in its title or its text, and no `--without` had all of its words found there. Nothing that was found in one page counts for the next.
 - The matches are exactly the pages that were confirmed, and the count of false candidates is exactly the number of candidates that weren't.
 - A search that doesn't fail has confirmed those pages, and returns 1 just if none matched.
 
 **The order and screenfuls**
 - A match is in the `title` class exactly when every search word was found in its title. Its score is from its listed size, and from the word with the fewest hits once the title's are added to the body's. Counting the body's hits and finding a heading that holds the words are only tested.
 - Given their classes, titles and hits, the matches are sorted as "The order" says, with exact scores. Matches with different names have only one such order, whatever order they were found in.
+- A page that's read and not left out keeps the class, score and snippet that were worked out from the search words alone, and leaving matches out can't reorder the rest, given different names. That the whole output is the same as without the option, less those pages, is only tested.
 - A screenful is the matches after `--skip`, up to `--limit` of them, and successive screenfuls of a list make up exactly that list.
 - Either form of output is given that screenful, and JSON is given the whole count. What they then print is only tested.
 
@@ -86,7 +91,7 @@ A build and a search each check that every page was read by exactly one core, an
 - That hashed words have few false candidates.
 - That a build which is killed, or whose disk fails, leaves the old index, that a search can overlap a build, and that an unreadable page or folder fails the command.
 
-Whole searches are compared with a plain look at every page, on generated sites and on the large one in test/large.py. test/order.py compares their order, screenfuls and JSON with a model in Python.
+Whole searches are compared with a plain look at every page, on generated sites and on the large one in test/large.py. test/order.py compares their order, screenfuls, JSON and `--without` with a model in Python.
 
 Each fast part is also compared with a plain version, on generated inputs:
 
@@ -96,6 +101,7 @@ Each fast part is also compared with a plain version, on generated inputs:
 | `words.each_word` and `Lexicon` | `words.plain_each_word` |
 | `Finder` | `hits_in`, in src/plain.tests |
 | `Tally` | `confirm`, in src/plain.tests |
+| `Sieve` | `is_left_out`, in src/plain.tests |
 | `corpus.build` | `plain_build.build` |
 | `Signatures.add_words` | `Signatures.add_words_plainly` |
 | `index_file.skim` | `index_file.decode` and `Triage.new` |
