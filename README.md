@@ -50,33 +50,39 @@ Listing, reading and building use all cores. Vector code takes the text out of o
 `python3 bench/load.py FOLDER PROGRAM...` makes a site of 5,000 pages and 62 MB, and times builds of the program on it. On four cores its 4 MB index takes about 130 ms and 45 MB of memory. A search takes about 7 ms and 5 MB, or 40 ms and 11 MB if nearly every page matches.
 
 ## What's proved
-These are about the code that the commands run. They start from the pages that were listed and the words that were found in each, since listing and finding words are only tested. In a script without spaces, the index's words are letters and pairs of letters. src/model.stet says what a site's index has to be, and src/rules.stet derives the spec's rules from that.
+The rules below are proved of the code that the commands run. They all rely on four jobs that are only tested:
+- Reading the command line, and splitting a search and each `--without` into words.
+- Listing the site's pages.
+- Finding each page's own words, with none missed, and none added or left over from the page before.
+- Printing the answer.
+
+So "a page has a word" below means that the program found it there. In a script without spaces, the index only knows letters and pairs of letters, so it's only tested that it never rules out a page wrongly for a longer word. src/model.stet says what a site's index has to be, and src/rules.stet derives the spec's rules from that.
 
 **Building**
-- `index` saves the model's index of the listed pages, in one call of `io.save`, and only after checking what that would replace. Nothing else in the program changes a file. The check itself is only tested.
-- The words that a build keeps for a page come from reading that page, and include its title's.
-- A word gets its own row exactly when it's on more than the share of pages. That row has just the pages that hold the word. Of the other words, a rarer one never gets fewer bits.
-- The index has the same words, groups and bits however the pages were dealt among the cores.
+- `index` saves the whole index of the listed pages in one step, and the program changes no other file. It first checks what it would replace, though that check's answer is only tested.
+- A word gets its own row exactly when it's on more than the share of pages. That row has just the pages that have the word. Of the other words, a rarer one never gets fewer bits.
+- The index has the same words, groups and bits whichever core read each page.
 
 **The file**
-- A saved index reads back as it was, given that the disk's sizes and times are valid ones.
-- If a search accepts a saved index, it learns each page's size and time, and exactly which pages are candidates: those that have all of the words' bits, and aren't in the own rows of all of a `--without`'s words. That holds whether the file is skimmed or read whole, as long as nothing rewrites it meanwhile. That skimming accepts a good index is only tested, and if it didn't, the file would be read whole.
+- A saved index reads back as it was, if the disk gave valid sizes and times.
+- A search keeps only the rows that it needs, but gets the same candidates, sizes and times as from the whole index, as long as nothing rewrites the file meanwhile.
 - An index is only accepted with the right checksum, so one in which a single byte has changed is refused. Other damage is only tested.
-- No file can crash the code that skims or decodes an index, or that picks a search's candidates from it. What `inspect` then does with a forged one is only tested.
+- No file can crash the code that reads an index, or that picks a search's candidates from it. What `inspect` then does with a forged one is only tested.
 
 **Searching**
-- A listed page is only left unread if the build saw a page of that name, size and time, which lacked one of the words, or had all of a `--without`'s. With `--size-only`, the time doesn't count.
-- A page that the build saw with all of a `--without`'s words is no candidate, if the index is asked about those and each has its own row. Splitting the values into words, and not asking about a long word in a script without spaces, are only tested.
-- A page that's read is a match exactly when every search word was found in its title or its text, and no `--without` had all of its words found there. Nothing that was found in one page counts for the next.
-- The matches are exactly the pages that were confirmed, and the count of false candidates is exactly the number of candidates that weren't.
-- A search that doesn't fail has confirmed those pages, and returns 1 just if none matched.
+- A page is only left unread if it looks unchanged and, at the build, it lacked a search word or had all of a `--without`'s words. It looks unchanged if it has the same name, size and time, or with `--size-only` the same name and size.
+- When the index is asked about a `--without` whose words all have their own rows, a page that had them all at the build isn't a candidate. Choosing which ones to ask about is only tested.
+- A page that's read is a match exactly when its title and text together have every search word, and don't have all the words of any `--without`.
+- No match is dropped or added afterward, and the count of false candidates is exactly the number of candidates that didn't match.
+- Unless there's an error, a search reads every page that the index doesn't rule out, and exits with 1 exactly when none matched.
 
 **The order and screenfuls**
-- A match is in the `title` class exactly when every search word was found in its title. Its score is from its listed size, and from the word with the fewest hits once the title's are added to the body's. Counting the body's hits and finding a heading that holds the words are only tested.
-- Given their classes, titles and hits, the matches are sorted as "The order" says, with exact scores. Matches with different names have only one such order, whatever order they were found in.
-- A page that's read and not left out keeps the class, score and snippet that were worked out from the search words alone, and leaving matches out can't reorder the rest, given different names. That the whole output is the same as without the option, less those pages, is only tested.
-- A screenful is the matches after `--skip`, up to `--limit` of them, and successive screenfuls of a list make up exactly that list.
-- Either form of output is given that screenful, and JSON is given the whole count. What they then print is only tested.
+- A match is in the `title` class exactly when its title has every search word. Whether one of its headings has them all is only tested.
+- A match's score is from its file's size and the search word that it has least often, in title and text together. Counting the hits in the text is only tested.
+- Given their classes, titles and hits, the matches are sorted as "The order" says, with exact scores. The order in which the pages were read makes no difference.
+- A page's class, score and snippet are worked out from the search words alone, and leaving pages out can't reorder the rest. That `--without` changes nothing else in the output is only tested.
+- A screenful is the matches after `--skip`, up to `--limit` of them. Successive screenfuls make up exactly the full list, if the matches haven't changed in between.
+- The usual output and `--json` are given the same screenful, and `--json` is given the count of all the matches.
 
 The proofs take the libraries' own claims as given, and most say nothing of a call that panics.
 
@@ -84,11 +90,12 @@ The proofs take the libraries' own claims as given, and most say nothing of a ca
 A build and a search each check that every page was read by exactly one core, and panic if it wasn't. The proofs above rely on that check.
 
 ## What's only tested
-- Listing a site, getting the text out of a page, and finding its words, both in a build and in a search. So it's only tested that the two find the same words, and that a page with a word in a script without spaces has all of its letters and pairs.
+- The four jobs at the top of "What's proved". So it's only tested that a build and a search find the same words in a page, and that a page with a word in a script without spaces has all of its letters and pairs.
 - That the cores hand back what they worked out, in `Site.share_out` and `Walk.list_beside`.
 - Front matter, headings, and counting the hits in a page's body. So it's only tested that the share, the index's age, and the words' order or repetition don't change the order.
 - The snippets, and all that's printed, which includes that `--json` is valid and agrees with the usual output.
 - That hashed words have few false candidates.
+- That the quick way to read an index accepts a good one. If it didn't, a search would read the file whole.
 - That a build which is killed, or whose disk fails, leaves the old index, that a search can overlap a build, and that an unreadable page or folder fails the command.
 
 Whole searches are compared with a plain look at every page, on generated sites and on the large one in test/large.py. test/order.py compares their order, screenfuls, JSON and `--without` with a model in Python.
