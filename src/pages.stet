@@ -1,7 +1,7 @@
 // Says which files are pages, and gets the text that a reader would see out of one.
-import html
 import extra/mime
 import html/appearance
+import ./tokens
 import ./window { HeadingEdge }
 import ./words
 
@@ -100,37 +100,35 @@ fn without_quotes(value: Str) -> Str {
 // Where the text that comes next belongs. A reading is what ruby writes above a word.
 type Place = body | title | reading
 
+// An element whose contents don't count. `depth` of them are open, all with this name.
+data Unseen { name: Text = "", is_foreign: Bool = false, depth: Size = 0 }
+
 // The readings go after the rest of the body, so that they don't break up the words below them.
 fn parse_html(source: Str) -> Page {
   var title = "", body = "", readings = "", place = Place.body
-  var edges = List<HeadingEdge>(), tokens = html.tokenizer(source)
-  while tokens.next() is some(token) {
-    match token {
-      :start(tag) if is_unseen(tag) => {
-        if separates_words(tag.name) { body.push(' ') }
-        skip_element(edit tokens, tag)
-      }
-      :start(tag) if tag.name == "title" and not tag.foreign and title == "" => place = :title
-      :start(tag) if is_reading(tag.name) => {
-        readings.push(' ')
-        place = :reading
-      }
-      :start(tag) => {
-        pass_tag(tag.name, edit body, edit place)
-        if is_heading(tag.name) { edges.push(HeadingEdge { at: body.size, is_start: true }) }
-      }
-      :end(name) => {
-        pass_tag(name, edit body, edit place)
-        if is_heading(name) { edges.push(HeadingEdge { at: body.size, is_start: false }) }
-      }
-      :text(text) => match place {
-        :body => body.add(text)
-        :title => title.add(text)
-        :reading => readings.add(text)
-      }
-      :comment(_) => {}
+  var edges = List<HeadingEdge>(), unseen = Unseen {}
+  tokens.each_token(source, token => match token {
+    _ if unseen.depth > 0 => unseen.pass(token)
+    :start(tag) if is_unseen(tag.name) => {
+      if separates_words(tag.name) { body.push(' ') }
+      unseen = Unseen { name: tag.name, is_foreign: tag.language is not :html, depth: 1 }
     }
-  }
+    :start(tag) if tag.name == "title" and tag.language is :html and title == "" => place = :title
+    :start(tag) if is_reading(tag.name) => {
+      readings.push(' ')
+      place = :reading
+    }
+    :start(tag) | :end(tag) => {
+      pass_tag(tag.name, edit body, edit place)
+      is_start = token is :start(_)
+      if is_heading(tag.name) { edges.push(HeadingEdge { at: body.size, is_start }) }
+    }
+    :text(text) => match place {
+      :body => body.add(text)
+      :title => title.add(text)
+      :reading => readings.add(text)
+    }
+  })
 
   body.add(readings)
   Page { title: title.trim(), body, edges }
@@ -146,11 +144,7 @@ fn is_heading(tag_name: Str) -> Bool { tag_name is "h1" | "h2" | "h3" | "h4" | "
 
 pub fn is_reading(tag_name: Str) -> Bool { tag_name is "rt" | "rp" }
 
-// Only in SVG and MathML does `/>` close an element.
-fn is_unseen(tag: html.Tag) -> Bool {
-  (is_unseen_raw_text(tag.name) or tag.name == "template")
-    and not (tag.foreign and tag.is_self_closing)
-}
+fn is_unseen(tag_name: Str) -> Bool { is_unseen_raw_text(tag_name) or tag_name == "template" }
 
 // Whether a browser neither shows the element's contents nor reads them as markup.
 pub fn is_unseen_raw_text(tag_name: Str) -> Bool {
@@ -166,16 +160,12 @@ pub fn separates_words(tag_name: Str) -> Bool {
     or tag_name is "q" | "sup" | "title" | "text"
 }
 
-// Moves past the end tag that matches a start tag which has just been read. The end of a drawing or
-// a formula also ends what was left open in it.
-fn skip_element(edit tokens: html.Tokenizer, opened: html.Tag) {
-  var depth = 1
-  while depth > 0 and tokens.next() is some(token) {
-    match token {
-      :start(tag) if tag.name == opened.name and is_unseen(tag) => depth += 1
-      :end(name) if name == opened.name => depth -= 1
-      :end(name) if opened.foreign and name is "svg" | "math" => return
-      else => {}
-    }
+// The end of a drawing or a formula also ends what was left open in it.
+fn Unseen.pass(edit self, token: tokens.Token) {
+  match token {
+    :start(tag) if tag.name == @name => @depth += 1
+    :end(tag) if tag.name == @name => @depth -= 1
+    :end(tag) if @is_foreign and tag.name is "svg" | "math" => @depth = 0
+    else => {}
   }
 }

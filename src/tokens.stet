@@ -1,0 +1,167 @@
+// Splits HTML into tags and text as `html.Tokenizer` does, but keeps track of every open element.
+import html
+import html/scan
+
+pub type Language = html | svg | mathml
+
+// The name is in lowercase, and `written` is the whole tag as the page has it.
+pub data Tag { name: Text, language: Language, written: Str }
+
+// Comments are left out.
+pub type Token = start(Tag) | end(Tag) | text(Text)
+
+// An element is foreign if it's part of a drawing or a formula.
+data Element {
+  name: Text,
+  language: Language,
+  holds_html: Bool,
+  foreign_depth: Size,      // how many foreign elements it's in, counting itself
+  has_ended: Bool = false,  // It's only listed until those after it have ended too.
+}
+
+type Reader {
+  source: Str,
+  at: Size = 0,
+  open: List<Element> = [],
+  places: Map<Text, List<Size>> = Map(),  // where `open` has each name, if that hasn't ended
+  attributes: List<scan.Attribute> = [],  // only room for `scan.tag`
+}
+
+pub fn each_token(source: Str, visit: fn(Token)) {
+  var reader = Reader { source: source.strip_prefix("\u{feff}") else source }
+  while reader.at < reader.source.size { reader.read_next(visit) }
+}
+
+fn Reader.read_next(edit self, visit: fn(Token)) {
+  match scan.markup_at(@source, @at) {
+    :start_tag => if @read_tag(1) is some(tag) { @start(tag, visit) }
+    :end_tag => if @read_tag(2) is some(tag) { @end(tag, visit) }
+    :empty_end_tag => @at += "</>".size
+    :comment if @foreign_depth() > 0 and @source[@at..].starts_with("<![CDATA[") => {
+      @at += "<![CDATA[".size
+      (text, rest) = @source[@at..].cut_text("]]>")
+      @at = @source.size - (rest else "").size
+      visit(:text(scan.normalize_text(text)))
+    }
+    :comment => @at = scan.comment(@source, @at).end
+    :text => {
+      text = @read_to(scan.text_end(@source, @at))
+      visit(:text(html.unescape(scan.normalize_text(text, ""))))
+    }
+  }
+}
+
+fn Reader.read_to(edit self, end: Size) -> Str {
+  start = replace(edit @at, end)
+  @source[start..end]
+}
+
+// Returns none if the tag never ends.
+fn Reader.read_tag(edit self, name_offset: Size) -> Tag? {
+  name_start = @at + name_offset
+  found = scan.tag(@source, name_start, edit @attributes) else {
+    @at = @source.size
+    return none
+  }
+
+  name = scan.normalize_name(@source[name_start..found.name_end])
+  Tag { language: @language_of(name), name, written: @read_to(found.end) }
+}
+
+fn Reader.foreign_depth(self) -> Size { @open.last()?.foreign_depth else 0 }
+
+// The language that a tag is in, if it comes next.
+fn Reader.language_of(self, name: Str) -> Language {
+  if name == "svg" { return :svg }
+  if name == "math" { return :mathml }
+  if @open.last() is some(parent) and not parent.holds_html { parent.language } else { :html }
+}
+
+fn Reader.start(edit self, take tag: Tag, visit: fn(Token)) {
+  if tag.language is not :html and html.is_breakout_tag(tag.with_attributes()) {
+    @break_out()
+    @start(Tag { ..tag, language: :html }, visit)
+    return
+  }
+
+  visit(:start(tag))
+  if tag.language is :html {
+    if html.is_void(tag.name) { return }
+    @push(tag)
+    @read_raw_text(tag.name, visit)
+  } else if scan.is_self_closing(tag.written[1..]) {
+    visit(:end(tag))  // Only in SVG and MathML does `/>` close an element.
+  } else {
+    @push(tag)
+  }
+}
+
+// Reads what the element holds, if that isn't markup.
+fn Reader.read_raw_text(edit self, name: Str, visit: fn(Token)) {
+  if not has_raw_text(name) { return }
+  end = if name == "plaintext" { @source.size } else { scan.raw_text_end(@source, @at, name) }
+  text = scan.normalize_text(@read_to(end))
+  visit(:text(if name is "title" | "textarea" { html.unescape(text) } else { text }))
+}
+
+fn has_raw_text(name: Str) -> Bool {
+  name is "script" | "style" | "iframe" | "noembed" | "noframes"
+    or name is "title" | "textarea" | "xmp" | "plaintext"
+}
+
+fn Reader.end(edit self, take tag: Tag, visit: fn(Token)) {
+  if tag.name is "p" | "br" { @break_out() }
+  if @places.get(tag.name)?.last() is some(place) {
+    language = @open[place].language
+    if language is not :html {
+      while @open.size > place + 1 { @remove(@open.size - 1) }
+    }
+
+    visit(:end(Tag { ..tag, language }))
+    @remove(place)
+  } else {
+    visit(:end(Tag { ..tag, language: @language_of(tag.name) }))
+  }
+}
+
+// Some of HTML's tags end the drawing or the formula that they're in.
+fn Reader.break_out(edit self) {
+  while @open.last() is some(last) and not last.holds_html { @remove(@open.size - 1) }
+}
+
+fn Reader.push(edit self, tag: Tag) {
+  @places.get_or_insert(tag.name, []).push(@open.size)
+  @open.push(Element {
+    name: tag.name,
+    language: tag.language,
+    holds_html: tag.holds_html(),
+    foreign_depth: @foreign_depth() + if tag.language is :html { 0 } else { 1 },
+  })
+}
+
+// No later element may have the same name.
+fn Reader.remove(edit self, place: Size) {
+  edit places = @places.get(@open[place].name) else panic("each open element has its place")
+  _ = places.pop()
+  @open[place].has_ended = true
+  while @open.last() is some(last) and last.has_ended { _ = @open.pop() }
+}
+
+fn Tag.holds_html(self) -> Bool {
+  match @language {
+    :html => true
+    :svg => @name is "foreignobject" | "desc" | "title"
+    :mathml if @name == "annotation-xml" => {
+      encoding = (@with_attributes().get("encoding") else "").lower_ascii()
+      encoding is "text/html" | "application/xhtml+xml"
+    }
+    :mathml => @name is "mi" | "mn" | "mo" | "ms" | "mtext"
+  }
+}
+
+// Few tags' attributes matter, so they're only decoded here.
+fn Tag.with_attributes(self) -> html.Tag {
+  var tokens = html.tokenizer(@written)
+  some(:start(tag)) = tokens.next() else panic("it's a whole start tag")
+  tag
+}
