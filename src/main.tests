@@ -774,3 +774,22 @@ test "inspect shows the groups, and which side of the share a word is on" with s
       == "cup: its own row, 11 pages\ntea: 2 bits, 10 candidates\nonly3: 8 bits, 1 candidate\n"
   })
 }
+
+// Checks that the search finds a site's only page with this snippet, and that `--without` the same
+// words leaves it out.
+fn check_found(page: [u8], search: Str, snippet: Str) {
+  scenarios.run(main, autostart: false, () => {
+    write_file("site/a.html", page)
+    index_site()
+    expect run_command("search site idx {search}").stdout.lines().get(1) == "  {snippet}"
+    expect run_command("search site idx {search} --without {search.replace(" ", ",")}").exit_code
+      == 1
+  })
+}
+
+test "what's left open in a noscript ends with it" with scenarios {
+  left_open = each(`<iframe src="ns.html" height="0" width="0"/>`, "<style>", "<!-- no scripts")
+  page =
+    "<title>Tea</title><body><noscript>Enable scripts.{left_open}</noscript><p>Use cooler water."
+  check_found(page, "scripts water", "Enable [scripts]. Use cooler [water].")
+}
