@@ -1,5 +1,6 @@
 import sim
 import ./plain
+import ./samples { any_html }
 
 test kind_of {
   "index.html"     => :html
@@ -69,6 +70,28 @@ test "no element in a drawing or a formula hides the text after that" {
       hidden = "<template><{outer}><{name}/></{outer}></template>"
       expect html_words("{hidden}seen") == "seen"
     }
+  }
+}
+
+test "a noscript has the words that it would alone, and changes nothing after it" (size: u8) {
+  for _ in 0..20 {
+    inside = " " + any_html(size % 8, sim.one_of([30, 90])).replace("</noscript", "")
+    after = " " + any_html(size % 8, sim.one_of([0, 30]))
+    end = sim.one_of(["</noscript>", "</NOSCRIPT\n>"])
+    expect parse_html("<noscript>{inside}{end}{after}").words()
+      == parse_html(inside).words().union(parse_html(after).words())
+
+    // The next word is neither in a title, a heading or a reading, nor part of another.
+    page = parse_html("<noscript>{inside}{end} next<h1>last</h1>")
+    expect plain.on_one_line(page.body).contains("next last")
+    expect not plain.headings(page).any(heading => heading.contains("next"))
+  }
+}
+
+test "an element that's left open in a noscript ends a word just as its end tag would" {
+  for name in "{within_words} {between_words} math".words() {
+    if name is "noscript" | "br" | "hr" | "img" | "input" | "embed" { continue }
+    expect html_words("<noscript><{name}>a</noscript>b") == html_words("<{name}>a</{name}>b")
   }
 }
 
