@@ -28,7 +28,7 @@ import ./vocabulary { Bits, Hundredths, Percent, Term, Vocabulary }
 // An index that split or hashed its words in another way would miss pages. So raise the version
 // with any change to that, and not only with a change to the layout.
 const magic = "sitesearch index "
-const header: Text = "{magic}3 unicode {unicode.version}\n"
+const header: Text = "{magic}4 unicode {unicode.version}\n"
 const digits = ascii_set_where(c => c is '0'..='9')
 
 pub table Refusal | message: LogLine {

@@ -78,7 +78,7 @@ test "names read back, however much they share" (endings: List<Text>, repeats: u
 
 // If this fails, saved indexes would be misread: raise the version in the header.
 test "the format and the hashing are as they were" {
-  expect codec.hex(sample().last_items(4)) == "c1e99580"
+  expect codec.hex(sample().last_items(4)) == "c1518429"
 }
 
 test "an index is refused if any byte is changed, or it's cut short" {
@@ -98,10 +98,12 @@ test "an index is refused if any byte is changed, or it's cut short" {
 
 test "an index of another version is refused" {
   expect decode(with_checksum("sitesearch index 10 unicode 99\n".bytes)) fails :other_version
-  body = sample()[..sample().size - 4].replace("index 3", "index 2")
-  expect codec.hex(with_checksum(body).last_items(4)) == "dabbeefd"  // Version 2 wrote just this.
-  expect decode(with_checksum(body)) fails :other_version
-  expect skimmed(with_checksum(body), ["a"]) is none
+  for (version, checksum) in [(2, "dabbeefd"), (3, "c1e99580")] {
+    body = sample()[..sample().size - 4].replace("index 4", "index {version}")
+    expect codec.hex(with_checksum(body).last_items(4)) == checksum  // It wrote just this.
+    expect decode(with_checksum(body)) fails :other_version
+    expect skimmed(with_checksum(body), ["a"]) is none
+  }
 }
 
 test "a forged index with a good checksum is refused or can be searched" {

@@ -3,7 +3,6 @@
 import html
 import masks
 import ./pages
-import ./window { HeadingEdge }
 
 pub data Unusual {}
 
@@ -21,10 +20,18 @@ const memo_bits = 9
 
 type Memos = [Memo; 1 << memo_bits]
 
+// A heading that began in a noscript ends with it.
+type Noscript = outside | inside | in_heading
+
+// What the caller is told of a tag. At a seam, `Page.parse` may or may not end an element that was
+// left open, and so a word. The caller has to check that there's a space on one side of it anyway.
+pub type Mark = heading_start | heading_end | seam
+
 // It's used for page after page, to keep its memos.
 pub type Markup {
   pub readonly title: Text = "",
   open_drawings: Size = 0,  // never fewer than the `<svg>` elements that are open
+  noscript: Noscript = :outside,
   tags: Memos = [Memo {}; 1 << memo_bits],
   references: Memos = [Memo {}; 1 << memo_bits],
 }
@@ -38,16 +45,16 @@ const xml_declaration = `<?xml version="1.0" encoding="utf-8"?>`
 pub fn Markup.new() -> Markup { Markup {} }
 
 // Gets ready for another page.
-pub fn Markup.reset(edit self) { (@title, @open_drawings) = ("", 0) }
+pub fn Markup.reset(edit self) { (@title, @open_drawings, @noscript) = ("", 0, :outside) }
 
 // Writes the text of `source` to `out`, and returns how many bytes it has read and written. It
 // stops within `margin` of the end, or before something that doesn't end in `source`. It calls
-// `visit` for each heading's tag, with the position in `out`.
+// `visit` for each mark, with its position in `out`.
 pub simd fn Markup.extract(
   edit self,
   source: [u8],
   edit out: [u8],
-  visit: fn(HeadingEdge),
+  visit: fn(Mark, Size),
 ) -> (Size, Size) {
   require out.size >= source.size
 
@@ -67,7 +74,10 @@ pub simd fn Markup.extract(
       if ahead[0] == '<' {
         (key, length) = glance_at_tag(ahead)
         memo = @tags[slot_of(key)]
-        if memo.key == key and length <= 64 {
+        if memo.key == key
+            and length <= 64
+            and (@open_drawings == 0 or (size > 0 and out[size - 1].is_space()))
+            and (@noscript is :outside or is_lone_tag(ahead, length)) {
           out[size] = ' '
           (at, size) = (at + length, size + memo.size)
           continue
@@ -83,10 +93,12 @@ pub simd fn Markup.extract(
         }
       }
 
-      (used, written) = @read_markup(source[at..], edit out[size..], is_start => visit(HeadingEdge {
-        at: size,
-        is_start,
-      })) else return (at, size)
+      (used, written) = @read_markup(source[at..], edit out[size..], mark => visit(mark, size))
+        else return (at, size)
+
+      if @noscript is not :outside and has_noscript_end(source[at + 1..at + used]) {
+        fail Unusual {}
+      }
 
       (at, size) = (at + used, size + written)
     }
@@ -191,6 +203,15 @@ inline fn glance_at_tag(block: [u8]) -> (u64, Size) {
   (key, ends.trailing_zeros() + 1)
 }
 
+// Whether `block[1..length]` has no `<`, so that no other tag can begin there.
+inline fn is_lone_tag(block: [u8], length: Size) -> Bool {
+  masks.bitmask_x64(k => block[k + 1] == '<').trailing_zeros() + 1 >= length
+}
+
+fn has_noscript_end(markup: [u8]) -> Bool {
+  markup.split('<').any(rest => rest.starts_with_no_case_ascii("/noscript"))
+}
+
 // Returns `block[1..length]`, or the first eight of those bytes.
 inline fn key_of(block: [u8], length: Size) -> u64 {
   block.load_le64(1) & (u64.max_value() >> (64 - 8 * min(length - 1, 8)))
@@ -199,19 +220,13 @@ inline fn key_of(block: [u8], length: Size) -> u64 {
 inline fn slot_of(key: u64) -> Size { Size((key *% 0x9e37_79b9_7f4a_7c15) >> (64 - memo_bits)) }
 
 // Reads what's at the start of `source`, and returns how many bytes it has read and written, or
-// none if that doesn't end in `source`. If it's a heading's tag, `on_heading` is told whether it's
-// a start tag.
-fn Markup.read_markup(
-  edit self,
-  source: [u8],
-  edit out: [u8],
-  on_heading: fn(Bool),
-) -> (Size, Size)? {
+// none if that doesn't end in `source`.
+fn Markup.read_markup(edit self, source: [u8], edit out: [u8], visit: fn(Mark)) -> (Size, Size)? {
   match source[..3] {
     [0, ..] => fail Unusual {}
     ['&', ..] => @read_reference(source, edit out)
-    ['<', first, _] if first.is_letter() => @read_tag(source, 1, edit out, on_heading)
-    ['<', '/', first] if first.is_letter() => @read_tag(source, 2, edit out, on_heading)
+    ['<', first, _] if first.is_letter() => @read_tag(source, 1, edit out, visit)
+    ['<', '/', first] if first.is_letter() => @read_tag(source, 2, edit out, visit)
     ['<', '!' | '?' | '/', _] => (try @comment_end(source), 0)
     else => {
       out[0] = '<'
@@ -262,19 +277,25 @@ fn Markup.read_tag(
   source: [u8],
   name_start: Size,
   edit out: [u8],
-  on_heading: fn(Bool),
+  visit: fn(Mark),
 ) -> (Size, Size)? {
   name_end = name_start + source[name_start..].find_in_or_end(name_enders)
   end = try tag_end(source, name_end)
   key = key_of(source, name_end + 1)
   memo = @tags[slot_of(key)]
   out[0] = ' '
+  is_tspan = source[name_start..name_end].equals_no_case_ascii("tspan")
+  if @open_drawings > 0 and not is_tspan { visit(:seam) }
   if memo.key == key { return (end, memo.size) }
 
   // A heading's tag never gets a memo, or `extract` would pass over it.
   is_start = name_start == 1
   if source[name_start..name_end] is ['h' | 'H', '1'..='6'] {
-    on_heading(is_start)
+    visit(if is_start { :heading_start } else { :heading_end })
+    if @noscript is not :outside {
+      @noscript = if is_start { :in_heading } else { :inside }
+    }
+
     return (end, 1)
   }
 
@@ -283,6 +304,8 @@ fn Markup.read_tag(
   gap = if pages.separates_words(name) { " " } else { "" }
   if name == "svg" {
     @open_drawings = if is_start { @open_drawings + 1 } else { max(@open_drawings - 1, 0) }
+  } else if name == "noscript" {
+    @pass_noscript_tag(is_start, visit)
   } else if is_start and has_own_rules(name) {
     return (end + (try @pass_contents(name, source[end..])), gap.size)
   } else if name_end <= 8 {
@@ -290,6 +313,18 @@ fn Markup.read_tag(
   }
 
   (end, gap.size)
+}
+
+fn Markup.pass_noscript_tag(edit self, is_start: Bool, visit: fn(Mark)) {
+  match @noscript {
+    :outside => if is_start { @noscript = :inside }
+    _ if is_start => {}
+    :inside => {
+      visit(:seam)
+      @noscript = :outside
+    }
+    :in_heading => fail Unusual {}
+  }
 }
 
 fn has_own_rules(name: Str) -> Bool {

@@ -101,7 +101,7 @@ fn without_quotes(value: Str) -> Str {
 type Place = body | title | reading
 
 // An element whose contents don't count. `depth` of them are open, all with this name.
-data Unseen { name: Text = "", is_foreign: Bool = false, depth: Size = 0 }
+data Unseen { name: Text = "", depth: Size = 0 }
 
 // The readings go after the rest of the body, so that they don't break up the words below them.
 fn parse_html(source: Str) -> Page {
@@ -111,7 +111,7 @@ fn parse_html(source: Str) -> Page {
     _ if unseen.depth > 0 => unseen.pass(token)
     :start(tag) if is_unseen(tag.name) => {
       if separates_words(tag.name) { body.push(' ') }
-      unseen = Unseen { name: tag.name, is_foreign: tag.language is not :html, depth: 1 }
+      unseen = Unseen { name: tag.name, depth: 1 }
     }
     :start(tag) if tag.name == "title" and tag.language is :html and title == "" => place = :title
     :start(tag) if is_reading(tag.name) => {
@@ -160,12 +160,10 @@ pub fn separates_words(tag_name: Str) -> Bool {
     or tag_name is "q" | "sup" | "title" | "text"
 }
 
-// The end of a drawing or a formula also ends what was left open in it.
 fn Unseen.pass(edit self, token: tokens.Token) {
   match token {
     :start(tag) if tag.name == @name => @depth += 1
     :end(tag) if tag.name == @name => @depth -= 1
-    :end(tag) if @is_foreign and tag.name is "svg" | "math" => @depth = 0
     else => {}
   }
 }

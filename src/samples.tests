@@ -155,6 +155,9 @@ const ordinary_markup: List<Text> = [
   "<iframe src=a></iframe>",
   "<iframe><a href=tea>green &amp; tea</a></iframe>",
   "<noframes><p>tea</noframes>",
+  "<noscript><iframe src=\"ns.html\"></iframe></noscript>",
+  "<noscript><img src=a><!-- b --><style>p\{}</style></noscript>",
+  "<noscript><h2>tea</h2>green<br>key</noscript>\n",
   "<input value=tea>",
   "<title>Green &amp; tea</title>",
   "<textarea>a &lt; b</textarea>",
@@ -230,6 +233,8 @@ const scraps: List<Text> = [
   "</textarea>",
   "<plaintext>",
   "<noscript>",
+  "</noscript>",
+  "</noscript ",
   "<iframe>",
   "</iframe>",
   "<ruby>",

@@ -19,6 +19,7 @@ pub type Scanner {
   size: Size = 0,
   from: Size = 0,
   edges: List<HeadingEdge> = [],  // those in `text` that haven't been visited
+  seams: List<Size> = [],         // those in `text` that haven't been checked
 }
 
 const byte_order_mark = "\u{feff}"
@@ -30,6 +31,7 @@ pub fn Scanner.begin(edit self, kind: Kind) {
   @tags.reset()
   @outline = Outline()
   @edges.clear()
+  @seams.clear()
   @text.grow_to(1, ' ')
   @text[0] = '\n'  // The first line begins as any other does.
 }
@@ -149,10 +151,23 @@ fn Scanner.add_html(edit self, source: [u8]) -> Size {
   (used, written) = @tags.extract(
     source[..max(source.size - markup.margin, 0)],
     edit @text[@size..],
-    edge => @edges.push(HeadingEdge { ..edge, at: @size + edge.at }),
+    (mark, at) => match mark {
+      :seam => @seams.push(@size + at)
+      else => @edges.push(HeadingEdge { at: @size + at, is_start: mark is :heading_start })
+    },
   )
   @size += written
+  @check_seams()
   used
+}
+
+// A seam at the very end of the text waits for what comes next.
+fn Scanner.check_seams(edit self) {
+  for at in @seams {
+    if at < @size and not @text[at - 1].is_space() and not @text[at].is_space() { fail Unusual {} }
+  }
+
+  @seams.retain(at => at == @size)
 }
 
 // Shows all that has enough context after it, and keeps what the next window needs.
@@ -169,6 +184,7 @@ fn Scanner.show_what_is_ready(edit self, visit: fn(Window)) {
   @text.copy_items(keep, 0, @size - keep)
   (@size, @from) = (@size - keep, to - keep)
   for edit edge in @edges { edge.at -= keep }
+  for edit seam in @seams { seam -= keep }
 }
 
 // Shows the text up to `to`, with context up to `end`.

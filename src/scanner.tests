@@ -55,6 +55,36 @@ test "broken HTML has the tokenizer's text, or is left to it" (size: u8) {
   }
 }
 
+const nesting_parts = """
+  <p> </p> <b> </b> <a> </a> <h2> </h2> <svg> </svg> <text> </text> <tspan> </tspan> <font\tsize=1>
+  <!-- --> <style> </style> <b\t <b\tc=' '>
+  """
+
+// Returns some of those parts, in any order, and with a word after some of them.
+fn any_nesting(size: Size) -> Text {
+  parts = nesting_parts.replace("\n", " ").split(' ').map(part => copy part)
+  List.filled_by(size, _ => sim.one_of(parts) + sim.one_of(["", "", "a", " b"])).join("")
+}
+
+test "a drawing has the plain version's text, or is left to it" (size: u8) {
+  var reader = Scanner()
+  for _ in 0..40 {
+    _ = reader.check(:html, "{any_nesting(2)}<svg>{any_nesting(size % 8)}")
+  }
+}
+
+test "a noscript has the plain version's text, or is left to it" (size: u8) {
+  var reader = Scanner()
+  for _ in 0..40 {
+    inside = any_nesting(Sim.below(5))
+    after = any_nesting(size % 4)
+    _ = reader.check(
+      :html,
+      "<noscript>{inside}{sim.one_of(["</noscript>", "</NOSCRIPT>c"])}{after}",
+    )
+  }
+}
+
 test "Markdown is scanned, and has the plain version's text and headings" (size: u8) {
   var reader = Scanner()
   for _ in 0..10 {

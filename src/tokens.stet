@@ -1,10 +1,12 @@
 // Splits HTML into tags and text as `html.Tokenizer` does, but keeps track of every open element.
+// So it can supply the end tags of what's left open in a `<noscript>`, a drawing or a formula.
 import html
 import html/scan
 
 pub type Language = html | svg | mathml
 
-// The name is in lowercase, and `written` is the whole tag as the page has it.
+// The name is in lowercase, and `written` is the whole tag as the page has it, or is empty for an
+// end tag that's supplied.
 pub data Tag { name: Text, language: Language, written: Str }
 
 // Comments are left out.
@@ -15,21 +17,31 @@ data Element {
   name: Text,
   language: Language,
   holds_html: Bool,
+  start: Size,              // where its contents begin in the page
   foreign_depth: Size,      // how many foreign elements it's in, counting itself
   has_ended: Bool = false,  // It's only listed until those after it have ended too.
 }
 
 type Reader {
-  source: Str,
+  source: Str,  // the page, but in a noscript only as far as its end tag
   at: Size = 0,
+  noscript_start: Size? = none,
   open: List<Element> = [],
   places: Map<Text, List<Size>> = Map(),  // where `open` has each name, if that hasn't ended
   attributes: List<scan.Attribute> = [],  // only room for `scan.tag`
 }
 
 pub fn each_token(source: Str, visit: fn(Token)) {
-  var reader = Reader { source: source.strip_prefix("\u{feff}") else source }
-  while reader.at < reader.source.size { reader.read_next(visit) }
+  page = source.strip_prefix("\u{feff}") else source
+  var reader = Reader { source: page }
+  while reader.at < page.size {
+    if reader.at == reader.source.size {
+      reader.leave_noscript(visit)
+      reader.source = page
+    }
+
+    reader.read_next(visit)
+  }
 }
 
 fn Reader.read_next(edit self, visit: fn(Token)) {
@@ -79,7 +91,7 @@ fn Reader.language_of(self, name: Str) -> Language {
 
 fn Reader.start(edit self, take tag: Tag, visit: fn(Token)) {
   if tag.language is not :html and html.is_breakout_tag(tag.with_attributes()) {
-    @break_out()
+    @break_out(visit)
     @start(Tag { ..tag, language: :html }, visit)
     return
   }
@@ -94,6 +106,19 @@ fn Reader.start(edit self, take tag: Tag, visit: fn(Token)) {
   } else {
     @push(tag)
   }
+
+  if tag.name == "noscript" and @noscript_start is none { @enter_noscript() }
+}
+
+// As in a browser that runs scripts, the first `</noscript>` ends it, whatever that seems to be in.
+fn Reader.enter_noscript(edit self) {
+  @noscript_start = @at
+  @source = @source[..scan.raw_text_end(@source, @at, "noscript")]
+}
+
+fn Reader.leave_noscript(edit self, visit: fn(Token)) {
+  start = @noscript_start.take() else panic("only a noscript ends before the page does")
+  while @open.last() is some(last) and last.start > start { @supply_end(visit) }
 }
 
 // Reads what the element holds, if that isn't markup.
@@ -110,11 +135,11 @@ fn has_raw_text(name: Str) -> Bool {
 }
 
 fn Reader.end(edit self, take tag: Tag, visit: fn(Token)) {
-  if tag.name is "p" | "br" { @break_out() }
-  if @places.get(tag.name)?.last() is some(place) {
+  if tag.name is "p" | "br" { @break_out(visit) }
+  if @ended_by(tag.name) is some(place) {
     language = @open[place].language
     if language is not :html {
-      while @open.size > place + 1 { @remove(@open.size - 1) }
+      while @open.size > place + 1 { @supply_end(visit) }
     }
 
     visit(:end(Tag { ..tag, language }))
@@ -124,9 +149,23 @@ fn Reader.end(edit self, take tag: Tag, visit: fn(Token)) {
   }
 }
 
+// Returns the place of the element that an end tag closes. `</tspan>` never ends a word, so it
+// can't close anything else on its way.
+fn Reader.ended_by(self, name: Str) -> Size? {
+  place = try @places.get(name)?.last()
+  if name == "tspan" and place < @open.size - 1 { none } else { place }
+}
+
 // Some of HTML's tags end the drawing or the formula that they're in.
-fn Reader.break_out(edit self) {
-  while @open.last() is some(last) and not last.holds_html { @remove(@open.size - 1) }
+fn Reader.break_out(edit self, visit: fn(Token)) {
+  while @open.last() is some(last) and not last.holds_html { @supply_end(visit) }
+}
+
+// Ends the last element that's open.
+fn Reader.supply_end(edit self, visit: fn(Token)) {
+  place = @open.size - 1
+  visit(:end(Tag { name: @open[place].name, language: @open[place].language, written: "" }))
+  @remove(place)
 }
 
 fn Reader.push(edit self, tag: Tag) {
@@ -135,6 +174,7 @@ fn Reader.push(edit self, tag: Tag) {
     name: tag.name,
     language: tag.language,
     holds_html: tag.holds_html(),
+    start: @at,
     foreign_depth: @foreign_depth() + if tag.language is :html { 0 } else { 1 },
   })
 }
