@@ -793,3 +793,12 @@ test "what's left open in a noscript ends with it" with scenarios {
     "<title>Tea</title><body><noscript>Enable scripts.{left_open}</noscript><p>Use cooler water."
   check_found(page, "scripts water", "Enable [scripts]. Use cooler [water].")
 }
+
+test "a charset counts when it's declared just after <body>" with scenarios {
+  meta = each(
+    `<meta charset="windows-1251">`,
+    `<meta http-equiv="Content-Type" content="text/html; charset=windows-1251">`,
+  )
+  page = concat(["<html><body>{meta}<p>tea ", [0xef, 0xf0, 0xe8, 0xe2, 0xe5, 0xf2]])
+  check_found(page, "привет", "tea [привет]")
+}
