@@ -26,7 +26,7 @@ The spec leaves these open. Each has the answer that the program gives today.
 - If a Markdown page's first line is exactly `---`, and a later line is too, the lines between are front matter. Its first line that begins with `title:` gives the title: the rest of that line, trimmed, less one pair of matching single or double quotes around it. That whole line leaves the page's text, and the others stay, both `---` included. Lines end in LF or CRLF.
 - In HTML, a heading runs from an `<h1>` to `<h6>` start tag to the next start or end tag of any of those six, or the page's end. One that's left open in a `<noscript>` ends with that. A tag in something that doesn't count, such as a comment or a template, is no tag.
 - In Markdown, a heading is a line that begins with one to six `#` and a space, outside front matter and fenced code. A fence runs from a line that begins with three backticks or three tildes to the next that begins with the same three, or the page's end. Text files have no headings.
-- A page is decoded as a browser would: by its byte order mark or `<meta>` charset, or else as UTF-8 if it's valid, and as Windows-1252 if not.
+- A page is decoded as a browser would: by its byte order mark or `<meta>` charset, or else as UTF-8 if it's valid, and as Windows-1252 if not. The first `<meta>` that names a known charset counts, if it's before `<body>` or all within the first 1,024 bytes.
 - A word on fewer than eight pages gets all eight bits, however small the site is, unless it has its own row.
 - A byte in a search that isn't UTF-8 separates words, as punctuation does.
 - The share is from 0 to 100, with up to two decimal places.

@@ -207,7 +207,7 @@ const before_a_declaration: List<Text> = [
   "<p>tea",
   "<title>The <body> tag</title>",
   "<meta name=viewport content=a>",
-  "<meta charset=unknown>",
+  "<meta charset=bogus>",
   "<meta content='text/html; charset=gbk'>",
   "<!-- <meta charset=gbk> -->",
   "<script>'<meta charset=gbk>'</script>",
