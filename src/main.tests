@@ -802,3 +802,11 @@ test "a charset counts when it's declared just after <body>" with scenarios {
   page = concat(["<html><body>{meta}<p>tea ", [0xef, 0xf0, 0xe8, 0xe2, 0xe5, 0xf2]])
   check_found(page, "привет", "tea [привет]")
 }
+
+test "an icon that lacks its </svg> ends with the element that it's in" with scenarios {
+  name = each("div", "a", "button")
+  icon = `<svg><use href="#home"/>`
+  script = "<script>for(i=0;i<n;i++)\{}</script>"
+  page = "<title>Tea</title><{name}>{icon}</{name}>{script}{each("<p>", "")}Use cooler water."
+  check_found(page, "water", "Use cooler [water].")
+}
