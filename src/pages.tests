@@ -73,6 +73,48 @@ test "no element in a drawing or a formula hides the text after that" {
   }
 }
 
+// These are left open, and may hold each other.
+const drawing_parts = """
+  <g> <text> <tspan> <style> <script> <template> <title> <desc> <foreignObject> <svg> <math> <mi>
+  <annotation-xml> <rt> <math><mi><h2> <noscript> <textarea> <xmp> <plaintext> <iframe/> <use/> word
+  """
+
+// Returns the start of a drawing or a formula, with nothing in it closed.
+fn any_open_drawing(name: Str, size: Size) -> Text {
+  parts =
+    drawing_parts.words().filter(part => not part.starts_with("<{name}>")).map(part => copy part)
+  inside = List.filled_by(size, _ => sim.one_of(parts)).join("")
+  "<{name}>{inside}{sim.one_of(["", "", "<!-- a", "<![CDATA[a", "<path d='M1 2/>"])}"
+}
+
+test "what's left open in a drawing or a formula changes nothing after its end" (size: u8) {
+  for _ in 0..20 {
+    name = sim.one_of(["svg", "math"])
+    outer = sim.one_of(["div", "a", "button", "span", "li", "td", "p", "my-icon"])
+    before = sim.one_of<Text>(["", "<{outer}></{outer}>", "<b><i></b>", "<p>"])
+    drawing = any_open_drawing(name, size % 5)
+    end = sim.one_of<Text>(["</{name}>", "</{outer}>"])
+    page = parse_html("{before}<{outer}>{drawing}{end}next <noembed>i<n</noembed><h1>last</h1>")
+    expect " {plain.on_one_line(page.body)}".contains(" next last")
+    expect not plain.headings(page).any(heading => heading.contains("next"))
+  }
+}
+
+test "a drawing isn't ended by an end tag of its own, or by one that closes nothing" {
+  inside = each(
+    "<a>b</a>",
+    "<foreignObject><div><a>b</a></div></foreignObject>",
+    "<desc><span><svg></span></desc>",
+    "<path/></path></em></img>",
+    "<!-- </a></svg> -->",
+    "<![CDATA[</a></svg>]]>",
+  )
+
+  // Outside a drawing, the script would hide the rest.
+  page = "<em></em><img><div><span><a><svg>{inside}<script/></svg><p>seen"
+  expect Page.parse(:html, page).words().has("seen")
+}
+
 test "a noscript has the words that it would alone, and changes nothing after it" (size: u8) {
   for _ in 0..20 {
     inside = " " + any_html(size % 8, sim.one_of([30, 90])).replace("</noscript", "")
