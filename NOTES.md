@@ -16,15 +16,17 @@ The spec leaves these open. Each has the answer that the program gives today.
 9. `--json` gives valid JSON with the same pages, order and text as the usual output, whatever a page holds.
 10. A page that has all the words of a `--without` is never shown.
 11. `--without` never changes the order, the class or the snippet of a page that remains.
+12. What's left open in a `<noscript>`, a drawing or a formula never hides the words that come after its end.
 
 ## Other rules
 - A page is a file that ends in .html, .htm, .md, .markdown or .txt, in any case. Hidden files and folders are left out. So are symbolic links, which `index` names on standard error.
 - In HTML, the title and the text count, but not attributes, comments, scripts, styles, templates, or what `<iframe>`, `<noframes>` and `<noembed>` hold for old browsers. A block, a picture, a player, a frame, a form's field, a quotation or a superscript ends a word, and other inline tags don't.
 - The words in a `<noscript>` count. It ends at the first `</noscript>`, even one in a comment, and so does whatever is left open in it, as if its end tag were there.
+- A drawing or a formula that's left open ends with the element that it's in, or at a tag such as `<p>` that a browser ends it at. What's left open in it ends there too, and so does a word. An end tag that closes nothing is ignored. A comment, a script or a tag in it that has no end in the rest of the page stops at the first end tag that closes any part of the drawing.
 - A reading that ruby writes above a word is searched apart from it, as if it came at the end of the page.
 - Markdown is searched as it's written, links included. In Markdown or text, a first line that begins with `# ` is the title.
 - If a Markdown page's first line is exactly `---`, and a later line is too, the lines between are front matter. Its first line that begins with `title:` gives the title: the rest of that line, trimmed, less one pair of matching single or double quotes around it. That whole line leaves the page's text, and the others stay, both `---` included. Lines end in LF or CRLF.
-- In HTML, a heading runs from an `<h1>` to `<h6>` start tag to the next start or end tag of any of those six, or the page's end. One that's left open in a `<noscript>` ends with that. A tag in something that doesn't count, such as a comment or a template, is no tag.
+- In HTML, a heading runs from an `<h1>` to `<h6>` start tag to the next start or end tag of any of those six, or the page's end. One that's left open in a `<noscript>`, a drawing or a formula ends with that. A tag in something that doesn't count, such as a comment or a template, is no tag.
 - In Markdown, a heading is a line that begins with one to six `#` and a space, outside front matter and fenced code. A fence runs from a line that begins with three backticks or three tildes to the next that begins with the same three, or the page's end. Text files have no headings.
 - A page is decoded as a browser would: by its byte order mark or `<meta>` charset, or else as UTF-8 if it's valid, and as Windows-1252 if not. The first `<meta>` that names a known charset counts, if it's before `<body>` or all within the first 1,024 bytes.
 - A word on fewer than eight pages gets all eight bits, however small the site is, unless it has its own row.

@@ -3,6 +3,7 @@
 import html
 import masks
 import ./pages
+import ./tokens { name_enders }
 
 pub data Unusual {}
 
@@ -14,7 +15,7 @@ const strip_size = 4096
 
 // What a tag or a character reference came to. Its key is what follows the `<` or `&`, as far as
 // the byte that ends its name, and no UTF-8 makes the default one. `text` holds `size` bytes.
-data Memo { key: u64 = u64.max_value(), text: u32 = 0, size: u8 = 0 }
+data Memo { key: u64 = u64.max_value(), text: u32 = 0, size: u8 = 0, ends_drawings: Bool = false }
 
 const memo_bits = 9
 
@@ -37,7 +38,6 @@ pub type Markup {
 }
 
 const spaces = ascii_set(" \t\n\r\u{c}")
-const name_enders = ascii_set(" \t\n\r\u{c}/>")
 const attribute_enders = ascii_set(" \t\n\r\u{c}/>=")
 const value_enders = ascii_set(" \t\n\r\u{c}>")
 const xml_declaration = `<?xml version="1.0" encoding="utf-8"?>`
@@ -76,7 +76,7 @@ pub simd fn Markup.extract(
         memo = @tags[slot_of(key)]
         if memo.key == key
             and length <= 64
-            and (@open_drawings == 0 or (size > 0 and out[size - 1].is_space()))
+            and (@open_drawings == 0 or is_idle_in_drawing(memo, out[..size]))
             and (@noscript is :outside or is_lone_tag(ahead, length)) {
           out[size] = ' '
           (at, size) = (at + length, size + memo.size)
@@ -203,6 +203,11 @@ inline fn glance_at_tag(block: [u8]) -> (u64, Size) {
   (key, ends.trailing_zeros() + 1)
 }
 
+// Whether the tag neither ends the drawing nor may end a word, after this text.
+inline fn is_idle_in_drawing(tag: Memo, text: [u8]) -> Bool {
+  not tag.ends_drawings and text.last() is some(byte) and byte.is_space()
+}
+
 // Whether `block[1..length]` has no `<`, so that no other tag can begin there.
 inline fn is_lone_tag(block: [u8], length: Size) -> Bool {
   masks.bitmask_x64(k => block[k + 1] == '<').trailing_zeros() + 1 >= length
@@ -249,8 +254,9 @@ fn Markup.read_reference(edit self, source: [u8], edit out: [u8]) -> (Size, Size
   (length, text.size)
 }
 
-fn remember(edit memos: Memos, key: u64, text: [u8]) {
-  memos[slot_of(key)] = Memo { key, text: u32(text.load_le64_padded()), size: u8(text.size) }
+fn remember(edit memos: Memos, key: u64, text: [u8], ends_drawings: Bool = false) {
+  bytes = u32(text.load_le64_padded())
+  memos[slot_of(key)] = Memo { key, text: bytes, size: u8(text.size), ends_drawings }
 }
 
 // A doctype counts as a comment, as it does to the tokenizer.
@@ -286,7 +292,10 @@ fn Markup.read_tag(
   out[0] = ' '
   is_tspan = source[name_start..name_end].equals_no_case_ascii("tspan")
   if @open_drawings > 0 and not is_tspan { visit(:seam) }
-  if memo.key == key { return (end, memo.size) }
+  if memo.key == key {
+    if memo.ends_drawings { @open_drawings = 0 }
+    return (end, memo.size)
+  }
 
   // A heading's tag never gets a memo, or `extract` would pass over it.
   is_start = name_start == 1
@@ -302,6 +311,8 @@ fn Markup.read_tag(
   // The tokenizer changes a zero byte in a name, but no such name means anything.
   name = source[name_start..name_end].lower_ascii().into_text() else fail Unusual {}
   gap = if pages.separates_words(name) { " " } else { "" }
+  ends_drawings = is_start and html.is_breakout_tag(html.Tag { name })
+  if ends_drawings { @open_drawings = 0 }
   if name == "svg" {
     @open_drawings = if is_start { @open_drawings + 1 } else { max(@open_drawings - 1, 0) }
   } else if name == "noscript" {
@@ -309,7 +320,7 @@ fn Markup.read_tag(
   } else if is_start and has_own_rules(name) {
     return (end + (try @pass_contents(name, source[end..])), gap.size)
   } else if name_end <= 8 {
-    remember(edit @tags, key, gap)
+    remember(edit @tags, key, gap, ends_drawings)
   }
 
   (end, gap.size)

@@ -94,7 +94,7 @@ test "what's left open in a drawing or a formula changes nothing after its end" 
     before = sim.one_of<Text>(["", "<{outer}></{outer}>", "<b><i></b>", "<p>"])
     drawing = any_open_drawing(name, size % 5)
     end = sim.one_of<Text>(["</{name}>", "</{outer}>"])
-    page = parse_html("{before}<{outer}>{drawing}{end}next <noembed>i<n</noembed><h1>last</h1>")
+    page = parse_html("{before}<{outer}>{drawing}{end} next <noembed>i<n</noembed><h1>last</h1>")
     expect " {plain.on_one_line(page.body)}".contains(" next last")
     expect not plain.headings(page).any(heading => heading.contains("next"))
   }
@@ -174,15 +174,16 @@ test "the title is kept apart from the body" {
 fn html_headings(source: Str) -> List<Text> { plain.headings(Page.parse(:html, source)) }
 
 test html_headings {
-  "a<h1>b <em>c</em></h1>d<H6 id=e>f</H6>" => ["b c", "f"]
-  "<h2>a</h3>b</h2>c"                      => ["a"]
-  "<h2>a<h3>b</h3>c</h2>"                  => ["a", "b"]
-  "<div><h4/>a</div><p>b"                  => ["a b"]
-  "<h0>a<h7>b<h11>c<hr>d<header>e"         => []
+  "a<h1>b <em>c</em></h1>d<H6 id=e>f</H6>"     => ["b c", "f"]
+  "<h2>a</h3>b</h2>c"                          => ["a"]
+  "<h2>a<h3>b</h3>c</h2>"                      => ["a", "b"]
+  "<div><h4/>a</div><p>b"                      => ["a b"]
+  "<h0>a<h7>b<h11>c<hr>d<header>e"             => []
   "<h5>a<!-- </h5> --><script></h5></script><template></h5></template> b" => ["a b"]
   "<template><h1></template><textarea><h1></textarea>&lt;h1>" => []
-  "<h1><ruby>東<rt>とう</rt></ruby></h1>"  => ["東"]
-  "# a\n"                                  => []
+  "<h1><ruby>東<rt>とう</rt></ruby></h1>"      => ["東"]
+  "<noscript><h2>a<template></h2></noscript>b" => ["a"]
+  "# a\n"                                      => []
 }
 
 fn markdown_headings(source: Str) -> List<Text> { plain.headings(Page.parse(:markdown, source)) }

@@ -164,6 +164,8 @@ const ordinary_markup: List<Text> = [
   "1 < 2",
   "a & b",
   "<svg><path d='M1 2'/><desc>key</desc></svg>",
+  "<a><svg><use href=#a /></a><p>",
+  "<svg><a><text>tea</text></a><g><path/></g></svg>",
   "&amp;",
   "&eacute;",
   "&#233;",

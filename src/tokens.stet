@@ -28,8 +28,11 @@ type Reader {
   noscript_start: Size? = none,
   open: List<Element> = [],
   places: Map<Text, List<Size>> = Map(),  // where `open` has each name, if that hasn't ended
+  endless: Set<(Text, Size)> = Set(),     // what has been found to have no end in this much source
   attributes: List<scan.Attribute> = [],  // only room for `scan.tag`
 }
+
+pub const name_enders = ascii_set(" \t\n\r\u{c}/>")
 
 pub fn each_token(source: Str, visit: fn(Token)) {
   page = source.strip_prefix("\u{feff}") else source
@@ -51,16 +54,48 @@ fn Reader.read_next(edit self, visit: fn(Token)) {
     :empty_end_tag => @at += "</>".size
     :comment if @foreign_depth() > 0 and @source[@at..].starts_with("<![CDATA[") => {
       @at += "<![CDATA[".size
-      (text, rest) = @source[@at..].cut_text("]]>")
-      @at = @source.size - (rest else "").size
-      visit(:text(scan.normalize_text(text)))
+      end = @end_of("]]>", (source, at) => source[at..].find_bytes("]]>").map(size => at + size))
+      visit(:text(scan.normalize_text(@read_to(end))))
+      if @source[@at..].starts_with("]]>") { @at += "]]>".size }
     }
+    :comment if @source[@at..].starts_with("<!--") => @at = @end_of("-->", comment_end)
     :comment => @at = scan.comment(@source, @at).end
     :text => {
       text = @read_to(scan.text_end(@source, @at))
       visit(:text(html.unescape(scan.normalize_text(text, ""))))
     }
   }
+}
+
+fn comment_end(source: [u8], start: Size) -> Size? {
+  comment = scan.comment(source, start)
+  if source[comment.text_end..comment.end].ends_with(">") { comment.end } else { none }
+}
+
+// Returns where the comment or the text that comes next ends. If `find` finds no end, it isn't
+// asked again for this kind, since each such search takes the rest of the page.
+fn Reader.end_of(edit self, kind: Str, find: fn([u8], Size) -> Size?) -> Size {
+  if @endless.is_empty() or not @endless.has((kind, @source.size)) {
+    if find(@source, @at) is some(end) { return end }
+    @endless.add((kind, @source.size))
+  }
+
+  @last_chance(@at)
+}
+
+// Returns where to stop something that has no end of its own. In a drawing or a formula, that's at
+// the first end tag that closes any part of one.
+fn Reader.last_chance(self, from: Size) -> Size {
+  var at = from
+  while @foreign_depth() > 0 and @source.bytes[at..].find_bytes("</") is some(distance) {
+    at += distance + "</".size
+    name = @source[at..at + @source[at..].find_in_or_end(name_enders)]
+    if @ended_by(scan.normalize_name(name)) is some(place) and @ends_foreign(place) {
+      return at - "</".size
+    }
+  }
+
+  @source.size
 }
 
 fn Reader.read_to(edit self, end: Size) -> Str {
@@ -72,7 +107,7 @@ fn Reader.read_to(edit self, end: Size) -> Str {
 fn Reader.read_tag(edit self, name_offset: Size) -> Tag? {
   name_start = @at + name_offset
   found = scan.tag(@source, name_start, edit @attributes) else {
-    @at = @source.size
+    @at = @last_chance(name_start)
     return none
   }
 
@@ -124,7 +159,11 @@ fn Reader.leave_noscript(edit self, visit: fn(Token)) {
 // Reads what the element holds, if that isn't markup.
 fn Reader.read_raw_text(edit self, name: Str, visit: fn(Token)) {
   if not has_raw_text(name) { return }
-  end = if name == "plaintext" { @source.size } else { scan.raw_text_end(@source, @at, name) }
+  end = @end_of(name, (source, at) => {
+    found = scan.raw_text_end(source, at, name)
+    if found == source.size or name == "plaintext" { none } else { found }
+  })
+
   text = scan.normalize_text(@read_to(end))
   visit(:text(if name is "title" | "textarea" { html.unescape(text) } else { text }))
 }
@@ -137,13 +176,12 @@ fn has_raw_text(name: Str) -> Bool {
 fn Reader.end(edit self, take tag: Tag, visit: fn(Token)) {
   if tag.name is "p" | "br" { @break_out(visit) }
   if @ended_by(tag.name) is some(place) {
-    language = @open[place].language
-    if language is not :html {
-      while @open.size > place + 1 { @supply_end(visit) }
-    }
+    while @open.size > place + 1 and @ends_foreign(place) { @supply_end(visit) }
+    visit(:end(Tag { ..tag, language: @open[place].language }))
 
-    visit(:end(Tag { ..tag, language }))
-    @remove(place)
+    // A tag in a template doesn't count outside it.
+    is_in_template = @places.get("template")?.last() is some(template) and template > place
+    if not is_in_template { @remove(place) }
   } else {
     visit(:end(Tag { ..tag, language: @language_of(tag.name) }))
   }
@@ -154,6 +192,12 @@ fn Reader.end(edit self, take tag: Tag, visit: fn(Token)) {
 fn Reader.ended_by(self, name: Str) -> Size? {
   place = try @places.get(name)?.last()
   if name == "tspan" and place < @open.size - 1 { none } else { place }
+}
+
+// Whether the element is foreign, or has a foreign one open in it. If not, what's open in it stays
+// open, as the `<div>` does after `<b><div></b>`.
+fn Reader.ends_foreign(self, place: Size) -> Bool {
+  @open[place].language is not :html or @open[place].foreign_depth < @foreign_depth()
 }
 
 // Some of HTML's tags end the drawing or the formula that they're in.
