@@ -810,3 +810,14 @@ test "an icon that lacks its </svg> ends with the element that it's in" with sce
   page = "<title>Tea</title><{name}>{icon}</{name}>{script}{each("<p>", "")}Use cooler water."
   check_found(page, "water", "Use cooler [water].")
 }
+
+test "the parts of a formula are words of their own" with scenarios {
+  annotation = `<annotation encoding="application/x-tex">42</annotation>`
+  cost = "<p>It costs <math><semantics><mn>42</mn>{annotation}</semantics></math> euros."
+  check_found(cost, "42", "It costs [42] [42] euros.")
+  expect not pages.Page.parse(:html, cost).words().has("4242")
+
+  fraction = "<mfrac><mtext>distance</mtext><mtext>time</mtext></mfrac>"
+  speed = "<p>Speed is<math display=\"block\">{fraction}</math>here."
+  check_found(speed, "distance time", "Speed is [distance] [time] here.")
+}
