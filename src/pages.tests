@@ -53,6 +53,47 @@ test "an element ends a word just if a reader sees something between the letters
   for name in between_words.words() { expect html_words("a<{name}></{name}>b") == "a b" }
 }
 
+const mathml_elements = """
+  annotation annotation-xml apply ci cn maction malignmark menclose merror mfenced mfrac mglyph mi
+  mmultiscripts mn mo mover mpadded mphantom mprescripts mroot mrow ms mspace msqrt mstyle msub
+  msubsup msup mtable mtd mtext mtr munder munderover semantics
+  """
+
+test "every tag of a formula ends a word, however it nests" (size: u8) {
+  names = mathml_elements.words().map(name => copy name)
+  var source = "w<math>", expected = "w", open = List<Text>()
+  for number in 0..size % 16 {
+    source.add("w{number}")
+    expected.add(" w{number}")
+    name = sim.one_of(names)
+
+    // These only describe a formula's meaning, and can't be in its text.
+    is_in_text = open.last() is some("mi" | "mn" | "mo" | "ms" | "mtext")
+    if Sim.below(3) == 0 and open.pop() is some(closed) {
+      source.add("</{closed}>")
+    } else if is_in_text and name is "apply" | "ci" | "cn" or Sim.below(4) == 0 {
+      source.add("<mspace/>")
+    } else {
+      source.add("<{name}>")
+      open.push(name)
+    }
+  }
+
+  (before, after) = sim.one_of([("", "</math>"), ("<a>", "</a>"), ("<noscript>", "</noscript>")])
+  expect html_words("{before}{source}last{after}next") == "{expected} last next"
+}
+
+test "outside a formula, and for the HTML in one, words stay whole" {
+  for name in mathml_elements.words() {
+    for before in ["", "<math></math>", "<a><math></a>", "<svg>"] {
+      expect html_words("{before}a<{name}>b</{name}>c") == "abc"
+    }
+  }
+
+  expect html_words("<math><mtext><b>B</b>old</mtext></math>") == "bold"
+  expect Page.parse(:html, "<ruby>a<rt><math><mi>x</mi></math></rt>b</ruby>").words().has("ab")
+}
+
 test "markup is only searched where a browser shows it as it's written" {
   for name in "{within_words} {between_words} noembed noframes".words() {
     found = Page.parse(:html, "<{name}><a href=secret>a</a><!-- secret --></{name}>").words()
@@ -94,7 +135,7 @@ test "what's left open in a drawing or a formula changes nothing after its end" 
     before = sim.one_of<Text>(["", "<{outer}></{outer}>", "<b><i></b>", "<p>"])
     drawing = any_open_drawing(name, size % 5)
     end = sim.one_of<Text>(["</{name}>", "</{outer}>"])
-    page = parse_html("{before}<{outer}>{drawing}{end} next <noembed>i<n</noembed><h1>last</h1>")
+    page = parse_html("{before}<{outer}>{drawing}{end}next <noembed>i<n</noembed><h1>last</h1>")
     expect " {plain.on_one_line(page.body)}".contains(" next last")
     expect not plain.headings(page).any(heading => heading.contains("next"))
   }
