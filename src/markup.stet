@@ -310,6 +310,7 @@ fn Markup.read_tag(
 
   // The tokenizer changes a zero byte in a name, but no such name means anything.
   name = source[name_start..name_end].lower_ascii().into_text() else fail Unusual {}
+  if name == "math" { fail Unusual {} }
   gap = if pages.separates_words(name) { " " } else { "" }
   ends_drawings = is_start and html.is_breakout_tag(html.Tag { name })
   if ends_drawings { @open_drawings = 0 }
@@ -339,7 +340,7 @@ fn Markup.pass_noscript_tag(edit self, is_start: Bool, visit: fn(Mark)) {
 }
 
 fn has_own_rules(name: Str) -> Bool {
-  name is "template" | "math" | "plaintext" | "title" | "textarea" | "xmp"
+  name is "template" | "plaintext" | "title" | "textarea" | "xmp"
     or pages.is_unseen_raw_text(name)
     or pages.is_reading(name)
     or html.is_integration_tag(name)
@@ -348,7 +349,7 @@ fn has_own_rules(name: Str) -> Bool {
 // Returns how much to pass over of `rest`, which follows the start tag of an element that has its
 // own rules. One that holds only plain text is read the same way under any rules.
 fn Markup.pass_contents(edit self, name: Str, rest: [u8]) -> Size? {
-  if name is "template" | "math" | "plaintext" or pages.is_reading(name) { fail Unusual {} }
+  if name is "template" | "plaintext" or pages.is_reading(name) { fail Unusual {} }
   if pages.is_unseen_raw_text(name) {
     if @open_drawings > 0 { fail Unusual {} }
     return raw_text_end(name, rest)

@@ -129,7 +129,7 @@ fn parse_html(source: Str) -> Page {
   tokens.each_token(source, token => match token {
     _ if unseen.depth > 0 => unseen.pass(token)
     :start(tag) if is_unseen(tag.name) => {
-      if separates_words(tag.name) { body.push(' ') }
+      if separates_words(tag.name) or tag.language is :mathml { body.push(' ') }
       unseen = Unseen { name: tag.name, depth: 1 }
     }
     :start(tag) if tag.name == "title" and tag.language is :html and title == "" => place = :title
@@ -139,6 +139,10 @@ fn parse_html(source: Str) -> Page {
     }
     :start(tag) | :end(tag) => {
       pass_tag(tag.name, edit body, edit place)
+      if tag.language is :mathml {
+        if place is :reading { readings.push(' ') } else { body.push(' ') }
+      }
+
       is_start = token is :start(_)
       if is_heading(tag.name) { edges.push(HeadingEdge { at: body.size, is_start }) }
     }

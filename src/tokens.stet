@@ -17,6 +17,7 @@ data Element {
   name: Text,
   language: Language,
   holds_html: Bool,
+  is_in_formula: Bool,      // whether the nearest foreign element, counting itself, is MathML
   start: Size,              // where its contents begin in the page
   foreign_depth: Size,      // how many foreign elements it's in, counting itself
   has_ended: Bool = false,  // It's only listed until those after it have ended too.
@@ -121,7 +122,18 @@ fn Reader.foreign_depth(self) -> Size { @open.last()?.foreign_depth else 0 }
 fn Reader.language_of(self, name: Str) -> Language {
   if name == "svg" { return :svg }
   if name == "math" { return :mathml }
-  if @open.last() is some(parent) and not parent.holds_html { parent.language } else { :html }
+  parent = @open.last() else return :html
+  if not parent.holds_html { return parent.language }
+  if parent.is_in_formula and is_mathml_name(name) { :mathml } else { :html }
+}
+
+// These are MathML even where HTML may be, as they are after an `<mi>` that was left open.
+fn is_mathml_name(name: Str) -> Bool {
+  name is "mi" | "mn" | "mo" | "ms" | "mtext" | "mspace" | "mglyph" | "malignmark" | "maligngroup"
+    or name is "mrow" | "mfrac" | "msqrt" | "mroot" | "mstyle" | "merror" | "mpadded" | "mphantom"
+    or name is "msub" | "msup" | "msubsup" | "munder" | "mover" | "munderover" | "mfenced"
+    or name is "mmultiscripts" | "mprescripts" | "mtable" | "mlabeledtr" | "mtr" | "mtd"
+    or name is "menclose" | "maction" | "semantics" | "annotation" | "annotation-xml"
 }
 
 fn Reader.start(edit self, take tag: Tag, visit: fn(Token)) {
@@ -213,11 +225,18 @@ fn Reader.supply_end(edit self, visit: fn(Token)) {
 }
 
 fn Reader.push(edit self, tag: Tag) {
+  is_in_formula = match tag.language {
+    :html => @open.last()?.is_in_formula else false
+    :svg => false
+    :mathml => true
+  }
+
   @places.get_or_insert(tag.name, []).push(@open.size)
   @open.push(Element {
     name: tag.name,
     language: tag.language,
     holds_html: tag.holds_html(),
+    is_in_formula,
     start: @at,
     foreign_depth: @foreign_depth() + if tag.language is :html { 0 } else { 1 },
   })
