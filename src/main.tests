@@ -821,3 +821,14 @@ test "the parts of a formula are words of their own" with scenarios {
   speed = "<p>Speed is<math display=\"block\">{fraction}</math>here."
   check_found(speed, "distance time", "Speed is [distance] [time] here.")
 }
+
+test "the lines of a drawing's label are words of their own" with scenarios {
+  lines = each(
+    `<text><tspan x="0" y="20">Load</tspan><tspan x="0" y="40">balancer</tspan></text>`,
+    `<text>Load<tspan dy="20">bal<tspan font-weight="bold">anc</tspan></tspan>er</text>`,
+    `<text><textPath href="#a">Load</textPath><textPath href="#b">balancer</textPath></text>`,
+    "<foreignObject>Load</foreignObject><foreignObject>balancer</foreignObject>",
+  )
+
+  check_found("<svg>{lines}</svg>", "load balancer", "[Load] [balancer]")
+}
