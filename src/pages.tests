@@ -1,6 +1,6 @@
 import sim
 import ./plain
-import ./samples { any_html }
+import ./samples { any_html, any_label }
 
 test kind_of {
   "index.html"     => :html
@@ -51,6 +51,11 @@ const between_words = """
 test "an element ends a word just if a reader sees something between the letters" {
   for name in within_words.words() { expect html_words("a<{name}></{name}>b") == "ab" }
   for name in between_words.words() { expect html_words("a<{name}></{name}>b") == "a b" }
+}
+
+test "a label's words end just where a new line or a new box may begin" (size: u8) {
+  (source, expected) = any_label(size % 16)
+  expect plain.on_one_line(parse_html(source).body) == plain.on_one_line(expected)
 }
 
 const mathml_elements = """

@@ -277,6 +277,31 @@ pub fn any_html(size: Size, scrap_percent: Int) -> Text {
   text
 }
 
+// Returns a drawing with a label of about `size` parts, and the text that it stands for.
+pub fn any_label(size: Size) -> (Text, Text) {
+  var source = "<svg><text>", text = ""
+  for _ in 0..size {
+    (markup, meaning) = sim.one_of<(Text, Text)>([
+      ("a", "a"),
+      ("<tspan x=0>b", " b"),
+      ("<TSPAN class=x Y='1'>c</TSPAN>", " c"),
+      ("<tspan dy>d</tspan>", " d"),
+      ("<tspan id=\"{"long".repeat(20)}\" dy=\"1em\"/>", " "),
+      ("<tspan>e</tspan>", "e"),
+      ("<tspan dx=1 xml:space=a data-y=2 class='a x=1'>f", "f"),
+      ("</tspan>", ""),
+      ("</tspan x=0>", ""),
+      ("<textPath href=#a>g</textPath>", " g "),
+      ("<foreignObject x=0>h</foreignObject>", " h "),
+    ])
+
+    source.add(markup)
+    text.add(meaning)
+  }
+
+  ("{source}</text></svg>", text)
+}
+
 const line_starts: List<Text> = [
   "",
   "",

@@ -2,7 +2,7 @@ import sim
 import ./pages { Page }
 import ./plain
 import ./query { Query, Unwanted }
-import ./samples { any_html, any_markdown, any_prose, any_search, file_with }
+import ./samples { any_html, any_label, any_markdown, any_prose, any_search, file_with }
 import ./sieve { Sieve }
 import ./tally { Tally }
 
@@ -71,6 +71,11 @@ test "a drawing has the plain version's text, or is left to it" (size: u8) {
   for _ in 0..40 {
     _ = reader.check(:html, "{any_nesting(2)}<svg>{any_nesting(size % 8)}")
   }
+}
+
+test "a label is scanned, and has the plain version's text" (size: u8) {
+  var reader = Scanner()
+  for _ in 0..3 { expect reader.check(:html, any_label(size % 16).0) }
 }
 
 test "a noscript has the plain version's text, or is left to it" (size: u8) {
