@@ -22,6 +22,7 @@ The spec leaves these open. Each has the answer that the program gives today.
 - A page is a file that ends in .html, .htm, .md, .markdown or .txt, in any case. Hidden files and folders are left out. So are symbolic links, which `index` names on standard error.
 - In HTML, the title and the text count, but not attributes, comments, scripts, styles, templates, or what `<iframe>`, `<noframes>` and `<noembed>` hold for old browsers. A block, a picture, a player, a frame, a form's field, a quotation or a superscript ends a word, and other inline tags don't.
 - `<math>`, and every MathML tag in it, ends a word at both its start and its end. HTML in a formula's text, such as `<b>`, is read as it is anywhere. A snippet has a space wherever a tag ends a word.
+- In a drawing's label, the start tag of a `<tspan>` with an `x`, `y` or `dy` attribute ends a word, and no other `<tspan>` tag does. A `<text>`, a `<textPath>` or a `<foreignObject>` ends one at both its start and its end.
 - The words in a `<noscript>` count. It ends at the first `</noscript>`, even one in a comment, and so does whatever is left open in it, as if its end tag were there.
 - A drawing or a formula that's left open ends with the element that it's in, or at a tag such as `<p>` that a browser ends it at. What's left open in it ends there too, and so does a word. An end tag that closes nothing is ignored. A comment, a script or a tag in it that has no end in the rest of the page stops at the first end tag that closes any part of the drawing.
 - A reading that ruby writes above a word is searched apart from it, as if it came at the end of the page.

@@ -290,15 +290,20 @@ fn Markup.read_tag(
   key = key_of(source, name_end + 1)
   memo = @tags[slot_of(key)]
   out[0] = ' '
-  is_tspan = source[name_start..name_end].equals_no_case_ascii("tspan")
-  if @open_drawings > 0 and not is_tspan { visit(:seam) }
+  is_start = name_start == 1
+
+  // It gets no memo, since its attributes matter, and is no seam, since it ends no other element.
+  if source[name_start..name_end].equals_no_case_ascii("tspan") {
+    return (end, if is_start and pages.moves_label(source[..end]) { 1 } else { 0 })
+  }
+
+  if @open_drawings > 0 { visit(:seam) }
   if memo.key == key {
     if memo.ends_drawings { @open_drawings = 0 }
     return (end, memo.size)
   }
 
   // A heading's tag never gets a memo, or `extract` would pass over it.
-  is_start = name_start == 1
   if source[name_start..name_end] is ['h' | 'H', '1'..='6'] {
     visit(if is_start { :heading_start } else { :heading_end })
     if @noscript is not :outside {

@@ -1,6 +1,7 @@
 // Says which files are pages, and gets the text that a reader would see out of one.
 import extra/mime
 import html/appearance
+import html/scan
 import ./tokens
 import ./window { HeadingEdge }
 import ./words
@@ -139,11 +140,12 @@ fn parse_html(source: Str) -> Page {
     }
     :start(tag) | :end(tag) => {
       pass_tag(tag.name, edit body, edit place)
-      if tag.language is :mathml {
+      is_start = token is :start(_)
+      if tag.language is :mathml
+          or (is_start and tag.name == "tspan" and moves_label(tag.written)) {
         if place is :reading { readings.push(' ') } else { body.push(' ') }
       }
 
-      is_start = token is :start(_)
       if is_heading(tag.name) { edges.push(HeadingEdge { at: body.size, is_start }) }
     }
     :text(text) => match place {
@@ -180,7 +182,17 @@ pub fn separates_words(tag_name: Str) -> Bool {
   appearance.separates_words(tag_name)
     or tag_name is "img" | "svg" | "canvas" | "video" | "audio" | "iframe" | "embed" | "object"
     or tag_name is "input" | "meter" | "progress" | "marquee"
-    or tag_name is "q" | "sup" | "title" | "text"
+    or tag_name is "q" | "sup" | "title" | "text" | "textpath" | "foreignobject"
+}
+
+// Whether this start tag of a `<tspan>` may begin a new line of a drawing's label.
+pub fn moves_label(written: [u8]) -> Bool {
+  var attributes = List<scan.Attribute>()
+  _ = scan.tag(written, 1, edit attributes)
+  attributes.any(attribute => {
+    written[attribute.name_start..attribute.name_end] is ['x' | 'X' | 'y' | 'Y']
+      | ['d' | 'D', 'y' | 'Y']
+  })
 }
 
 fn Unseen.pass(edit self, token: tokens.Token) {

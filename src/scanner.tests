@@ -57,7 +57,7 @@ test "broken HTML has the tokenizer's text, or is left to it" (size: u8) {
 
 const nesting_parts = """
   <p> </p> <b> </b> <a> </a> <h2> </h2> <svg> </svg> <text> </text> <tspan> </tspan> <font\tsize=1>
-  <div> </div> <desc> </desc> <!-- --> <style> </style> <b\t <b\tc=' '>
+  <tspan\tx=1> <div> </div> <desc> </desc> <!-- --> <style> </style> <b\t <b\tc=' '>
   """
 
 // Returns some of those parts, in any order, and with a word after some of them.
