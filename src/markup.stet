@@ -205,7 +205,7 @@ inline fn glance_at_tag(block: [u8]) -> (u64, Size) {
 
 // Whether the tag neither ends the drawing nor may end a word, after this text.
 inline fn is_idle_in_drawing(tag: Memo, text: [u8]) -> Bool {
-  not tag.ends_drawings and text.last() is some(byte) and byte.is_space()
+  not tag.ends_drawings and (tag.size > 0 or (text.last() is some(byte) and byte.is_space()))
 }
 
 // Whether `block[1..length]` has no `<`, so that no other tag can begin there.
@@ -286,20 +286,21 @@ fn Markup.read_tag(
   visit: fn(Mark),
 ) -> (Size, Size)? {
   name_end = name_start + source[name_start..].find_in_or_end(name_enders)
-  end = try tag_end(source, name_end)
-  key = key_of(source, name_end + 1)
-  memo = @tags[slot_of(key)]
-  out[0] = ' '
   is_start = name_start == 1
+  out[0] = ' '
 
   // It gets no memo, since its attributes matter, and is no seam, since it ends no other element.
   if source[name_start..name_end].equals_no_case_ascii("tspan") {
-    return (end, if is_start and pages.moves_label(source[..end]) { 1 } else { 0 })
+    var gap: Size = 0
+    end = try tag_end(source, name_end, name => if is_start and pages.moves_label(name) { gap = 1 })
+    return (end, gap)
   }
 
-  if @open_drawings > 0 { visit(:seam) }
+  end = try tag_end(source, name_end, _ => {})
+  key = key_of(source, name_end + 1)
+  memo = @tags[slot_of(key)]
   if memo.key == key {
-    if memo.ends_drawings { @open_drawings = 0 }
+    @pass_in_drawing(memo.size == 0, memo.ends_drawings, visit)
     return (end, memo.size)
   }
 
@@ -313,15 +314,18 @@ fn Markup.read_tag(
     return (end, 1)
   }
 
+  if source[name_start..name_end].equals_no_case_ascii("svg") {
+    @open_drawings = if is_start { @open_drawings + 1 } else { max(@open_drawings - 1, 0) }
+    return (end, 1)
+  }
+
   // The tokenizer changes a zero byte in a name, but no such name means anything.
   name = source[name_start..name_end].lower_ascii().into_text() else fail Unusual {}
   if name == "math" { fail Unusual {} }
   gap = if pages.separates_words(name) { " " } else { "" }
   ends_drawings = is_start and html.is_breakout_tag(html.Tag { name })
-  if ends_drawings { @open_drawings = 0 }
-  if name == "svg" {
-    @open_drawings = if is_start { @open_drawings + 1 } else { max(@open_drawings - 1, 0) }
-  } else if name == "noscript" {
+  @pass_in_drawing(gap == "", ends_drawings, visit)
+  if name == "noscript" {
     @pass_noscript_tag(is_start, visit)
   } else if is_start and has_own_rules(name) {
     return (end + (try @pass_contents(name, source[end..])), gap.size)
@@ -330,6 +334,11 @@ fn Markup.read_tag(
   }
 
   (end, gap.size)
+}
+
+inline fn Markup.pass_in_drawing(edit self, is_inline: Bool, is_ending: Bool, visit: fn(Mark)) {
+  if @open_drawings > 0 and is_inline { visit(:seam) }
+  if is_ending { @open_drawings = 0 }
 }
 
 fn Markup.pass_noscript_tag(edit self, is_start: Bool, visit: fn(Mark)) {
@@ -375,7 +384,10 @@ fn raw_text_end(name: Str, rest: [u8]) -> Size? {
   var at: Size = 0
   loop {
     at += try rest[at..].find('<')
-    if try is_end_tag(name, rest[at..]) { return tag_end(rest, at + 2 + name.size) }
+    if try is_end_tag(name, rest[at..]) {
+      return tag_end(rest, at + 2 + name.size, _ => {})
+    }
+
     if rest[at..].starts_with("<!--") { fail Unusual {} }  // This can hide an end tag.
     at += 1
   }
@@ -387,15 +399,17 @@ fn is_end_tag(name: Str, rest: [u8]) -> Bool? {
   rest[1] == '/' and rest[2..].starts_with_no_case_ascii(name) and name_enders.has(after)
 }
 
-// Passes over a tag's attributes as a browser does, and returns where the tag ends.
-fn tag_end(source: [u8], name_end: Size) -> Size? {
+// Passes over a tag's attributes as a browser does, and returns where the tag ends. It calls
+// `visit` with the name of each.
+fn tag_end(source: [u8], name_end: Size, visit: fn([u8])) -> Size? {
   var at = name_end
   loop {
     while (try source.get(at)) == '/' or spaces.has(source[at]) { at += 1 }
     if source[at] == '>' { return at + 1 }
 
-    at += 1 + source[at + 1..].find_in_or_end(attribute_enders)
-    at = source.skip(at, spaces)
+    end = at + 1 + source[at + 1..].find_in_or_end(attribute_enders)
+    visit(source[at..end])
+    at = source.skip(end, spaces)
     if (try source.get(at)) != '=' { continue }
 
     at = source.skip(at + 1, spaces)

@@ -1,7 +1,6 @@
 // Says which files are pages, and gets the text that a reader would see out of one.
 import extra/mime
 import html/appearance
-import html/scan
 import ./tokens
 import ./window { HeadingEdge }
 import ./words
@@ -141,8 +140,7 @@ fn parse_html(source: Str) -> Page {
     :start(tag) | :end(tag) => {
       pass_tag(tag.name, edit body, edit place)
       is_start = token is :start(_)
-      if tag.language is :mathml
-          or (is_start and tag.name == "tspan" and moves_label(tag.written)) {
+      if tag.language is :mathml or (is_start and begins_line(tag)) {
         if place is :reading { readings.push(' ') } else { body.push(' ') }
       }
 
@@ -185,14 +183,13 @@ pub fn separates_words(tag_name: Str) -> Bool {
     or tag_name is "q" | "sup" | "title" | "text" | "textpath" | "foreignobject"
 }
 
-// Whether this start tag of a `<tspan>` may begin a new line of a drawing's label.
-pub fn moves_label(written: [u8]) -> Bool {
-  var attributes = List<scan.Attribute>()
-  _ = scan.tag(written, 1, edit attributes)
-  attributes.any(attribute => {
-    written[attribute.name_start..attribute.name_end] is ['x' | 'X' | 'y' | 'Y']
-      | ['d' | 'D', 'y' | 'Y']
-  })
+// Whether a `<tspan>` with this attribute may begin a new line of a drawing's label.
+pub fn moves_label(attribute_name: [u8]) -> Bool {
+  attribute_name is ['x' | 'X' | 'y' | 'Y'] | ['d' | 'D', 'y' | 'Y']
+}
+
+fn begins_line(tag: tokens.Tag) -> Bool {
+  tag.name == "tspan" and tag.with_attributes().attributes.any(((name, _)) => moves_label(name))
 }
 
 fn Unseen.pass(edit self, token: tokens.Token) {

@@ -73,6 +73,22 @@ test "a drawing has the plain version's text, or is left to it" (size: u8) {
   }
 }
 
+test "a page with icons is scanned, whether or not they're closed" (size: u8) {
+  var reader = Scanner(), page = "<title>Tea</title>"
+  for _ in 0..size % 8 {
+    shapes = sim.one_of([
+      `<use href="#home"/>`,
+      `<desc>A house</desc><title>Home</title><g><path d="M1 2"></path><path d="M3 4"></g>`,
+      `<defs><linearGradient id="a"><stop/></linearGradient></defs><a><circle r="1"/></a>`,
+      `<metadata><dc:format>image/svg+xml</dc:format></metadata><svg><text>A</text></svg>`,
+    ])
+
+    page.add("<li><a><svg>{shapes}{sim.one_of(["</svg>", ""])}Home</a></li>")
+  }
+
+  expect reader.check(:html, "{page}<p><b>T</b>ea<script>a<b</script>")
+}
+
 test "a label is scanned, and has the plain version's text" (size: u8) {
   var reader = Scanner()
   for _ in 0..3 { expect reader.check(:html, any_label(size % 16).0) }

@@ -10,11 +10,11 @@ pub type Language = html | svg | mathml
 pub data Tag { name: Text, language: Language, written: Str }
 
 // Comments are left out.
-pub type Token = start(Tag) | end(Tag) | text(Text)
+pub type Token = start(read Tag) | end(read Tag) | text(Str)
 
 // An element is foreign if it's part of a drawing or a formula.
 data Element {
-  name: Text,
+  kind: Size,  // its place in `Reader.kinds`
   language: Language,
   holds_html: Bool,
   is_in_formula: Bool,      // whether the nearest foreign element, counting itself, is MathML
@@ -23,12 +23,16 @@ data Element {
   has_ended: Bool = false,  // It's only listed until those after it have ended too.
 }
 
+// The elements of one name. `places` says where `Reader.open` has those that haven't ended.
+data Kind { name: Text, places: List<Size> = [] }
+
 type Reader {
   source: Str,  // the page, but in a noscript only as far as its end tag
   at: Size = 0,
   noscript_start: Size? = none,
   open: List<Element> = [],
-  places: Map<Text, List<Size>> = Map(),  // where `open` has each name, if that hasn't ended
+  kinds: List<Kind> = [],
+  kind_numbers: Map<Text, Size> = Map(),
   endless: Set<(Text, Size)> = Set(),     // what has been found to have no end in this much source
   attributes: List<scan.Attribute> = [],  // only room for `scan.tag`
 }
@@ -63,7 +67,11 @@ fn Reader.read_next(edit self, visit: fn(Token)) {
     :comment => @at = scan.comment(@source, @at).end
     :text => {
       text = @read_to(scan.text_end(@source, @at))
-      visit(:text(html.unescape(scan.normalize_text(text, ""))))
+      if scan.verbatim_text_end(text, 0) == text.size {
+        visit(:text(text))
+      } else {
+        visit(:text(html.unescape(scan.normalize_text(text, ""))))
+      }
     }
   }
 }
@@ -137,7 +145,7 @@ fn is_mathml_name(name: Str) -> Bool {
 }
 
 fn Reader.start(edit self, take tag: Tag, visit: fn(Token)) {
-  if tag.language is not :html and html.is_breakout_tag(tag.with_attributes()) {
+  if tag.language is not :html and tag.breaks_out() {
     @break_out(visit)
     @start(Tag { ..tag, language: :html }, visit)
     return
@@ -192,8 +200,7 @@ fn Reader.end(edit self, take tag: Tag, visit: fn(Token)) {
     visit(:end(Tag { ..tag, language: @open[place].language }))
 
     // A tag in a template doesn't count outside it.
-    is_in_template = @places.get("template")?.last() is some(template) and template > place
-    if not is_in_template { @remove(place) }
+    if place == @open.size - 1 or (@innermost("template") else 0) <= place { @remove(place) }
   } else {
     visit(:end(Tag { ..tag, language: @language_of(tag.name) }))
   }
@@ -202,9 +209,11 @@ fn Reader.end(edit self, take tag: Tag, visit: fn(Token)) {
 // Returns the place of the element that an end tag closes. `</tspan>` never ends a word, so it
 // can't close anything else on its way.
 fn Reader.ended_by(self, name: Str) -> Size? {
-  place = try @places.get(name)?.last()
-  if name == "tspan" and place < @open.size - 1 { none } else { place }
+  if @open.last() is some(last) and @kinds[last.kind].name == name { return @open.size - 1 }
+  if name == "tspan" { none } else { @innermost(name) }
 }
+
+fn Reader.innermost(self, name: Str) -> Size? { @kinds[try @kind_numbers.get(name)].places.last() }
 
 // Whether the element is foreign, or has a foreign one open in it. If not, what's open in it stays
 // open, as the `<div>` does after `<b><div></b>`.
@@ -219,9 +228,9 @@ fn Reader.break_out(edit self, visit: fn(Token)) {
 
 // Ends the last element that's open.
 fn Reader.supply_end(edit self, visit: fn(Token)) {
-  place = @open.size - 1
-  visit(:end(Tag { name: @open[place].name, language: @open[place].language, written: "" }))
-  @remove(place)
+  last = @open[@open.size - 1]
+  visit(:end(Tag { name: @kinds[last.kind].name, language: last.language, written: "" }))
+  @remove(@open.size - 1)
 }
 
 fn Reader.push(edit self, tag: Tag) {
@@ -231,9 +240,11 @@ fn Reader.push(edit self, tag: Tag) {
     :mathml => true
   }
 
-  @places.get_or_insert(tag.name, []).push(@open.size)
+  kind = @kind_numbers.get_or_insert(tag.name, @kinds.size)
+  if kind == @kinds.size { @kinds.push(Kind { name: tag.name }) }
+  @kinds[kind].places.push(@open.size)
   @open.push(Element {
-    name: tag.name,
+    kind,
     language: tag.language,
     holds_html: tag.holds_html(),
     is_in_formula,
@@ -244,10 +255,13 @@ fn Reader.push(edit self, tag: Tag) {
 
 // No later element may have the same name.
 fn Reader.remove(edit self, place: Size) {
-  edit places = @places.get(@open[place].name) else panic("each open element has its place")
-  _ = places.pop()
+  _ = @kinds[@open[place].kind].places.pop()
   @open[place].has_ended = true
   while @open.last() is some(last) and last.has_ended { _ = @open.pop() }
+}
+
+fn Tag.breaks_out(self) -> Bool {
+  html.is_breakout_tag(if @name == "font" { @with_attributes() } else { html.Tag { name: @name } })
 }
 
 fn Tag.holds_html(self) -> Bool {
@@ -262,8 +276,8 @@ fn Tag.holds_html(self) -> Bool {
   }
 }
 
-// Few tags' attributes matter, so they're only decoded here.
-fn Tag.with_attributes(self) -> html.Tag {
+// It has to be a start tag. Few tags' attributes matter, so they're only decoded here.
+pub fn Tag.with_attributes(self) -> html.Tag {
   var tokens = html.tokenizer(@written)
   some(:start(tag)) = tokens.next() else panic("it's a whole start tag")
   tag
