@@ -832,3 +832,72 @@ test "the lines of a drawing's label are words of their own" with scenarios {
 
   check_found("<svg>{lines}</svg>", "load balancer", "[Load] [balancer]")
 }
+
+fn check_output(search: Str, exit_code: Int, stdout: Str) {
+  result = run_command("search site idx {search}")
+  expect result.exit_code == exit_code and result.stdout == stdout
+}
+
+test "a site with noscripts, icons, formulas and labels is searched in full" with scenarios {
+  scenarios.run(
+    main,
+    autostart: false,
+    files: [
+      (
+        "site/tag.html",
+        `<title>Tea</title><body><noscript>Enable scripts.<iframe src="ns.html" height="0" width="0"/></noscript><p>Use cooler water.`,
+      ),
+      (
+        "site/note.html",
+        "<title>Tea</title><body><noscript><!-- no scripts</noscript><p>Filter the water.",
+      ),
+      (
+        "site/icon.html",
+        `<title>Tea</title><div><svg><use href="#home"/></div><script>for(i=0;i<n;i++){}</script><p>Boil the water.`,
+      ),
+      (
+        "site/link.html",
+        `<title>Tea</title><a href="/"><svg><use href="#home"/></a><script>if(a<b){}</script><p>Pour the water.`,
+      ),
+      ("site/milk.html", "<title>Tea</title><p>Add milk."),
+      (
+        "site/tokyo.html",
+        "<html><body><meta charset=\"iso-2022-jp\"><p>Visit \u{1b}$BEl5~\u{1b}(B",
+      ),
+      (
+        "site/cost.html",
+        `<p>It costs <math><semantics><mn>42</mn><annotation encoding="application/x-tex">42</annotation></semantics></math> euros.`,
+      ),
+      (
+        "site/speed.html",
+        `<p>Speed is<math display="block"><mfrac><mtext>distance</mtext><mtext>time</mtext></mfrac></math>here.`,
+      ),
+      (
+        "site/lines.html",
+        `<svg><text><tspan x="0" y="20">Load</tspan><tspan dy="20">bal<tspan font-weight="bold">anc</tspan></tspan>er</text></svg>`,
+      ),
+      (
+        "site/paths.html",
+        `<svg><text><textPath href="#a">Load</textPath><textPath href="#b">on</textPath></text><foreignObject>the</foreignObject><foreignObject>balancer</foreignObject></svg>`,
+      ),
+    ],
+    () => {
+      index_site()
+      check_output(
+        "water",
+        0,
+        "note.html: Tea\n  Filter the [water].\nlink.html: Tea\n  Pour the [water].\nicon.html: Tea\n  Boil the [water].\ntag.html: Tea\n  Enable scripts. Use cooler [water].\n",
+      )
+      check_output("tea --without water", 0, "milk.html: Tea\n  Add milk.\n")
+      check_output("東京", 0, "tokyo.html\n  Visit [東京]\n")
+      check_output("42", 0, "cost.html\n  It costs [42] [42] euros.\n")
+      check_output("4242", 1, "")
+      check_output("distance time", 0, "speed.html\n  Speed is [distance] [time] here.\n")
+      check_output(
+        "load balancer",
+        0,
+        "lines.html\n  [Load] [balancer]\npaths.html\n  [Load] on the [balancer]\n",
+      )
+    },
+  )
+}
