@@ -2,7 +2,7 @@
 
 ## Open questions
 The spec leaves these open. Each has the answer that the program gives today.
-- **May `--without` leave a page unread when the index only says that it may have the words?** No, since that would miss pages that don't have them, against rule 1. Only a word's own row is exact: for any other word, `inspect` counts candidates, and some are false. So a page is left out unread only if each word of the value has its own row, and none is three or more letters of a script without spaces. Otherwise it's read, and is a false candidate if it's then left out. A lower `--share` gives more words their own rows.
+- **Is a comment, a quote or a script in a drawing "left open" if something later in the page closes it?** No. In `<svg><!-- a</svg>b<!-- c -->`, "b" is in the comment, as it is to a browser, since that can't be told from markup that's been commented out. Rule 12 covers one that has no end in the rest of the page. In a `<noscript>`, the first `</noscript>` always wins.
 
 ## Rules that must always hold
 1. A page that holds all the search words is never missed, unless it has all the words of a `--without`.
@@ -56,3 +56,4 @@ These were open questions, and the owner has settled them:
 - In the index, a page's length is the number of bits that its distinct words set in its signature.
 - A ruby reading isn't part of the heading that it's written in. It counts as if it came at the end of the page, so it's only in a heading that runs to the page's end.
 - A fence can't begin in front matter, so backticks in a description don't hide the page's headings.
+- `--without` doesn't leave a page unread when the index only says that it may have the words, since that would miss pages that don't have them. Only a word's own row is exact. So a page is left out unread only if each word of the value has its own row, and none is three or more letters of a script without spaces. Otherwise it's read, and is a false candidate if it's then left out. A lower `--share` gives more words their own rows.

@@ -33,6 +33,13 @@ Within a class, and between titles of one length, the higher score comes first, 
 
 HTML's headings are `<h1>` to `<h6>`. Markdown's are lines that begin with one to six `#` and a space, outside front matter and fenced code. Text files have none. A Markdown page's title is on a first line that begins with `# `, or on the first `title:` line of front matter between two lines of `---`, less one pair of quotes. No more of YAML or Markdown is understood: there are no escapes, comments or values of several lines, and no underlined headings or indented fences. NOTES.md has the exact rules.
 
+## Drawings, formulas and broken markup
+In a formula, `<math>` and every MathML tag end a word. In a drawing, so do `<text>`, `<textPath>`, `<foreignObject>`, and the start of a `<tspan>` that has an `x`, `y` or `dy` attribute. **These rules sometimes split what a reader takes for one word,** and it's then only found by its parts. `<mi>a</mi><mi>b</mi>` is "a" and "b", and a label that places each letter with a `<tspan x=…>` of its own is a word for each letter.
+
+Whatever is left open in a `<noscript>` ends at the first `</noscript>`. A drawing or a formula that's left open ends with the element that it's in, and so does what's left open in it. But a comment, a quote or a script there isn't left open if something later in the page closes it, so it hides the text up to that, as it does in a browser.
+
+A `<meta>` charset counts anywhere before `<body>`, and after it within the page's first 1,024 bytes.
+
 ## For scripts
 With `--json`, the search above prints:
 
@@ -45,7 +52,7 @@ Each page is a column of bits, stored a row at a time, so that one AND tests six
 
 The index also leaves out a page, unread and not as a candidate, if it shows that the page has a `--without`'s words. It only shows that when each word has its own row, and none is three or more letters of a script without spaces, since a page can have another word's bits by chance. For other words, the candidates are read, and those that are then left out count as false. So `--without` makes a search quicker when its words are common ones.
 
-Listing, reading and building use all cores. Vector code takes the text out of ordinary UTF-8 pages, a long one in pieces, and finds the search words in it. A page in another charset, or with unusual markup such as a `<template>`, ruby or MathML, is read whole by the library's tokenizer, which is slower. A Markdown page that begins with `---` is held in memory as far as the next such line. A search checks all of the index, but keeps only the rows that it needs.
+Listing, reading and building use all cores. Vector code takes the text out of ordinary UTF-8 pages, a long one in pieces, and finds the search words in it. A page in another charset, or with unusual markup such as a `<template>`, ruby or MathML, is read whole by src/tokens.stet, which is slower. So is one where it takes more than a glance to tell what's left open, as with an unclosed frame in a `<noscript>`. An ordinary icon isn't such a case, even without its `</svg>`. A Markdown page that begins with `---` is held in memory as far as the next such line. A search checks all of the index, but keeps only the rows that it needs.
 
 `python3 bench/load.py FOLDER PROGRAM...` makes a site of 5,000 pages and 62 MB, and times builds of the program on it. On four cores its 4 MB index takes about 130 ms and 45 MB of memory. A search takes about 7 ms and 5 MB, or 40 ms and 11 MB if nearly every page matches.
 
@@ -92,6 +99,7 @@ A build and a search each check that every page was read by exactly one core, an
 ## What's only tested
 - The four jobs at the top of "What's proved". So it's only tested that a build and a search find the same words in a page, and that a page with a word in a script without spaces has all of its letters and pairs.
 - That the cores hand back what they worked out, in `Site.share_out` and `Walk.list_beside`.
+- That what's left open in a `<noscript>`, a drawing or a formula hides no words after its end, where their tags end a word, and which charset a page is read in.
 - Front matter, headings, and counting the hits in a page's body. So it's only tested that the share, the index's age, and the words' order or repetition don't change the order.
 - The snippets, and all that's printed, which includes that `--json` is valid and agrees with the usual output.
 - That hashed words have few false candidates.
@@ -105,6 +113,7 @@ Each fast part is also compared with a plain version, on generated inputs:
 | Fast | Plain |
 |-|-|
 | `Scanner`, `Markup` and src/markdown.stet | `Page.parse` |
+| `tokens.each_token`, outside a noscript, a drawing or a formula | `html.tokens` |
 | `words.each_word` and `Lexicon` | `words.plain_each_word` |
 | `Finder` | `hits_in`, in src/plain.tests |
 | `Tally` | `confirm`, in src/plain.tests |
