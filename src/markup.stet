@@ -2,6 +2,7 @@
 // `Page.parse` would, or fails with `Unusual` to leave the page to that.
 import html
 import masks
+import ./nesting { Nesting }
 import ./pages
 import ./tokens { name_enders }
 
@@ -21,9 +22,6 @@ const memo_bits = 9
 
 type Memos = [Memo; 1 << memo_bits]
 
-// A heading that began in a noscript ends with it.
-type Noscript = outside | inside | in_heading
-
 // What the caller is told of a tag. At a seam, `Page.parse` may or may not end an element that was
 // left open, and so a word. The caller has to check that there's a space on one side of it anyway.
 pub type Mark = heading_start | heading_end | seam
@@ -31,8 +29,7 @@ pub type Mark = heading_start | heading_end | seam
 // It's used for page after page, to keep its memos.
 pub type Markup {
   pub readonly title: Text = "",
-  open_drawings: Size = 0,  // never fewer than the `<svg>` elements that are open
-  noscript: Noscript = :outside,
+  nesting: Nesting = Nesting(),
   tags: Memos = [Memo {}; 1 << memo_bits],
   references: Memos = [Memo {}; 1 << memo_bits],
 }
@@ -45,7 +42,7 @@ const xml_declaration = `<?xml version="1.0" encoding="utf-8"?>`
 pub fn Markup.new() -> Markup { Markup {} }
 
 // Gets ready for another page.
-pub fn Markup.reset(edit self) { (@title, @open_drawings, @noscript) = ("", 0, :outside) }
+pub fn Markup.reset(edit self) { (@title, @nesting) = ("", Nesting()) }
 
 // Writes the text of `source` to `out`, and returns how many bytes it has read and written. It
 // stops within `margin` of the end, or before something that doesn't end in `source`. It calls
@@ -76,8 +73,8 @@ pub simd fn Markup.extract(
         memo = @tags[slot_of(key)]
         if memo.key == key
             and length <= 64
-            and (@open_drawings == 0 or is_idle_in_drawing(memo, out[..size]))
-            and (@noscript is :outside or is_lone_tag(ahead, length)) {
+            and @nesting.can_skip_tag(memo.size == 0, memo.ends_drawings, out[..size])
+            and @nesting.can_skip_check(ahead, length) {
           out[size] = ' '
           (at, size) = (at + length, size + memo.size)
           continue
@@ -96,10 +93,7 @@ pub simd fn Markup.extract(
       (used, written) = @read_markup(source[at..], edit out[size..], mark => visit(mark, size))
         else return (at, size)
 
-      if @noscript is not :outside and has_noscript_end(source[at + 1..at + used]) {
-        fail Unusual {}
-      }
-
+      @nesting.check_inside(source[at..at + used])
       (at, size) = (at + used, size + written)
     }
 
@@ -155,32 +149,6 @@ inline fn copy_run(source: [u8], size: Size, edit out: [u8]) {
   }
 }
 
-// Whether a `<meta>` tag might name a charset other than UTF-8, before the last `margin` bytes. It
-// doesn't look for the tag, since a browser's search for one doesn't follow the usual rules.
-pub simd fn may_name_other_charset(source: [u8]) -> Bool {
-  for at in 0..source.size - margin + 1 by 64 {
-    block = source[at..at + margin]
-    var spots = masks.bitmask_x64(k => {
-      ((block[k] | 0x20) == 'c') & ((block[k + 3] | 0x20) == 'r') & ((block[k + 6] | 0x20) == 't')
-    })
-
-    while spots != 0 {
-      rest = source[at + masks.first_set_bit(spots)..]
-      if rest.size >= margin and is_other_charset(rest) { return true }
-      spots = masks.clear_first_set_bit(spots)
-    }
-  }
-
-  false
-}
-
-fn is_other_charset(rest: [u8]) -> Bool {
-  if not rest.starts_with_no_case_ascii("charset") { return false }
-  after = rest["charset".size..].trim_start()
-  label = after.strip_prefix("=") else return after.is_empty()
-  not label.trim_start().trim_start_chars(ascii_set("\"'")).starts_with_no_case_ascii("utf-8")
-}
-
 // Returns the key and the length of the tag at the start of `block`. The length is over 64 if it
 // takes a closer look to tell.
 inline fn glance_at_tag(block: [u8]) -> (u64, Size) {
@@ -201,20 +169,6 @@ inline fn glance_at_tag(block: [u8]) -> (u64, Size) {
   }
 
   (key, ends.trailing_zeros() + 1)
-}
-
-// Whether the tag neither ends the drawing nor may end a word, after this text.
-inline fn is_idle_in_drawing(tag: Memo, text: [u8]) -> Bool {
-  not tag.ends_drawings and (tag.size > 0 or (text.last() is some(byte) and byte.is_space()))
-}
-
-// Whether `block[1..length]` has no `<`, so that no other tag can begin there.
-inline fn is_lone_tag(block: [u8], length: Size) -> Bool {
-  masks.bitmask_x64(k => block[k + 1] == '<').trailing_zeros() + 1 >= length
-}
-
-fn has_noscript_end(markup: [u8]) -> Bool {
-  markup.split('<').any(rest => rest.starts_with_no_case_ascii("/noscript"))
 }
 
 // Returns `block[1..length]`, or the first eight of those bytes.
@@ -269,7 +223,7 @@ fn Markup.comment_end(self, source: [u8]) -> Size? {
 
   // Any other declaration may name a charset, and a drawing may have CDATA.
   is_ordinary = if source[1] == '!' {
-    @open_drawings == 0
+    not @nesting.may_be_in_drawing()
   } else {
     source.starts_with_no_case_ascii(xml_declaration)
   }
@@ -300,22 +254,19 @@ fn Markup.read_tag(
   key = key_of(source, name_end + 1)
   memo = @tags[slot_of(key)]
   if memo.key == key {
-    @pass_in_drawing(memo.size == 0, memo.ends_drawings, visit)
+    @nesting.pass_other_tag(memo.size == 0, memo.ends_drawings, visit)
     return (end, memo.size)
   }
 
   // A heading's tag never gets a memo, or `extract` would pass over it.
   if source[name_start..name_end] is ['h' | 'H', '1'..='6'] {
     visit(if is_start { :heading_start } else { :heading_end })
-    if @noscript is not :outside {
-      @noscript = if is_start { :in_heading } else { :inside }
-    }
-
+    @nesting.pass_heading_tag(is_start)
     return (end, 1)
   }
 
   if source[name_start..name_end].equals_no_case_ascii("svg") {
-    @open_drawings = if is_start { @open_drawings + 1 } else { max(@open_drawings - 1, 0) }
+    @nesting.pass_drawing_tag(is_start)
     return (end, 1)
   }
 
@@ -324,33 +275,19 @@ fn Markup.read_tag(
   if name == "math" { fail Unusual {} }
   gap = if pages.separates_words(name) { " " } else { "" }
   ends_drawings = is_start and html.is_breakout_tag(html.Tag { name })
-  @pass_in_drawing(gap == "", ends_drawings, visit)
   if name == "noscript" {
-    @pass_noscript_tag(is_start, visit)
-  } else if is_start and has_own_rules(name) {
+    @nesting.pass_noscript_tag(is_start, visit)
+    return (end, 0)
+  }
+
+  @nesting.pass_other_tag(gap == "", ends_drawings, visit)
+  if is_start and has_own_rules(name) {
     return (end + (try @pass_contents(name, source[end..])), gap.size)
   } else if name_end <= 8 {
     remember(edit @tags, key, gap, ends_drawings)
   }
 
   (end, gap.size)
-}
-
-inline fn Markup.pass_in_drawing(edit self, is_inline: Bool, is_ending: Bool, visit: fn(Mark)) {
-  if @open_drawings > 0 and is_inline { visit(:seam) }
-  if is_ending { @open_drawings = 0 }
-}
-
-fn Markup.pass_noscript_tag(edit self, is_start: Bool, visit: fn(Mark)) {
-  match @noscript {
-    :outside => if is_start { @noscript = :inside }
-    _ if is_start => {}
-    :inside => {
-      visit(:seam)
-      @noscript = :outside
-    }
-    :in_heading => fail Unusual {}
-  }
 }
 
 fn has_own_rules(name: Str) -> Bool {
@@ -365,7 +302,7 @@ fn has_own_rules(name: Str) -> Bool {
 fn Markup.pass_contents(edit self, name: Str, rest: [u8]) -> Size? {
   if name is "template" | "plaintext" or pages.is_reading(name) { fail Unusual {} }
   if pages.is_unseen_raw_text(name) {
-    if @open_drawings > 0 { fail Unusual {} }
+    if @nesting.may_be_in_drawing() { fail Unusual {} }
     return raw_text_end(name, rest)
   }
 
@@ -374,7 +311,7 @@ fn Markup.pass_contents(edit self, name: Str, rest: [u8]) -> Size? {
   if name == "xmp" and contents.has('&') { fail Unusual {} }
   if name != "title" or @title != "" { return 0 }
 
-  if @open_drawings > 0 or contents.has(0) { fail Unusual {} }
+  if @nesting.may_be_in_drawing() or contents.has(0) { fail Unusual {} }
   @title = html.unescape(contents.utf8() else fail Unusual {})
   contents.size
 }

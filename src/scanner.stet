@@ -2,6 +2,7 @@
 // in memory whole. It only takes UTF-8, and fails with `Unusual` for a page that needs
 // `Page.parse`.
 import masks
+import ./charset_check
 import ./markdown { Outline }
 import ./markup { Markup, Unusual }
 import ./pages { Kind }
@@ -147,7 +148,7 @@ fn Scanner.add_text(edit self, text: [u8]) {
 
 // Returns how much of `source` it has read.
 fn Scanner.add_html(edit self, source: [u8]) -> Size {
-  if markup.may_name_other_charset(source) { fail Unusual {} }
+  if charset_check.may_name_other_charset(source) { fail Unusual {} }
   (used, written) = @tags.extract(
     source[..max(source.size - markup.margin, 0)],
     edit @text[@size..],
