@@ -2,6 +2,7 @@
 // `Page.parse` would, or fails with `Unusual` to leave the page to that.
 import html
 import masks
+import ./memos { Memos }
 import ./nesting { Nesting }
 import ./pages
 import ./tokens { name_enders }
@@ -14,14 +15,6 @@ pub const margin = 128
 // `extract` takes this much at a time, which stays in the nearest cache.
 const strip_size = 4096
 
-// What a tag or a character reference came to. Its key is what follows the `<` or `&`, as far as
-// the byte that ends its name, and no UTF-8 makes the default one. `text` holds `size` bytes.
-data Memo { key: u64 = u64.max_value(), text: u32 = 0, size: u8 = 0, ends_drawings: Bool = false }
-
-const memo_bits = 9
-
-type Memos = [Memo; 1 << memo_bits]
-
 // What the caller is told of a tag. At a seam, `Page.parse` may or may not end an element that was
 // left open, and so a word. The caller has to check that there's a space on one side of it anyway.
 pub type Mark = heading_start | heading_end | seam
@@ -30,8 +23,8 @@ pub type Mark = heading_start | heading_end | seam
 pub type Markup {
   pub readonly title: Text = "",
   nesting: Nesting = Nesting(),
-  tags: Memos = [Memo {}; 1 << memo_bits],
-  references: Memos = [Memo {}; 1 << memo_bits],
+  tags: Memos = Memos(),
+  references: Memos = Memos(),
 }
 
 const spaces = ascii_set(" \t\n\r\u{c}")
@@ -69,9 +62,8 @@ pub simd fn Markup.extract(
       (at, size) = (stop, size + stop - at)
       ahead = source[at..at + margin]
       if ahead[0] == '<' {
-        (key, length) = glance_at_tag(ahead)
-        memo = @tags[slot_of(key)]
-        if memo.key == key
+        (key_length, length) = glance_at_tag(ahead)
+        if @tags.find(ahead, key_length) is some(memo)
             and length <= 64
             and @nesting.can_skip_tag(memo.size == 0, memo.ends_drawings, out[..size])
             and @nesting.can_skip_check(ahead, length) {
@@ -81,9 +73,7 @@ pub simd fn Markup.extract(
         }
       } else if ahead[0] == '&' {
         length = masks.bitmask_x16(k => ahead[k] == ';').trailing_zeros() + 1
-        key = key_of(ahead, length)
-        memo = @references[slot_of(key)]
-        if memo.key == key {
+        if @references.find(ahead, length) is some(memo) {
           out.store_le32(size, memo.text)
           (at, size) = (at + length, size + memo.size)
           continue
@@ -149,9 +139,9 @@ inline fn copy_run(source: [u8], size: Size, edit out: [u8]) {
   }
 }
 
-// Returns the key and the length of the tag at the start of `block`. The length is over 64 if it
-// takes a closer look to tell.
-inline fn glance_at_tag(block: [u8]) -> (u64, Size) {
+// Returns how long the tag at the start of `block` is as far as the byte that ends its name, and
+// how long it is in all. That's over 64 if it takes a closer look to tell.
+inline fn glance_at_tag(block: [u8]) -> (Size, Size) {
   require block.size == margin
 
   ends = masks.bitmask_x64(k => block[k] == '>')
@@ -163,20 +153,13 @@ inline fn glance_at_tag(block: [u8]) -> (u64, Size) {
   openers = (masks.bitmask_x64(k => block[k] == '=') | blanks) <<% 1
   doubles = masks.bitmask_x64(k => block[k] == '"') & inside
   singles = masks.bitmask_x64(k => block[k] == '\'') & inside
-  key = key_of(block, (ends | blanks).trailing_zeros() + 1)
+  key_length = (ends | blanks).trailing_zeros() + 1
   if ((doubles & openers) > (doubles & ~openers)) | ((singles & openers) > (singles & ~openers)) {
-    return (key, 65)
+    return (key_length, 65)
   }
 
-  (key, ends.trailing_zeros() + 1)
+  (key_length, ends.trailing_zeros() + 1)
 }
-
-// Returns `block[1..length]`, or the first eight of those bytes.
-inline fn key_of(block: [u8], length: Size) -> u64 {
-  block.load_le64(1) & (u64.max_value() >> (64 - 8 * min(length - 1, 8)))
-}
-
-inline fn slot_of(key: u64) -> Size { Size((key *% 0x9e37_79b9_7f4a_7c15) >> (64 - memo_bits)) }
 
 // Reads what's at the start of `source`, and returns how many bytes it has read and written, or
 // none if that doesn't end in `source`.
@@ -201,16 +184,11 @@ fn Markup.read_reference(edit self, source: [u8], edit out: [u8]) -> (Size, Size
   if text.size > length { fail Unusual {} }  // It might not fit.
 
   out[..text.size].copy_from(text)
-  if length <= 9 and source[length - 1] == ';' and text.size <= 4 {
-    remember(edit @references, key_of(source, length), text)
-  }
+
+  // Without a `;`, where a reference ends depends on what follows it.
+  if source[length - 1] == ';' { @references.remember(source, length, text) }
 
   (length, text.size)
-}
-
-fn remember(edit memos: Memos, key: u64, text: [u8], ends_drawings: Bool = false) {
-  bytes = u32(text.load_le64_padded())
-  memos[slot_of(key)] = Memo { key, text: bytes, size: u8(text.size), ends_drawings }
 }
 
 // A doctype counts as a comment, as it does to the tokenizer.
@@ -251,9 +229,7 @@ fn Markup.read_tag(
   }
 
   end = try tag_end(source, name_end, _ => {})
-  key = key_of(source, name_end + 1)
-  memo = @tags[slot_of(key)]
-  if memo.key == key {
+  if @tags.find(source, name_end + 1) is some(memo) {
     @nesting.pass_other_tag(memo.size == 0, memo.ends_drawings, visit)
     return (end, memo.size)
   }
@@ -283,10 +259,9 @@ fn Markup.read_tag(
   @nesting.pass_other_tag(gap == "", ends_drawings, visit)
   if is_start and has_own_rules(name) {
     return (end + (try @pass_contents(name, source[end..])), gap.size)
-  } else if name_end <= 8 {
-    remember(edit @tags, key, gap, ends_drawings)
   }
 
+  @tags.remember(source, name_end + 1, gap, ends_drawings)
   (end, gap.size)
 }
 
