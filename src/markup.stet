@@ -164,11 +164,12 @@ inline fn glance_at_tag(block: [u8]) -> (Size, Size) {
 // Reads what's at the start of `source`, and returns how many bytes it has read and written, or
 // none if that doesn't end in `source`.
 fn Markup.read_markup(edit self, source: [u8], edit out: [u8], visit: fn(Mark)) -> (Size, Size)? {
+  out[0] = ' '  // A tag comes to this, or to nothing.
   match source[..3] {
     [0, ..] => fail Unusual {}
     ['&', ..] => @read_reference(source, edit out)
-    ['<', first, _] if first.is_letter() => @read_tag(source, 1, edit out, visit)
-    ['<', '/', first] if first.is_letter() => @read_tag(source, 2, edit out, visit)
+    ['<', first, _] if first.is_letter() => @read_tag(source, true, visit)
+    ['<', '/', first] if first.is_letter() => @read_tag(source, false, visit)
     ['<', '!' | '?' | '/', _] => (try @comment_end(source), 0)
     else => {
       out[0] = '<'
@@ -191,7 +192,7 @@ fn Markup.read_reference(edit self, source: [u8], edit out: [u8]) -> (Size, Size
   (length, text.size)
 }
 
-// A doctype counts as a comment, as it does to the tokenizer.
+// A doctype counts as a comment, as it does in tokens.stet.
 fn Markup.comment_end(self, source: [u8]) -> Size? {
   if source.starts_with("<!--") {
     end = 2 + (try source[2..].find_bytes("-->"))
@@ -210,59 +211,94 @@ fn Markup.comment_end(self, source: [u8]) -> Size? {
   (try source.find('>')) + 1
 }
 
-fn Markup.read_tag(
+// A tag at the start of `source`, which has only been read as far as the end of its name.
+data Tag { source: [u8], is_start: Bool, name_end: Size }
+
+inline fn Tag.name(self) -> [u8] {
+  @source[(if @is_start { 1 } else { 2 })..@name_end]
+}
+
+// Returns none if the tag doesn't end in its source.
+inline fn Tag.size(self) -> Size? {
+  tag_end(@source, @name_end, _ => {})
+}
+
+// Only an `other` tag can get a memo, since `extract` passes over a tag that has one.
+type Role = label_part | heading | drawing | formula | noscript | other
+
+inline fn role_of(name: [u8]) -> Role {
+  match name {
+    ['h' | 'H', '1'..='6'] => :heading
+    _ if name.equals_no_case_ascii("tspan") => :label_part
+    _ if name.equals_no_case_ascii("svg") => :drawing
+    _ if name.equals_no_case_ascii("math") => :formula
+    _ if name.equals_no_case_ascii("noscript") => :noscript
+    else => :other
+  }
+}
+
+// Returns how many bytes it has read, and how many spaces they come to, which is 1 if they end a
+// word and 0 if not.
+inline fn Markup.read_tag(
   edit self,
   source: [u8],
-  name_start: Size,
-  edit out: [u8],
+  is_start: Bool,
   visit: fn(Mark),
 ) -> (Size, Size)? {
+  name_start = if is_start { 1 } else { 2 }
   name_end = name_start + source[name_start..].find_in_or_end(name_enders)
-  is_start = name_start == 1
-  out[0] = ' '
-
-  // It gets no memo, since its attributes matter, and is no seam, since it ends no other element.
-  if source[name_start..name_end].equals_no_case_ascii("tspan") {
-    var gap: Size = 0
-    end = try tag_end(source, name_end, name => if is_start and pages.moves_label(name) { gap = 1 })
-    return (end, gap)
+  tag = Tag { source, is_start, name_end }
+  match role_of(tag.name()) {
+    :label_part => read_label_part(tag)
+    :heading => {
+      size = try tag.size()
+      visit(if is_start { :heading_start } else { :heading_end })
+      @nesting.pass_heading_tag(is_start)
+      (size, 1)
+    }
+    :drawing => {
+      size = try tag.size()
+      @nesting.pass_drawing_tag(is_start)
+      (size, 1)
+    }
+    :formula => fail Unusual {}
+    :noscript => {
+      size = try tag.size()
+      @nesting.pass_noscript_tag(is_start, visit)
+      (size, 0)
+    }
+    :other => @read_other_tag(tag, visit)
   }
+}
 
-  end = try tag_end(source, name_end, _ => {})
-  if @tags.find(source, name_end + 1) is some(memo) {
+// A `<tspan>` tag is no seam, since it ends no other element.
+fn read_label_part(tag: Tag) -> (Size, Size)? {
+  var gap: Size = 0
+  size = try tag_end(tag.source, tag.name_end, attribute => {
+    if tag.is_start and pages.moves_label(attribute) { gap = 1 }
+  })
+
+  (size, gap)
+}
+
+inline fn Markup.read_other_tag(edit self, tag: Tag, visit: fn(Mark)) -> (Size, Size)? {
+  size = try tag.size()
+  if @tags.find(tag.source, tag.name_end + 1) is some(memo) {
     @nesting.pass_other_tag(memo.size == 0, memo.ends_drawings, visit)
-    return (end, memo.size)
+    return (size, memo.size)
   }
 
-  // A heading's tag never gets a memo, or `extract` would pass over it.
-  if source[name_start..name_end] is ['h' | 'H', '1'..='6'] {
-    visit(if is_start { :heading_start } else { :heading_end })
-    @nesting.pass_heading_tag(is_start)
-    return (end, 1)
-  }
-
-  if source[name_start..name_end].equals_no_case_ascii("svg") {
-    @nesting.pass_drawing_tag(is_start)
-    return (end, 1)
-  }
-
-  // The tokenizer changes a zero byte in a name, but no such name means anything.
-  name = source[name_start..name_end].lower_ascii().into_text() else fail Unusual {}
-  if name == "math" { fail Unusual {} }
+  // tokens.stet changes a zero byte in a name, but no such name means anything.
+  name = tag.name().lower_ascii().into_text() else fail Unusual {}
   gap = if pages.separates_words(name) { " " } else { "" }
-  ends_drawings = is_start and html.is_breakout_tag(html.Tag { name })
-  if name == "noscript" {
-    @nesting.pass_noscript_tag(is_start, visit)
-    return (end, 0)
-  }
-
+  ends_drawings = tag.is_start and html.is_breakout_tag(html.Tag { name })
   @nesting.pass_other_tag(gap == "", ends_drawings, visit)
-  if is_start and has_own_rules(name) {
-    return (end + (try @pass_contents(name, source[end..])), gap.size)
+  if tag.is_start and has_own_rules(name) {
+    return (size + (try @pass_contents(name, tag.source[size..])), gap.size)
   }
 
-  @tags.remember(source, name_end + 1, gap, ends_drawings)
-  (end, gap.size)
+  @tags.remember(tag.source, tag.name_end + 1, gap, ends_drawings)
+  (size, gap.size)
 }
 
 fn has_own_rules(name: Str) -> Bool {

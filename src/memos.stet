@@ -30,7 +30,7 @@ pub inline fn Memos.find(self, source: [u8], length: Size) -> Memo? {
 
 // Remembers that `source[..length]` came to `text`, if both fit in a memo. A longer name's key is
 // cut short, so its memo would also be found for any other name that begins the same way.
-pub fn Memos.remember(
+pub inline fn Memos.remember(
   edit self,
   source: [u8],
   length: Size,
