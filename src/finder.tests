@@ -18,7 +18,7 @@ test "no character that the finder passes over can be part of an ASCII word" {
   for (from, to) in [(0, 0x100), (0x2000, 0x3000)] {
     for code in from..to {
       char = Char.of(u32(code)) else panic("it isn't a surrogate")
-      for word in words.distinct_words("x{char}y") { check_hits("x{char}y", word) }
+      for word in plain.distinct_words("x{char}y") { check_hits("x{char}y", word) }
     }
   }
 }

@@ -1,4 +1,5 @@
 import sim
+import ./plain
 import ./samples { any_prose }
 
 fn Lexicon.words_of(self, numbers: [WordNumber]) -> List<Text> {
@@ -12,7 +13,7 @@ fn check_pages(texts: [Text]) {
     known.add(Window.whole(window.padded("{text} dropped")))
     known.reset()
     known.add(Window.whole(window.padded(text)))
-    expected = words.distinct_words(text).keys()
+    expected = plain.distinct_words(text).keys()
     expect known.words_of(known.finish_page()).sorted() == expected.sorted()
     for word in expected { counts.increment(word) }
   }

@@ -3,7 +3,6 @@ import extra/mime
 import html/appearance
 import ./tokens
 import ./window { HeadingEdge }
-import ./words
 
 pub type Kind = html | markdown | plain
 
@@ -47,9 +46,6 @@ fn with_metas_first(contents: [u8]) -> List<u8> {
   start = if contents.starts_with("<?xml") and contents.find('>') is some(at) { at + 1 } else { 0 }
   concat([contents[..start], metas, contents[start..]])
 }
-
-// The words that the page holds, which are those of its title and its body.
-pub fn Page.words(self) -> Set<Text> { words.distinct_words("{@title}\n{@body}") }
 
 // A Markdown heading on the first line is the title.
 fn parse_plain(text: Str) -> Page {

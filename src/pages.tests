@@ -13,7 +13,9 @@ test kind_of {
   "html"           => none
 }
 
-fn html_words(source: Str) -> Text { Page.parse(:html, source).words().keys().join(" ") }
+fn words_in(source: [u8]) -> Set<Text> { plain.words_of(Page.parse(:html, source)) }
+
+fn html_words(source: Str) -> Text { words_in(source).keys().join(" ") }
 
 test html_words {
   `<title>Tea</title><p class="x">and <a href="url">cake</a>` => "tea and cake"
@@ -96,12 +98,12 @@ test "outside a formula, and for the HTML in one, words stay whole" {
   }
 
   expect html_words("<math><mtext><b>B</b>old</mtext></math>") == "bold"
-  expect Page.parse(:html, "<ruby>a<rt><math><mi>x</mi></math></rt>b</ruby>").words().has("ab")
+  expect words_in("<ruby>a<rt><math><mi>x</mi></math></rt>b</ruby>").has("ab")
 }
 
 test "markup is only searched where a browser shows it as it's written" {
   for name in "{within_words} {between_words} noembed noframes".words() {
-    found = Page.parse(:html, "<{name}><a href=secret>a</a><!-- secret --></{name}>").words()
+    found = words_in("<{name}><a href=secret>a</a><!-- secret --></{name}>")
     expect found.has("secret") == (name is "textarea" | "title" | "xmp")
   }
 }
@@ -110,7 +112,7 @@ test "no element in a drawing or a formula hides the text after that" {
   for name in "{within_words} {between_words} noembed noframes".words() {
     for outer in ["svg", "math"] {
       for inside in ["<{name}>", "<{name}/>", "<{name}><{name}></{name}>"] {
-        expect Page.parse(:html, "<{outer}>{inside}</{outer}><p>seen").words().has("seen")
+        expect words_in("<{outer}>{inside}</{outer}><p>seen").has("seen")
       }
 
       hidden = "<template><{outer}><{name}/></{outer}></template>"
@@ -158,7 +160,7 @@ test "a drawing isn't ended by an end tag of its own, or by one that closes noth
 
   // Outside a drawing, the script would hide the rest.
   page = "<em></em><img><div><span><a><svg>{inside}<script/></svg><p>seen"
-  expect Page.parse(:html, page).words().has("seen")
+  expect words_in(page).has("seen")
 }
 
 test "a noscript has the words that it would alone, and changes nothing after it" (size: u8) {
@@ -166,8 +168,8 @@ test "a noscript has the words that it would alone, and changes nothing after it
     inside = " " + any_html(size % 8, sim.one_of([30, 90])).replace("</noscript", "")
     after = " " + any_html(size % 8, sim.one_of([0, 30]))
     end = sim.one_of(["</noscript>", "</NOSCRIPT\n>"])
-    expect parse_html("<noscript>{inside}{end}{after}").words()
-      == parse_html(inside).words().union(parse_html(after).words())
+    expect plain.words_of(parse_html("<noscript>{inside}{end}{after}"))
+      == plain.words_of(parse_html(inside)).union(plain.words_of(parse_html(after)))
 
     // The next word is neither in a title, a heading or a reading, nor part of another.
     page = parse_html("<noscript>{inside}{end} next<h1>last</h1>")
@@ -207,7 +209,7 @@ test "readings add their own words to a page, and change none of the others" (si
     readings.add(" {reading}")
   }
 
-  expect Page.parse(:html, source).words() == words.distinct_words(line + readings)
+  expect words_in(source) == plain.distinct_words(line + readings)
 }
 
 test "the title is kept apart from the body" {
@@ -282,7 +284,7 @@ test "only Markdown has front matter" {
 test "a page that isn't in UTF-8 is read as a browser would" {
   expect Page.parse(:plain, ['c', 'a', 'f', 0xe9]).body == "café"
   expect Page.parse(:plain, [0xff, 0xfe, 'h', 0, 'i', 0]).body == "hi"
-  expect Page.parse(:html, concat(["<meta charset=koi8-r>", [0xc4, 0xc1]])).words().has("да")
+  expect words_in(concat(["<meta charset=koi8-r>", [0xc4, 0xc1]])).has("да")
 }
 
 // None of these declares a charset.
@@ -325,13 +327,11 @@ test "the first declaration in 1,024 bytes counts, whatever comes before it" (si
     for _ in 0..size % 8 { start.add(sim.one_of(before_a_declaration)) }
     gap = " ".repeat(sim.one_of([0, 1024 - start.size - meta.size]))
     page = concat([start, gap, meta, "<meta charset=gbk><p>", bytes])
-    expect Page.parse(:html, page).words().has(word)
+    expect words_in(page).has(word)
   }
 }
 
-fn is_read_as_koi8(start: Str) -> Bool {
-  Page.parse(:html, concat([start, "<p>", [0xc4, 0xc1]])).words().has("да")
-}
+fn is_read_as_koi8(start: Str) -> Bool { words_in(concat([start, "<p>", [0xc4, 0xc1]])).has("да") }
 
 test is_read_as_koi8 {
   "<head>{" ".repeat(2000)}<meta charset=koi8-r><body>"               => true

@@ -78,3 +78,13 @@ pub fn hits_in(text: Str, wanted: Query) -> List<Hit> {
 
   hits
 }
+
+// Returns each of the text's words once, in the order in which they first appear.
+pub fn distinct_words(text: Str) -> Set<Text> {
+  var found = Set<Text>()
+  words.plain_each_word(text, (word, _, _) => { found.add(word) })
+  found
+}
+
+// The words that the page holds, which are those of its title and its body.
+pub fn words_of(page: Page) -> Set<Text> { distinct_words("{page.title}\n{page.body}") }

@@ -1,7 +1,8 @@
+import ./plain
 import ./words
 
 fn cut_out(text: Str, search: Str) -> Text {
-  wanted = words.distinct_words(search)
+  wanted = plain.distinct_words(search)
   var hits = List<Hit>()
   words.plain_each_word(text, (word, start, end) => {
     if wanted.position(word) is some(position) { hits.push(Hit { word: position, start, end }) }
@@ -54,11 +55,11 @@ test "an excerpt is a short piece of the text, and shows a search word" (
   after: Text,
   repeats: u8,
 ) {
-  plain = (before.repeat(repeats) + " tea " + after.repeat(repeats))
-  text = plain.replace("[", "").replace("]", "").replace("…", "")
+  whole = (before.repeat(repeats) + " tea " + after.repeat(repeats))
+  text = whole.replace("[", "").replace("]", "").replace("…", "")
   shown = cut_out(text, "tea")
   piece = shown.replace("[", "").replace("]", "").replace("…", "")
   expect text.contains(piece) and piece.size <= target_size
   (_, some(marked)) = shown.cut('[') else panic("something is in brackets")
-  expect words.distinct_words(marked.cut(']').0).keys() == ["tea"]
+  expect plain.distinct_words(marked.cut(']').0).keys() == ["tea"]
 }

@@ -1,4 +1,5 @@
 import sim
+import ./plain
 
 fn spaced_text(size: Size) -> Text {
   var text = ""
@@ -12,20 +13,18 @@ fn spaced_text(size: Size) -> Text {
   text
 }
 
-fn one_line(text: [u8]) -> List<u8> { text.utf8_lossy().words().list().join(" ").into_bytes() }
-
 fn others_in(text: [u8]) -> Int { text.count(byte => not byte.is_space()) }
 
 test "squeezing leaves single spaces between the words" (size: u8) {
   text = padded(spaced_text(size % 40))
   var line = List<u8>()
   squeeze(text, 0, text.size - padding, edit line)
-  expect line == padded(one_line(text))
+  expect line == padded(plain.on_one_line(text.utf8_lossy()))
 }
 
 test "a distance counts each run of spaces once" (size: u8) {
   text = padded("a{spaced_text(size % 20)}z")
-  squeezed = one_line(text).size
+  squeezed = plain.on_one_line(text.utf8_lossy()).size
   expect is_within(text, 1, text.size - padding, squeezed)
   expect not is_within(text, 1, text.size - padding, squeezed - 1)
 }

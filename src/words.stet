@@ -66,13 +66,6 @@ pub fn each_word(text: [u8], edit folded: List<u8>, visit: fn([u8], Size, Size))
   if start < at { visit(folded, start, at) }
 }
 
-// Returns each of the text's words once, in the order in which they first appear.
-pub fn distinct_words(text: Str) -> Set<Text> {
-  var found = Set<Text>()
-  plain_each_word(text, (word, _, _) => { found.add(word) })
-  found
-}
-
 // A stretch is a run of letters, digits and bytes beyond ASCII. No word crosses the end of one.
 pub inline fn is_in_stretch(byte: u8) -> Bool { is_alphanumeric(byte) | (byte >= 0x80) }
 

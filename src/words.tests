@@ -1,4 +1,5 @@
 import sim
+import ./plain
 
 // Returns each word with its offsets, which the table and the plain version have to agree on.
 fn places_in(text: Str) -> List<(Text, Size, Size)> {
@@ -26,13 +27,13 @@ test words_of {
   "ﾃﾚﾋﾞCM"                    => "ﾃ ﾃﾚ ﾚ ﾚﾋﾞ ﾋﾞ cm"
 }
 
-expect distinct_words("to be or not To Be").keys() == ["to", "be", "or", "not"]
+expect plain.distinct_words("to be or not To Be").keys() == ["to", "be", "or", "not"]
 
 test "words come in order, and a search for one as it's written finds it" (text: Text) {
   var last_start = 0, last_end = 0
   for (word, start, end) in places_in(text) {
     expect last_start <= start < end and last_end <= end
-    expect not word.is_empty() and distinct_words(text[start..end]).has(word)
+    expect not word.is_empty() and plain.distinct_words(text[start..end]).has(word)
     (last_start, last_end) = (start, end)
   }
 }
@@ -80,7 +81,7 @@ test "no letter that's only used without spaces runs into a Latin word after it"
   joined = scripts.flat_map(script => used_with(script)).filter(char => {
     unicode.category(char) is not :decimal_number
       and not latin.has(char)
-      and not distinct_words("字{char}tea").has("tea")
+      and not plain.distinct_words("字{char}tea").has("tea")
   })
 
   expect joined == []
