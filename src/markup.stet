@@ -6,7 +6,7 @@ import html
 import masks
 import ./memos { Memos }
 import ./nesting { Nesting }
-import ./pages
+import ./tag_rules
 import ./tokens { name_enders }
 
 pub data Unusual {}

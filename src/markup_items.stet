@@ -121,7 +121,7 @@ inline fn Markup.read_tag(
 fn read_label_part(tag: Tag) -> (Size, Size)? {
   var gap: Size = 0
   size = try tag_end(tag.source, tag.name_end, attribute => {
-    if tag.is_start and pages.moves_label(attribute) { gap = 1 }
+    if tag.is_start and tag_rules.moves_label(attribute) { gap = 1 }
   })
 
   (size, gap)
@@ -136,7 +136,7 @@ inline fn Markup.read_other_tag(edit self, tag: Tag, visit: fn(Mark)) -> (Size, 
 
   // tokens.stet changes a zero byte in a name, but no such name means anything.
   name = tag.name().lower_ascii().into_text() else fail Unusual {}
-  gap = if pages.separates_words(name) { " " } else { "" }
+  gap = if tag_rules.is_set_apart(name) { " " } else { "" }
   ends_drawings = tag.is_start and html.is_breakout_tag(html.Tag { name })
   @nesting.pass_other_tag(gap == "", ends_drawings, visit)
   if tag.is_start and has_own_rules(name) {
@@ -149,16 +149,16 @@ inline fn Markup.read_other_tag(edit self, tag: Tag, visit: fn(Mark)) -> (Size, 
 
 fn has_own_rules(name: Str) -> Bool {
   name is "template" | "plaintext" | "title" | "textarea" | "xmp"
-    or pages.is_unseen_raw_text(name)
-    or pages.is_reading(name)
+    or tag_rules.is_unseen_raw_text(name)
+    or tag_rules.is_ruby_reading(name)
     or html.is_integration_tag(name)
 }
 
 // Returns how much to pass over of `rest`, which follows the start tag of an element that has its
 // own rules. One that holds only plain text is read the same way under any rules.
 fn Markup.pass_contents(edit self, name: Str, rest: [u8]) -> Size? {
-  if name is "template" | "plaintext" or pages.is_reading(name) { fail Unusual {} }
-  if pages.is_unseen_raw_text(name) {
+  if name is "template" | "plaintext" or tag_rules.is_ruby_reading(name) { fail Unusual {} }
+  if tag_rules.is_unseen_raw_text(name) {
     if @nesting.may_be_in_drawing() { fail Unusual {} }
     return raw_text_end(name, rest)
   }

@@ -1,6 +1,6 @@
 // Says which files are pages, and gets the text that a reader would see out of one.
 import extra/mime
-import html/appearance
+import ./tag_rules { is_ruby_reading, is_unseen_raw_text, word_end_at }
 import ./tokens
 import ./window { HeadingEdge }
 
@@ -125,18 +125,19 @@ fn parse_html(source: Str) -> Page {
   tokens.each_token(source, token => match token {
     _ if unseen.depth > 0 => unseen.pass(token)
     :start(tag) if is_unseen(tag.name) => {
-      if separates_words(tag.name) or tag.language is :mathml { body.push(' ') }
+      if word_end_at(tag, is_start: true) is not none { body.push(' ') }
       unseen = Unseen { name: tag.name, depth: 1 }
     }
     :start(tag) if tag.name == "title" and tag.language is :html and title == "" => place = :title
-    :start(tag) if is_reading(tag.name) => {
+    :start(tag) if is_ruby_reading(tag.name) => {
       readings.push(' ')
       place = :reading
     }
     :start(tag) | :end(tag) => {
-      pass_tag(tag.name, edit body, edit place)
       is_start = token is :start(_)
-      if tag.language is :mathml or (is_start and begins_line(tag)) {
+      word_end = word_end_at(tag, is_start)
+      if word_end is some(:set_apart) or ends_reading(tag.name) { place = :body }
+      if word_end is not none {
         if place is :reading { readings.push(' ') } else { body.push(' ') }
       }
 
@@ -154,39 +155,11 @@ fn parse_html(source: Str) -> Page {
 }
 
 // A reading's end tag is optional, so what follows one or holds it ends it too.
-fn pass_tag(name: Str, edit body: Text, edit place: Place) {
-  if separates_words(name) { body.push(' ') }
-  if separates_words(name) or is_reading(name) or name is "ruby" | "rb" { place = :body }
-}
+fn ends_reading(tag_name: Str) -> Bool { is_ruby_reading(tag_name) or tag_name is "ruby" | "rb" }
 
 fn is_heading(tag_name: Str) -> Bool { tag_name is "h1" | "h2" | "h3" | "h4" | "h5" | "h6" }
 
-pub fn is_reading(tag_name: Str) -> Bool { tag_name is "rt" | "rp" }
-
 fn is_unseen(tag_name: Str) -> Bool { is_unseen_raw_text(tag_name) or tag_name == "template" }
-
-// Whether a browser neither shows the element's contents nor reads them as markup.
-pub fn is_unseen_raw_text(tag_name: Str) -> Bool {
-  tag_name is "script" | "style" | "iframe" | "noembed" | "noframes"
-}
-
-// Beside blocks, a word ends at anything that has a box of its own, such as a picture or a form's
-// field, and at a quotation, a footnote's number or a drawing's label.
-pub fn separates_words(tag_name: Str) -> Bool {
-  appearance.separates_words(tag_name)
-    or tag_name is "img" | "svg" | "canvas" | "video" | "audio" | "iframe" | "embed" | "object"
-    or tag_name is "input" | "meter" | "progress" | "marquee"
-    or tag_name is "q" | "sup" | "title" | "text" | "textpath" | "foreignobject"
-}
-
-// Whether a `<tspan>` with this attribute may begin a new line of a drawing's label.
-pub fn moves_label(attribute_name: [u8]) -> Bool {
-  attribute_name is ['x' | 'X' | 'y' | 'Y'] | ['d' | 'D', 'y' | 'Y']
-}
-
-fn begins_line(tag: tokens.Tag) -> Bool {
-  tag.name == "tspan" and tag.with_attributes().attributes.any(((name, _)) => moves_label(name))
-}
 
 fn Unseen.pass(edit self, token: tokens.Token) {
   match token {
