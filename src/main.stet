@@ -5,10 +5,10 @@ import io
 import printf
 import ./confirm { confirm }
 import ./corpus
+import ./file_kinds
 import ./index { Index }
 import ./index_file
 import ./model { is_index_of }
-import ./pages
 import ./paging { Count }
 import ./query { Query, Unwanted }
 import ./report
@@ -80,7 +80,7 @@ fn run(command: Command) -> u8 {
   match command {
     :index(folder, options) => {
       // Such an index would be taken for a page.
-      if pages.kind_of(options.out.text()) is not none { fail Misuse.index_named_like_page }
+      if file_kinds.kind_of(options.out.text()) is not none { fail Misuse.index_named_like_page }
 
       build_index(folder.path(), options.out.path(), options.share)
       0

@@ -816,7 +816,7 @@ test "the parts of a formula are words of their own" with scenarios {
   annotation = `<annotation encoding="application/x-tex">42</annotation>`
   cost = "<p>It costs <math><semantics><mn>42</mn>{annotation}</semantics></math> euros."
   check_found(cost, "42", "It costs [42] [42] euros.")
-  expect not plain.words_of(pages.Page.parse(:html, cost)).has("4242")
+  expect not plain.html_words_of(cost).has("4242")
 
   fraction = "<mfrac><mtext>distance</mtext><mtext>time</mtext></mfrac>"
   speed = "<p>Speed is<math display=\"block\">{fraction}</math>here."

@@ -1,50 +1,21 @@
-// Says which files are pages, and gets the text that a reader would see out of one.
-import extra/mime
+// Gets the text that a reader would see out of a whole page. This is the plain version of
+// `Scanner`, and also reads the unusual pages that `Scanner` leaves to it.
+import ./charset
+import ./file_kinds { Kind }
 import ./tag_rules { is_ruby_reading, is_unseen_raw_text, word_end_at }
 import ./tokens
 import ./window { HeadingEdge }
-
-pub type Kind = html | markdown | plain
 
 // The title is empty if the page has none. It isn't repeated in the body. The edges' positions are
 // in `window.padded(body)`, which has one more space at its start.
 pub data Page { title: Text, body: Text, edges: List<HeadingEdge> = [] }
 
-// Returns none for a file that isn't a page.
-pub fn kind_of(name: Str) -> Kind? {
-  (_, extension) = name.cut_last('.')
-  found = try extension
-  if ["html", "htm"].any(known => found.equals_no_case_ascii(known)) { return :html }
-  if ["md", "markdown"].any(known => found.equals_no_case_ascii(known)) { return :markdown }
-  if found.equals_no_case_ascii("txt") { return :plain }
-  none
-}
-
 pub fn Page.parse(kind: Kind, contents: [u8]) -> Page {
   match kind {
-    :html => parse_html(mime.decode_web_page_lossy(with_metas_first(contents), "text/html"))
-    :markdown => parse_markdown(mime.decode_web_page_lossy(contents, "text/plain"))
-    :plain => parse_plain(mime.decode_web_page_lossy(contents, "text/plain"))
+    :html => parse_html(charset.decode_html(contents))
+    :markdown => parse_markdown(charset.decode_text(contents))
+    :plain => parse_plain(charset.decode_text(contents))
   }
-}
-
-// A browser looks this far for a charset, even past `<body>`.
-const prescan_size = 1024
-
-// The library stops looking for a charset at `<body>`, so this repeats a page's early `<meta>` tags
-// at its start, where they add no text. A byte order mark or an XML declaration has to stay first.
-fn with_metas_first(contents: [u8]) -> List<u8> {
-  if contents is [0xef, 0xbb, 0xbf, ..] | [0xff, 0xfe, ..] | [0xfe, 0xff, ..] {
-    return copy contents
-  }
-
-  var metas = ""
-  tokens.each_token(contents.first_items(prescan_size).utf8_lossy(), token => {
-    if token is :start(tag) and tag.name == "meta" { metas.add(tag.written) }
-  })
-
-  start = if contents.starts_with("<?xml") and contents.find('>') is some(at) { at + 1 } else { 0 }
-  concat([contents[..start], metas, contents[start..]])
 }
 
 // A Markdown heading on the first line is the title.

@@ -1,21 +1,8 @@
 import sim
-import ./plain
+import ./plain { html_words_of }
 import ./samples { any_html, any_label }
 
-test kind_of {
-  "index.html"     => :html
-  "old/PAGE.HTM"   => :html
-  "notes.md"       => :markdown
-  "a.Markdown"     => :markdown
-  "a.b/readme.txt" => :plain
-  "a.html/logo"    => none
-  "style.css"      => none
-  "html"           => none
-}
-
-fn words_in(source: [u8]) -> Set<Text> { plain.words_of(Page.parse(:html, source)) }
-
-fn html_words(source: Str) -> Text { words_in(source).keys().join(" ") }
+fn html_words(source: Str) -> Text { html_words_of(source).keys().join(" ") }
 
 test html_words {
   `<title>Tea</title><p class="x">and <a href="url">cake</a>` => "tea and cake"
@@ -98,12 +85,12 @@ test "outside a formula, and for the HTML in one, words stay whole" {
   }
 
   expect html_words("<math><mtext><b>B</b>old</mtext></math>") == "bold"
-  expect words_in("<ruby>a<rt><math><mi>x</mi></math></rt>b</ruby>").has("ab")
+  expect html_words_of("<ruby>a<rt><math><mi>x</mi></math></rt>b</ruby>").has("ab")
 }
 
 test "markup is only searched where a browser shows it as it's written" {
   for name in "{within_words} {between_words} noembed noframes".words() {
-    found = words_in("<{name}><a href=secret>a</a><!-- secret --></{name}>")
+    found = html_words_of("<{name}><a href=secret>a</a><!-- secret --></{name}>")
     expect found.has("secret") == (name is "textarea" | "title" | "xmp")
   }
 }
@@ -112,7 +99,7 @@ test "no element in a drawing or a formula hides the text after that" {
   for name in "{within_words} {between_words} noembed noframes".words() {
     for outer in ["svg", "math"] {
       for inside in ["<{name}>", "<{name}/>", "<{name}><{name}></{name}>"] {
-        expect words_in("<{outer}>{inside}</{outer}><p>seen").has("seen")
+        expect html_words_of("<{outer}>{inside}</{outer}><p>seen").has("seen")
       }
 
       hidden = "<template><{outer}><{name}/></{outer}></template>"
@@ -160,7 +147,7 @@ test "a drawing isn't ended by an end tag of its own, or by one that closes noth
 
   // Outside a drawing, the script would hide the rest.
   page = "<em></em><img><div><span><a><svg>{inside}<script/></svg><p>seen"
-  expect words_in(page).has("seen")
+  expect html_words_of(page).has("seen")
 }
 
 test "a noscript has the words that it would alone, and changes nothing after it" (size: u8) {
@@ -209,7 +196,7 @@ test "readings add their own words to a page, and change none of the others" (si
     readings.add(" {reading}")
   }
 
-  expect words_in(source) == plain.distinct_words(line + readings)
+  expect html_words_of(source) == plain.distinct_words(line + readings)
 }
 
 test "the title is kept apart from the body" {
@@ -279,64 +266,4 @@ test without_quotes {
 
 test "only Markdown has front matter" {
   expect Page.parse(each(:plain, :html), "---\ntitle: Tea\n---\n").title == ""
-}
-
-test "a page that isn't in UTF-8 is read as a browser would" {
-  expect Page.parse(:plain, ['c', 'a', 'f', 0xe9]).body == "café"
-  expect Page.parse(:plain, [0xff, 0xfe, 'h', 0, 'i', 0]).body == "hi"
-  expect words_in(concat(["<meta charset=koi8-r>", [0xc4, 0xc1]])).has("да")
-}
-
-// None of these declares a charset.
-const before_a_declaration: List<Text> = [
-  "<!DOCTYPE html>",
-  "<html>",
-  "<head>",
-  "</head>",
-  "<body>",
-  "<BODY class=a>",
-  "<p>tea",
-  "<title>The <body> tag</title>",
-  "<meta name=viewport content=a>",
-  "<meta charset=bogus>",
-  "<meta content='text/html; charset=gbk'>",
-  "<!-- <meta charset=gbk> -->",
-  "<script>'<meta charset=gbk>'</script>",
-  "<a title='<meta charset=gbk>'></a>",
-  "<noscript><iframe/></noscript>",
-  "<noscript><!--</noscript>",
-]
-
-test "the first declaration in 1,024 bytes counts, whatever comes before it" (size: u8) {
-  for _ in 0..10 {
-    (label, bytes, word) = sim.one_of<(Text, List<u8>, Text)>([
-      ("koi8-r", [0xc4, 0xc1], "да"),
-      ("Windows-1251", [0xe4, 0xe0], "да"),
-      ("shift_jis", [0x93, 0x8c], "東"),
-      ("iso-2022-jp", [0x1b, '$', 'B', 'E', 'l', 0x1b, '(', 'B'], "東"),
-      ("utf-16", [0xd0, 0xb4, 0xd0, 0xb0, ' ', 0xff], "да"),  // In a tag, this means UTF-8.
-    ])
-
-    meta = sim.one_of<Text>([
-      "<meta charset={label}>",
-      "<META CHARSET = '{label}'/>",
-      "<meta content='text/html; charset=\"{label}\"' http-equiv=content-type>",
-    ])
-
-    var start = sim.one_of<Text>(["", `<?xml version="1.0" encoding="gbk"?>`])
-    for _ in 0..size % 8 { start.add(sim.one_of(before_a_declaration)) }
-    gap = " ".repeat(sim.one_of([0, 1024 - start.size - meta.size]))
-    page = concat([start, gap, meta, "<meta charset=gbk><p>", bytes])
-    expect words_in(page).has(word)
-  }
-}
-
-fn is_read_as_koi8(start: Str) -> Bool { words_in(concat([start, "<p>", [0xc4, 0xc1]])).has("да") }
-
-test is_read_as_koi8 {
-  "<head>{" ".repeat(2000)}<meta charset=koi8-r><body>"               => true
-  "<body>{" ".repeat(2000)}<meta charset=koi8-r>"                     => false
-  "<body><textarea><meta charset=koi8-r></textarea>"                  => false
-  "\u{feff}<body><meta charset=koi8-r>"                               => false
-  `<?xml version="1.0" encoding="koi8-r"?><body><meta name=viewport>` => true
 }

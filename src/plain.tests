@@ -88,3 +88,5 @@ pub fn distinct_words(text: Str) -> Set<Text> {
 
 // The words that the page holds, which are those of its title and its body.
 pub fn words_of(page: Page) -> Set<Text> { distinct_words("{page.title}\n{page.body}") }
+
+pub fn html_words_of(source: [u8]) -> Set<Text> { words_of(Page.parse(:html, source)) }

@@ -3,9 +3,9 @@
 // `Page.parse`.
 import masks
 import ./charset_check
+import ./file_kinds { Kind }
 import ./markdown { Outline }
 import ./markup { Markup, Unusual }
-import ./pages { Kind }
 import ./window { HeadingEdge, Window }
 
 // It's used for page after page, to keep its buffers.

@@ -2,8 +2,9 @@
 import cores
 import io
 import ./corpus { Corpus }
+import ./file_kinds { Kind }
 import ./index { PageFile }
-import ./pages { Kind, Page }
+import ./pages { Page }
 import ./scanner { Scanner }
 import ./window { Viewer, Window }
 

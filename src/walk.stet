@@ -1,8 +1,8 @@
 // Finds the pages in a site's folder, a level of folders at a time, on all cores.
 import cores
 import io
+import ./file_kinds
 import ./index { PageFile }
-import ./pages
 import ./site { Listed, Site }
 
 // Folders are named by their path below the site's, with a slash at the end. The top one is "".
@@ -109,7 +109,7 @@ fn list(top: Path, folder: Str) -> Listing {
     match entry.stat.kind {
       :folder => found.folders.push("{folder}{entry.name}/")
       :link => found.links.push("{folder}{entry.name}")
-      :file => if pages.kind_of(entry.name) is some(kind) {
+      :file => if file_kinds.kind_of(entry.name) is some(kind) {
         // The time is noted before the page is read, so an edit in between shows as a change later.
         file = PageFile {
           name: "{folder}{entry.name}",

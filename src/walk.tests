@@ -23,7 +23,7 @@ test "a walk finds the pages that io.walk does, in the same order" (count: u8) {
   expected = io.walk("site", enter: _ => true).filter_map(entry => {
     if "/{entry.name}".contains("/.") or entry.stat.kind is not :file { return none }
     file = PageFile { name: entry.name, size: entry.stat.size, modified: entry.stat.modified }
-    Listed { file, kind: try pages.kind_of(entry.name) }
+    Listed { file, kind: try file_kinds.kind_of(entry.name) }
   })
 
   var walking = Walk("site")
