@@ -1,21 +1,7 @@
 import system { FakeDisk }
-import ./samples { match_with }
 import ./walk { Walk }
 
 with Fs, Disk, FileInfo, FileControl = FakeDisk.new()
-
-test "verdicts that come in any order go with their own pages' standings" {
-  (first, second) = (match_with("a"), match_with("b"))
-  verdicts = [
-    Verdict { number: 3, found: second },
-    Verdict { number: 0, found: none },
-    Verdict { number: 2, found: first },
-    Verdict { number: 1, found: none },
-  ]
-
-  expect outcome_of(verdicts, [:changed, :candidate, :changed, :candidate])
-    == Outcome { matches: [first, second], candidates: 2, false_candidates: 1, changed_pages: 2 }
-}
 
 test "a page that's listed and then can't be read is a failure, and not a false candidate" {
   io.make_folders("site")

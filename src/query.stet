@@ -1,5 +1,4 @@
-// A search, and what came of it.
-import ./ranking { Match }
+// Splits a search, and each of its `--without`s, into words.
 import ./words
 
 const pieces_of_two_letters = 3  // each letter, and the pair
@@ -12,16 +11,6 @@ pub type Query { pub readonly pieces: Set<Text>, pub readonly words: Set<List<Si
 // Each value is the positions of its own words there.
 pub type Unwanted { pub readonly all: Query, pub readonly values: List<List<Size>> }
   claim every value in @values, word in value { word < @all.words.size }
-
-// What came of reading one page, which is either a candidate or has changed since the build.
-pub data Reading { is_candidate: Bool, found: Match? }
-
-pub data Outcome {
-  matches: List<Match>,
-  candidates: Size,
-  false_candidates: Size,
-  changed_pages: Size,
-}
 
 // Returns none if the text has no words.
 pub fn Query.parse(text: Str) -> Query? {
@@ -66,30 +55,4 @@ fn Query.add(edit self, text: Str) -> List<Size> {
 
   @words.extend(found)
   found.map(word => @words.position(word) else panic("it's just been added"))
-}
-
-// The best matches come first.
-pub fn Outcome.of(take readings: List<Reading>) -> Outcome {
-  claim result.candidates == (old readings).count(reading => reading.is_candidate)
-  claim result.false_candidates
-    == (old readings).count(reading => reading.is_candidate and reading.found is none)
-  claim result.changed_pages == (old readings).size - result.candidates
-
-  // What's shown is what was confirmed, with nothing dropped and nothing added.
-  claim is_permutation(result.matches, (old readings).filter_map(reading => reading.found))
-  claim ranking.is_best_first(result.matches)
-
-  var matches = List<Match>(), candidates: Size = 0, false_candidates: Size = 0
-  page_count = readings.size
-  for reading in take readings {
-    if reading.is_candidate { candidates += 1 }
-    if take reading.found is some(found) {
-      matches.push(found)
-    } else if reading.is_candidate {
-      false_candidates += 1
-    }
-  }
-
-  ranking.sort(edit matches)
-  Outcome { matches, candidates, false_candidates, changed_pages: page_count - candidates }
 }

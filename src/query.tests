@@ -1,5 +1,3 @@
-import ./samples { match_with }
-
 expect Query.parse(" ?! ") is none
 
 test "a search word is split into pieces, and each word and piece is kept once" {
@@ -20,24 +18,4 @@ test "its pieces don't tell whether a page has three letters together" {
   unwanted =
     Unwanted.parse(["e-mail", "東京都", "東京", "tea 東東東", "京"]) else panic("each has a word")
   expect unwanted.telling_pieces() == [["e", "mail"], ["東", "東京", "京"], ["京"]]
-}
-
-test "only a candidate can be a false one, and the best match comes first" {
-  weak = match_with("a")
-  strong = Match { ..weak, name: "b", fewest_hits: 2 }
-  tied = Match { ..weak, name: "c" }
-  outcome = Outcome.of([
-    Reading { is_candidate: true, found: weak },
-    Reading { is_candidate: true, found: none },
-    Reading { is_candidate: false, found: none },
-    Reading { is_candidate: false, found: strong },
-    Reading { is_candidate: true, found: tied },
-  ])
-
-  expect outcome == Outcome {
-    matches: [strong, weak, tied],
-    candidates: 3,
-    false_candidates: 1,
-    changed_pages: 2,
-  }
 }

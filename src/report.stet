@@ -3,7 +3,8 @@ import io
 import printf { replace_control_chars }
 import unicode
 import ./index { Index }
-import ./query { Outcome, Query }
+import ./outcomes { Outcome }
+import ./query { Query }
 import ./ranking { Match }
 import ./vocabulary { max_bits }
 
