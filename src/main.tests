@@ -9,21 +9,26 @@ import server/scenarios {
 import ./plain
 import ./samples { page_name, random_site }
 
-fn with_site(scene: fn()) {
+// Runs the scene on a machine that has these files in site/.
+fn with_site(files: [(Text, Text)], scene: fn()) {
+  var on_disk: List<(Text, Text)> = [("site/.keep", "")]
+  for (name, contents) in files { on_disk.push(("site/{name}", contents)) }
   scenarios.run(
     main,
     autostart: false,
-    files: [
-      ("site/tea.html", "<title>Tea</title><p>Green tea needs <em>cooler</em> water."),
-      ("site/posts/bread.md", "# Bread\nFlour, water and salt. More water!"),
-      ("site/posts/salt.txt", "Salt of the earth"),
-      ("site/style.css", "water"),
-      ("site/.draft.md", "water"),
-      ("site/.git/notes.txt", "water"),
-    ],
+    files: on_disk.map(file => (file.0[..], file.1.bytes)),
     scene,
   )
 }
+
+const water_site: List<(Text, Text)> = [
+  ("tea.html", "<title>Tea</title><p>Green tea needs <em>cooler</em> water."),
+  ("posts/bread.md", "# Bread\nFlour, water and salt. More water!"),
+  ("posts/salt.txt", "Salt of the earth"),
+  ("style.css", "water"),
+  (".draft.md", "water"),
+  (".git/notes.txt", "water"),
+]
 
 fn index_site(options: Str = "") {
   expect run_command("index site -o idx {options}").exit_code == 0
@@ -33,8 +38,13 @@ fn trouble(message: Str) -> CommandResult {
   CommandResult { exit_code: 2, stderr: "sitesearch: {message}\n" }
 }
 
+// The first line of each match, which has its name and any title.
+fn pages_shown(result: CommandResult) -> List<Text> {
+  result.stdout.lines().filter(line => not line.starts_with(" ")).map(line => "{line}")
+}
+
 test "index takes the pages, and leaves out hidden and other files" with scenarios {
-  with_site(() => {
+  with_site(water_site, () => {
     result = run_command("index site -o idx")
     saved = read_file_bytes("idx") else panic("the index was saved")
     expect result == CommandResult { stdout: "indexed 3 pages in {saved.size} bytes\n" }
@@ -44,7 +54,7 @@ test "index takes the pages, and leaves out hidden and other files" with scenari
 }
 
 test "index refuses a bad share, a missing site, and to overwrite another file" with scenarios {
-  with_site(() => {
+  with_site(water_site, () => {
     for share in ["-1", "100.01", "0.001", "ten"] {
       result = run_command("index site -o idx --share {share}")
       expect result.exit_code == 2 and result.stderr.contains("--share")
@@ -59,7 +69,7 @@ test "index refuses a bad share, a missing site, and to overwrite another file" 
 }
 
 test "a script that runs sitesearch isn't taken for an index" with scenarios {
-  with_site(() => {
+  with_site(water_site, () => {
     script = "sitesearch index site -o idx\n"
     write_file("reindex.sh", script)
     expect run_command("index site -o reindex.sh")
@@ -73,7 +83,7 @@ test "a build replaces no other file, however much of it is like an index" (
   shared: u8,
   ending: Text,
 ) with scenarios {
-  with_site(() => {
+  with_site(water_site, () => {
     index_site()
     saved = read_file_bytes("idx") else panic("the index was saved")
     start = saved[..Int(shared) % "sitesearch index 2 unicode ".size]
@@ -85,7 +95,7 @@ test "a build replaces no other file, however much of it is like an index" (
 }
 
 test "a build replaces an empty file, a damaged index and one of another version" with scenarios {
-  with_site(() => {
+  with_site(water_site, () => {
     index_site()
     saved = read_file_bytes("idx") else panic("the index was saved")
     for before in [[], copy saved[..40], copy "sitesearch index 10 unicode 99.0.0\n".bytes] {
@@ -97,7 +107,7 @@ test "a build replaces an empty file, a damaged index and one of another version
 }
 
 test "through a link, a build only replaces an index" with scenarios {
-  with_site(() => {
+  with_site(water_site, () => {
     index_site("--share 50")
     write_file("site/empty.md", "")
     target = each("idx", "site/empty.md", "site/tea.html", "site/missing.md")
@@ -114,7 +124,7 @@ test "through a link, a build only replaces an index" with scenarios {
 }
 
 test "whatever fails, the index is the old one or the new one" with scenarios {
-  with_site(() => {
+  with_site(water_site, () => {
     index_site()
     write_file("site/new.txt", "new")
     check_all_or_nothing("index site -o idx")
@@ -122,7 +132,7 @@ test "whatever fails, the index is the old one or the new one" with scenarios {
 }
 
 test "a search that overlaps a build uses the old index or the new one" with scenarios {
-  with_site(() => {
+  with_site(water_site, () => {
     index_site()
     write_file("site/new.txt", "water")
     check_concurrent("search site idx water", "index site -o idx --share 100")
@@ -132,7 +142,7 @@ test "a search that overlaps a build uses the old index or the new one" with sce
 
 test "a page or folder that can't be read fails the command, with no partial answer"
     with scenarios {
-  with_site(() => {
+  with_site(water_site, () => {
     index_site()
     saved = read_file_bytes("idx")
 
@@ -148,7 +158,7 @@ test "a page or folder that can't be read fails the command, with no partial ans
 }
 
 test "search shows the pages that hold every word, best first" with scenarios {
-  with_site(() => {
+  with_site(water_site, () => {
     index_site()
     expect run_command("search site idx water") == CommandResult {
       stdout: "posts/bread.md: Bread\n  Flour, [water] and salt. More [water]!\n"
@@ -164,7 +174,7 @@ test "search shows the pages that hold every word, best first" with scenarios {
 }
 
 test "a short title comes first, and a long page doesn't win by its length" with scenarios {
-  with_site(() => {
+  with_site(water_site, () => {
     write_file("site/a.txt", "{"oolong leaf ".repeat(3)}{" ".repeat(11_000)}")
     write_file("site/b.txt", "{"oolong ".repeat(9)}leaf")
     write_file("site/c.txt", "oolong leaf oolong leaf")
@@ -172,13 +182,19 @@ test "a short title comes first, and a long page doesn't win by its length" with
     write_file("site/e.html", "<title>An oolong leaf</title>oolong leaf")
     write_file("site/f.html", "<title>Oolong \n\n &mdash; leaf</title>")
     index_site()
-    expect names_shown(run_command("search site idx oolong leaf"))
-      == ["f.html", "e.html", "c.txt", "d.html", "b.txt", "a.txt"]
+    expect pages_shown(run_command("search site idx oolong leaf")) == [
+      "f.html: Oolong — leaf",
+      "e.html: An oolong leaf",
+      "c.txt",
+      "d.html: Oolong leaves",
+      "b.txt",
+      "a.txt",
+    ]
   })
 }
 
 test "a heading with every word comes after titles and before text" with scenarios {
-  with_site(() => {
+  with_site(water_site, () => {
     write_file("site/a.html", "<h2>Oolong</h2><h2>Leaf</h2>oolong leaf")
     write_file("site/b.html", "<h2>Oolong leaf</h2>")
     write_file("site/c.html", "<h2>Oolong leaf</h2><template></template>")  // This one is unusual.
@@ -186,13 +202,19 @@ test "a heading with every word comes after titles and before text" with scenari
     write_file("site/d.txt", "Dried\n## Oolong leaf\n")
     write_file("site/d.html", "<title>A long title about an oolong leaf</title>")
     index_site()
-    expect names_shown(run_command("search site idx oolong leaf"))
-      == ["d.html", "b.html", "c.html", "c.md", "a.html", "d.txt"]
+    expect pages_shown(run_command("search site idx oolong leaf")) == [
+      "d.html: A long title about an oolong leaf",
+      "b.html",
+      "c.html",
+      "c.md",
+      "a.html",
+      "d.txt",
+    ]
   })
 }
 
 test "screenfuls make up the full list, and each has the whole search's counts" with scenarios {
-  with_site(() => {
+  with_site(water_site, () => {
     for number in 0..5 { write_file("site/{number}.txt", "water") }
     index_site()
     whole = run_command("search site idx water")
@@ -201,7 +223,7 @@ test "screenfuls make up the full list, and each has the whole search's counts" 
     for skip in 0..7 + limit by limit {
       result = run_command("search site idx water --skip {skip} --limit {limit}")
       expect result.exit_code == 0 and result.stderr == whole.stderr
-      expect names_shown(result).size == (7 - skip).clamp(0, limit)
+      expect pages_shown(result).size == (7 - skip).clamp(0, limit)
       joined.add(result.stdout)
     }
 
@@ -210,7 +232,7 @@ test "screenfuls make up the full list, and each has the whole search's counts" 
 }
 
 test "--skip and --limit take whole numbers of any size, and nothing else" with scenarios {
-  with_site(() => {
+  with_site(water_site, () => {
     index_site()
     whole = run_command("search site idx water")
     huge = "9".repeat(30)
@@ -228,36 +250,23 @@ test "--skip and --limit take whole numbers of any size, and nothing else" with 
   })
 }
 
-fn with_tea_site(scene: fn()) {
-  log = "## green tea\ngreen tea{" ".repeat(6000)}"
-  scenarios.run(
-    main,
-    autostart: false,
-    files: [
-      ("site/tea.html", "<title>Green tea</title><p>Use cooler water."),
-      (
-        "site/post.md",
-        "---\ntitle: \"Brewing green tea\"\ntags: [japan]\n---\nGreen tea, or \"green\" tea.\n",
-      ),
-      (
-        "site/drinks.html",
-        "<title>Drinks</title><h2>Tea, <em>green</em> or black</h2><p>Both are good.",
-      ),
-      ("site/shop.md", "# Shop\n## Green tea\nSold out.\n"),
-      ("site/split.html", "<title>Tea</title><h2>Green</h2><h2>Tea</h2><p>tea tea tea"),
-      ("site/script.md", "```\n# green tea\n```\nGreen tea.\n"),
-      ("site/log.txt", log),
-      ("site/bread.txt", "Flour, water and salt.\n"),
-    ],
-    () => {
-      index_site()
-      scene()
-    },
-  )
-}
+const tea_site: List<(Text, Text)> = [
+  ("tea.html", "<title>Green tea</title><p>Use cooler water."),
+  (
+    "post.md",
+    "---\ntitle: \"Brewing green tea\"\ntags: [japan]\n---\nGreen tea, or \"green\" tea.\n",
+  ),
+  ("drinks.html", "<title>Drinks</title><h2>Tea, <em>green</em> or black</h2><p>Both are good."),
+  ("shop.md", "# Shop\n## Green tea\nSold out.\n"),
+  ("split.html", "<title>Tea</title><h2>Green</h2><h2>Tea</h2><p>tea tea tea"),
+  ("script.md", "```\n# green tea\n```\nGreen tea.\n"),
+  ("log.txt", "## green tea\ngreen tea{" ".repeat(6000)}"),
+  ("bread.txt", "Flour, water and salt.\n"),
+]
 
 test "the best pages come first, a screenful at a time" with scenarios {
-  with_tea_site(() => {
+  with_site(tea_site, () => {
+    index_site()
     expect run_command("search site idx green tea").stdout == """
       tea.html: Green tea
         Use cooler water.
@@ -297,7 +306,8 @@ test "the best pages come first, a screenful at a time" with scenarios {
 }
 
 test "--json prints one line, or nothing after an error" with scenarios {
-  with_tea_site(() => {
+  with_site(tea_site, () => {
+    index_site()
     counts = "7 matches; 7 candidates, 0 false\n"
     expect run_command("search site idx green tea --json --skip 1 --limit 4") == CommandResult {
       stdout: `{"matches":7,"results":[`
@@ -323,31 +333,22 @@ test "--json prints one line, or nothing after an error" with scenarios {
   })
 }
 
-fn with_milk_site(share: Percent, scene: fn()) {
-  scenarios.run(
-    main,
-    autostart: false,
-    files: [
-      ("site/green.html", "<title>Green tea</title><p>Use cooler water."),
-      ("site/chai.md", "# Chai\nBlack tea with milk and sugar.\n"),
-      ("site/milk.html", "<title>Milk tea</title><p>Shake it cold."),
-      ("site/lemon.txt", "Tea with lemon and sugar.\n"),
-      ("site/shake.html", `<h2>Tea</h2><p class="milk">Not a milkshake.<!-- milk -->`),
-      ("site/bread.md", "Flour, milk and salt.\n"),
-    ],
-    () => {
-      index_site("--share {share}")
-      scene()
-    },
-  )
-}
+const milk_site: List<(Text, Text)> = [
+  ("green.html", "<title>Green tea</title><p>Use cooler water."),
+  ("chai.md", "# Chai\nBlack tea with milk and sugar.\n"),
+  ("milk.html", "<title>Milk tea</title><p>Shake it cold."),
+  ("lemon.txt", "Tea with lemon and sugar.\n"),
+  ("shake.html", `<h2>Tea</h2><p class="milk">Not a milkshake.<!-- milk -->`),
+  ("bread.md", "Flour, milk and salt.\n"),
+]
 
 const green_shown = "green.html: Green tea\n  Use cooler water.\n"
 const shake_shown = "shake.html\n  [Tea] Not a milkshake.\n"
 const lemon_shown = "lemon.txt\n  [Tea] with lemon and sugar.\n"
 
 test "--without leaves out the pages that have all the words of any one value" with scenarios {
-  with_milk_site(each(0, 100), () => {
+  with_site(milk_site, () => {
+    index_site("--share {each(0, 100)}")
     expect run_command("search site idx tea --without MILK").stdout
       == green_shown + shake_shown + lemon_shown
     expect run_command("search site idx --without milk tea --without lemon").stdout
@@ -365,14 +366,16 @@ test "--without leaves out the pages that have all the words of any one value" w
 }
 
 test "a candidate that's read and then left out is a false one" with scenarios {
-  with_milk_site(100, () => {
+  with_site(milk_site, () => {
+    index_site("--share 100")
     expect run_command("search site idx tea --without milk").stderr
       == "3 matches; 5 candidates, 2 false\n"
   })
 }
 
 test "a page that the index shows to have the words isn't a candidate" with scenarios {
-  with_milk_site(0, () => {
+  with_site(milk_site, () => {
+    index_site("--share 0")
     for (values, counts) in [
       ("MILK", "3 matches; 3 candidates, 0 false\n"),
       ("milk --without lemon", "2 matches; 2 candidates, 0 false\n"),
@@ -385,7 +388,8 @@ test "a page that the index shows to have the words isn't a candidate" with scen
 }
 
 test "new and changed pages are left out for the words that they have now" with scenarios {
-  with_milk_site(0, () => {
+  with_site(milk_site, () => {
+    index_site("--share 0")
     write_file("site/latte.txt", "Tea and milk.\n")
     write_file("site/mint.txt", "Mint tea.\n")
     expect run_command("search site idx tea --without milk") == CommandResult {
@@ -395,14 +399,14 @@ test "new and changed pages are left out for the words that they have now" with 
 
     write_file("site/chai.md", "Black tea")
     write_file("site/lemon.txt", "Tea with milk")
-    expect names_shown(run_command("search site idx tea --without milk"))
-      == ["green.html", "shake.html", "chai.md", "mint.txt"]
+    expect pages_shown(run_command("search site idx tea --without milk"))
+      == ["green.html: Green tea", "shake.html", "chai.md", "mint.txt"]
   })
 }
 
 test "a page isn't left out for having an unwanted word's pairs in different places"
     with scenarios {
-  with_site(() => {
+  with_site(water_site, () => {
     write_file("site/a.txt", "茶、東京と京都")
     write_file("site/b.txt", "茶、東京都")
     write_file("site/c.txt", "茶、京、東")
@@ -420,7 +424,8 @@ test "a page isn't left out for having an unwanted word's pairs in different pla
 }
 
 test "each --without needs a word, and so does the search itself" with scenarios {
-  with_milk_site(0, () => {
+  with_site(milk_site, () => {
+    index_site("--share 0")
     for options in ["--without '?!' --json", "--without=", "--without milk --without ."] {
       expect run_command("search site idx tea {options}")
         == trouble("--without needs a letter or a digit")
@@ -434,7 +439,8 @@ test "each --without needs a word, and so does the search itself" with scenarios
 }
 
 test "a page is left out even if the index missed the edit that gave it the word" with scenarios {
-  with_milk_site(0, () => {
+  with_site(milk_site, () => {
+    index_site("--share 0")
     write_file("site/lemon.txt", "Tea with milk, and sugar.\n")  // The size is as it was.
     expect run_command("search site idx tea --without milk --size-only") == CommandResult {
       stdout: green_shown + shake_shown,
@@ -445,20 +451,20 @@ test "a page is left out even if the index missed the edit that gave it the word
 
 test "an unwanted word counts anywhere in a long page, and only as the page is finally read"
     with scenarios {
-  with_site(() => {
+  with_site(water_site, () => {
     filler = "<p>{"so on ".repeat(100)}</p>".repeat(250)
     write_file("site/long.html", "oolong milk{filler}sugar")
 
     // This page turns out not to be UTF-8, so its first word isn't "café" after all.
     write_file("site/old.html", concat(["café oolong{filler}", [0xe9]]))
     index_site("--share 100")
-    expect names_shown(run_command("search site idx oolong --without 'sugar milk' --without café"))
+    expect pages_shown(run_command("search site idx oolong --without 'sugar milk' --without café"))
       == ["old.html"]
   })
 }
 
 test "search refuses an empty search, and a missing or bad index" with scenarios {
-  with_site(() => {
+  with_site(water_site, () => {
     expect run_command("search site idx tea") == trouble(`"idx": no such file or folder`)
     expect run_command("search site site/tea.html tea")
       == trouble(`"site/tea.html": this isn't an index`)
@@ -473,7 +479,7 @@ test "search refuses an empty search, and a missing or bad index" with scenarios
 }
 
 test "a word in a script without spaces has to be on the page in one piece" with scenarios {
-  with_site(() => {
+  with_site(water_site, () => {
     write_file("site/a.txt", "東京と京都")
     write_file("site/b.txt", "東、東、東京都")
     write_file("site/c.txt", "東京都と東京都")
@@ -486,7 +492,7 @@ test "a word in a script without spaces has to be on the page in one piece" with
 }
 
 test "a word is found when its reading is written above it" with scenarios {
-  with_site(() => {
+  with_site(water_site, () => {
     write_file("site/a.html", "<ruby>東<rt>とう</rt>京<rt>きょう</rt></ruby>")
     write_file("site/b.html", "<ruby>Kyoto<rt>kyouto</rt></ruby>")
     index_site()
@@ -496,7 +502,7 @@ test "a word is found when its reading is written above it" with scenarios {
 }
 
 test "front matter gives a page its title, and the word before that isn't searched" with scenarios {
-  with_site(() => {
+  with_site(water_site, () => {
     write_file("site/a.md", "---\ntitle: \"Oolong\"\ntags: [china]\n---\nRolled leaves")
     index_site("--share 0")
     expect run_command("search site idx oolong china").stdout
@@ -506,7 +512,7 @@ test "front matter gives a page its title, and the word before that isn't search
 }
 
 test "a page can't send control characters to the terminal" with scenarios {
-  with_site(() => {
+  with_site(water_site, () => {
     write_file("site/odd\n.html", "<title>\u{1b}c</title>odd\n\u{1b}c")
     index_site()
     expect run_command("search site idx odd").stdout
@@ -515,7 +521,7 @@ test "a page can't send control characters to the terminal" with scenarios {
 }
 
 test "a control character after a word doesn't count the word twice" with scenarios {
-  with_site(() => {
+  with_site(water_site, () => {
     write_file("site/a.txt", "4")
     write_file("site/b.txt", "4\u{14}")
     write_file("site/c.txt", "1 A’B\u{11}")
@@ -527,7 +533,7 @@ test "a control character after a word doesn't count the word twice" with scenar
 
 test "pages that were added, edited or removed since the build are searched as they are now"
     with scenarios {
-  with_site(() => {
+  with_site(water_site, () => {
     index_site()
     wait(1s)
     write_file("site/new.txt", "water")
@@ -542,7 +548,7 @@ test "pages that were added, edited or removed since the build are searched as t
 }
 
 test "--size-only trusts the index for a page whose time alone has changed" with scenarios {
-  with_site(() => {
+  with_site(water_site, () => {
     index_site()
     wait(1s)
     write_file("site/posts/salt.txt", "Salt of the earth")
@@ -555,7 +561,7 @@ test "--size-only trusts the index for a page whose time alone has changed" with
 }
 
 test "a long page is read in pieces, and an unusual one is read again" with scenarios {
-  with_site(() => {
+  with_site(water_site, () => {
     filler = "<p>{"so on ".repeat(100)}</p>".repeat(250)
     write_file("site/long.html", "<title>Long</title>oolong{filler}<b>oo</b>long café")
     write_file("site/old.html", concat(["oolong{filler}oolong oolong caf", [0xe9]]))
@@ -567,7 +573,7 @@ test "a long page is read in pieces, and an unusual one is read again" with scen
 }
 
 test "an index that can't be skimmed is read whole" with scenarios {
-  with_site(() => {
+  with_site(water_site, () => {
     // This word is listed in the index, and is longer than the buffer that a search skims with.
     write_file("site/long.txt", "{"x".repeat(70_000)} salt")
     index_site("--share 0")
@@ -583,14 +589,6 @@ test "an index that can't be skimmed is read whole" with scenarios {
   })
 }
 
-fn names_shown(result: CommandResult) -> List<Text> {
-  result.stdout.lines().filter(line => not line.starts_with(" ")).map(line => "{line.cut(':').0}")
-}
-
-fn pages_shown(result: CommandResult) -> List<Text> {
-  result.stdout.lines().filter(line => not line.starts_with(" ")).map(line => "{line}").sorted()
-}
-
 // Compares a search with a look at every page, and returns the number of false candidates.
 fn check_search(contents: [List<Text>], words: [Text]) -> Int {
   var holders = List<Text>()
@@ -603,7 +601,7 @@ fn check_search(contents: [List<Text>], words: [Text]) -> Int {
   false_count = candidates.count(name => not holders.has(name))
 
   result = run_command("search site idx {words.join(" ")}")
-  expect pages_shown(result) == holders
+  expect pages_shown(result).sorted() == holders
   expect result.exit_code == if holders.is_empty() { 1 } else { 0 }
   expect result.stderr.contains("; {candidates.size} candidate")
   expect result.stderr.ends_with(", {false_count} false\n")
@@ -651,12 +649,9 @@ fn check_without(contents: [List<Text>], share: Percent, word: Str, values: [Lis
   remaining.intersection(suspects).size
 }
 
-fn with_pages(contents: [List<Text>], share: Percent, scene: fn()) {
-  scenarios.run(main, autostart: false, files: [("site/.keep", "")], () => {
-    for number, page in contents { write_file("site/{page_name(number)}", page.join(" ")) }
-    index_site("--share {share}")
-    scene()
-  })
+// A site with a text file for each list of words.
+fn site_of(contents: [List<Text>]) -> List<(Text, Text)> {
+  List.filled_by(contents.size, number => (page_name(number), contents[number].join(" ")))
 }
 
 type PageCount = Size where it <= 80
@@ -669,7 +664,8 @@ test "a search agrees with reading every page" (
   second: u8,
 ) with scenarios {
   contents = random_site(seed, page_count)
-  with_pages(contents, share, () => {
+  with_site(site_of(contents), () => {
+    index_site("--share {share}")
     _ = check_search(contents, ["w{first}"])
     _ = check_search(contents, ["w{first % 8}", "w{second % 32}"])
   })
@@ -683,7 +679,8 @@ test "--without agrees with reading every page" (
   second: u8,
 ) with scenarios {
   contents = random_site(seed, page_count)
-  with_pages(contents, share, () => {
+  with_site(site_of(contents), () => {
+    index_site("--share {share}")
     _ = check_without(contents, share, "w0", [
       ["w{first % 8}", "w{second % 4}"],
       ["w{second % 32}"],
@@ -693,7 +690,8 @@ test "--without agrees with reading every page" (
 
 test "a page that only has an unwanted word's bits is still shown" with scenarios {
   contents = random_site(7, 200)
-  with_pages(contents, 50, () => {
+  with_site(site_of(contents), () => {
+    index_site("--share 50")
     var total = 0
     for number in 1..8 { total += check_without(contents, 50, "w0", [["w{number}"]]) }
     expect total > 0
@@ -709,14 +707,15 @@ test "without spaces, a search agrees with looking for each word's text" (share:
   letters: List<Text> = ["東", "京", "ก"]
   contents = List.filled_by(8, _ => List.filled_by(3, _ => any_letters(8, letters)))
   searches = List.filled_by(4, _ => List.filled_by(1 + Sim.below(2), _ => any_letters(4, letters)))
-  with_pages(contents, share, () => {
+  with_site(site_of(contents), () => {
+    index_site("--share {share}")
     for search in searches {
       var holders = List<Text>()
       for number, page in contents {
         if search.all(word => page.join(" ").contains(word)) { holders.push(page_name(number)) }
       }
 
-      expect pages_shown(run_command("search site idx {search.join(" ")}")) == holders
+      expect pages_shown(run_command("search site idx {search.join(" ")}")).sorted() == holders
     }
   })
 }
@@ -726,7 +725,8 @@ test "without spaces, --without agrees with looking for each word's text" (is_ex
   letters: List<Text> = ["東", "京", "ก"]
   contents = List.filled_by(8, _ => List.filled_by(2, _ => "tea {any_letters(8, letters)}"))
   values = List.filled_by(4, _ => List.filled_by(1 + Sim.below(2), _ => any_letters(4, letters)))
-  with_pages(contents, if is_exact { 0 } else { 50 }, () => {
+  with_site(site_of(contents), () => {
+    index_site("--share {if is_exact { 0 } else { 50 }}")
     for value in values {
       var remaining = List<Text>()
       for number, page in contents {
@@ -735,7 +735,7 @@ test "without spaces, --without agrees with looking for each word's text" (is_ex
         }
       }
 
-      expect pages_shown(run_command("search site idx tea --without {value.join(",")}"))
+      expect pages_shown(run_command("search site idx tea --without {value.join(",")}")).sorted()
         == remaining
     }
   })
@@ -743,7 +743,8 @@ test "without spaces, --without agrees with looking for each word's text" (is_ex
 
 test "false candidates are counted and never shown" with scenarios {
   contents = random_site(7, 200)
-  with_pages(contents, 100, () => {
+  with_site(site_of(contents), () => {
+    index_site("--share 100")
     var total = 0
     for number in 0..8 { total += check_search(contents, ["w{number}"]) }
     expect total > 0
@@ -760,7 +761,8 @@ test "inspect shows the groups, and which side of the share a word is on" with s
     words
   })
 
-  with_pages(contents, 50, () => {
+  with_site(site_of(contents), () => {
+    index_site("--share 50")
     expect run_command("inspect idx").stdout == """
       pages: 20
       words with their own row: 1 (on more than 50% of pages)
