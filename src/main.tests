@@ -778,23 +778,37 @@ test "inspect shows the groups, and which side of the share a word is on" with s
   })
 }
 
-// Checks that the search finds a site's only page with this snippet, and that `--without` the same
-// words leaves it out.
-fn check_found(page: [u8], search: Str, snippet: Str) {
-  scenarios.run(main, autostart: false, () => {
-    write_file("site/a.html", page)
+// Checks that the search finds the page with this title and snippet, that `--without` the same
+// words leaves out just that page, and that no word in `lacks` is found. The site has the page
+// twice, in case reading one changes how the next is read.
+fn check_found(page: [u8], search: Str, snippet: Str, title: Str = "", lacks: [Str] = []) {
+  shown = if title == "" { "\n  {snippet}\n" } else { ": {title}\n  {snippet}\n" }
+  without = "--without {search.replace(" ", ",")}"
+  var answers: List<(Text, Text)> = [
+    (search, "a.html{shown}b.html{shown}"),
+    ("{search} {without}", ""),
+    ("tea {without}", "milk.html: Tea\n  Add milk.\n"),
+  ]
+
+  for word in lacks { answers.push((word, "")) }
+  with_site([("milk.html", "<title>Tea</title><p>Add milk.")], () => {
+    for name in ["a", "b"] { write_file("site/{name}.html", page) }
     index_site()
-    expect run_command("search site idx {search}").stdout.lines().get(1) == "  {snippet}"
-    expect run_command("search site idx {search} --without {search.replace(" ", ",")}").exit_code
-      == 1
+    for (arguments, stdout) in answers {
+      result = run_command("search site idx {arguments}")
+      expect result.stdout == stdout and result.exit_code == if stdout == "" { 1 } else { 0 }
+    }
   })
 }
 
 test "what's left open in a noscript ends with it" with scenarios {
   left_open = each(`<iframe src="ns.html" height="0" width="0"/>`, "<style>", "<!-- no scripts")
-  page =
-    "<title>Tea</title><body><noscript>Enable scripts.{left_open}</noscript><p>Use cooler water."
-  check_found(page, "scripts water", "Enable [scripts]. Use cooler [water].")
+  start = "<title>Tea</title><body><noscript>"
+  page = "{start}Enable scripts.{left_open}</noscript><p>Use cooler water."
+  check_found(page, "scripts water", "Enable [scripts]. Use cooler [water].", title: "Tea")
+
+  with_no_text = "{start}{left_open}</noscript><p>Filter the water."
+  check_found(with_no_text, "water", "Filter the [water].", title: "Tea")
 }
 
 test "a charset counts when it's declared just after <body>" with scenarios {
@@ -804,20 +818,25 @@ test "a charset counts when it's declared just after <body>" with scenarios {
   )
   page = concat(["<html><body>{meta}<p>tea ", [0xef, 0xf0, 0xe8, 0xe2, 0xe5, 0xf2]])
   check_found(page, "привет", "tea [привет]")
+
+  // This page is also valid as UTF-8.
+  japanese = "<html><body><meta charset=\"iso-2022-jp\"><p>Visit \u{1b}$BEl5~\u{1b}(B"
+  check_found(japanese, "東京", "Visit [東京]")
 }
 
 test "an icon that lacks its </svg> ends with the element that it's in" with scenarios {
-  name = each("div", "a", "button")
+  (start, end) =
+    each(("<div>", "</div>"), ("<a>", "</a>"), (`<a href="/">`, "</a>"), ("<button>", "</button>"))
   icon = `<svg><use href="#home"/>`
-  script = "<script>for(i=0;i<n;i++)\{}</script>"
-  page = "<title>Tea</title><{name}>{icon}</{name}>{script}{each("<p>", "")}Use cooler water."
-  check_found(page, "water", "Use cooler [water].")
+  script = "<script>{each(`for(i=0;i<n;i++){}`, `if(a<b){}`)}</script>"
+  page = "<title>Tea</title>{start}{icon}{end}{script}{each("<p>", "")}Use cooler water."
+  check_found(page, "water", "Use cooler [water].", title: "Tea")
 }
 
 test "the parts of a formula are words of their own" with scenarios {
   annotation = `<annotation encoding="application/x-tex">42</annotation>`
   cost = "<p>It costs <math><semantics><mn>42</mn>{annotation}</semantics></math> euros."
-  check_found(cost, "42", "It costs [42] [42] euros.")
+  check_found(cost, "42", "It costs [42] [42] euros.", lacks: ["4242"])
   expect not plain.html_words_of(cost).has("4242")
 
   fraction = "<mfrac><mtext>distance</mtext><mtext>time</mtext></mfrac>"
@@ -826,81 +845,18 @@ test "the parts of a formula are words of their own" with scenarios {
 }
 
 test "the lines of a drawing's label are words of their own" with scenarios {
-  lines = each(
+  bold_part = `bal<tspan font-weight="bold">anc</tspan>`
+  lines = each<Text>(
     `<text><tspan x="0" y="20">Load</tspan><tspan x="0" y="40">balancer</tspan></text>`,
-    `<text>Load<tspan dy="20">bal<tspan font-weight="bold">anc</tspan></tspan>er</text>`,
+    "<text>Load<tspan dy=\"20\">{bold_part}</tspan>er</text>",
+    "<text><tspan x=\"0\" y=\"20\">Load</tspan><tspan dy=\"20\">{bold_part}</tspan>er</text>",
     `<text><textPath href="#a">Load</textPath><textPath href="#b">balancer</textPath></text>`,
     "<foreignObject>Load</foreignObject><foreignObject>balancer</foreignObject>",
   )
 
   check_found("<svg>{lines}</svg>", "load balancer", "[Load] [balancer]")
-}
 
-fn check_output(search: Str, exit_code: Int, stdout: Str) {
-  result = run_command("search site idx {search}")
-  expect result.exit_code == exit_code and result.stdout == stdout
-}
-
-test "a site with noscripts, icons, formulas and labels is searched in full" with scenarios {
-  scenarios.run(
-    main,
-    autostart: false,
-    files: [
-      (
-        "site/tag.html",
-        `<title>Tea</title><body><noscript>Enable scripts.<iframe src="ns.html" height="0" width="0"/></noscript><p>Use cooler water.`,
-      ),
-      (
-        "site/note.html",
-        "<title>Tea</title><body><noscript><!-- no scripts</noscript><p>Filter the water.",
-      ),
-      (
-        "site/icon.html",
-        `<title>Tea</title><div><svg><use href="#home"/></div><script>for(i=0;i<n;i++){}</script><p>Boil the water.`,
-      ),
-      (
-        "site/link.html",
-        `<title>Tea</title><a href="/"><svg><use href="#home"/></a><script>if(a<b){}</script><p>Pour the water.`,
-      ),
-      ("site/milk.html", "<title>Tea</title><p>Add milk."),
-      (
-        "site/tokyo.html",
-        "<html><body><meta charset=\"iso-2022-jp\"><p>Visit \u{1b}$BEl5~\u{1b}(B",
-      ),
-      (
-        "site/cost.html",
-        `<p>It costs <math><semantics><mn>42</mn><annotation encoding="application/x-tex">42</annotation></semantics></math> euros.`,
-      ),
-      (
-        "site/speed.html",
-        `<p>Speed is<math display="block"><mfrac><mtext>distance</mtext><mtext>time</mtext></mfrac></math>here.`,
-      ),
-      (
-        "site/lines.html",
-        `<svg><text><tspan x="0" y="20">Load</tspan><tspan dy="20">bal<tspan font-weight="bold">anc</tspan></tspan>er</text></svg>`,
-      ),
-      (
-        "site/paths.html",
-        `<svg><text><textPath href="#a">Load</textPath><textPath href="#b">on</textPath></text><foreignObject>the</foreignObject><foreignObject>balancer</foreignObject></svg>`,
-      ),
-    ],
-    () => {
-      index_site()
-      check_output(
-        "water",
-        0,
-        "note.html: Tea\n  Filter the [water].\nlink.html: Tea\n  Pour the [water].\nicon.html: Tea\n  Boil the [water].\ntag.html: Tea\n  Enable scripts. Use cooler [water].\n",
-      )
-      check_output("tea --without water", 0, "milk.html: Tea\n  Add milk.\n")
-      check_output("東京", 0, "tokyo.html\n  Visit [東京]\n")
-      check_output("42", 0, "cost.html\n  It costs [42] [42] euros.\n")
-      check_output("4242", 1, "")
-      check_output("distance time", 0, "speed.html\n  Speed is [distance] [time] here.\n")
-      check_output(
-        "load balancer",
-        0,
-        "lines.html\n  [Load] [balancer]\npaths.html\n  [Load] on the [balancer]\n",
-      )
-    },
-  )
+  paths = `<text><textPath href="#a">Load</textPath><textPath href="#b">on</textPath></text>`
+  boxes = "<foreignObject>the</foreignObject><foreignObject>balancer</foreignObject>"
+  check_found("<svg>{paths}{boxes}</svg>", "load balancer", "[Load] on the [balancer]")
 }
