@@ -1,4 +1,5 @@
 import system { FakeDisk }
+import ./samples { query_of, unwanted_of }
 import ./walk { Walk }
 
 with Fs, Disk, FileInfo, FileControl = FakeDisk.new()
@@ -9,8 +10,8 @@ test "a page that's listed and then can't be read is a failure, and not a false 
   var walking = Walk("site")
   walking.list_rest()
   listing = walking.finish(_ => true)
-  wanted = Query.parse("tea") else panic("the search has a word")
-  unwanted = Unwanted.parse([]) else panic("no value lacks a word")
+  wanted = query_of("tea")
+  unwanted = unwanted_of([])
   standings = [Standing.candidate; 3]
   expect confirm(listing, standings, wanted, unwanted).matches.size == 3
 

@@ -1,9 +1,9 @@
 import ./plain
-import ./samples { any_prose, any_search }
+import ./samples { any_prose, any_search, query_of }
 import ./window
 
 fn check_hits(text: Str, search: Str) {
-  wanted = Query.parse(search) else panic("the search has words")
+  wanted = query_of(search)
   var hits = List<Hit>(), folded = List<u8>()
   Finder(wanted).find(window.padded(text), 1 + text.size, edit hits, edit folded)
   expect hits == plain.hits_in(" {text}", wanted)

@@ -4,6 +4,7 @@ import ./index { PageFile }
 import ./pages { Page }
 import ./query { Query }
 import ./ranking { Match }
+import ./samples { query_of }
 import ./snippet { Hit }
 import ./words
 
@@ -34,9 +35,7 @@ pub fn confirm(wanted: Query, file: PageFile, page: Page) -> Match? {
 
 // Whether the page has every word of one of the values.
 pub fn is_left_out(values: [Text], page: Page) -> Bool {
-  values.any(value => {
-    holds_all("{page.title} {page.body}", Query.parse(value) else panic("the value has words"))
-  })
+  values.any(value => holds_all("{page.title} {page.body}", query_of(value)))
 }
 
 fn holds_all(text: Str, wanted: Query) -> Bool {

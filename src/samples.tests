@@ -5,6 +5,7 @@ import system { FileTime }
 import ./corpus { Corpus }
 import ./index { Index, PageFile }
 import ./plain_build
+import ./query { Query, Unwanted }
 import ./ranking { Match }
 import ./snippet { Snippet }
 import ./vocabulary { Percent }
@@ -64,6 +65,12 @@ pub fn match_with(name: Str, title: Str = "", text: Str = "") -> Match {
     fewest_hits: 1,
     file_size: 0,
   }
+}
+
+pub fn query_of(search: Str) -> Query { Query.parse(search) else panic("the search has words") }
+
+pub fn unwanted_of(values: [Text]) -> Unwanted {
+  Unwanted.parse(values) else panic("each value has words")
 }
 
 pub fn file_with(name: Str, size: Size = 0) -> PageFile {

@@ -1,8 +1,9 @@
 import sim
 import ./pages { Page }
 import ./plain
-import ./query { Query, Unwanted }
-import ./samples { any_html, any_label, any_markdown, any_prose, any_search, file_with }
+import ./samples {
+  any_html, any_label, any_markdown, any_prose, any_search, file_with, query_of, unwanted_of,
+}
 import ./sieve { Sieve }
 import ./tally { Tally }
 
@@ -136,7 +137,7 @@ test "a page in another charset is left to the plain version" {
 }
 
 test "windows give the match that the whole page does" (size: u8) {
-  wanted = Query.parse(any_search()) else panic("the search has words")
+  wanted = query_of(any_search())
   page = "{any_search()} ".repeat(Sim.below(2)) + any_prose(Int(size) * 2)
   var reader = Scanner(), tally = Tally(wanted)
   reader.scan(:plain, page, sim.one_of([20, 500]), part => tally.add(part))
@@ -146,7 +147,7 @@ test "windows give the match that the whole page does" (size: u8) {
 
 test "windows leave out a page just when the whole of it does, page after page" (size: u8) {
   values = List.filled_by(Sim.below(4), _ => any_search())
-  var reader = Scanner(), sieve = Sieve(Unwanted.parse(values) else panic("each has words"))
+  var reader = Scanner(), sieve = Sieve(unwanted_of(values))
   for _ in 0..4 {
     page = Page { title: any_prose(2), body: any_prose(Sim.below(Int(size) + 1)) }
     reader.scan(:plain, page.body, sim.one_of([20, 500]), part => sieve.add(part))
@@ -156,7 +157,7 @@ test "windows leave out a page just when the whole of it does, page after page" 
 
 test "a heading is searched as one, however many windows it takes" (size: u8, kind: Kind) {
   search = any_search()
-  wanted = Query.parse(search) else panic("the search has words")
+  wanted = query_of(search)
   var reader = Scanner(), tally = Tally(wanted)
   for _ in 0..3 {
     var page = ""

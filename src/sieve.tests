@@ -1,5 +1,7 @@
+import ./samples { unwanted_of }
+
 fn is_left_out(values: List<Text>) -> Bool {
-  var sieve = Sieve(Unwanted.parse(values) else panic("each has words"))
+  var sieve = Sieve(unwanted_of(values))
   sieve.add(Window.whole(window.padded("Steep the teapot. 東京と京都")))
   sieve.finish("Green Tea 大")
 }

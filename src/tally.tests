@@ -1,11 +1,9 @@
 import sim
 import ./pages { Page }
 import ./plain
-import ./samples { any_prose, any_search, file_with }
+import ./samples { any_prose, any_search, file_with, query_of }
 
 const file = file_with("a", 7)
-
-fn query_of(search: Str) -> Query { Query.parse(search) else panic("the search has words") }
 
 fn Tally.confirm(edit self, page: Page) -> Match? {
   @add(Window.whole(window.padded(page.body), page.edges))
