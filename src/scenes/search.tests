@@ -29,9 +29,11 @@ test "search refuses an empty search, and a missing or bad index" with scenarios
     expect run_command("search site idx").exit_code == 2
     expect run_command("search site idx ...").stderr.contains("a search needs a letter or a digit")
     saved = read_file_bytes("idx") else panic("the index was saved")
-    write_file("idx", saved[..saved.size - 1])
-    expect run_command("search site idx tea")
-      == trouble(`"idx": the index is damaged, so build it again`)
+    for damaged in [copy saved[..saved.size - 1], concat([saved.cut('\n').0, "\nrubbish"])] {
+      write_file("idx", damaged)
+      expect run_command("search site idx tea")
+        == trouble(`"idx": the index is damaged, so build it again`)
+    }
   })
 }
 
@@ -98,5 +100,59 @@ test "a control character after a word doesn't count the word twice" with scenar
     index_site()
     expect run_command("search site idx 4").stdout == "a.txt\n  [4]\nb.txt\n  [4]\u{fffd}\n"
     expect run_command("search site idx a b 1").stdout == "c.txt\n  [1] [A]’[B]\u{fffd}\n"
+  })
+}
+
+const mixed_site: List<(Text, Text)> = [
+  ("tea.html", "<title>Tea</title><p>Green tea needs cooler water."),
+  ("posts/cafe.md", "# Café\nTea in the Straße. Try -h for help.\n"),
+  ("tokyo.html", "<ruby>東<rt>とう</rt>京<rt>きょう</rt></ruby>の tea"),
+  ("long.txt", "{"so on ".repeat(20)}oolong{" and so on".repeat(20)} water\n"),
+  (".draft.md", "tea water"),
+  ("style.css", "tea water"),
+]
+
+fn printed_by(command: Str) -> Text {
+  result = run_command(command)
+  expect result.exit_code == 0
+  result.stdout
+}
+
+test "after --, a search word may look like an option" with scenarios {
+  with_site(mixed_site, () => {
+    index_site("--share 50")
+    expect printed_by("search site idx --json -- -h STRASSE")
+      == `{"matches":1,"results":[{"page":"posts/cafe.md","title":"Café","in":"text","snippet":`
+        + `["Tea in the ","Straße",". Try -","h"," for help."]}]}`
+        + "\n"
+  })
+}
+
+test "a snippet is cut on both sides, and has a page's readings last" with scenarios {
+  with_site(mixed_site, () => {
+    index_site("--share 50")
+    expect printed_by("search site idx oolong")
+      == "long.txt\n  …on{" so on".repeat(6)} [oolong]{" and so on".repeat(9)} and…\n"
+    expect printed_by("search site idx 東京") == "tokyo.html\n  [東京]の tea とう きょう\n"
+  })
+}
+
+test "hidden and other files don't count toward a word's share" with scenarios {
+  with_site(mixed_site, () => {
+    index_site("--share 50")
+    expect printed_by("inspect idx Tea water")
+      == "tea: its own row, 3 pages\nwater: 8 bits, 2 candidates\n"
+  })
+}
+
+test "--size-only shows a candidate as it is now" with scenarios {
+  with_site(mixed_site, () => {
+    index_site("--share 50")
+    wait(1s)
+    write_file("site/tea.html", "<title>Tea</title><p>Green tea needs colder water.")
+    expect run_command("search site idx green --size-only") == CommandResult {
+      stdout: "tea.html: Tea\n  [Green] tea needs colder water.\n",
+      stderr: "1 match; 1 candidate, 0 false\n",
+    }
   })
 }
