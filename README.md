@@ -106,7 +106,7 @@ A build and a search each check that every page was read by exactly one core, an
 - That the quick way to read an index accepts a good one. If it didn't, a search would read the file whole.
 - That a build which is killed, or whose disk fails, leaves the old index, that a search can overlap a build, and that an unreadable page or folder fails the command.
 
-Whole searches are compared with a plain look at every page, on generated sites and on the large one in test/large.py. test/order.py compares their order, screenfuls, JSON and `--without` with a model in Python.
+Whole searches are compared with a plain look at every page, on generated sites and on the large one in test/large.py. test/results.py compares their order, screenfuls, JSON and `--without` with a model in Python.
 
 Each fast part is also compared with a plain version, on generated inputs:
 

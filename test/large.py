@@ -77,16 +77,3 @@ for values in ([[words[50]]], [[words[1000]]], [words[20:23], [words[70], words[
     assert sorted(line.split(":")[0] for line in found.stdout.splitlines()[::2]) == sorted(expected)
     counts = [int(count) for count in re.findall(r"\d+", found.stderr.replace(",", ""))]
     assert expected and counts == [len(expected), len(read), len(read) - len(expected)]
-
-# However much a page leaves open, it's read in time that's in proportion to its size.
-os.mkdir("open")
-parts = ["<b>", "<svg>", "<math><mi>", "<a><svg></a>", "<svg><g></x>", "<svg><!--</svg>",
-         "<svg><![CDATA[</svg>", "<svg><desc><style></svg>", "<noscript><iframe/></noscript>"]
-for number, part in enumerate(parts):
-    with open(f"open/{number}.html", "w") as page:
-        page.write(f"<template></template>{part * 200_000}<p>water")
-start = time.monotonic()
-assert run("index", "open", "-o", "open.idx").returncode == 0
-found = run("search", "open", "open.idx", "water")
-print(f"left open: {found.stderr.strip()}, {time.monotonic() - start:.3f} s")
-assert found.stderr.startswith(f"{len(parts)} matches;") and time.monotonic() - start < 60

@@ -1,5 +1,8 @@
 #!/usr/bin/env python3
-"""Compares $PROGRAM's order with a model that knows how each page was made, and parses none."""
+"""Compares $PROGRAM's results with a model that knows how each page was made, and parses none.
+
+It checks their order, their two forms of output, their screenfuls and `--without`.
+"""
 import json
 import os
 import random
@@ -75,19 +78,22 @@ def as_usual(result):
     return f"{result['page']}{title}\n  {''.join(parts)}\n"
 
 
-def check(index, search):
+def check_order(index, search):
+    """Returns the results, which have to be the model's, and the same in both forms of output."""
     answer = json.loads(run("search", "site", index, *search, "--json").stdout)
     results = answer["results"]
     assert [(r["page"], r["title"], r["in"]) for r in results] == expected(search), search
     assert answer["matches"] == len(results) and all(len(r["snippet"]) % 2 for r in results)
     assert run("search", "site", index, *search).stdout == "".join(map(as_usual, results))
+    return results
 
+
+def check_screenfuls(index, search, results):
     limit = rng.randint(40, 150)
     for skip in range(0, len(results) + limit, limit):
         line = run("search", "site", index, *search, "--json", f"--skip={skip}", f"--limit={limit}").stdout
         screenful = {"matches": len(results), "results": results[skip:skip + limit]}
         assert line == json.dumps(screenful, ensure_ascii=False, separators=(",", ":")) + "\n"
-    return {result["in"] for result in results}
 
 
 def check_without(index, search, values):
@@ -120,7 +126,9 @@ classes = set()
 for size in (1, 1, 2, 2, 2, 2, 3, 3, 5):
     search = rng.sample(WORDS, size)
     for index in ("old.idx", "0.idx", "100.idx"):
-        classes |= check(index, search)
+        results = check_order(index, search)
+        classes |= {result["in"] for result in results}
+        check_screenfuls(index, search, results)
         check_without(index, search, [rng.sample(WORDS, rng.randint(1, 3)) for _ in range(rng.randint(1, 3))])
         search = rng.sample(search, len(search)) + [rng.choice(search)]
 assert classes == {"title", "heading", "text"}
