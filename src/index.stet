@@ -17,7 +17,8 @@ pub spec fn Index.has_its_own_rows(self) -> Bool {
   every group in @groups { group.signatures.own_rows == @vocabulary.common.size }
 }
 
-// Returns the names of the pages that may hold all of the words, which include all that do.
+// Returns the names of the pages that may hold all of the words, which include all that do. Only
+// `inspect` runs this. A search picks its candidates with `Triage`.
 pub fn Index.candidates(self, words: [Text]) -> Set<Text> {
   claim every group in @groups {
     every column in 0..group.files.size {

@@ -1,6 +1,6 @@
 // The index as a file. A number is a LEB128 varint, and a list is a count and then its items.
 //
-//   header    the line "sitesearch index 2 unicode 17.0.0"
+//   header    a line such as "sitesearch index 4 unicode 17.0.0", with the versions in `header`
 //   share     a number, in hundredths of a percent
 //   common    a list of names: the words that have their own rows, in the order of those rows
 //   middling  a list of a name and one byte: a word and how many bits it gets

@@ -83,7 +83,7 @@ test "the format and the hashing are as they were" {
 
 test "an index is refused if any byte is changed, or it's cut short" {
   whole = sample()
-  telling_size = "sitesearch index 2 unicode ".size
+  telling_size = "sitesearch index 4 unicode ".size
   for at in 0..whole.size {
     var changed = copy whole
     changed[at] ^= u8(1) << (at % 8)

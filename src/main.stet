@@ -164,7 +164,8 @@ fn load(file: cli.File) -> Index {
 }
 
 // Returns what the index says of each page. It's read whole if it can't be skimmed.
-fn consult(file: cli.File, wanted: Query, unwanted: [List<Text>]) -> Triage {
+// `telling_pieces` is all that it can be asked of the `--without`s, from `Unwanted.telling_pieces`.
+fn consult(file: cli.File, wanted: Query, telling_pieces: [List<Text>]) -> Triage {
   claim never panics
   claim never uses files except [files.read]
   claim every saved: Index, contents: List<u8> {
@@ -172,7 +173,7 @@ fn consult(file: cli.File, wanted: Query, unwanted: [List<Text>]) -> Triage {
         and holds(file.path(), contents)
         and contents == index_file.file_bytes(saved)
         and index_file.is_saveable(saved) {
-      result.is_of(saved, wanted.pieces.keys(), unwanted)
+      result.is_of(saved, wanted.pieces.keys(), telling_pieces)
     }
   }
 
@@ -180,14 +181,16 @@ fn consult(file: cli.File, wanted: Query, unwanted: [List<Text>]) -> Triage {
     if succeeds and holds(file.path(), contents) { index_file.is_sealed(contents) }
   }
 
-  if take index_file.skim(file.path(), wanted.pieces, unwanted) is some(skimmed) { return skimmed }
+  if take index_file.skim(file.path(), wanted.pieces, telling_pieces) is some(skimmed) {
+    return skimmed
+  }
 
   (opened, words) = (load(file), wanted.pieces.keys())
-  found = Triage(opened, words, unwanted)
+  found = Triage(opened, words, telling_pieces)
   prove every saved: Index {
-    if index_file.is_same_index(opened, saved) { found.is_of(saved, words, unwanted) }
+    if index_file.is_same_index(opened, saved) { found.is_of(saved, words, telling_pieces) }
   } by {
-    index_file.same_index_says_the_same(opened, saved, found, words, unwanted)
+    index_file.same_index_says_the_same(opened, saved, found, words, telling_pieces)
   }
 
   found
@@ -214,14 +217,14 @@ fn search(
   claim before confirm(to_read, standings, query, values) {
     identical(query, wanted)
       and identical(values, unwanted)
-      and last Walk.list_beside<Triage>(_, _) returned sorter
+      and last Walk.list_beside<Triage>(_, _) returned triaged
       and last Walk.finish(walking, _) returned _
       and is_permutation(
         to_read.pages,
         walking.found()
-          .filter(listed => sorter.standing(listed.file, options.size_only) is not :ruled_out),
+          .filter(listed => triaged.standing(listed.file, options.size_only) is not :ruled_out),
       )
-      and standings == to_read.pages.map(listed => sorter.standing(listed.file, options.size_only))
+      and standings == to_read.pages.map(listed => triaged.standing(listed.file, options.size_only))
   }
 
   // It reports the counts that `confirm` gave.
@@ -259,12 +262,12 @@ fn search(
     fail e
   }
 
-  telling = unwanted.telling_pieces()
-  sorter = walking.list_beside(() => consult(saved, wanted, telling))
+  telling_pieces = unwanted.telling_pieces()
+  triaged = walking.list_beside(() => consult(saved, wanted, telling_pieces))
   walking.list_rest()
   to_read =
-    walking.finish(listed => sorter.standing(listed.file, options.size_only) is not :ruled_out)
-  standings = to_read.pages.map(listed => sorter.standing(listed.file, options.size_only))
+    walking.finish(listed => triaged.standing(listed.file, options.size_only) is not :ruled_out)
+  standings = to_read.pages.map(listed => triaged.standing(listed.file, options.size_only))
   outcome = confirm(to_read, standings, wanted, unwanted)
   shown = paging.screenful(outcome.matches, options.skip.value, options.limit?.value)
   io.with_stdout(add => {

@@ -74,7 +74,12 @@ pub fn build(corpus: Corpus, share: Percent) -> Index {
   Index { share, vocabulary: planned, groups }
 }
 
-pub proof fn no_page_is_missed(corpus: Corpus, share: Percent, number: Size, words: [Text]) {
+pub proof fn every_holder_is_a_candidate(
+  corpus: Corpus,
+  share: Percent,
+  number: Size,
+  words: [Text],
+) {
   require number < corpus.pages.size
   require every word in words { corpus.is_on_page(word, number) }
   claim if build(corpus, share) returns built {

@@ -8,8 +8,9 @@ import ./signatures { Signatures }
 import ./triage { Triage }
 import ./vocabulary { Percent, Vocabulary }
 
-// A page that holds all the words is a candidate.
-pub proof fn no_page_is_missed(
+// A page that holds all the words is among `Index.candidates`, which `inspect` counts. A search
+// doesn't call that, so for rule 1 see `only_a_page_that_cannot_match_is_ruled_out`.
+pub proof fn inspect_counts_every_holder(
   built: Index,
   files: [PageFile],
   site: [PageWords],
@@ -34,21 +35,22 @@ pub proof fn no_page_is_missed(
   }
 }
 
-// A search only leaves a file unread if the build saw a page of that name, size and time, which
-// lacked one of the words, or had all of one list of unwanted ones.
+// This is the index's part of rule 1, that no page is missed. A search only leaves a file unread if
+// the build saw a page of that name, size and time, which lacked one of the words, or had all of
+// one list of unwanted ones.
 pub proof fn only_a_page_that_cannot_match_is_ruled_out(
   built: Index,
   files: [PageFile],
   site: [PageWords],
   share: Percent,
-  sorter: Triage,
+  triaged: Triage,
   words: [Text],
   unwanted: [List<Text>],
   file: PageFile,
   is_size_only: Bool,
 ) {
-  require is_index_of(built, files, site, share), sorter.is_of(built, words, unwanted)
-  require sorter.standing(file, is_size_only) is :ruled_out
+  require is_index_of(built, files, site, share), triaged.is_of(built, words, unwanted)
+  require triaged.standing(file, is_size_only) is :ruled_out
   claim any number, seen in files {
     looks_unchanged(file, seen, is_size_only) and cannot_match(site[number], words, unwanted)
   }
@@ -79,14 +81,14 @@ pub proof fn a_page_shown_to_be_unwanted_is_no_candidate(
   files: [PageFile],
   site: [PageWords],
   share: Percent,
-  sorter: Triage,
+  triaged: Triage,
   words: [Text],
   unwanted: [List<Text>],
   value: List<Text>,
   file: PageFile,
   is_size_only: Bool,
 ) {
-  require is_index_of(built, files, site, share), sorter.is_of(built, words, unwanted)
+  require is_index_of(built, files, site, share), triaged.is_of(built, words, unwanted)
   require unwanted.has(value), every word in value { built.vocabulary.term(word) is :own_row(_) }
   require every number, seen in files {
     if seen.name == file.name {
@@ -94,7 +96,7 @@ pub proof fn a_page_shown_to_be_unwanted_is_no_candidate(
     }
   }
 
-  claim sorter.standing(file, is_size_only) is not :candidate
+  claim triaged.standing(file, is_size_only) is not :candidate
 
   prove every group in built.groups, column in 0..group.files.size {
     if group.files[column].name == file.name {
@@ -162,7 +164,7 @@ pub proof fn own_rows_are_exact(
   prove every number, file in files {
     if site[number].has(word) and built.candidates([word]) returns names { names.has(file.name) }
   } by {
-    no_page_is_missed(built, files, site, share, number, [word])
+    inspect_counts_every_holder(built, files, site, share, number, [word])
   }
 
   prove every group in built.groups, column in 0..group.files.size {

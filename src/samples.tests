@@ -188,7 +188,7 @@ const ordinary_markup: List<Text> = [
   "&#x1F642;",
 ]
 
-// These make broken markup, and markup that it has to leave to the tokenizer.
+// These make broken markup, and markup that it has to leave to `Page.parse`.
 const scraps: List<Text> = [
   "<",
   ">",

@@ -41,12 +41,12 @@ fn Scanner.check(edit self, kind: Kind, contents: [u8]) -> Bool {
   true
 }
 
-test "ordinary HTML is scanned, and has the tokenizer's text" (size: u8) {
+test "ordinary HTML is scanned, and has the plain version's text" (size: u8) {
   var reader = Scanner()
   for _ in 0..3 { expect reader.check(:html, any_html(size % 64, 0)) }
 }
 
-test "broken HTML has the tokenizer's text, or is left to it" (size: u8) {
+test "broken HTML has the plain version's text, or is left to it" (size: u8) {
   var reader = Scanner()
   for _ in 0..20 {
     page = any_html(size % 16, sim.one_of([15, 50, 90]))

@@ -1,5 +1,6 @@
 // Reads what one search needs from an index file. All of the file passes through a small buffer and
-// is checked as `decode` would check it, but only the pages and the words' own rows are kept.
+// is checked as `decode` would check it. It keeps the pages, and works out which are candidates as
+// the search's rows go by, whether those are own rows or hashed ones.
 part of index_file
 
 // Returns none if anything is amiss, and leaves `decode` to say what.
@@ -317,6 +318,9 @@ fn skim_signatures(
   row_count = Size.of(own_rows + size) else fail Refusal.damaged
   if size == 0 or not matrix.fits(row_count, column_count, packed_size) { fail Refusal.damaged }
 
+  // The rows only go by once, so one pass finds the holders of every list of terms, wanted or not.
+  // The wanted list goes last, so that each unwanted one keeps the number that it has in
+  // `criteria`.
   lists = criteria.unwanted + [copy criteria.wanted]
   needs = needs_of(lists, own_rows, size)
   prove every saved: Signatures {

@@ -14,7 +14,7 @@ pub type Token = start(read Tag) | end(read Tag) | text(Str)
 
 // An element is foreign if it's part of a drawing or a formula.
 data Element {
-  kind: Size,  // its place in `Reader.kinds`
+  name_number: Size,  // its place in `Reader.namesakes`
   language: Language,
   holds_html: Bool,
   is_in_formula: Bool,      // whether the nearest foreign element, counting itself, is MathML
@@ -24,15 +24,15 @@ data Element {
 }
 
 // The elements of one name. `places` says where `Reader.open` has those that haven't ended.
-data Kind { name: Text, places: List<Size> = [] }
+data Namesakes { name: Text, places: List<Size> = [] }
 
 type Reader {
   source: Str,  // the page, but in a noscript only as far as its end tag
   at: Size = 0,
   noscript_start: Size? = none,
   open: List<Element> = [],
-  kinds: List<Kind> = [],
-  kind_numbers: Map<Text, Size> = Map(),
+  namesakes: List<Namesakes> = [],
+  name_numbers: Map<Text, Size> = Map(),
   endless: Set<(Text, Size)> = Set(),     // what has been found to have no end in this much source
   attributes: List<scan.Attribute> = [],  // only room for `scan.tag`
 }
@@ -89,12 +89,12 @@ fn Reader.end_of(edit self, kind: Str, find: fn([u8], Size) -> Size?) -> Size {
     @endless.add((kind, @source.size))
   }
 
-  @last_chance(@at)
+  @end_if_unclosed(@at)
 }
 
 // Returns where to stop something that has no end of its own. In a drawing or a formula, that's at
 // the first end tag that closes any part of one.
-fn Reader.last_chance(self, from: Size) -> Size {
+fn Reader.end_if_unclosed(self, from: Size) -> Size {
   var at = from
   while @foreign_depth() > 0 and @source.bytes[at..].find_bytes("</") is some(distance) {
     at += distance + "</".size
@@ -116,7 +116,7 @@ fn Reader.read_to(edit self, end: Size) -> Str {
 fn Reader.read_tag(edit self, name_offset: Size) -> Tag? {
   name_start = @at + name_offset
   found = scan.tag(@source, name_start, edit @attributes) else {
-    @at = @last_chance(name_start)
+    @at = @end_if_unclosed(name_start)
     return none
   }
 
@@ -209,11 +209,16 @@ fn Reader.end(edit self, take tag: Tag, visit: fn(Token)) {
 // Returns the place of the element that an end tag closes. `</tspan>` never ends a word, so it
 // can't close anything else on its way.
 fn Reader.ended_by(self, name: Str) -> Size? {
-  if @open.last() is some(last) and @kinds[last.kind].name == name { return @open.size - 1 }
+  if @open.last() is some(last) and @namesakes[last.name_number].name == name {
+    return @open.size - 1
+  }
+
   if name == "tspan" { none } else { @innermost(name) }
 }
 
-fn Reader.innermost(self, name: Str) -> Size? { @kinds[try @kind_numbers.get(name)].places.last() }
+fn Reader.innermost(self, name: Str) -> Size? {
+  @namesakes[try @name_numbers.get(name)].places.last()
+}
 
 // Whether the element is foreign, or has a foreign one open in it. If not, what's open in it stays
 // open, as the `<div>` does after `<b><div></b>`.
@@ -229,7 +234,7 @@ fn Reader.break_out(edit self, visit: fn(Token)) {
 // Ends the last element that's open.
 fn Reader.supply_end(edit self, visit: fn(Token)) {
   last = @open[@open.size - 1]
-  visit(:end(Tag { name: @kinds[last.kind].name, language: last.language, written: "" }))
+  visit(:end(Tag { name: @namesakes[last.name_number].name, language: last.language, written: "" }))
   @remove(@open.size - 1)
 }
 
@@ -240,11 +245,11 @@ fn Reader.push(edit self, tag: Tag) {
     :mathml => true
   }
 
-  kind = @kind_numbers.get_or_insert(tag.name, @kinds.size)
-  if kind == @kinds.size { @kinds.push(Kind { name: tag.name }) }
-  @kinds[kind].places.push(@open.size)
+  name_number = @name_numbers.get_or_insert(tag.name, @namesakes.size)
+  if name_number == @namesakes.size { @namesakes.push(Namesakes { name: tag.name }) }
+  @namesakes[name_number].places.push(@open.size)
   @open.push(Element {
-    kind,
+    name_number,
     language: tag.language,
     holds_html: tag.holds_html(),
     is_in_formula,
@@ -255,7 +260,7 @@ fn Reader.push(edit self, tag: Tag) {
 
 // No later element may have the same name.
 fn Reader.remove(edit self, place: Size) {
-  _ = @kinds[@open[place].kind].places.pop()
+  _ = @namesakes[@open[place].name_number].places.pop()
   @open[place].has_ended = true
   while @open.last() is some(last) and last.has_ended { _ = @open.pop() }
 }

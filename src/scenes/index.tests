@@ -51,7 +51,7 @@ test "a build replaces no other file, however much of it is like an index" (
   with_site(water_site, () => {
     index_site()
     saved = read_file_bytes("idx") else panic("the index was saved")
-    start = saved[..Int(shared) % "sitesearch index 2 unicode ".size]
+    start = saved[..Int(shared) % "sitesearch index 4 unicode ".size]
     other = concat([start, "-", ending])
     write_file("other", other)
     expect run_command("index site -o other").exit_code == 2
