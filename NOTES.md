@@ -23,7 +23,7 @@ These are the ones that neither SPEC.md nor README.md gives.
 - If a page or folder that's needed can't be read, the command fails, and gives no partial index or results.
 
 ### Words
-- A word is a run of letters and digits, compared without regard to case. Accents count, there's no stemming, and punctuation separates words, as does a byte in a search that isn't UTF-8. Case follows Unicode's default rules, so "istanbul" doesn't find "İstanbul", and "tea" doesn't find the full-width "ＴＥＡ".
+- A word is a run of letters and digits, compared without regard to case. Accents count, and there's no stemming. A byte in a search that isn't UTF-8 separates words, as punctuation does. Case follows Unicode's default rules, so "istanbul" doesn't find "İstanbul", and "tea" doesn't find the full-width "ＴＥＡ".
 - In a script that has no spaces, such as Chinese, Japanese or Thai, a search word is a run of letters, and a page holds it if it has them together anywhere, with no space or line break between them. The index stores each letter and each pair of neighbors as a word, so the share and `inspect` are about those, and a page that only has the pairs in different places is a false candidate.
 
 ### HTML
@@ -53,7 +53,7 @@ These are the ones that neither SPEC.md nor README.md gives.
 - An index from another version of the format or of Unicode is refused.
 
 ### Searching
-- A search reads every page that's new since the build, or has another size or modification time. Such a page is never counted as a candidate, true or false, and the summary counts it apart.
+- A page has changed since the build if it has another size or modification time. A new or changed page is never counted as a candidate, true or false, and the summary counts it apart.
 - In the order, a title's length is its Unicode code points as it's printed, with single spaces. A score counts the hits in title and text together, uses the file's present size, and is compared exactly. Ties go by the bytes of the name.
 - Each match has one snippet, of the first stretch that has the most different search words.
 - Each `--without` needs a letter or a digit. Every page that's read is checked for its words, whatever the index says of them, and one that's left out is no match for the counts, the exit code, `--skip`, `--limit` and `--json`.

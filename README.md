@@ -1,63 +1,93 @@
 # sitesearch
 
-Searches a personal website's HTML, Markdown and text pages, with an index that's small enough to download. Build it with `stet build -o tmp/sitesearch`, and try it:
+sitesearch is a command that searches a personal website of a few thousand HTML, Markdown and text pages. You build an index of the site, which is small enough to download. A search uses the index to choose which pages to read, and prints those that hold all of your words, best first, each with a snippet.
 
+## Try it
+Run these from the top of the project. They build the program, make a site of two pages, index it and search it.
+
+    stet build -o tmp/sitesearch
     mkdir -p tmp/site && cd tmp
     echo '<title>Tea</title><p>Green tea needs cooler water.' > site/tea.html
     echo 'Flour, water and salt.' > site/bread.md
-    ./sitesearch index site -o site.idx --share 50
+    ./sitesearch index site -o site.idx
     ./sitesearch search site site.idx green water
-    ./sitesearch inspect site.idx water green
 
-The search prints each page that holds all the words, and then its counts on standard error:
+The search prints each page's name, title and snippet, and then its counts on standard error:
 
     tea.html: Tea
       [Green] tea needs cooler [water].
     1 match; 1 candidate, 0 false
 
-- `index SITE -o INDEX` builds the index. A word on more than `--share` percent of the pages (10 by default) gets an exact row of its own.
-- `search SITE INDEX WORDS...` also reads any page that's new or changed since the build. Copying or downloading a site changes its files' times, so pass `--size-only` there, or every page is read.
-- `search --without WORDS` leaves out each page that has all of those words, in its title or text. Its one value is split as a search is, so `--without e-mail` leaves out the pages with both "e" and "mail". It may be given several times, and any one is enough. The pages that remain are printed as they would be without it, and only they count as matches.
-- `search --skip N --limit N` leaves out the first `--skip` matches, and prints at most `--limit` of the rest. The counts and the exit code are still the whole search's.
-- `search --json` prints one line for a script. See below.
-- `inspect INDEX` lists the groups of pages, and `inspect INDEX WORDS...` says how each word is stored.
+A *candidate* is a page that the index says may have the words. The search reads each one to make sure, and a candidate that turns out not to match is a *false* one, which is never shown.
+
+## Indexing a site
+`sitesearch index SITE -o INDEX` reads the pages in the folder SITE, and saves their index. Run it again when the site changes. Until then, a search also reads every page that's new or changed, which takes longer.
+
+The index records a common word exactly, in a row with one bit for each page, which is called the word's *own row*. Other words share their bits, which keeps the index small, but makes a few false candidates. A word gets its own row if it's on more than `--share` percent of the pages, which is 10 by default, so a lower share gives more words their own rows.
+
+`sitesearch inspect INDEX` describes an index, and `sitesearch inspect INDEX WORDS...` says how each word is stored.
+
+## Searching
+`sitesearch search SITE INDEX WORDS...` needs the site as well as its index. It looks for whole words and ignores case. Punctuation separates words, so "e-mail" is a search for "e" and "mail".
+
+- `--without WORDS` leaves out each page that has all of those words, in its title and text together. Its one value is split as a search is. It may be given several times, and any one is enough to leave a page out. The pages that remain are printed as they would be without it, and only they count as matches.
+- `--skip N` and `--limit N` print one screenful. They leave out the first `--skip` matches, and print at most `--limit` of the rest. The counts and the exit code are still the whole search's.
+- `--size-only` tells which pages have changed by their sizes alone. Copying or downloading a site changes its files' times, so pass it there, or every page is read.
+- `--json` prints one line for a script, as "Behind a search box" shows.
 
 The exit code is 0 on success, 1 if a search finds nothing, and 2 for any error. As with other commands, a pipe that's closed early may end it with 141.
 
-## The order
-1. `title`: pages whose title holds every search word, with shorter titles first.
-2. `heading`: pages where one single heading holds every search word.
-3. `text`: the rest.
+### The order
+Matches come in three classes:
+1. In the `title` class, a page's title holds every search word. Shorter titles come first.
+2. In the `heading` class, one single heading holds every search word.
+3. The `text` class has the rest.
 
 Within a class, and between titles of one length, the higher score comes first, and ties go by name. A page's score is the hits of the search word that it has least often, divided by its file's size in bytes plus 5,000.
 
-HTML's headings are `<h1>` to `<h6>`. Markdown's are lines that begin with one to six `#` and a space, outside front matter and fenced code. Text files have none. A Markdown page's title is on a first line that begins with `# `, or on the first `title:` line of front matter between two lines of `---`, less one pair of quotes. No more of YAML or Markdown is understood: there are no escapes, comments or values of several lines, and no underlined headings or indented fences. NOTES.md has the exact rules.
+HTML's headings are `<h1>` to `<h6>`, Markdown's are lines that begin with `#` signs and a space, and text files have none. A Markdown page's title is a first line that begins with `# `, or the `title:` line of its front matter. NOTES.md has the exact rules.
 
-## Drawings, formulas and broken markup
-In a formula, `<math>` and every MathML tag end a word. In a drawing, so do `<text>`, `<textPath>`, `<foreignObject>`, and the start of a `<tspan>` that has an `x`, `y` or `dy` attribute. **These rules sometimes split what a reader takes for one word,** and it's then only found by its parts. `<mi>a</mi><mi>b</mi>` is "a" and "b", and a label that places each letter with a `<tspan x=…>` of its own is a word for each letter.
+### Behind a search box
+**A search box has to put `--` before a visitor's words.** Otherwise a word such as `-h` is taken for an option.
 
-Whatever is left open in a `<noscript>` ends at the first `</noscript>`. A drawing or a formula that's left open ends with the element that it's in, and so does what's left open in it. But a comment, a quote or a script there isn't left open if something later in the page closes it, so it hides the text up to that, as it does in a browser.
+    ./sitesearch search site site.idx --json -- green water
 
-A `<meta>` charset counts anywhere before `<body>`, and after it within the page's first 1,024 bytes.
-
-## For scripts
-With `--json`, the search above prints:
+That prints this on standard output:
 
     {"matches":1,"results":[{"page":"tea.html","title":"Tea","in":"text","snippet":["","Green"," tea needs cooler ","water","."]}]}
 
-`matches` counts them all, and `results` has the screenful. `in` is the class, and a missing title is `""`. `snippet` alternates plain text and hits, and begins and ends with plain text, which may be empty. The strings aren't escaped for HTML. With no match the list is empty, and after an error nothing is printed on standard output.
+`matches` counts them all, and `results` has the screenful. `in` is the class, and a missing title is `""`. `snippet` alternates plain text and hits, and begins and ends with plain text, which may be empty. With no match the list is empty, and after an error nothing is printed on standard output.
+
+The strings aren't escaped for HTML, so the search box has to escape them.
+
+## Known limits
+The likeliest come first.
+
+- **Words that only CSS sets apart are joined,** and so are missed. A minified menu, `<a>Home</a><a>tea</a>`, becomes "Hometea", a line number joins the code after it, and `<del>20</del><ins>15</ins>` becomes "2015".
+- **A snippet can show what the published page doesn't.** A Markdown page's `<!-- private note -->` and front matter are searched and printed, even with `draft: true`.
+- **Text that a reader doesn't see can find a page, or leave it out.** That includes a `<noscript>`, a video's fallback, a drawing's `<desc>`, and in Markdown a link's address or an embedded picture. So `--without post` drops a page for its `layout: post`.
+- **Little of Markdown is understood.** Underlined headings and indented fences aren't, and nor are escapes, comments or values of several lines in front matter.
+- **Some text is never searched.** That's a page that's only a symbolic link in the site, and what a `<template shadowrootmode>` shows.
+- **An edit that keeps a page's size and time can be missed** until the next build. With `--size-only`, or a tool that gives every file one time, it only has to keep the size.
+- **The site should hold still during a command.** A search fails if a page is removed while it runs. If the site is swapped during a build and then swapped back, pages can be missed until the next build.
+- **Some words are split or joined where a reader wouldn't expect.** `<mi>a</mi><mi>b</mi>` is two words, and so is a label's word that's placed in parts by `<tspan x=…>`, or one with a zero-width space in it. The emoji ℹ️ and 1️⃣ join the word after them.
+- **Scripts without spaces have limits of their own.** Japanese is far slower than English, at seconds for 60 MB. A word in two scripts is searched as two, so `3月` finds `5月3日`. Bopomofo, Javanese, Yi and Tai Tham are split as if they had spaces.
+- **Ruby can hide a word.** A reading that has a `<br>` or is straight in an `<rtc>` gets into the word below it, and a word can't be found by its reading if each letter has its own.
+- **A page can be read in the wrong charset,** with no warning. One bad byte garbles a UTF-8 page that declares none, and an example `<meta>` in a `<textarea>` can be taken for a real one. A `<meta>` charset in the head, past the first 1,024 bytes, is missed if a `<noscript>` before it leaves a comment open.
+- **Direction marks are printed as U+FFFD,** even by `--json`. So are the bytes of a file's name that aren't UTF-8, which means that a script can't link to such a page, and that it may be out of order in a tie.
+- **An index that's cut short within its first line has to be deleted by hand,** since `index` takes it for some other file.
 
 ## How it works
-Each page is a column of bits, stored a row at a time, so that one AND tests sixty-four pages. A common word has its own row. Any other word is hashed to some rows of the page's signature: eight if it's rare, and fewer as it gets commoner. Pages of similar length share a signature size, which leaves a signature about half full at most. A search combines its words' rows, and reads the pages that are left. Those that turn out to lack a word are the false candidates. The file's layout is at the top of src/index_file.stet, and src/layout.stet spells it out for the proofs.
+Each page is a column of bits, stored a row at a time, so that one AND tests sixty-four pages. Beside the own rows, a page has a *signature*, which is a short run of bits that all its other words are hashed into. A rare word sets eight of them, and a commoner one fewer. Pages of similar length are grouped, and share a signature size that leaves a signature about half full at most. A search combines its words' rows, and the pages that are left are its candidates. The file's layout is at the top of src/index_file.stet, and src/layout.stet spells it out for the proofs.
 
 The index also leaves out a page, unread and not as a candidate, if it shows that the page has a `--without`'s words. It only shows that when each word has its own row, and none is three or more letters of a script without spaces, since a page can have another word's bits by chance. For other words, the candidates are read, and those that are then left out count as false. So `--without` makes a search quicker when its words are common ones.
 
-Listing, reading and building use all cores. Vector code takes the text out of ordinary UTF-8 pages, a long one in pieces, and finds the search words in it. A page in another charset, or with unusual markup such as a `<template>`, ruby or MathML, is read whole by src/tokens.stet, which is slower. So is one where it takes more than a glance to tell what's left open, as with an unclosed frame in a `<noscript>`. An ordinary icon isn't such a case, even without its `</svg>`. A Markdown page that begins with `---` is held in memory as far as the next such line. A search checks all of the index, but keeps only the rows that it needs.
+Listing, reading and building use all cores. In src/scanner.stet, vector code takes the text out of ordinary UTF-8 pages, and reads a long one in pieces. A page in another charset, or with unusual markup such as a `<template>`, ruby or MathML, is read whole by the plain reader in src/pages.stet, which is slower. So is one where it takes more than a glance to tell what's left open, as with an unclosed frame in a `<noscript>`. An ordinary icon isn't such a case, even without its `</svg>`. A Markdown page that begins with `---` is held in memory as far as the next such line. A search checks all of the index, but keeps only what it says of each page.
 
 `python3 bench/load.py FOLDER PROGRAM...` makes a site of 5,000 pages and 62 MB, and times builds of the program on it. On four cores its 4 MB index takes about 130 ms and 45 MB of memory. A search takes about 7 ms and 5 MB, or 40 ms and 11 MB if nearly every page matches.
 
 ## What's proved
-The rules below are proved of the code that the commands run. They all rely on four jobs that are only tested:
+A rule that's proved holds for every input, and not just for those that a test tried. The rules below are proved of the code that the commands run. They all rely on four jobs that are only tested:
 - Reading the command line, and splitting a search and each `--without` into words.
 - Listing the site's pages.
 - Finding each page's own words, with none missed, and none added or left over from the page before.
@@ -72,7 +102,7 @@ So "a page has a word" below means that the program found it there. In a script 
 
 **The file**
 - A saved index reads back as it was, if the disk gave valid sizes and times.
-- A search keeps only the rows that it needs, but gets the same candidates, sizes and times as from the whole index, as long as nothing rewrites the file meanwhile.
+- A search uses only the rows that it needs, but gets the same candidates, sizes and times as from the whole index, as long as nothing rewrites the file meanwhile.
 - An index is only accepted with the right checksum, so one in which a single byte has changed is refused. Other damage is only tested.
 - No file can crash the code that reads an index, or that picks a search's candidates from it. What `inspect` then does with a forged one is only tested.
 
@@ -97,6 +127,7 @@ The proofs take the libraries' own claims as given, and most say nothing of a ca
 A build and a search each check that every page was read by exactly one core, and panic if it wasn't. The proofs above rely on that check.
 
 ## What's only tested
+These are checked by tests, and have no proof:
 - The four jobs at the top of "What's proved". So it's only tested that a build and a search find the same words in a page, and that a page with a word in a script without spaces has all of its letters and pairs.
 - That the cores hand back what they worked out, in `Site.share_out` and `Walk.list_beside`.
 - That what's left open in a `<noscript>`, a drawing or a formula hides no words after its end, where their tags end a word, and which charset a page is read in.
@@ -106,7 +137,7 @@ A build and a search each check that every page was read by exactly one core, an
 - That the quick way to read an index accepts a good one. If it didn't, a search would read the file whole.
 - That a build which is killed, or whose disk fails, leaves the old index, that a search can overlap a build, and that an unreadable page or folder fails the command.
 
-Whole searches are compared with a plain look at every page, on generated sites and on the large one in test/large.py. test/results.py compares their order, screenfuls, JSON and `--without` with a model in Python.
+Whole searches are compared with a plain look at every page, on generated sites in src/scenes/ and on the large one in test/large.py. test/results.py compares their order, screenfuls, JSON and `--without` with a model in Python, and test/left_open.py times pages that leave 200,000 elements open.
 
 Each fast part is also compared with a plain version, on generated inputs:
 
